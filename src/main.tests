@@ -1,0 +1,54 @@
+// These tests run the real main on a simulated machine.
+import extra/tui
+import server/scenarios { HostProcess, becomes_true, run_command, start_command, write_file }
+
+const trips: [u8] = embed "../examples/trips.csv"
+const arguments = "trips.csv"
+
+fn with_machine(scene: fn()) {
+  scenarios.run(main, autostart: false, files: [("trips.csv", trips)], scene)
+}
+
+fn screen(program: HostProcess) -> Text {
+  var pane = tui.Pane.new(80, 24, 0)
+  _ = pane.push(program.terminal_output().bytes)
+  pane.frame(0).text()
+}
+
+// Types the keys, and waits for the screen to show the text.
+fn press(program: HostProcess, keys: Str, expected: Str) {
+  program.type_text(keys)
+  expect becomes_true(5s, () => screen(program).contains(expected))
+}
+
+fn start() -> HostProcess {
+  program = start_command(arguments, has_terminal: true)
+  press(program, "", "Too Few to Publish")
+  program
+}
+
+// Returns what the program prints when it refuses to start.
+fn refusal(command: Str) -> Text {
+  outcome = run_command(command)
+  expect outcome.exit_code == 1
+  outcome.stderr
+}
+
+test "q quits, and Ctrl-C isn't a success" with scenarios {
+  with_machine(() => {
+    (key, code) = each(("q", 0), ("\x03", 130))
+    program = start()
+    program.type_text(key)
+    expect program.wait_for_exit(5s) == code
+  })
+}
+
+test "it says why it can't start" with scenarios {
+  with_machine(() => {
+    expect refusal(arguments).contains("can't use the terminal")
+    expect refusal(arguments.replace("trips", "none")).contains("no such file")
+    write_file("trips.csv", ",Car\nHill,few\n")
+    expect refusal(arguments)
+      == "too-few: trips.csv: line 2 needs a count under Car, in digits alone\n"
+  })
+}

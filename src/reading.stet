@@ -1,0 +1,74 @@
+// Reads a survey table from CSV. The first row names the columns, and each later row is a name
+// followed by its counts.
+import csv
+import unicode
+import ./survey { Count, Table }
+
+// This leaves room in an Int for the sums that are worked out from a table.
+const max_grand_total = 1_000_000_000_000_000_000
+
+pub type Problem =
+  | not_csv(csv.ParseError)
+  | no_counts
+  | wrong_width(line: Size)
+  | blank_name(line: Size)
+  | repeated_name(Text)
+  | not_a_count(line: Size, column: Text)
+  | too_large
+
+pub fn Problem.message(self) -> Text {
+  match self {
+    :not_csv(error) => "{error}"
+    :no_counts => "expected a row of column names, and then rows of a name and its counts"
+    :wrong_width(line) => "line {line} doesn't have as many cells as the first row"
+    :blank_name(line) => "line {line} has a category with no name"
+    :repeated_name(name) => "two categories are called {name}"
+    :not_a_count(line, column) => "line {line} needs a count under {column}, in digits alone"
+    :too_large => "the counts are too large to add up"
+  }
+}
+
+pub fn parse(text: Str) -> Table {
+  var reader = csv.reader(text, csv.guess_separator(text))
+  if not next_row(edit reader) or reader.row.size < 2 { fail Problem.no_counts }
+  heading: Text = unicode.trim(reader.row[0])
+  column_names = reader.row[1..].map(cell => parse_name(cell, reader.line))
+
+  var row_names = List<Text>(), counts = List<List<Count>>()
+  while next_row(edit reader) {
+    // Spreadsheets write an empty row as a line of commas.
+    if reader.row.all(cell => cell.is_blank()) { continue }
+    if reader.row.size != column_names.size + 1 { fail Problem.wrong_width(reader.line) }
+    row_names.push(parse_name(reader.row[0], reader.line))
+    counts.push(List.filled_by(column_names.size, column => {
+      parse_count(reader.row[column + 1])
+        else fail Problem.not_a_count(reader.line, column_names[column])
+    }))
+  }
+
+  if counts.is_empty() { fail Problem.no_counts }
+  check_distinct(row_names)
+  check_distinct(column_names)
+  if counts.sum(row => row.sum(count => i128(count))) > max_grand_total { fail Problem.too_large }
+  Table { heading, row_names, column_names, counts }
+}
+
+fn next_row(edit reader: csv.Reader) -> Bool {
+  reader.next() catch error { fail Problem.not_csv(error) }
+}
+
+fn parse_name(cell: Str, line: Size) -> Text {
+  name = unicode.trim(cell)
+  if name.is_empty() { fail Problem.blank_name(line) }
+  name
+}
+
+// A blank isn't read as 0, since it may be a count that someone has already withheld.
+fn parse_count(cell: Str) -> Count? { Count.of(try cell.trim().parse_digits(10)) }
+
+fn check_distinct(names: [Text]) {
+  var seen = Set<Text>()
+  for name in names {
+    if not seen.add(unicode.name_key(name)) { fail Problem.repeated_name(name) }
+  }
+}

@@ -1,0 +1,44 @@
+test "a table is read with its names trimmed, and blank rows skipped" {
+  expect parse("\u{feff}Area, Car ,Bus\r\n\"Hill, East\", 7,0\r\n,,\r\nPort,12,3\r\n") == Table {
+    heading: "Area",
+    row_names: ["Hill, East", "Port"],
+    column_names: ["Car", "Bus"],
+    counts: [[7, 0], [12, 3]],
+  }
+}
+
+test "semicolons and tabs separate cells too" {
+  separator = each(";", "\t")
+  expect parse(",Car,Bus\nHill,7,0\n".replace(",", separator)).counts == [[7, 0]]
+}
+
+test "a cell that isn't a count is refused" {
+  cell = each("", "-1", "+1", "1.5", "x", "<5", "\"1,200\"", "99999999999999999999")
+  expect parse(",Car,Bus\nHill,7,0\nPort,1,{cell}\n") fails Problem.not_a_count(3, "Bus")
+}
+
+test "a table of the wrong shape is refused" {
+  expect parse(each("", "Area\nHill\n", "Area,Car\n")) fails Problem.no_counts
+  expect parse(",Car,Bus\nHill,7\n") fails Problem.wrong_width(2)
+  expect parse(",Car,Bus\nHill,7,1\nPort,7,1,2\n") fails Problem.wrong_width(3)
+  expect parse(",Car\n\"Hill,7\n") fails Problem.not_csv(_)
+}
+
+test "each category needs a name of its own" {
+  expect parse(",Car, \nHill,7,1\n") fails Problem.blank_name(1)
+  expect parse(",Car\n,7\n") fails Problem.blank_name(2)
+  expect parse(",Car,car\nHill,7,1\n") fails Problem.repeated_name("car")
+  expect parse(",Car\nHill,7\nHill,8\n") fails Problem.repeated_name("Hill")
+}
+
+test "counts whose sum would overflow are refused" {
+  expect parse(",Car,Bus\nHill,{max_grand_total},0\n").grand_total() == max_grand_total
+  expect parse(",Car,Bus\nHill,{max_grand_total},1\n") fails Problem.too_large
+  expect parse(",Car,Bus\nHill,{Int.max_value()},{Int.max_value()}\n") fails Problem.too_large
+}
+
+test "damaged text is read or refused, without a panic" (position: u8, new_char: Char) {
+  var text = "Area,Car,Bus\n\"Hill\",7,0\nPort,12,3\n"
+  text.insert(Int(position) % text.size, "{new_char}")
+  _ = parse(text) catch _ { return }
+}
