@@ -15,6 +15,7 @@ import ./view
 // subtraction can't reveal them.
 data Options {
   survey: cli.File,  // a CSV file of counts, with names in its first row and first column
+  not_totals: Bool,  // accept a category that happens to be the sum of the others
 }
 
 Options is cli.Cli { survey as "TABLE" }
@@ -26,7 +27,7 @@ type Failure { message: Text }
 
 fn read_survey(options: Options) -> Table {
   text = io.read_text(options.survey.path()) catch e { fail Failure { message: "{e}" } }
-  reading.parse(text) catch problem {
+  reading.parse(text, trusts_names: options.not_totals) catch problem {
     fail Failure { message: "{options.survey.text()}: {problem.message()}" }
   }
 }

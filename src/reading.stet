@@ -2,10 +2,11 @@
 // followed by its counts.
 import csv
 import unicode
-import ./survey { Count, Table }
+import ./survey { Axis, Count, Line, Table }
 
 // This leaves room in an Int for the sums that are worked out from a table.
 const max_grand_total = 1_000_000_000_000_000_000
+const total_names: [Str] = ["total", "totals", "grand total"]
 
 pub type Problem =
   | not_csv(csv.ParseError)
@@ -15,6 +16,8 @@ pub type Problem =
   | repeated_name(Text)
   | not_a_count(line: Size, column: Text)
   | too_large
+  | wrong_total(Axis)
+  | unnamed_total(Axis, name: Text)
 
 pub fn Problem.message(self) -> Text {
   match self {
@@ -25,10 +28,49 @@ pub fn Problem.message(self) -> Text {
     :repeated_name(name) => "two categories are called {name}"
     :not_a_count(line, column) => "line {line} needs a count under {column}, in digits alone"
     :too_large => "the counts are too large to add up"
+    :wrong_total(axis) => "the {axis.name} of totals isn't the sum of the other {axis.name}s"
+    :unnamed_total(axis, name) => "the {axis.name} {name} is the sum of the others. "
+      + "If it holds totals, call it Total, and if not, pass --not-totals"
   }
 }
 
-pub fn parse(text: Str) -> Table {
+// Totals mustn't be taken for a category, because a reader would know a sum that the review
+// doesn't. So those that are named are checked and dropped, and a line that only looks like totals
+// is refused unless `trusts_names` is set.
+pub fn parse(text: Str, trusts_names: Bool = false) -> Table {
+  var survey = parse_cells(text)
+  for axis in Axis.all { drop_totals(edit survey, axis) }
+  if not trusts_names {
+    for axis in Axis.all { refuse_unnamed_totals(survey, axis) }
+  }
+
+  survey
+}
+
+fn drop_totals(edit survey: Table, axis: Axis) {
+  while survey.names(axis).find_where(name => total_names.has(name.lower_ascii())) is some(index) {
+    // A lone "Total" is all the data that there is.
+    if survey.names(axis).size == 1 { return }
+    line = Line { axis, index }
+    if not is_sum_of_others(survey, line) { fail Problem.wrong_total(axis) }
+    survey = survey.without(line)
+  }
+}
+
+fn refuse_unnamed_totals(survey: Table, axis: Axis) {
+  if survey.names(axis).size < 3 or survey.grand_total() == 0 { return }
+  for index, name in survey.names(axis) {
+    if is_sum_of_others(survey, Line { axis, index }) { fail Problem.unnamed_total(axis, name) }
+  }
+}
+
+fn is_sum_of_others(survey: Table, line: Line) -> Bool {
+  survey.cells_in(line).all(cell => {
+    2 * survey.count(cell) == survey.total(cell.line(line.axis.other()))
+  })
+}
+
+fn parse_cells(text: Str) -> Table {
   var reader = csv.reader(text, csv.guess_separator(text))
   if not next_row(edit reader) or reader.row.size < 2 { fail Problem.no_counts }
   heading: Text = unicode.trim(reader.row[0])

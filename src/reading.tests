@@ -42,3 +42,27 @@ test "damaged text is read or refused, without a panic" (position: u8, new_char:
   text.insert(Int(position) % text.size, "{new_char}")
   _ = parse(text) catch _ { return }
 }
+
+test "totals are checked and dropped, wherever they are" {
+  text = each(
+    ",Car,Bus,Total\nHill,7,1,8\nPort,12,3,15\nGrand total,19,4,23\n",
+    ",TOTAL,Car,Bus\nTotals,23,19,4\nHill,8,7,1\nPort,15,12,3\n",
+  )
+  expect parse(text) == parse(",Car,Bus\nHill,7,1\nPort,12,3\n")
+  expect parse(",Total\nHill,7\nPort,12\n").counts == [[7], [12]]
+}
+
+test "totals that don't add up are refused" {
+  expect parse(",Car,Bus,Total\nHill,7,1,8\nPort,12,3,16\n") fails Problem.wrong_total(:column)
+  expect parse(",Car,Bus\nHill,7,1\nPort,12,3\nTotal,19,5\n") fails Problem.wrong_total(:row)
+}
+
+test "totals under another name aren't taken for a category, unless the planner says so" {
+  text = ",Car,Bus,All modes\nHill,7,1,8\nPort,12,3,15\n"
+  expect parse(text) fails Problem.unnamed_total(:column, "All modes")
+  expect parse(text, trusts_names: true).width() == 3
+  expect parse(",Car,Bus\nCity,19,4\nHill,7,1\nPort,12,3\n") fails Problem.unnamed_total(
+    :row,
+    "City",
+  )
+}
