@@ -63,3 +63,8 @@ pub fn Table.without(take self, line: Line) -> Table {
 
   Table { heading: @heading, row_names, column_names, counts }
 }
+
+// Every cell, in reading order.
+pub fn Table.cells(self) -> List<Cell> {
+  List.filled_by(@height() * @width(), at => Cell { row: at / @width(), column: at % @width() })
+}

@@ -1,0 +1,30 @@
+import ./model { draft_of, random_drafts, solved_cells }
+
+const corner = Cell { row: 0, column: 0 }
+
+test "a count is exposed until a loop of hidden cells closes" {
+  expect exposed_cells(draft_of([[2, 10], [20, 30]])) == [corner]
+  expect exposed_cells(draft_of([[2, 10], [20, 30]], chosen: [(0, 1), (1, 0)])) == [corner]
+  expect exposed_cells(draft_of([[2, 10], [20, 30]], chosen: [(0, 1), (1, 0), (1, 1)])).is_empty()
+}
+
+test "a loop is no use if it would take a zero down whichever way it turns" {
+  rest: [(Size, Size)] = [(0, 1), (1, 0), (1, 1)]
+  expect exposed_cells(draft_of([[2, 0], [20, 0]], chosen: rest)) == [corner]
+  expect exposed_cells(draft_of([[2, 0], [0, 30]], chosen: rest)).is_empty()
+  expect exposed_cells(draft_of([[2, 10], [20, 0]], chosen: rest)).is_empty()
+}
+
+test "two hidden cells in every row and column aren't enough for the cell that joins two loops" {
+  draft = draft_of([[1, 1, 3, 9], [1, 1, 9, 9], [9, 9, 1, 1], [9, 9, 1, 1]])
+  expect exposed_cells(draft) == [Cell { row: 0, column: 2 }]
+}
+
+test "a loop may have more than four cells" {
+  draft = draft_of([[1, 2, 9], [9, 3, 4], [2, 9, 1]])
+  expect Web.of(draft).loop_through(corner) is some(found) and found.moves.size == 6
+}
+
+test "the exposed counts are the ones that a reader who tries everything works out" (seed: u64) {
+  for draft in random_drafts(seed, 10) { expect exposed_cells(draft) == solved_cells(draft) }
+}

@@ -1,0 +1,101 @@
+// Small tables for the tests, and a reader who attacks one by trying every way to fill it in. The
+// reader knows nothing of loops, and calls none of the program's code.
+import random
+import ./draft { Draft, Threshold }
+import ./survey { Cell, Count, Table }
+
+// The rows are called A, B, C and so on, and the columns a, b, c.
+pub fn draft_of(
+  counts: List<List<Count>>,
+  threshold: Threshold = 5,
+  chosen: [(Size, Size)] = [],
+) -> Draft {
+  row_names = List.filled_by(counts.size, index => "{Char(u8(65 + index))}")
+  column_names = List.filled_by(counts[0].size, index => "{Char(u8(97 + index))}")
+  Draft {
+    survey: Table { heading: "", row_names, column_names, counts },
+    threshold,
+    chosen: Set.of(chosen.map(((row, column)) => Cell { row, column })),
+  }
+}
+
+// Drafts of up to `side` rows and columns, in which 1 and 2 are small. Zeros are common, since they
+// are the hard case.
+pub fn random_drafts(seed: u64, how_many: Size, side: Size = 4) -> List<Draft> {
+  likely_counts: [Count] = [0, 0, 0, 1, 1, 2, 3, 4]
+  var rng = random.new(seed)
+  List.filled_by(how_many, _ => {
+    (height, width) = (min(1 + rng.below(side + 2), side), min(1 + rng.below(side + 2), side))
+    counts = List.filled_by(height, _ => List.filled_by(width, _ => likely_counts[rng.below(8)]))
+    var chosen = List<(Size, Size)>()
+    for at in 0..height * width {
+      if rng.below(3) == 0 { chosen.push((at / width, at % width)) }
+    }
+
+    draft_of(counts, 3, chosen)
+  })
+}
+
+// What a reader is given.
+pub data Puzzle { cells: List<List<Int?>>, row_totals: List<Int>, column_totals: List<Int> }
+
+pub fn small_cells(draft: Draft) -> List<Cell> {
+  var cells = List<Cell>()
+  for row, counts in draft.survey.counts {
+    for column, count in counts {
+      if 1 <= count < draft.threshold { cells.push(Cell { row, column }) }
+    }
+  }
+
+  cells
+}
+
+pub fn puzzle_of(draft: Draft) -> Puzzle {
+  counts = draft.survey.counts
+  var cells = counts.map(row => row.map(count => some(Int(count))))
+  for cell in small_cells(draft) + draft.chosen.keys() { cells[cell.row][cell.column] = none }
+  Puzzle {
+    cells,
+    row_totals: counts.map(row => row.sum()),
+    column_totals: List.filled_by(counts[0].size, column => counts.sum(row => row[column])),
+  }
+}
+
+// For each cell, every count that it has in some table that fits the puzzle.
+pub fn Puzzle.possible_counts(self) -> Map<Cell, Set<Int>> {
+  var possible = Map<Cell, Set<Int>>(), filled = List<Int>(), left = copy self
+  left.fill(edit filled, edit possible)
+  possible
+}
+
+// The totals count down as the cells are filled in.
+fn Puzzle.fill(edit self, edit filled: List<Int>, edit possible: Map<Cell, Set<Int>>) {
+  width = @column_totals.size
+  (row, column) = (filled.size / width, filled.size % width)
+  if column == 0 and row > 0 and @row_totals[row - 1] != 0 { return }
+  if row == @cells.size {
+    if @column_totals.any(total => total != 0) { return }
+    for at, count in filled {
+      _ = possible.get_or_insert(Cell { row: at / width, column: at % width }, Set()).add(count)
+    }
+
+    return
+  }
+
+  for count in 0..=min(@row_totals[row], @column_totals[column]) {
+    if @cells[row][column] is some(visible) and visible != count { continue }
+    @row_totals[row] -= count
+    @column_totals[column] -= count
+    filled.push(count)
+    @fill(edit filled, edit possible)
+    _ = filled.pop()
+    @row_totals[row] += count
+    @column_totals[column] += count
+  }
+}
+
+// The small counts that the reader works out.
+pub fn solved_cells(draft: Draft) -> List<Cell> {
+  possible = puzzle_of(draft).possible_counts()
+  small_cells(draft).filter(cell => possible[cell].size == 1)
+}
