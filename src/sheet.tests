@@ -1,0 +1,77 @@
+import ./model { Puzzle, draft_of, puzzle_of, random_drafts, small_cells, solved_cells }
+
+const corner = Cell { row: 0, column: 0 }
+const rest: [(Size, Size)] = [(0, 1), (1, 0), (1, 1)]
+
+test "every hidden cell has the same mark, and the totals include them" {
+  sheet = publish(draft_of([[2, 10, 7], [20, 30, 0]], chosen: rest))
+  expect sheet.to_csv() == ",a,b,c,Total\r\nA,x,x,7,19\r\nB,x,x,0,50\r\nTotal,22,40,7,69\r\n"
+}
+
+test "a table is refused for an exposed count, or for a small total" {
+  expect publish(draft_of([[2, 10], [20, 30]])) fails Refusal.exposed(corner)
+  expect publish(draft_of([[2, 2], [20, 30]], chosen: rest)) fails Refusal.small_total(Line {
+    axis: :row,
+    index: 0,
+  })
+
+  expect publish(draft_of([[20, 1], [30, 0]], chosen: [
+    (0, 0),
+    (1, 0),
+    (1, 1),
+  ])) fails Refusal.small_total(Line { axis: :column, index: 1 })
+}
+
+test "zero and the threshold itself are published" {
+  expect publish(draft_of([[0, 5]])).cells == [[0, 5]]
+}
+
+test "a name can't run as a spreadsheet's formula" {
+  var draft = draft_of([[9]])
+  draft.survey.row_names[0] = "=1+1"
+  expect publish(draft).to_csv().lines()[1] == `"'=1+1","9","9"`
+}
+
+test "the check rejects moves that aren't a loop of hidden cells" {
+  draft = draft_of([[2, 10, 9], [20, 0, 9]], chosen: rest)
+  passes = [
+    [(0, 0, true), (0, 1, false), (1, 1, true), (1, 0, false)],
+    [(0, 0, false), (0, 1, true), (1, 1, false), (1, 0, true)],  // lowers a zero
+    [(0, 0, true), (0, 2, false), (1, 2, true), (1, 0, false)],  // moves visible cells
+    [(0, 0, true), (0, 1, false), (0, 1, true), (0, 0, false)],  // changes nothing
+    [(0, 0, true), (0, 1, false), (1, 1, false), (1, 0, true)],  // changes the totals
+    [(0, 0, true), (0, 7, false), (1, 7, true), (1, 0, false)],  // leaves the table
+  ].map(steps => {
+    moves = steps.map(((row, column, is_up)) => {
+      Move { cell: Cell { row, column }, direction: if is_up { :up } else { :down } }
+    })
+
+    casts_doubt(moves, corner, draft.survey.counts, lay_out(draft))
+  })
+
+  expect passes == [true, false, false, false, false, false]
+}
+
+fn read_back(text: Str) -> Puzzle {
+  rows = text.lines()[1..].map(line => line.split(',').list()[1..].map(cell => cell.to_int()))
+  (body, footer) = (rows[..rows.size - 1], rows[rows.size - 1])
+  Puzzle {
+    cells: body.map(row => copy row[..row.size - 1]),
+    row_totals: body.filter_map(row => row[row.size - 1]),
+    column_totals: footer[..footer.size - 1].filter_map(total => total),
+  }
+}
+
+test "a table is refused just when a reader would learn a small count from the file" (seed: u64) {
+  for draft in random_drafts(seed, 10) {
+    expected = puzzle_of(draft)
+    is_safe = solved_cells(draft).is_empty()
+      and (expected.row_totals + expected.column_totals).all(total => total != 1 and total != 2)
+    sheet = publish(draft) catch _ {
+      expect not is_safe
+      continue
+    }
+
+    expect is_safe and read_back(sheet.to_csv()) == expected
+  }
+}
