@@ -121,3 +121,31 @@ pub fn exposed_cells(draft: Draft) -> List<Cell> {
   web = Web.of(draft)
   draft.sensitive_cells().filter(cell => web.loop_through(cell) is none)
 }
+
+// The least and the most that a reader can believe a hidden count to be.
+pub data Range { low: Int, high: Int }
+
+pub fn Web.range(self, cell: Cell) -> Range {
+  Range {
+    low: @shift_fully(Move { cell, direction: :down }),
+    high: @shift_fully(Move { cell, direction: :up }),
+  }
+}
+
+// Shifts counts around one loop after another, as in a maximum flow, and returns what the first
+// move's cell holds when it can go no further.
+fn Web.shift_fully(take self, first: Move) -> Count {
+  while @allows(first) and @search(first) is :closed(found) {
+    lowered = found.moves.filter(move => move.direction is :down)
+    amount = lowered.map(move => @count(move.cell)).min() else panic("half of a loop goes down")
+    for move in found.moves {
+      @counts[move.cell.row][move.cell.column] = @count(move.cell) + amount * move.direction.change
+    }
+  }
+
+  @count(first.cell)
+}
+
+fn Web.count(self, cell: Cell) -> Count {
+  @counts[cell.row][cell.column] else panic("only hidden cells are shifted")
+}

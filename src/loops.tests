@@ -1,4 +1,4 @@
-import ./model { draft_of, random_drafts, solved_cells }
+import ./model { draft_of, puzzle_of, random_drafts, solved_cells }
 
 const corner = Cell { row: 0, column: 0 }
 
@@ -27,4 +27,20 @@ test "a loop may have more than four cells" {
 
 test "the exposed counts are the ones that a reader who tries everything works out" (seed: u64) {
   for draft in random_drafts(seed, 10) { expect exposed_cells(draft) == solved_cells(draft) }
+}
+
+test "a range ends where some other cell would go below zero" {
+  draft = draft_of([[2, 10], [7, 1]], chosen: [(0, 1), (1, 0)])
+  expect Web.of(draft).range(corner) == Range { low: 1, high: 9 }
+}
+
+test "a range is the least and the most of all the tables that fit" (seed: u64) {
+  for draft in random_drafts(seed, 10) {
+    web = Web.of(draft)
+    for cell, counts in puzzle_of(draft).possible_counts() {
+      if not draft.is_hidden(cell) { continue }
+      range = web.range(cell)
+      expect counts.keys().min() == range.low and counts.keys().max() == range.high
+    }
+  }
 }
