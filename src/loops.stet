@@ -126,15 +126,16 @@ pub fn exposed_cells(draft: Draft) -> List<Cell> {
 pub data Range { low: Int, high: Int }
 
 pub fn Web.range(self, cell: Cell) -> Range {
+  var shifted = copy self
   Range {
-    low: @shift_fully(Move { cell, direction: :down }),
-    high: @shift_fully(Move { cell, direction: :up }),
+    low: shifted.shift_fully(Move { cell, direction: :down }),
+    high: shifted.shift_fully(Move { cell, direction: :up }),
   }
 }
 
 // Shifts counts around one loop after another, as in a maximum flow, and returns what the first
 // move's cell holds when it can go no further.
-fn Web.shift_fully(take self, first: Move) -> Count {
+fn Web.shift_fully(edit self, first: Move) -> Count {
   while @allows(first) and @search(first) is :closed(found) {
     lowered = found.moves.filter(move => move.direction is :down)
     amount = lowered.map(move => @count(move.cell)).min() else panic("half of a loop goes down")
