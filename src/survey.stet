@@ -68,3 +68,10 @@ pub fn Table.without(take self, line: Line) -> Table {
 pub fn Table.cells(self) -> List<Cell> {
   List.filled_by(@height() * @width(), at => Cell { row: at / @width(), column: at % @width() })
 }
+
+pub fn Table.has(self, cell: Cell) -> Bool { cell.row < @height() and cell.column < @width() }
+pub fn Table.line_name(self, line: Line) -> Str { @names(line.axis)[line.index] }
+
+pub fn Table.cell_name(self, cell: Cell) -> Text {
+  "{@row_names[cell.row]} / {@column_names[cell.column]}"
+}
