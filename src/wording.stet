@@ -1,0 +1,70 @@
+// What the program says about a small count.
+import ./draft { Draft }
+import ./leaks { Difference, Group, Leak }
+import ./loops { Range }
+import ./review { Concern }
+import ./survey { Table }
+
+// The table highlights all of a group's lines, so a sentence needn't name them all.
+const max_names = 3
+
+pub fn small_counts(draft: Draft) -> Text {
+  if draft.threshold == 2 { "counts of 1" } else { "counts of 1 to {draft.threshold - 1}" }
+}
+
+pub fn range_text(range: Range) -> Text { "{range.low} to {range.high}" }
+
+pub fn subject(survey: Table, concern: Concern) -> Text {
+  match concern {
+    :small_total(line) => "{survey.line_name(line)} / Total"
+    :exposed(cell) | :protected(cell) => survey.cell_name(cell)
+  }
+}
+
+pub fn headline(survey: Table, concern: Concern) -> Text {
+  state = match concern {
+    :small_total(line) => "is only {survey.total(line)}"
+    :exposed(cell) => "is {survey.count(cell)}, and the totals give it away"
+    :protected(cell) => "is {survey.count(cell)}, and is protected"
+  }
+
+  "{subject(survey, concern)} {state}"
+}
+
+// The reader's arithmetic, a line for each step.
+pub fn explain(survey: Table, leak: Leak) -> List<Text> {
+  match leak {
+    :exact(difference) => {
+      why = if difference.inner.lines.is_empty() {
+        "It's the only hidden cell there"
+      } else {
+        "Both have the same hidden cells but for this one"
+      }
+
+      sums(survey, difference) + ["{why}, so it's {subtraction(difference)}."]
+    }
+    :squeezed(at_least, at_most) => sums(survey, at_least)
+      + ["Those columns hold the rest, so it's at least {subtraction(at_least)}."]
+      + sums(survey, at_most)
+      + ["No count is negative, so it's also at most {subtraction(at_most)}."]
+  }
+}
+
+fn sums(survey: Table, difference: Difference) -> List<Text> {
+  [difference.outer, difference.inner]
+    .filter(group => not group.lines.is_empty())
+    .map(group => sum_line(survey, group))
+}
+
+fn sum_line(survey: Table, group: Group) -> Text {
+  var names = group.lines.first_items(max_names).map(line => survey.line_name(line)).join(", ")
+  if group.lines.size > max_names { names.add(" and {group.lines.size - max_names} more") }
+  kind = if group.axis is :row { "Row" } else { "Column" }
+  plural = if group.lines.size == 1 { "" } else { "s" }
+  "{kind}{plural} {names}: total {group.total} − visible {group.visible} = {group.hidden()} hidden."
+}
+
+fn subtraction(difference: Difference) -> Text {
+  if difference.inner.lines.is_empty() { return "{difference.value()}" }
+  "{difference.outer.hidden()} − {difference.inner.hidden()} = {difference.value()}"
+}
