@@ -7,15 +7,19 @@ import screen_io { ScreenIo }
 import system
 import terminal
 import extra/term_ui as ui
+import ./app { App }
+import ./draft { Threshold }
 import ./reading
+import ./review { Review }
 import ./survey { Table }
 import ./view
 
 // Hides the small counts in a survey table, and helps you to hide enough other cells that
 // subtraction can't reveal them.
 data Options {
-  survey: cli.File,  // a CSV file of counts, with names in its first row and first column
-  not_totals: Bool,  // accept a category that happens to be the sum of the others
+  survey: cli.File,          // a CSV file of counts, with names in its first row and first column
+  threshold: Threshold = 5,  // hide the counts from 1 up to, but not including, this
+  not_totals: Bool,          // accept a category that happens to be the sum of the others
 }
 
 Options is cli.Cli { survey as "TABLE" }
@@ -33,10 +37,10 @@ fn read_survey(options: Options) -> Table {
 }
 
 // Takes over the terminal, runs the view until it ends, and then puts the terminal back.
-fn run_on_screen(edit survey: Table) -> ui.Ending {
+fn run_on_screen(edit state: App) -> ui.Ending {
   (ending, received) = terminal.full_screen(time_to_stop, screen => with ScreenIo = screen.io() {
-    ui.run(edit survey, (edit current, edit provider) => with ui.View = edit provider {
-      view.show(current)
+    ui.run(edit state, (edit current, edit provider) => with ui.View = edit provider {
+      view.show(edit current)
     })
   }) catch e {
     fail Failure { message: "can't use the terminal: {e}" }
@@ -48,8 +52,8 @@ fn run_on_screen(edit survey: Table) -> ui.Ending {
 }
 
 fn run(options: Options) -> ui.Ending {
-  var survey = read_survey(options)
-  run_on_screen(edit survey)
+  var state = App.new(Review.new(read_survey(options), options.threshold))
+  run_on_screen(edit state)
 }
 
 fn main() -> u8 {

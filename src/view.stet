@@ -1,12 +1,141 @@
 // What the screen shows, and what each key does.
 import extra/term_ui as ui
+import extra/tui { Run, Style }
+import ./app { App, Choice }
+import ./grid { Marks }
+import ./review { Concern }
 import ./survey { Table }
+import ./wording
 
-pub fn show(survey: Table) {
-  ui.panel("Too Few to Publish", height: :fill, () => {
-    for row, name in survey.row_names { ui.label("{name}: {survey.row_total(row)}") }
+// A narrower screen needs all of its room for the table, so it doesn't list the queue.
+const columns_for_queue = 110
+
+const choice_columns = [
+  ui.TableColumn { title: "Cost", width: :fit, align: :right },
+  ui.TableColumn { title: "Protects", width: :fit, align: :right },
+  ui.TableColumn { title: "Could be", width: :fit },
+  ui.TableColumn { title: "Also hide" },
+]
+
+// This runs again after every key, so the state changes only inside a handler.
+pub fn show(edit state: App) {
+  title_bar(state)
+  ui.with_size((columns, rows) => {
+    ui.row(height: :fill, () => {
+      ui.canvas((edit frame) => grid.draw(edit frame, state.review.draft, marks(state)))
+      if columns >= columns_for_queue { queue_panel(state) }
+    })
+
+    finding_panel(edit state, height: if rows < 26 { 11 } else { 14 })
   })
 
-  if ui.is_pressed(:char('q'), help: "quit") { ui.quit() }
+  legend()
+  handle_keys(edit state)
   ui.key_help()
+}
+
+fn handle_keys(edit state: App) {
+  if ui.is_pressed(:left) { state.step(-1) }
+  if ui.is_pressed(:right, help: "next") { state.step(1) }
+  if ui.is_pressed(:char('q'), help: "quit") { ui.quit() }
+}
+
+fn title_bar(state: App) {
+  blockers = review.count_blockers(state.queue)
+  ui.row(padding: (1, 0), style: Style { reverse: true }, () => {
+    ui.label("Too Few to Publish: {wording.small_counts(state.review.draft)}", width: :fill)
+    ui.label(if blockers == 0 { "Ready to export" } else { "{blockers} given away" })
+  })
+}
+
+fn legend() {
+  runs: List<Run> = [
+    Run { text: " ![n] given away", style: grid.exposed_style },
+    Run { text: "  [n] small, protected", style: grid.protected_style },
+    Run { text: "  [n] hidden to protect", style: grid.chosen_style },
+    Run { text: "  +─− loop", style: grid.loop_style },
+  ]
+  ui.styled_text(runs, wraps: false)
+}
+
+fn marks(state: App) -> Marks {
+  var shown = Marks { exposed: state.exposed }
+  match state.concern() else return shown {
+    :small_total(line) => shown.evidence = [line]
+    :exposed(cell) | :protected(cell) => shown.cursor = cell
+  }
+
+  if state.finding is :given_away(leak, _) { shown.evidence = leak.lines() }
+  if state.finding is :in_doubt(protecting, _) { shown.moves = protecting.moves }
+  if state.choice() is some(choice) { shown.moves = choice.offer.closes.moves }
+  shown
+}
+
+fn concern_style(concern: Concern) -> Style {
+  if concern.blocks_export() { grid.exposed_style } else { grid.protected_style }
+}
+
+fn queue_panel(state: App) {
+  ui.panel("Queue", width: :fixed(32), height: :fill, () => ui.canvas((edit frame) => {
+    first = max(min(state.position - frame.rows / 2, state.queue.size - frame.rows), 0)
+    for row, concern in state.queue[first..].first_items(frame.rows) {
+      mark = if concern.blocks_export() { "!" } else { "✓" }
+      text = "{mark} {wording.subject(state.review.draft.survey, concern)}"
+      style = Style { ..concern_style(concern), reverse: first + row == state.position }
+      frame.put(0, row, tui.truncate(text, frame.columns), style)
+    }
+  }))
+}
+
+fn finding_panel(edit state: App, height: Size) {
+  title = if state.concern() is some(concern) {
+    headline = wording.headline(state.review.draft.survey, concern)
+    "{state.position + 1} of {state.queue.size}: {headline}"
+  } else {
+    "Nothing to review"
+  }
+
+  ui.panel(title, height: :fixed(height), padding: (1, 0), () => {
+    state.selected_choice = describe_finding(state)
+  })
+}
+
+// Returns the position of the selected choice.
+fn describe_finding(state: App) -> Size {
+  survey = state.review.draft.survey
+  match state.finding {
+    :nothing_small => ui.text("This table has no {wording.small_counts(state.review.draft)}.")
+    :needs_merge => ui.text(
+      if state.review.draft.is_small(survey.grand_total()) {
+        "The whole table adds up to only {survey.grand_total()}, so no merge can make it safe."
+      } else {
+        "Totals are always published, so hiding cells can't protect this count. "
+          + "Merge its category with another."
+      }
+    )
+    :in_doubt(_, range) => ui.text(
+      "Add 1 at each + of the loop and take 1 from each −, and nothing that's published changes. "
+        + "A reader can only tell that this count is {wording.range_text(range)}."
+    )
+    :given_away(leak, choices) => {
+      ui.text(wording.explain(survey, leak).join("\n"))
+      if not choices.is_empty() { return choice_list(survey, choices, state.selected_choice) }
+      ui.text("No loop can close through this cell. Merge its row or its column with another.")
+    }
+  }
+
+  0
+}
+
+fn choice_list(survey: Table, choices: [Choice], selected: Size) -> Size {
+  ui.label("Hide one of these sets. A cell costs its count, plus 1.", style: grid.muted_style)
+  ui.table_list("choices", choice_columns, choices.size, selected, (row, column) => {
+    choice = choices[row]
+    match column {
+      0 => ui.label("{choice.offer.cost}", align: :right)
+      1 => ui.label("{choice.protects}", align: :right)
+      2 => ui.label(wording.range_text(choice.range))
+      else => ui.label(choice.offer.cells.map(cell => survey.cell_name(cell)).join(", "))
+    }
+  })
 }

@@ -1,0 +1,61 @@
+// A Session runs the view with no terminal.
+import ./model { draft_of }
+import ./review { Review }
+import ./survey { Count }
+
+const down = "\x1b[B"
+const right = "\x1b[C"
+const left = "\x1b[D"
+
+// A / a is exposed, and has two offers.
+const one_exposed: List<List<Count>> = [[2, 50, 10], [20, 30, 40]]
+
+type Rig { state: App, session: ui.Session }
+
+fn Rig.new(counts: List<List<Count>>, size: (Int, Int) = (80, 24)) -> Rig {
+  Rig { state: App.new(Review.new(draft_of(counts).survey, 5)), session: ui.Session.new(size) }
+}
+
+// Types the keys, and returns the text on the screen.
+fn Rig.press(edit self, keys: Str) -> ignorable Text {
+  @session.send_keys(keys)
+  frame = @session.render((edit provider) => with ui.View = edit provider { show(edit @state) })
+  frame.text()
+}
+
+fn expect_all(screen: Str, texts: [Str]) {
+  for text in texts { expect screen.contains(text) }
+}
+
+test "an exposed count comes with its arithmetic and its offers" {
+  var rig = Rig.new(one_exposed)
+  expect_all(rig.press(""), [
+    "1 given away",
+    "1 of 1: A / a is 2, and the totals give it away",
+    "Row A: total 62 − visible 60 = 2 hidden.",
+    "  73        1 0 to 12  A / c, B / a, B / c",
+    " 103        1 0 to 22  A / b, B / a, B / b",
+    "![2]+──50────10─−",
+  ])
+  expect rig.press(down).contains("![2]+──50─−  10")
+}
+
+test "the arrows go round the queue" {
+  var rig = Rig.new([[3, 3, 9], [3, 3, 9], [0, 0, 4]])
+  expect_all(rig.press(""), ["1 of 6: C / Total is only 4", "Totals are always published"])
+  expect rig.press(right).contains("2 of 6: C / c is 4")
+  expect_all(rig.press(left + left), ["6 of 6: B / b is 3, and is protected", "is 0 to 6."])
+}
+
+test "a wide screen lists the queue" {
+  var rig = Rig.new([[3, 3, 9], [3, 3, 9], [0, 0, 4]], (120, 30))
+  expect_all(rig.press(""), ["! C / Total", "! C / c", "✓ A / a"])
+}
+
+test "it says so when there's nothing to do, or nothing that can be done" {
+  var clean = Rig.new([[0, 9]]), tiny = Rig.new([[1, 2]])
+  expect_all(clean.press(right), ["Ready to export", "no counts of 1 to 4"])
+  expect tiny.press("").contains("no merge can make it safe")
+  var one_column = Rig.new([[2], [9]])
+  expect one_column.press(right).contains("No loop can close")
+}
