@@ -1,4 +1,5 @@
 // A table of survey counts, with a category for each row and each column.
+import json { Json }
 
 pub type Count = Int where it >= 0
 pub data Cell { row: Size, column: Size }
@@ -24,6 +25,8 @@ pub data Table {
   column_names: List<Text>,
   counts: List<List<Count>>,
 } where counts.size == row_names.size, every row in counts { row.size == column_names.size }
+
+pub Table is Json
 
 pub fn Table.height(self) -> Size { @row_names.size }
 pub fn Table.width(self) -> Size { @column_names.size }

@@ -1,0 +1,55 @@
+// The files that a review writes.
+import codec
+import io
+import json { Json }
+import sha256
+import ./draft { Threshold }
+import ./review { Decision, Review }
+import ./survey { Table }
+
+pub data Places { private_folder: Path }
+
+fn Places.decisions(self) -> Path { "{@private_folder}/decisions.json" }
+
+// Decisions name cells by position, so they only make sense for the table that they were made on.
+data Saved { table_sha256: Text, threshold: Threshold, decisions: List<Decision> }
+
+Saved is Json { is_saved = true }
+
+pub type CantResume = damaged | other_table | other_threshold(Threshold)
+
+pub fn CantResume.message(self) -> Text {
+  match self {
+    :damaged => "decisions.json in the private folder is damaged, or from a later version"
+    :other_table => "the private folder has the review of a different table, so choose another"
+    :other_threshold(saved) => "the review in the private folder needs --threshold {saved}"
+  }
+}
+
+// This is of the table and not of its file, so saving that again in another way doesn't change it.
+fn fingerprint(survey: Table) -> Text { codec.hex(sha256.sha256(json.encode(survey))) }
+
+// Carries on from the saved decisions, if there are any.
+pub fn resume(places: Places, survey: Table, threshold: Threshold) -> Review {
+  var resumed = Review.new(survey, threshold)
+  bytes = io.read(places.decisions()) catch io.Error { reason: :missing, .. } { return resumed }
+  saved = json.decode_saved<Saved>(bytes) catch _ { fail CantResume.damaged }
+  if saved.decisions.is_empty() { return resumed }
+  if saved.table_sha256 != fingerprint(survey) { fail CantResume.other_table }
+  if saved.threshold != threshold { fail CantResume.other_threshold(saved.threshold) }
+  for decision in saved.decisions {
+    resumed.decide(decision) catch _ { fail CantResume.damaged }
+  }
+
+  resumed
+}
+
+pub fn save_decisions(places: Places, current: Review) {
+  saved = Saved {
+    table_sha256: fingerprint(current.source),
+    threshold: current.draft.threshold,
+    decisions: current.history.map(entry => entry.decision),
+  }
+
+  io.save_private(places.decisions(), json.pretty(json.encode(saved)))
+}
