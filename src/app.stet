@@ -3,7 +3,7 @@ import ./draft { Draft }
 import ./leaks { Leak }
 import ./loops { Loop, Range, Web }
 import ./offers { Offer }
-import ./review { Concern, Review }
+import ./review { Action, Concern, Hiding, Review }
 import ./survey { Cell }
 
 const max_offers = 5
@@ -20,6 +20,9 @@ pub type Finding =
   | given_away(Leak, choices: List<Choice>)
   | in_doubt(Loop, Range)
 
+pub type Dialog = closed | reason(Action) | undo
+
+// `notice` is shown under the table until the next step, and `problem` is shown in the dialog.
 pub type App {
   pub readonly review: Review,
   pub readonly queue: List<Concern>,
@@ -27,6 +30,10 @@ pub type App {
   pub readonly position: Size = 0,
   pub readonly finding: Finding = :nothing_small,
   pub selected_choice: Size = 0,
+  pub readonly dialog: Dialog = :closed,
+  pub typed_reason: Text = "",
+  pub notice: Text = "",
+  pub problem: Text = "",
 }
 
 // Starts at the head of the queue.
@@ -51,6 +58,18 @@ pub fn App.step(edit self, by: Int) {
   @position = (@position + by).floor_mod(@queue.size)
   @finding = examine(@review.draft, @queue[@position], @exposed)
   @selected_choice = 0
+  @notice = ""
+}
+
+pub fn App.open(edit self, take dialog: Dialog) {
+  @dialog = dialog
+  (@typed_reason, @notice, @problem) = ("", "", "")
+}
+
+// What the selected offer would do, if there is one.
+pub fn App.offered_action(self) -> Action? {
+  :exposed(protects) = try @concern() else return none
+  :hide(Hiding { protects, cells: (try @choice()).offer.cells })
 }
 
 fn examine(draft: Draft, concern: Concern, exposed: Set<Cell>) -> Finding {

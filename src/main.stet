@@ -1,4 +1,4 @@
-// too-few TABLE
+// too-few TABLE --private FOLDER
 //
 // Reviews a survey table on the terminal.
 import cli
@@ -11,18 +11,20 @@ import ./app { App }
 import ./draft { Threshold }
 import ./reading
 import ./review { Review }
+import ./store { Places }
 import ./survey { Table }
 import ./view
 
 // Hides the small counts in a survey table, and helps you to hide enough other cells that
 // subtraction can't reveal them.
 data Options {
-  survey: cli.File,          // a CSV file of counts, with names in its first row and first column
+  survey: cli.File,  // a CSV file of counts, with names in its first row and first column
+  private: cli.File,  // the folder for your decisions and reasons, which mustn't be published
   threshold: Threshold = 5,  // hide the counts from 1 up to, but not including, this
-  not_totals: Bool,          // accept a category that happens to be the sum of the others
+  not_totals: Bool,  // accept a category that happens to be the sum of the others
 }
 
-Options is cli.Cli { survey as "TABLE" }
+Options is cli.Cli { survey as "TABLE", private as "--private FOLDER" }
 
 // How long the program has to finish after a signal such as SIGTERM.
 const time_to_stop = 5s
@@ -36,11 +38,34 @@ fn read_survey(options: Options) -> Table {
   }
 }
 
+// Two reviews in one folder would overwrite each other's decisions.
+fn claim_folder(folder: Path) -> io.Lock {
+  io.make_private_folders(folder) catch e { fail Failure { message: "{e}" } }
+  io.lock("{folder}/", 0s) catch e {
+    if e.reason is :busy {
+      fail Failure { message: "another review is using the private folder" }
+    }
+
+    fail Failure { message: "{e}" }
+  }
+}
+
+fn resume(places: Places, survey: Table, threshold: Threshold) -> Review {
+  store.resume(places, survey, threshold) catch e {
+    message = match e {
+      store.CantResume(why) => why.message()
+      io.Error(error) => "{error}"
+    }
+
+    fail Failure { message }
+  }
+}
+
 // Takes over the terminal, runs the view until it ends, and then puts the terminal back.
-fn run_on_screen(edit state: App) -> ui.Ending {
+fn run_on_screen(edit state: App, places: Places) -> ui.Ending {
   (ending, received) = terminal.full_screen(time_to_stop, screen => with ScreenIo = screen.io() {
     ui.run(edit state, (edit current, edit provider) => with ui.View = edit provider {
-      view.show(edit current)
+      view.show(edit current, places)
     })
   }) catch e {
     fail Failure { message: "can't use the terminal: {e}" }
@@ -52,8 +77,11 @@ fn run_on_screen(edit state: App) -> ui.Ending {
 }
 
 fn run(options: Options) -> ui.Ending {
-  var state = App.new(Review.new(read_survey(options), options.threshold))
-  run_on_screen(edit state)
+  survey = read_survey(options)
+  places = Places { private_folder: options.private.path() }
+  _lock = claim_folder(places.private_folder)
+  var state = App.new(resume(places, survey, options.threshold))
+  run_on_screen(edit state, places)
 }
 
 fn main() -> u8 {

@@ -3,7 +3,8 @@ import extra/tui
 import server/scenarios { HostProcess, becomes_true, run_command, start_command, write_file }
 
 const trips: [u8] = embed "../examples/trips.csv"
-const arguments = "trips.csv"
+const arguments = "trips.csv --private private"
+const right = "\x1b[C"
 
 fn with_machine(scene: fn()) {
   scenarios.run(main, autostart: false, files: [("trips.csv", trips)], scene)
@@ -50,5 +51,25 @@ test "it says why it can't start" with scenarios {
     write_file("trips.csv", ",Car\nHill,few\n")
     expect refusal(arguments)
       == "too-few: trips.csv: line 2 needs a count under Car, in digits alone\n"
+  })
+}
+
+test "a decision outlives a kill" with scenarios {
+  with_machine(() => {
+    first = start()
+    press(first, "{right}\rCheapest\r", "5 given away")
+    first.signal(:kill)
+    _ = first.wait_for_exit(5s)
+
+    expect refusal("{arguments} --threshold 10").contains("needs --threshold 5")
+    press(start(), "u", "Reason: Cheapest")
+  })
+}
+
+test "two reviews can't share a private folder" with scenarios {
+  with_machine(() => {
+    first = start()
+    expect refusal(arguments) == "too-few: another review is using the private folder\n"
+    press(first, "{right}\rCheapest\r", "5 given away")
   })
 }

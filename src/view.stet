@@ -2,8 +2,10 @@
 import extra/term_ui as ui
 import extra/tui { Run, Style }
 import ./app { App, Choice }
+import ./dialogs
 import ./grid { Marks }
 import ./review { Concern }
+import ./store { Places }
 import ./survey { Table }
 import ./wording
 
@@ -18,7 +20,7 @@ const choice_columns = [
 ]
 
 // This runs again after every key, so the state changes only inside a handler.
-pub fn show(edit state: App) {
+pub fn show(edit state: App, places: Places) {
   title_bar(state)
   ui.with_size((columns, rows) => {
     ui.row(height: :fill, () => {
@@ -29,14 +31,28 @@ pub fn show(edit state: App) {
     finding_panel(edit state, height: if rows < 26 { 11 } else { 14 })
   })
 
-  legend()
+  if state.notice.is_empty() {
+    legend()
+  } else {
+    ui.label(state.notice, style: Style { bold: true })
+  }
+
   handle_keys(edit state)
   ui.key_help()
+  dialogs.show(edit state, places)
 }
 
 fn handle_keys(edit state: App) {
   if ui.is_pressed(:left) { state.step(-1) }
   if ui.is_pressed(:right, help: "next") { state.step(1) }
+  if state.offered_action() is some(action) and ui.is_pressed(:enter, help: "hide") {
+    state.open(:reason(action))
+  }
+
+  if not state.review.history.is_empty() and ui.is_pressed(:char('u'), help: "undo") {
+    state.open(:undo)
+  }
+
   if ui.is_pressed(:char('q'), help: "quit") { ui.quit() }
 }
 

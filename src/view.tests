@@ -1,26 +1,41 @@
 // A Session runs the view with no terminal.
+import io
+import system { FakeDisk }
 import ./model { draft_of }
 import ./review { Review }
 import ./survey { Count }
 
 const down = "\x1b[B"
 const right = "\x1b[C"
+const escape = "\x1b"
 const left = "\x1b[D"
 
 // A / a is exposed, and has two offers.
 const one_exposed: List<List<Count>> = [[2, 50, 10], [20, 30, 40]]
 
+with Fs, Disk, FileInfo, FileControl = FakeDisk.new()
+
+fn test_places() -> Places { Places { private_folder: "private" } }
+
 type Rig { state: App, session: ui.Session }
 
 fn Rig.new(counts: List<List<Count>>, size: (Int, Int) = (80, 24)) -> Rig {
+  io.make_private_folders("private")
   Rig { state: App.new(Review.new(draft_of(counts).survey, 5)), session: ui.Session.new(size) }
 }
 
 // Types the keys, and returns the text on the screen.
 fn Rig.press(edit self, keys: Str) -> ignorable Text {
   @session.send_keys(keys)
-  frame = @session.render((edit provider) => with ui.View = edit provider { show(edit @state) })
+  frame = @session.render((edit provider) => with ui.View = edit provider {
+    show(edit @state, test_places())
+  })
+
   frame.text()
+}
+
+fn Rig.is_saved(self) -> Bool {
+  store.resume(test_places(), @state.review.source, 5) == @state.review
 }
 
 fn expect_all(screen: Str, texts: [Str]) {
@@ -58,4 +73,30 @@ test "it says so when there's nothing to do, or nothing that can be done" {
   expect tiny.press("").contains("no merge can make it safe")
   var one_column = Rig.new([[2], [9]])
   expect one_column.press(right).contains("No loop can close")
+}
+
+test "the selected offer is hidden once there's a reason" {
+  var rig = Rig.new(one_exposed)
+  expect rig.press("{down}\r").contains("Hide A / b (50), B / a (20), B / b (30) to protect")
+  expect rig.press("  \r").contains("The record needs a reason.")
+  expect_all(rig.press("quite unimportant\r"), ["Ready to export", "[50]", "[20]", "[30]"])
+  expect rig.state.review.history.map(entry => entry.decision.reason) == ["quite unimportant"]
+  expect rig.is_saved()
+}
+
+test "Escape leaves a decision unmade, and undo asks first" {
+  var rig = Rig.new(one_exposed)
+  expect rig.press("\rhalf a reas{escape}").contains("1 given away")
+  expect rig.press("\rwhy\ru").contains("Reason: why")
+  expect rig.press(escape).contains("Ready to export")
+  expect_all(rig.press("uy"), ["1 given away", "Taken back"])
+  expect rig.is_saved()
+}
+
+test "a decision that can't be saved isn't made, and its reason is kept" {
+  var rig = Rig.new(one_exposed)
+  Fs.free_bytes = 0
+  expect_all(rig.press("\rmy reason\r"), ["couldn't be saved", "my reason", "1 given away"])
+  Fs.free_bytes = 1 << 20
+  expect rig.press("\r").contains("Ready to export") and rig.is_saved()
 }

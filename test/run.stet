@@ -29,7 +29,8 @@ fn main() {
   }
 
   io.save("trips.csv", trips)
-  :started(child) = exec.start("{program} trips.csv", options) else panic("it didn't start")
+  command = exec.any_command(program.words() + ["trips.csv", "--private", "private"])
+  :started(child) = exec.start(command, options) else panic("it didn't start")
   terminal = Exec.stream(child, :input) else panic("it has no terminal")
   var screen = tui.Pane.new(80, 24, 0)
   wait_for(terminal, edit screen, "Harbor")

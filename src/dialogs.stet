@@ -1,0 +1,76 @@
+// The questions that come before a decision is made or taken back.
+import extra/term_ui as ui
+import extra/tui { Style }
+import ./app { App }
+import ./review { Action, Decision, Reason, Review }
+import ./store { Places }
+
+const width = ui.Length.fixed(72)
+
+pub fn show(edit state: App, places: Places) {
+  match copy state.dialog {
+    :closed => {}
+    :reason(action) => ask_reason(edit state, places, action)
+    :undo => confirm_undo(edit state, places)
+  }
+}
+
+// The end of every dialog.
+fn footer(edit state: App) {
+  if not state.problem.is_empty() { ui.text(state.problem, style: Style { color: :red }) }
+  if ui.is_pressed(:escape, help: "back") { state.open(:closed) }
+  ui.key_help()
+}
+
+// The screen only moves on once the change is saved, so it never shows a decision that a crash
+// would lose.
+fn save_and_show(edit state: App, places: Places, take changed: Review, notice: Str) {
+  store.save_decisions(places, changed) catch e {
+    state.problem = "That couldn't be saved: {e}"
+    return
+  }
+
+  state = App.new(changed)
+  state.notice = notice
+}
+
+fn ask_reason(edit state: App, places: Places, action: Action) {
+  ui.dialog("reason", "Why this choice?", width: width, gap: 1, () => {
+    summary = action.summary(state.review.draft.survey)
+    ui.text("{summary}.")
+    hint = "Type your reason for the private record, then press Enter"
+    if ui.text_input("reason", edit state.typed_reason, placeholder: hint, max_rows: 4) {
+      decide(edit state, places, action, "Saved: {summary}.")
+    }
+
+    footer(edit state)
+  })
+}
+
+fn decide(edit state: App, places: Places, action: Action, notice: Str) {
+  reason = Reason.of(state.typed_reason.trim()) else {
+    state.problem = "The record needs a reason."
+    return
+  }
+
+  var changed = copy state.review
+  changed.decide(Decision { action, reason, at: Clock.now() }) catch _ {
+    panic("the screen only offers actions on its own draft")
+  }
+
+  save_and_show(edit state, places, changed, notice)
+}
+
+fn confirm_undo(edit state: App, places: Places) {
+  last = copy state.review.history.last() else panic("undo is only offered after a decision")
+  ui.dialog("undo", "Take back the last decision?", width: width, gap: 1, () => {
+    ui.text("{last.summary}.\nReason: {last.decision.reason}")
+    if ui.is_pressed(:char('y'), help: "take it back") {
+      var changed = copy state.review
+      changed.undo()
+      save_and_show(edit state, places, changed, "Taken back: {last.summary}.")
+    }
+
+    footer(edit state)
+  })
+}
