@@ -2,6 +2,7 @@
 import ./draft { Draft }
 import ./leaks { Leak }
 import ./loops { Loop, Range, Web }
+import ./merge_picker { Picker }
 import ./offers { Offer }
 import ./review { Action, Concern, Hiding, Review }
 import ./survey { Cell }
@@ -20,7 +21,7 @@ pub type Finding =
   | given_away(Leak, choices: List<Choice>)
   | in_doubt(Loop, Range)
 
-pub type Dialog = closed | reason(Action) | undo
+pub type Dialog = closed | merge(Picker) | reason(Action) | undo
 
 // `notice` is shown under the table until the next step, and `problem` is shown in the dialog.
 pub type App {

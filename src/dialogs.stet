@@ -2,14 +2,23 @@
 import extra/term_ui as ui
 import extra/tui { Style }
 import ./app { App }
+import ./draft { Draft }
+import ./merge_picker { Picker }
 import ./review { Action, Decision, Reason, Review }
 import ./store { Places }
 
 const width = ui.Length.fixed(72)
 
+const partner_columns = [
+  ui.TableColumn { title: "With" },
+  ui.TableColumn { title: "Its total", width: :fit, align: :right },
+  ui.TableColumn { title: "Joined total", width: :fit, align: :right },
+]
+
 pub fn show(edit state: App, places: Places) {
   match copy state.dialog {
     :closed => {}
+    :merge(picker) => pick_merge(edit state, picker)
     :reason(action) => ask_reason(edit state, places, action)
     :undo => confirm_undo(edit state, places)
   }
@@ -32,6 +41,48 @@ fn save_and_show(edit state: App, places: Places, take changed: Review, notice: 
 
   state = App.new(changed)
   state.notice = notice
+}
+
+fn pick_merge(edit state: App, take picker: Picker) {
+  ui.dialog("merge", "Merge two categories", width: width, gap: 1, () => {
+    follow_selection(edit picker, state.review.draft)
+    state.open(:merge(picker))
+    before = review.count_blockers(state.queue)
+    ui.label("Counts given away: {before} now, and {picker.blockers_after} after this merge.")
+    if ui.is_pressed(:enter, help: "merge") { state.open(:reason(:merge(picker.merge()))) }
+    footer(edit state)
+  })
+}
+
+// A merge is only tried out when the selection changes, since that's slow on a large table.
+fn follow_selection(edit picker: Picker, draft: Draft) {
+  survey = draft.survey
+  titles = picker.sides.map(line => {
+    "The {line.axis.name} {tui.truncate(survey.line_name(line), 20)}"
+  })
+
+  var side = picker.side
+  ui.tabs("side", titles.map(title => title[..]), edit side, takes_focus: false)
+  if side != picker.side { picker.turn_to(draft, side) }
+
+  count = picker.partner_count(draft)
+  height = ui.Length.fixed(min(count, 10) + 1)
+  selected = ui.table_list(
+    "partners",
+    partner_columns,
+    count,
+    picker.selected,
+    height: height,
+    (row, column) => {
+      partner = picker.partner(row)
+      match column {
+        0 => ui.label(survey.line_name(partner))
+        1 => ui.label("{survey.total(partner)}", align: :right)
+        else => ui.label("{survey.total(partner) + survey.total(picker.own())}", align: :right)
+      }
+    },
+  )
+  if selected != picker.selected { picker.select(draft, selected) }
 }
 
 fn ask_reason(edit state: App, places: Places, action: Action) {

@@ -4,6 +4,7 @@ import extra/tui { Run, Style }
 import ./app { App, Choice }
 import ./dialogs
 import ./grid { Marks }
+import ./merge_picker { Picker }
 import ./review { Concern }
 import ./store { Places }
 import ./survey { Table }
@@ -47,6 +48,13 @@ fn handle_keys(edit state: App) {
   if ui.is_pressed(:right, help: "next") { state.step(1) }
   if state.offered_action() is some(action) and ui.is_pressed(:enter, help: "hide") {
     state.open(:reason(action))
+  }
+
+  if state.concern() is some(concern) and ui.is_pressed(:char('m'), help: "merge") {
+    match Picker.new(state.review.draft, concern) {
+      some(picker) => state.open(:merge(picker))
+      none => state.notice = "There's no other category to merge with."
+    }
   }
 
   if not state.review.history.is_empty() and ui.is_pressed(:char('u'), help: "undo") {
@@ -126,7 +134,7 @@ fn describe_finding(state: App) -> Size {
         "The whole table adds up to only {survey.grand_total()}, so no merge can make it safe."
       } else {
         "Totals are always published, so hiding cells can't protect this count. "
-          + "Merge its category with another."
+          + "Press m to merge its category with another."
       }
     )
     :in_doubt(_, range) => ui.text(
@@ -136,7 +144,7 @@ fn describe_finding(state: App) -> Size {
     :given_away(leak, choices) => {
       ui.text(wording.explain(survey, leak).join("\n"))
       if not choices.is_empty() { return choice_list(survey, choices, state.selected_choice) }
-      ui.text("No loop can close through this cell. Merge its row or its column with another.")
+      ui.text("No loop can close through this cell. Press m to merge its row or its column.")
     }
   }
 
@@ -144,7 +152,10 @@ fn describe_finding(state: App) -> Size {
 }
 
 fn choice_list(survey: Table, choices: [Choice], selected: Size) -> Size {
-  ui.label("Hide one of these sets. A cell costs its count, plus 1.", style: grid.muted_style)
+  ui.label(
+    "Hide one of these sets, or merge. A cell costs its count, plus 1.",
+    style: grid.muted_style,
+  )
   ui.table_list("choices", choice_columns, choices.size, selected, (row, column) => {
     choice = choices[row]
     match column {

@@ -100,3 +100,19 @@ test "a decision that can't be saved isn't made, and its reason is kept" {
   Fs.free_bytes = 1 << 20
   expect rig.press("\r").contains("Ready to export") and rig.is_saved()
 }
+
+test "a merge is tried out, and then made with a reason" {
+  var rig = Rig.new([[20, 30], [2, 50], [1, 60]])
+  expect_all(rig.press("m"), ["The row B", "The column a", "2 now, and 1 after this merge"])
+  expect rig.press("{down}\r").contains("Merge the rows B and C.")
+  expect_all(rig.press("One district\r"), ["B + C / a is 3", "1 given away"])
+
+  expect rig.press("m{right}").contains("1 now, and 0 after this merge")
+  expect_all(rig.press("\rOne mode\r"), ["a + b", "Ready to export"])
+  expect rig.state.review.draft.survey.counts == [[50], [113]] and rig.is_saved()
+}
+
+test "a lone category can't be merged" {
+  var rig = Rig.new([[2]])
+  expect rig.press("m").contains("no other category")
+}
