@@ -125,12 +125,15 @@ pub fn exposed_cells(draft: Draft) -> List<Cell> {
 // The least and the most that a reader can believe a hidden count to be.
 pub data Range { low: Int, high: Int }
 
-pub fn Web.range(self, cell: Cell) -> Range {
+pub fn Web.range(self, cell: Cell) -> Range { @ranges([cell])[0] }
+
+// A shifted table has the same totals, and so the same ranges. So it's never shifted back.
+pub fn Web.ranges(self, cells: [Cell]) -> List<Range> {
   var shifted = copy self
-  Range {
+  cells.map(cell => Range {
     low: shifted.shift_fully(Move { cell, direction: :down }),
     high: shifted.shift_fully(Move { cell, direction: :up }),
-  }
+  })
 }
 
 // Shifts counts around one loop after another, as in a maximum flow, and returns what the first

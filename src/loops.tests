@@ -36,11 +36,12 @@ test "a range ends where some other cell would go below zero" {
 
 test "a range is the least and the most of all the tables that fit" (seed: u64) {
   for draft in random_drafts(seed, 10) {
-    web = Web.of(draft)
-    for cell, counts in puzzle_of(draft).possible_counts() {
-      if not draft.is_hidden(cell) { continue }
-      range = web.range(cell)
-      expect counts.keys().min() == range.low and counts.keys().max() == range.high
+    (web, possible) = (Web.of(draft), puzzle_of(draft).possible_counts())
+    hidden = draft.survey.cells().filter(cell => draft.is_hidden(cell))
+    for at, range in web.ranges(hidden) {
+      counts = possible[hidden[at]].keys()
+      expect counts.min() == range.low and counts.max() == range.high
+      expect web.range(hidden[at]) == range
     }
   }
 }

@@ -1,4 +1,4 @@
-// too-few TABLE --private FOLDER
+// too-few TABLE --out FILE --private FOLDER
 //
 // Reviews a survey table on the terminal.
 import cli
@@ -19,12 +19,15 @@ import ./view
 // subtraction can't reveal them.
 data Options {
   survey: cli.File,  // a CSV file of counts, with names in its first row and first column
+  out: cli.File,  // where to save the table that can be published
   private: cli.File,  // the folder for your decisions and reasons, which mustn't be published
   threshold: Threshold = 5,  // hide the counts from 1 up to, but not including, this
   not_totals: Bool,  // accept a category that happens to be the sum of the others
 }
 
-Options is cli.Cli { survey as "TABLE", private as "--private FOLDER" }
+Options is cli.Cli {
+  survey as "TABLE", out as "--out FILE", private as "--private FOLDER"
+}
 
 // How long the program has to finish after a signal such as SIGTERM.
 const time_to_stop = 5s
@@ -35,6 +38,17 @@ fn read_survey(options: Options) -> Table {
   text = io.read_text(options.survey.path()) catch e { fail Failure { message: "{e}" } }
   reading.parse(text, trusts_names: options.not_totals) catch problem {
     fail Failure { message: "{options.survey.text()}: {problem.message()}" }
+  }
+}
+
+fn check_places(places: Places, survey_file: Path) {
+  store.check_places(places, survey_file) catch e {
+    message: Text = match e {
+      store.Clash(clash) => clash.message
+      io.Error(error) => "{error}"
+    }
+
+    fail Failure { message }
   }
 }
 
@@ -78,7 +92,8 @@ fn run_on_screen(edit state: App, places: Places) -> ui.Ending {
 
 fn run(options: Options) -> ui.Ending {
   survey = read_survey(options)
-  places = Places { private_folder: options.private.path() }
+  places = Places { public_table: options.out.path(), private_folder: options.private.path() }
+  check_places(places, options.survey.path())
   _lock = claim_folder(places.private_folder)
   var state = App.new(resume(places, survey, options.threshold))
   run_on_screen(edit state, places)

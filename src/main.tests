@@ -3,7 +3,7 @@ import extra/tui
 import server/scenarios { HostProcess, becomes_true, run_command, start_command, write_file }
 
 const trips: [u8] = embed "../examples/trips.csv"
-const arguments = "trips.csv --private private"
+const arguments = "trips.csv --out public.csv --private private"
 const right = "\x1b[C"
 
 fn with_machine(scene: fn()) {
@@ -71,5 +71,15 @@ test "two reviews can't share a private folder" with scenarios {
     first = start()
     expect refusal(arguments) == "too-few: another review is using the private folder\n"
     press(first, "{right}\rCheapest\r", "5 given away")
+  })
+}
+
+test "it won't write over the survey, or mix the public file with the private ones" with scenarios {
+  with_machine(() => {
+    expect refusal("trips.csv --out ./trips.csv --private private").contains("survey's own file")
+    expect refusal("trips.csv --out public.csv --private .").contains("can't be in the private")
+    expect refusal("trips.csv --out p/record.txt --private p").contains("can't be in the private")
+    write_file("p/record.txt", trips)
+    expect refusal("p/record.txt --out public.csv --private p").contains("survey's own file")
   })
 }

@@ -10,7 +10,7 @@ pub fn Merge.between(axis: Axis, one: Size, other: Size) -> Merge {
 }
 
 pub fn Merge.joined_name(self, survey: Table) -> Text {
-  "{survey.names(@axis)[@first]} + {survey.names(@axis)[@second]}"
+  "{survey.names(@axis)[@first]} & {survey.names(@axis)[@second]}"
 }
 
 // Where a cell's count is to be found after the merge.

@@ -3,9 +3,9 @@ import ./model { draft_of, random_drafts }
 test "two rows or two columns become one, in the place of the earlier" {
   draft = draft_of([[1, 2, 3], [10, 20, 30], [100, 200, 300]])
   rows = Merge.between(:row, 2, 0).apply(draft).survey
-  expect rows.row_names == ["A + C", "B"] and rows.counts == [[101, 202, 303], [10, 20, 30]]
+  expect rows.row_names == ["A & C", "B"] and rows.counts == [[101, 202, 303], [10, 20, 30]]
   columns = Merge.between(:column, 0, 1).apply(draft).survey
-  expect columns.column_names == ["a + b", "c"] and columns.counts == [[3, 3], [30, 30], [300, 300]]
+  expect columns.column_names == ["a & b", "c"] and columns.counts == [[3, 3], [30, 30], [300, 300]]
 }
 
 test "joined cells are hidden only if they're small, and other hidden cells stay hidden" {

@@ -4,12 +4,28 @@ import io
 import json { Json }
 import sha256
 import ./draft { Threshold }
+import ./record
 import ./review { Decision, Review }
+import ./sheet
 import ./survey { Table }
 
-pub data Places { private_folder: Path }
+pub data Places { public_table: Path, private_folder: Path }
 
 fn Places.decisions(self) -> Path { "{@private_folder}/decisions.json" }
+pub fn Places.record(self) -> Path { "{@private_folder}/record.txt" }
+
+pub table Clash     | message: Str {
+  overwrites_survey | "that would write over the survey's own file"
+  public_in_private | "--out can't be in the private folder, or the two could be published together"
+}
+
+pub fn check_places(places: Places, survey_file: Path) {
+  for written in [places.public_table, places.decisions(), places.record()] {
+    if io.is_same_file(written, survey_file) { fail Clash.overwrites_survey }
+  }
+
+  if io.is_within(places.public_table, places.private_folder) { fail Clash.public_in_private }
+}
 
 // Decisions name cells by position, so they only make sense for the table that they were made on.
 data Saved { table_sha256: Text, threshold: Threshold, decisions: List<Decision> }
@@ -52,4 +68,23 @@ pub fn save_decisions(places: Places, current: Review) {
   }
 
   io.save_private(places.decisions(), json.pretty(json.encode(saved)))
+}
+
+// Each export adds to the record, since an earlier table may have been published already.
+pub fn export(places: Places, current: Review, now: Moment) {
+  // The table is saved only once the record has been.
+  claim before io.save(_, _) { io.save_private returned _ }
+
+  // What's saved is the text of a sheet that `publish` accepted.
+  claim before io.save(_, bytes) {
+    any sheet.publish(_) returned accepted { bytes == accepted.to_csv().bytes }
+  }
+
+  published = sheet.publish(current.draft).to_csv()
+  earlier = io.read(places.record()) catch io.Error { reason: :missing, .. } { [] }
+  io.save_private(
+    places.record(),
+    concat([earlier, record.describe_export(current, published, now)]),
+  )
+  io.save(places.public_table, published)
 }

@@ -8,7 +8,7 @@ with Fs, Disk, FileInfo, FileControl = FakeDisk.new()
 
 fn prepared_places() -> Places {
   io.make_private_folders("private")
-  Places { private_folder: "private" }
+  Places { public_table: "public.csv", private_folder: "private" }
 }
 
 fn source() -> Table { draft_of([[1, 4, 10], [1, 6, 20], [30, 40, 50]]).survey }
@@ -55,4 +55,67 @@ test "a damaged file isn't taken for an empty one" {
   )
   io.save(places.decisions(), io.read_text(places.decisions()).replace(before, after))
   expect resume(places, source(), 5) fails CantResume.damaged
+}
+
+const export_time = Moment.from_ms(1_800_000_060_500)
+
+test "an export saves the table, and a record of the reasons" {
+  places = prepared_places()
+  export(places, finished_review(), export_time)
+  expect io.read_text("public.csv")
+    == ",a,b,c,Total\r\nA & B,x,x,30,42\r\nC,x,x,50,120\r\nTotal,32,50,80,162\r\n"
+  expect io.read_text("private/record.txt") == """
+    ==== PRIVATE: this has the hidden counts. Don't publish it. ====
+    Prepared for export at 2027-01-15 08:01:00 UTC, from a table of 3 by 3 that adds up to 162.
+    Too few to publish: counts of 1 to 4.
+
+    Decisions
+      1. Merge the rows A and B.
+         Reason: They're neighbors
+         Decided at 2027-01-15 08:00:00 UTC.
+      2. Hide A & B / b (10), C / a (30), C / b (40) to protect A & B / a (2).
+         Reason: Column c matters most
+         Decided at 2027-01-15 08:00:00 UTC.
+
+    Small counts, and what a reader can tell
+      A & B / a (2): 0 to 12
+
+    Cells hidden to protect them
+      A & B / b (10)
+      C / a (30)
+      C / b (40)
+
+    The table to be published
+      ,a,b,c,Total
+      A & B,x,x,30,42
+      C,x,x,50,120
+      Total,32,50,80,162
+
+
+    """
+}
+
+test "a second export keeps the record of the first" {
+  places = prepared_places()
+  export(places, finished_review(), export_time)
+  first = io.read_text(places.record())
+  export(places, finished_review(), export_time + 1h)
+  expect io.read_text(places.record()) == first + first.replace("08:01:00", "09:01:00")
+}
+
+test "a refused export writes nothing" {
+  places = prepared_places()
+  expect export(places, Review.new(source(), 5), export_time) fails sheet.Refusal.exposed(_)
+  expect not io.exists(places.public_table) and not io.exists(places.record())
+}
+
+test "whenever the power fails, there's no table without its record" {
+  places = prepared_places()
+  Disk.power_loss_after = each(0..16)
+  export(places, finished_review(), export_time) catch _ {}
+  Disk.restart(each(0..6))
+  if io.exists(places.public_table) {
+    expect io.read_text(places.public_table).ends_with("Total,32,50,80,162\r\n")
+    expect io.read_text(places.record()).contains("Column c matters most")
+  }
 }

@@ -15,7 +15,9 @@ const one_exposed: List<List<Count>> = [[2, 50, 10], [20, 30, 40]]
 
 with Fs, Disk, FileInfo, FileControl = FakeDisk.new()
 
-fn test_places() -> Places { Places { private_folder: "private" } }
+fn test_places() -> Places {
+  Places { public_table: "public.csv", private_folder: "private" }
+}
 
 type Rig { state: App, session: ui.Session }
 
@@ -105,10 +107,10 @@ test "a merge is tried out, and then made with a reason" {
   var rig = Rig.new([[20, 30], [2, 50], [1, 60]])
   expect_all(rig.press("m"), ["The row B", "The column a", "2 now, and 1 after this merge"])
   expect rig.press("{down}\r").contains("Merge the rows B and C.")
-  expect_all(rig.press("One district\r"), ["B + C / a is 3", "1 given away"])
+  expect_all(rig.press("One district\r"), ["B & C / a is 3", "1 given away"])
 
   expect rig.press("m{right}").contains("1 now, and 0 after this merge")
-  expect_all(rig.press("\rOne mode\r"), ["a + b", "Ready to export"])
+  expect_all(rig.press("\rOne mode\r"), ["a & b", "Ready to export"])
   expect rig.state.review.draft.survey.counts == [[50], [113]] and rig.is_saved()
 }
 

@@ -29,7 +29,8 @@ fn main() {
   }
 
   io.save("trips.csv", trips)
-  command = exec.any_command(program.words() + ["trips.csv", "--private", "private"])
+  command =
+    exec.any_command(program.words() + ["trips.csv", "--out", "public.csv", "--private", "private"])
   :started(child) = exec.start(command, options) else panic("it didn't start")
   terminal = Exec.stream(child, :input) else panic("it has no terminal")
   var screen = tui.Pane.new(80, 24, 0)
