@@ -21,7 +21,7 @@ pub type Finding =
   | given_away(Leak, choices: List<Choice>)
   | in_doubt(Loop, Range)
 
-pub type Dialog = closed | merge(Picker) | reason(Action) | undo
+pub type Dialog = closed | merge(Picker) | reason(Action) | undo | export(replaces_file: Bool)
 
 // `notice` is shown under the table until the next step, and `problem` is shown in the dialog.
 pub type App {

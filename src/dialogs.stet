@@ -1,10 +1,12 @@
 // The questions that come before a decision is made or taken back.
+import io
 import extra/term_ui as ui
 import extra/tui { Style }
 import ./app { App }
 import ./draft { Draft }
 import ./merge_picker { Picker }
 import ./review { Action, Decision, Reason, Review }
+import ./sheet
 import ./store { Places }
 
 const width = ui.Length.fixed(72)
@@ -21,6 +23,7 @@ pub fn show(edit state: App, places: Places) {
     :merge(picker) => pick_merge(edit state, picker)
     :reason(action) => ask_reason(edit state, places, action)
     :undo => confirm_undo(edit state, places)
+    :export(replaces_file) => confirm_export(edit state, places, replaces_file)
   }
 }
 
@@ -124,4 +127,53 @@ fn confirm_undo(edit state: App, places: Places) {
 
     footer(edit state)
   })
+}
+
+pub fn begin_export(edit state: App, places: Places) {
+  blockers = review.count_blockers(state.queue)
+  if blockers > 0 {
+    state.step(-state.position)
+    counts = blockers.with_noun("small count is", "small counts are")
+    state.notice = "Export refused: {counts} given away, starting with this one."
+    return
+  }
+
+  replaces_file = io.exists(places.public_table) catch e {
+    state.notice = "Can't export: {e}"
+    return
+  }
+
+  state.open(:export(replaces_file))
+}
+
+fn confirm_export(edit state: App, places: Places, replaces_file: Bool) {
+  ui.dialog("export", "Export the table?", width: width, gap: 1, () => {
+    ui.text(
+      "To publish: {places.public_table.display()}\nTo keep private: {places.record().display()}"
+    )
+    if replaces_file {
+      ui.text(
+        "That table replaces a file. If an earlier version is already public, a reader could "
+          + "compare the two and work out counts that each one hides.",
+        style: Style { color: :yellow },
+      )
+    }
+
+    if ui.is_pressed(:char('y'), help: "export") { export(edit state, places) }
+    footer(edit state)
+  })
+}
+
+fn export(edit state: App, places: Places) {
+  store.export(places, state.review, Clock.now()) catch e {
+    state.problem = match e {
+      io.Error(error) => "The table wasn't exported: {error}"
+      sheet.Refusal(_) => panic("the queue has every count that's given away")
+    }
+
+    return
+  }
+
+  state.open(:closed)
+  state.notice = "Exported to {places.public_table.display()}."
 }

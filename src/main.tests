@@ -1,6 +1,8 @@
 // These tests run the real main on a simulated machine.
 import extra/tui
-import server/scenarios { HostProcess, becomes_true, run_command, start_command, write_file }
+import server/scenarios {
+  HostProcess, becomes_true, read_file, run_command, start_command, write_file,
+}
 
 const trips: [u8] = embed "../examples/trips.csv"
 const arguments = "trips.csv --out public.csv --private private"
@@ -81,5 +83,29 @@ test "it won't write over the survey, or mix the public file with the private on
     expect refusal("trips.csv --out p/record.txt --private p").contains("can't be in the private")
     write_file("p/record.txt", trips)
     expect refusal("p/record.txt --out public.csv --private p").contains("survey's own file")
+  })
+}
+
+test "the example is reviewed and exported" with scenarios {
+  with_machine(() => {
+    program = start()
+    press(program, "e", "Export refused: 7 small counts")
+    press(program, "m\x1b[A\x1b[A\rBoth are on the ridge\r", "4 given away")
+    press(program, "\x1b[B\x1b[B\x1b[B\rOne loop covers all four\r", "Ready to export")
+    press(program, "ey", "Exported")
+    expect read_file("public.csv")?.replace("\r", "") == """
+      Neighborhood,Car,Bus,Rail,Bike,Walk,Ferry,Total
+      Old Town,212,96,71,38,143,12,572
+      Harbor,164,x,x,17,58,46,329
+      Millbrook,301,27,x,x,22,0,371
+      Northgate,275,63,48,11,35,6,438
+      Orchard Hill & Quarry Road,191,x,0,x,15,0,211
+      Riverside,143,52,26,29,61,21,332
+      University,67,118,84,132,190,9,600
+      Total,1353,401,251,230,524,94,2853
+
+      """
+    expect read_file("private/record.txt")?.contains("Reason: Both are on the ridge") == true
+    expect read_file("trips.csv")?.bytes == trips
   })
 }

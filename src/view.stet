@@ -38,12 +38,12 @@ pub fn show(edit state: App, places: Places) {
     ui.label(state.notice, style: Style { bold: true })
   }
 
-  handle_keys(edit state)
+  handle_keys(edit state, places)
   ui.key_help()
   dialogs.show(edit state, places)
 }
 
-fn handle_keys(edit state: App) {
+fn handle_keys(edit state: App, places: Places) {
   if ui.is_pressed(:left) { state.step(-1) }
   if ui.is_pressed(:right, help: "next") { state.step(1) }
   if state.offered_action() is some(action) and ui.is_pressed(:enter, help: "hide") {
@@ -61,6 +61,7 @@ fn handle_keys(edit state: App) {
     state.open(:undo)
   }
 
+  if ui.is_pressed(:char('e'), help: "export") { dialogs.begin_export(edit state, places) }
   if ui.is_pressed(:char('q'), help: "quit") { ui.quit() }
 }
 

@@ -118,3 +118,21 @@ test "a lone category can't be merged" {
   var rig = Rig.new([[2]])
   expect rig.press("m").contains("no other category")
 }
+
+test "export is refused until every count is protected" {
+  var rig = Rig.new(one_exposed)
+  expect rig.press("ey").contains("Export refused: 1 small count is given away")
+  expect not io.exists("public.csv")
+  expect not rig.press("\rwhy\re").contains("replaces a file") and not io.exists("public.csv")
+  expect rig.press("y").contains("Exported to public.csv.")
+  expect io.read_text("public.csv").contains("A,x,50,x,62")
+  expect rig.press("e").contains("replaces a file")
+}
+
+test "an export that fails says so, and can be tried again" {
+  var rig = Rig.new([[5, 9]])
+  Fs.free_bytes = 0
+  expect rig.press("ey").contains("wasn't exported") and not io.exists("public.csv")
+  Fs.free_bytes = 1 << 20
+  expect rig.press("y").contains("Exported")
+}
