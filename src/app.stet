@@ -21,7 +21,15 @@ pub type Finding =
   | given_away(Leak, choices: List<Choice>)
   | in_doubt(Loop, Range)
 
-pub type Dialog = closed | merge(Picker) | reason(Action) | undo | export(replaces_file: Bool)
+pub type Dialog =
+  | closed
+  | merge(Picker)
+  | reason(Action)
+  | undo
+  | export(replaces_file: Bool)
+  | preview(cursor: Cell)
+  | reasons
+  | help
 
 // `notice` is shown under the table until the next step, and `problem` is shown in the dialog.
 pub type App {

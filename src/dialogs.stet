@@ -1,10 +1,11 @@
-// The questions that come before a decision is made or taken back.
+// The boxes that open over the table, and the decisions and exports that are confirmed in them.
 import io
 import extra/term_ui as ui
 import extra/tui { Style }
 import ./app { App }
 import ./draft { Draft }
 import ./merge_picker { Picker }
+import ./record
 import ./review { Action, Decision, Reason, Review }
 import ./sheet
 import ./store { Places }
@@ -17,13 +18,38 @@ const partner_columns = [
   ui.TableColumn { title: "Joined total", width: :fit, align: :right },
 ]
 
+const help_text = """
+  Left, Right  Go through the queue of small counts.
+  Up, Down     Choose a set of cells, and see its loop in the table.
+  Enter        Hide that set.
+  m            Merge this count's row or column with another.
+  u            Take back the last decision.
+  r            Read your decisions and reasons.
+  v            View the whole table as a reader would.
+  e            Export the table and the private record.
+  q            Quit. Each decision is saved as you make it.
+
+  Cost         The sum of the counts to be hidden, plus 1 for each.
+  Protects     How many counts would no longer be given away.
+  Could be     All that a reader could then tell about this count.
+  """
+
 pub fn show(edit state: App, places: Places) {
   match copy state.dialog {
-    :closed => {}
+    :closed | :preview(_) => {}
     :merge(picker) => pick_merge(edit state, picker)
     :reason(action) => ask_reason(edit state, places, action)
     :undo => confirm_undo(edit state, places)
     :export(replaces_file) => confirm_export(edit state, places, replaces_file)
+    :reasons => {
+      lines = record.decision_lines(state.review.history)
+      inform(
+        edit state,
+        "Your decisions",
+        if lines.is_empty() { "None yet." } else { lines.join("\n") },
+      )
+    }
+    :help => inform(edit state, "Help", help_text)
   }
 }
 
@@ -32,6 +58,13 @@ fn footer(edit state: App) {
   if not state.problem.is_empty() { ui.text(state.problem, style: Style { color: :red }) }
   if ui.is_pressed(:escape, help: "back") { state.open(:closed) }
   ui.key_help()
+}
+
+fn inform(edit state: App, title: Str, text: Str) {
+  ui.dialog(title, title, width: width, gap: 1, () => {
+    ui.text(text)
+    footer(edit state)
+  })
 }
 
 // The screen only moves on once the change is saved, so it never shows a decision that a crash

@@ -2,6 +2,7 @@
 import extra/tui { Frame, Style }
 import ./draft { Draft }
 import ./loops { Move }
+import ./sheet
 import ./survey { Axis, Cell, Line, Table }
 
 const max_column_name_width = 16
@@ -14,12 +15,14 @@ pub const evidence_style = Style { color: :magenta, bold: true, underline: true 
 pub const muted_style = Style { dim: true }
 
 // What to draw attention to. `evidence` is the lines whose totals give a count away, and `moves` is
-// a loop. With no `cursor`, the table is drawn around the first of those lines.
+// a loop. With no `cursor`, the table is drawn around the first of those lines. `is_public` draws a
+// mark in place of each hidden count.
 pub data Marks {
   cursor: Cell? = none,
   exposed: Set<Cell> = Set(),
   evidence: List<Line> = [],
   moves: List<Move> = [],
+  is_public: Bool = false,
 }
 
 // A row or a column that's on the screen. `follows_gap` means that the one before it isn't.
@@ -62,7 +65,7 @@ pub fn draw(edit frame: Frame, draft: Draft, marks: Marks) {
 
 fn lay_out(survey: Table, marks: Marks, width: Int, height: Int) -> Layout {
   names = survey.row_names + [survey.heading, "Total"]
-  name_width = min(names.map(name => tui.display_width(name)).max() else 0, width / 4)
+  name_width = min(names.map(name => tui.display_width(name)).max() else 0, width / 3)
   total_width = column_width("Total", survey.grand_total())
   rows = place(survey.height(), wanted(marks, :row), 1, height - 2, _ => 1)
   columns = place(
@@ -135,7 +138,9 @@ fn name_style(marks: Marks, line: Line) -> Style {
 // Each state has its own punctuation as well as its color, for terminals that have none.
 fn cell_look(draft: Draft, marks: Marks, cell: Cell) -> (Text, Style) {
   count = draft.survey.count(cell)
-  (text, style) = if marks.exposed.has(cell) {
+  (text, style) = if marks.is_public and draft.is_hidden(cell) {
+    (Text(sheet.hidden_mark), chosen_style)
+  } else if marks.exposed.has(cell) {
     ("![{count}]", exposed_style)
   } else if draft.is_hidden(cell) {
     ("[{count}]", if draft.is_sensitive(cell) { protected_style } else { chosen_style })

@@ -99,3 +99,14 @@ pub fn solved_cells(draft: Draft) -> List<Cell> {
   possible = puzzle_of(draft).possible_counts()
   small_cells(draft).filter(cell => possible[cell].size == 1)
 }
+
+// Reads a published file.
+pub fn read_back(text: Str) -> Puzzle {
+  rows = text.lines()[1..].map(line => line.split(',').list()[1..].map(cell => cell.to_int()))
+  (body, footer) = (rows[..rows.size - 1], rows[rows.size - 1])
+  Puzzle {
+    cells: body.map(row => copy row[..row.size - 1]),
+    row_totals: body.filter_map(row => row[row.size - 1]),
+    column_totals: footer[..footer.size - 1].filter_map(total => total),
+  }
+}

@@ -1,4 +1,4 @@
-import ./model { Puzzle, draft_of, puzzle_of, random_drafts, small_cells, solved_cells }
+import ./model { draft_of, puzzle_of, random_drafts, read_back, solved_cells }
 
 const corner = Cell { row: 0, column: 0 }
 const rest: [(Size, Size)] = [(0, 1), (1, 0), (1, 1)]
@@ -50,16 +50,6 @@ test "the check rejects moves that aren't a loop of hidden cells" {
   })
 
   expect passes == [true, false, false, false, false, false]
-}
-
-fn read_back(text: Str) -> Puzzle {
-  rows = text.lines()[1..].map(line => line.split(',').list()[1..].map(cell => cell.to_int()))
-  (body, footer) = (rows[..rows.size - 1], rows[rows.size - 1])
-  Puzzle {
-    cells: body.map(row => copy row[..row.size - 1]),
-    row_totals: body.filter_map(row => row[row.size - 1]),
-    column_totals: footer[..footer.size - 1].filter_map(total => total),
-  }
 }
 
 test "a table is refused just when a reader would learn a small count from the file" (seed: u64) {

@@ -5,9 +5,10 @@ import ./app { App, Choice }
 import ./dialogs
 import ./grid { Marks }
 import ./merge_picker { Picker }
+import ./preview
 import ./review { Concern }
 import ./store { Places }
-import ./survey { Table }
+import ./survey { Cell, Table }
 import ./wording
 
 // A narrower screen needs all of its room for the table, so it doesn't list the queue.
@@ -23,6 +24,8 @@ const choice_columns = [
 // This runs again after every key, so the state changes only inside a handler.
 pub fn show(edit state: App, places: Places) {
   title_bar(state)
+  if state.dialog is :preview(cursor) { return preview.show(edit state, cursor) }
+
   ui.with_size((columns, rows) => {
     ui.row(height: :fill, () => {
       ui.canvas((edit frame) => grid.draw(edit frame, state.review.draft, marks(state)))
@@ -61,7 +64,13 @@ fn handle_keys(edit state: App, places: Places) {
     state.open(:undo)
   }
 
+  if ui.is_pressed(:char('v'), help: "view") {
+    state.open(:preview(marks(state).cursor else Cell { row: 0, column: 0 }))
+  }
+
+  if ui.is_pressed(:char('r')) { state.open(:reasons) }
   if ui.is_pressed(:char('e'), help: "export") { dialogs.begin_export(edit state, places) }
+  if ui.is_pressed(:char('?'), help: "help") { state.open(:help) }
   if ui.is_pressed(:char('q'), help: "quit") { ui.quit() }
 }
 

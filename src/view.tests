@@ -1,7 +1,7 @@
 // A Session runs the view with no terminal.
 import io
 import system { FakeDisk }
-import ./model { draft_of }
+import ./model { draft_of, puzzle_of, random_drafts, read_back, solved_cells }
 import ./review { Review }
 import ./survey { Count }
 
@@ -135,4 +135,52 @@ test "an export that fails says so, and can be tried again" {
   expect rig.press("ey").contains("wasn't exported") and not io.exists("public.csv")
   Fs.free_bytes = 1 << 20
   expect rig.press("y").contains("Exported")
+}
+
+test "the reader's view has no hidden count, and reaches all of a large table" {
+  var counts = List.filled(25, List<Count>.filled(20, 50))
+  (counts[0][0], counts[24][19]) = (2, 777)
+  var rig = Rig.new(counts)
+  screen = rig.press("v")
+  expect screen.lines()[2].words().list()[..3] == ["A", "x", "50"] and not screen.contains("777")
+  expect_all(rig.press(down.repeat(30) + right.repeat(30)), ["777", "Y / t"])
+  expect rig.press(escape).contains("1 of 1: A / a is 2")
+}
+
+test "the reasons and the help can be read" {
+  var rig = Rig.new(one_exposed)
+  expect rig.press("r").contains("None yet.")
+  rig.press(escape)
+  expect rig.press("\rmy reason\rr").contains("Reason: my reason")
+  rig.press(escape)
+  expect rig.press("?").contains("Take back the last decision")
+}
+
+table Step | keys: Str {
+  next     | right
+  lower    | down
+  accept   | "\rwhy\r"
+  merge    | "m"
+  undo     | "uy"
+  export   | "ey"
+  view     | "v"
+  back     | escape
+}
+
+test "whatever is pressed, the screen is what's saved, and an export defeats a reader" (
+  seed: u64,
+  steps: List<Step>,
+  size: (u8, u8),
+) {
+  var rig =
+    Rig.new(random_drafts(seed, 1, side: 3)[0].survey.counts, (Int(size.0) % 130, Int(size.1) % 40))
+  for step in steps.first_items(25) {
+    rig.press(step.keys)
+    expect rig.is_saved()
+    if io.exists("public.csv") {
+      expect solved_cells(rig.state.review.draft).is_empty()
+      expect read_back(io.read_text("public.csv")) == puzzle_of(rig.state.review.draft)
+      io.remove("public.csv")
+    }
+  }
 }

@@ -1,0 +1,37 @@
+// The whole table as a reader would see it, with a cursor to move around a large one.
+import extra/term_ui as ui
+import extra/tui { Key }
+import ./app { App }
+import ./grid { Marks }
+import ./survey { Cell }
+
+const page_rows = 10
+
+// Each key, with how many rows and columns it moves the cursor.
+const cursor_keys: [(Key, Int, Int)] = [
+  (:up, -1, 0),
+  (:down, 1, 0),
+  (:left, 0, -1),
+  (:right, 0, 1),
+  (:page_up, -page_rows, 0),
+  (:page_down, page_rows, 0),
+]
+
+pub fn show(edit state: App, cursor: Cell) {
+  (height, width) = (state.review.draft.survey.height(), state.review.draft.survey.width())
+  marks = Marks { cursor, is_public: true }
+  ui.canvas((edit frame) => grid.draw(edit frame, state.review.draft, marks))
+  name = state.review.draft.survey.cell_name(cursor)
+  ui.label("What a reader would see. The arrows move around: {name}")
+
+  for (key, down, across) in cursor_keys {
+    if ui.is_pressed(key) {
+      row = (cursor.row + down).clamp(0, height - 1)
+      column = (cursor.column + across).clamp(0, width - 1)
+      state.open(:preview(Cell { row, column }))
+    }
+  }
+
+  if ui.is_pressed(:escape, help: "back") or ui.is_pressed(:char('v')) { state.open(:closed) }
+  ui.key_help()
+}
