@@ -125,23 +125,29 @@ pub fn exposed_cells(draft: Draft) -> List<Cell> {
 // The least and the most that a reader can believe a hidden count to be.
 pub data Range { low: Int, high: Int }
 
-pub fn Web.range(self, cell: Cell) -> Range { @ranges([cell])[0] }
+pub fn Web.range(self, cell: Cell) -> Range { @ranges([cell], Int.max_value())[0] }
 
-// A shifted table has the same totals, and so the same ranges. So it's never shifted back.
-pub fn Web.ranges(self, cells: [Cell]) -> List<Range> {
+// Stops looking for a higher count at `ceiling`, which saves nearly all of the work on a large
+// table.
+pub fn Web.ranges(self, cells: [Cell], ceiling: Count) -> List<Range> {
+  // A shifted table has the same totals, and so the same ranges. So it's never shifted back.
   var shifted = copy self
   cells.map(cell => Range {
-    low: shifted.shift_fully(Move { cell, direction: :down }),
-    high: shifted.shift_fully(Move { cell, direction: :up }),
+    low: shifted.shift_toward(Move { cell, direction: :down }, 0),
+    high: shifted.shift_toward(Move { cell, direction: :up }, ceiling),
   })
 }
 
 // Shifts counts around one loop after another, as in a maximum flow, and returns what the first
-// move's cell holds when it can go no further.
-fn Web.shift_fully(edit self, first: Move) -> Count {
-  while @allows(first) and @search(first) is :closed(found) {
+// move's cell holds when it has reached `goal` or can go no further.
+fn Web.shift_toward(edit self, first: Move, goal: Count) -> Count {
+  loop {
+    to_go = (goal - @count(first.cell)) * first.direction.change
+    if to_go <= 0 { break }
+    :closed(found) = @search(first) else break
     lowered = found.moves.filter(move => move.direction is :down)
-    amount = lowered.map(move => @count(move.cell)).min() else panic("half of a loop goes down")
+    room = lowered.map(move => @count(move.cell)).min() else panic("half of a loop goes down")
+    amount = min(room, to_go)
     for move in found.moves {
       @counts[move.cell.row][move.cell.column] = @count(move.cell) + amount * move.direction.change
     }

@@ -38,10 +38,16 @@ test "a range is the least and the most of all the tables that fit" (seed: u64) 
   for draft in random_drafts(seed, 10) {
     (web, possible) = (Web.of(draft), puzzle_of(draft).possible_counts())
     hidden = draft.survey.cells().filter(cell => draft.is_hidden(cell))
-    for at, range in web.ranges(hidden) {
+    for at, range in web.ranges(hidden, 1000) {
       counts = possible[hidden[at]].keys()
       expect counts.min() == range.low and counts.max() == range.high
       expect web.range(hidden[at]) == range
+    }
+
+    small = draft.sensitive_cells()
+    for at, range in web.ranges(small, 3) {
+      counts = possible[small[at]].keys()
+      expect counts.min() == range.low and counts.max().map(high => min(high, 3)) == range.high
     }
   }
 }

@@ -39,11 +39,14 @@ pub fn decision_lines(history: [Entry]) -> List<Text> {
   lines
 }
 
+// Once a reader can't even be sure that a count is small, it doesn't matter how large it could be.
 fn small_count_lines(draft: Draft) -> List<Text> {
   cells = draft.sensitive_cells()
-  ranges = Web.of(draft).ranges(cells)
+  ranges = Web.of(draft).ranges(cells, draft.threshold)
   List.filled_by(cells.size, at => {
-    "{review.name_and_count(draft.survey, cells[at])}: {wording.range_text(ranges[at])}"
+    range = ranges[at]
+    high = if range.high < draft.threshold { "{range.high}" } else { "{range.high} or more" }
+    "{review.name_and_count(draft.survey, cells[at])}: {range.low} to {high}"
   })
 }
 

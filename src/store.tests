@@ -78,7 +78,7 @@ test "an export saves the table, and a record of the reasons" {
          Decided at 2027-01-15 08:00:00 UTC.
 
     Small counts, and what a reader can tell
-      A & B / a (2): 0 to 12
+      A & B / a (2): 0 to 5 or more
 
     Cells hidden to protect them
       A & B / b (10)
