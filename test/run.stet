@@ -34,7 +34,9 @@ fn main() {
   :started(child) = exec.start(command, options) else panic("it didn't start")
   terminal = Exec.stream(child, :input) else panic("it has no terminal")
   var screen = tui.Pane.new(80, 24, 0)
-  wait_for(terminal, edit screen, "Harbor")
+  wait_for(terminal, edit screen, "7 given away")
+  terminal.add("\x1b[C".bytes)
+  wait_for(terminal, edit screen, "Row Harbor: total 329 − visible 326 = 3 hidden.")
   terminal.add("q".bytes)
 
   // Read to the end, since it can't end while the terminal's buffer is full.

@@ -1,0 +1,64 @@
+#!/usr/bin/env python3
+"""Reviews a table of trips between 500 zones in the built program, and checks what it saves."""
+import csv
+import fcntl
+import os
+import pty
+import random
+import select
+import struct
+import subprocess
+import termios
+
+ZONES = 500
+
+# Trips thin out with distance, so tens of thousands of the counts are small. The first row has only
+# one, which its total gives away.
+random.seed(1)
+counts = [
+    [int(random.expovariate(1) * 200 / (1 + abs(row - column))) for column in range(ZONES)]
+    for row in range(ZONES)
+]
+counts[0] = [2] + [50] * (ZONES - 1)
+with open("zones.csv", "w", newline="") as file:
+    writer = csv.writer(file)
+    writer.writerow(["From"] + [f"To {zone}" for zone in range(ZONES)])
+    writer.writerows([f"Zone {zone}"] + row for zone, row in enumerate(counts))
+
+terminal, child_side = pty.openpty()
+fcntl.ioctl(child_side, termios.TIOCSWINSZ, struct.pack("HHHH", 24, 80, 0, 0))
+command = [os.environ["PROGRAM"], "zones.csv", "--out", "public.csv", "--private", "private"]
+program = subprocess.Popen(command, stdin=child_side, stdout=child_side, stderr=child_side)
+
+
+def press(keys, expected):
+    """Ctrl-L follows the keys, so that the whole screen is drawn and not just what has changed."""
+    os.write(terminal, keys.encode() + (b"\x0c" if keys else b""))
+    output = b""
+    while expected.encode() not in output:
+        assert select.select([terminal], [], [], 30)[0], f"it didn't show {expected}: {output}"
+        output += os.read(terminal, 1 << 16)
+
+
+try:
+    press("", "given away")
+    press("e", "refused")
+    assert not os.path.exists("public.csv")
+    press("\rIt costs least\r", "Ready")
+    press("ey", "Exported")
+finally:
+    program.kill()
+    program.wait()
+
+with open("public.csv", newline="") as file:
+    published = [row[1:] for row in csv.reader(file)][1:]
+assert len(published) == ZONES + 1
+assert published[-1] == [str(sum(column)) for column in zip(*counts)] + [str(sum(map(sum, counts)))]
+for true_row, row in zip(counts, published):
+    assert len(row) == ZONES + 1 and row[-1] == str(sum(true_row))
+    assert row.count("x") != 1
+    for count, cell in zip(true_row, row):
+        assert cell == "x" or (cell == str(count) and not 1 <= count <= 4)
+
+for path in ["private", "private/decisions.json", "private/record.txt"]:
+    assert os.stat(path).st_mode & 0o077 == 0, f"others can read {path}"
