@@ -32,6 +32,21 @@ Options is cli.Cli {
 // How long the program has to finish after a signal such as SIGTERM.
 const time_to_stop = 5s
 
+// Only `store.export` saves a file that isn't private, and its claims say what that file may hold.
+claim never uses io.save except [store.export]
+
+claim never uses files except [
+  io.read,
+  io.read_text,
+  io.exists,
+  io.is_same_file,
+  io.is_within,
+  io.lock,
+  io.make_private_folders,
+  io.save_private,
+  io.save,
+]
+
 type Failure { message: Text }
 
 fn read_survey(options: Options) -> Table {
