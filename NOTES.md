@@ -3,7 +3,7 @@
 ## Open questions
 - **Is a small total sensitive?** The spec doesn't say. Here it is: a neighborhood with 3 trips in all is as easy to identify as a cell with 3. Totals are always published, so the only cure is a merge. A table whose grand total is small can't be exported.
 - **How small is "very small"?** Here it's 1 to 4, and `--threshold` changes that. A zero describes no household, so it isn't sensitive, though a loop may hide one.
-- **Is a narrow range a disclosure?** The spec refuses only a count that can be worked out *exactly*, so one that's known to be 1 or 2 may be exported. So may a group of hidden cells whose sum is small. The screen and the record give each count's range, for the planner to judge.
+- **Is a narrow range a disclosure?** The spec refuses only a count that can be worked out *exactly*, so one that's known to be 1 or 2 may be exported. So may a group of hidden cells whose sum is small. The screen gives each count's range, and the record shows the narrow ones, for the planner to judge.
 
 ## Rules that must always hold
 1. No table is exported if a small count can be worked out exactly from its visible cells and totals, given that counts can't be negative.
@@ -13,3 +13,16 @@
 5. The published file holds no hidden count and no reason, and doesn't tell a small count from a cell that's hidden to protect one.
 6. Every published table has its reasons in the private record, and no decision that the screen accepted is lost.
 7. The survey's own file is never changed.
+
+## Other rules
+- The queue has small totals first, then the counts that are given away, and then the protected ones, each in the table's order. It goes back to its head after each decision.
+- Up to five sets are offered, and none has a cell to spare. The first is the cheapest for that one count. The others are alternatives in order of cost, and needn't be the next four cheapest. Taking the first each time needn't be the cheapest way to protect the whole table.
+- A merged category is called "A & B", and takes the place of the earlier one. Its cells are hidden only if they're small, so a count that relied on one of them goes back in the queue. Cells hidden elsewhere stay hidden until their decision is taken back.
+- Every decision needs a reason that isn't blank. A decision that can't be saved isn't made, and one that's taken back leaves no trace, except in the record of an earlier export.
+- The record gives a count's range only as far as the threshold, as in "0 to 5 or more".
+- An export asks first, and warns if it would replace a file. If the table then can't be saved, the record still has its entry.
+- A private folder holds the review of one table at one threshold, for one run at a time. `--out` can't be inside it.
+- Commas, semicolons, tabs or bars may separate the input's cells. A blank count, a repeated name, a wrong total and counts that add up to more than 10^18 are refused.
+- Among three or more rows or columns, one that's the sum of the others is refused as unnamed totals, unless `--not-totals` is given.
+- A name that a spreadsheet could run as a formula is published with a ' before it.
+- The program exits with 0 after q, 1 if it can't start, 2 for a wrong option and 130 after Ctrl-C.
