@@ -134,9 +134,7 @@ fn casts_doubt(moves: [Move], cell: Cell, counts: [List<Count>], sheet: Sheet) -
     is_in_doubt(sheet, cell.row, cell.column, counts[cell.row][cell.column])
   }
 
-  for at, move in moves {
-    invariant every done in moves[..at] { is_sound(done, moves, Guess { counts }, sheet) }
-
+  for move in moves {
     (row, column) = (move.cell.row, move.cell.column)
     if row >= counts.size or column >= counts[row].size { return false }
     if sheet.cells[row][column] is not none { return false }

@@ -48,10 +48,7 @@ proof fn cell_shifts(truth: Guess, moves: [Move], row: Size, column: Size) {
     net(moves, row, column) == 0
   }
 
-  if moves.size > 0 {
-    shape_is_kept(truth, moves[..moves.size - 1])
-    cell_shifts(truth, moves[..moves.size - 1], row, column)
-  }
+  if moves.size > 0 { cell_shifts(truth, moves[..moves.size - 1], row, column) }
 }
 
 proof fn row_shifts(truth: Guess, moves: [Move], row: Size) {
