@@ -10,7 +10,7 @@
 2. A published number is the true number, and a merged cell is the exact sum of the cells that went into it.
 3. An export is refused only for a count that really is given away, and the arithmetic on the screen shows how.
 4. Each set of cells that's offered protects the count that it's offered for, and the cheapest comes first.
-5. The published file holds no hidden count and no reason, and doesn't tell a small count from a cell that's hidden to protect one.
+5. The published file holds no hidden count and no reason, and marks a small count just as it does a cell that's hidden to protect one.
 6. Every published table has its reasons in the private record, and no decision that the screen accepted is lost.
 7. The survey's own file is never changed.
 

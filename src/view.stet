@@ -32,7 +32,7 @@ pub fn show(edit state: App, places: Places) {
       if columns >= columns_for_queue { queue_panel(state) }
     })
 
-    finding_panel(edit state, height: if rows < 26 { 11 } else { 14 })
+    finding_panel(edit state, height: panel_height(state, rows))
   })
 
   if state.notice.is_empty() {
@@ -76,7 +76,7 @@ fn handle_keys(edit state: App, places: Places) {
 
 fn title_bar(state: App) {
   blockers = review.count_blockers(state.queue)
-  ui.row(padding: (1, 0), style: Style { reverse: true }, () => {
+  ui.row(gap: 2, padding: (1, 0), style: Style { reverse: true }, () => {
     ui.label("Too Few to Publish: {wording.small_counts(state.review.draft)}", width: :fill)
     ui.label(if blockers == 0 { "Ready to export" } else { "{blockers} given away" })
   })
@@ -119,6 +119,17 @@ fn queue_panel(state: App) {
       frame.put(0, row, tui.truncate(text, frame.columns), style)
     }
   }))
+}
+
+// The panel grows for a long argument, so that the offers stay in view, but leaves some of the
+// table on a short screen.
+fn panel_height(state: App, rows: Size) -> Size {
+  var height = if rows < 26 { 11 } else { 14 }
+  if state.finding is :given_away(leak, _) {
+    height += wording.explain(state.review.draft.survey, leak).size - 2
+  }
+
+  min(height, rows * 2 / 3)
 }
 
 fn finding_panel(edit state: App, height: Size) {

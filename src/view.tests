@@ -184,3 +184,18 @@ test "whatever is pressed, the screen is what's saved, and an export defeats a r
     }
   }
 }
+
+test "a short screen shows the cell and an offer" {
+  var rig = Rig.new(one_exposed, (60, 16))
+  expect_all(rig.press(""), ["![2]", "A / c, B / a, B / c"])
+}
+
+test "a long argument leaves room for the offers" {
+  var rig = Rig.new([[2, 0, 9], [20, 0, 9]])
+  draft = draft_of([[2, 0, 9], [20, 0, 9]], chosen: [(0, 1), (1, 0), (1, 1)])
+  hiding = review.Hiding { protects: Cell { row: 0, column: 0 }, cells: draft.chosen.keys() }
+  var squeezed = copy rig.state.review
+  squeezed.decide(review.Decision { action: :hide(hiding), reason: "why", at: Moment.epoch() })
+  rig.state = App.new(squeezed)
+  expect_all(rig.press(""), ["at least 2 − 0 = 2", "at most 22 − 20 = 2", "A / c, B / c"])
+}
