@@ -70,10 +70,9 @@ pub fn save_decisions(places: Places, current: Review) {
   io.save_private(places.decisions(), json.pretty(json.encode(saved)))
 }
 
-// Each export adds to the record, since an earlier table may have been published already.
 pub fn export(places: Places, current: Review, now: Moment) {
   // The table is saved only once the record has been.
-  claim before io.save(_, _) { io.save_private returned _ }
+  claim before io.save(_, _) { add_to_record returned _ }
 
   // What's saved is the text of a sheet that `publish` accepted.
   claim before io.save(_, bytes) {
@@ -81,10 +80,15 @@ pub fn export(places: Places, current: Review, now: Moment) {
   }
 
   published = sheet.publish(current.draft).to_csv()
-  earlier = io.read(places.record()) catch io.Error { reason: :missing, .. } { [] }
-  io.save_private(
-    places.record(),
-    concat([earlier, record.describe_export(current, published, now)]),
-  )
+  add_to_record(places, record.describe_export(current, published, now))
   io.save(places.public_table, published)
+}
+
+// The record is only added to, since an earlier table may have been published already.
+fn add_to_record(places: Places, entry: Str) {
+  claim if succeeds { io.save_private returned _ }
+  claim before io.save_private(_, bytes) { bytes.ends_with(entry) }
+
+  earlier = io.read(places.record()) catch io.Error { reason: :missing, .. } { [] }
+  io.save_private(places.record(), earlier + entry.bytes)
 }
