@@ -2,6 +2,7 @@
 //
 // Reviews a survey table on the terminal.
 import cli
+import file_details
 import io
 import screen_io { ScreenIo }
 import system
@@ -41,6 +42,7 @@ claim never uses files except [
   io.exists,
   io.is_same_file,
   io.is_within,
+  file_details.resolve_link,
   io.lock,
   io.make_private_folders,
   io.save_private,
@@ -108,8 +110,10 @@ fn run_on_screen(edit state: App, places: Places) -> ui.Ending {
 fn run(options: Options) -> ui.Ending {
   survey = read_survey(options)
   places = Places { public_table: options.out.path(), private_folder: options.private.path() }
-  check_places(places, options.survey.path())
   _lock = claim_folder(places.private_folder)
+
+  // This comes second, since a link may lead nowhere until the folder has been made.
+  check_places(places, options.survey.path())
   var state = App.new(resume(places, survey, options.threshold))
   run_on_screen(edit state, places)
 }

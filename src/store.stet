@@ -1,5 +1,6 @@
 // The files that a review writes.
 import codec
+import file_details
 import io
 import json { Json }
 import sha256
@@ -24,7 +25,10 @@ pub fn check_places(places: Places, survey_file: Path) {
     if io.is_same_file(written, survey_file) { fail Clash.overwrites_survey }
   }
 
-  if io.is_within(places.public_table, places.private_folder) { fail Clash.public_in_private }
+  // `is_within` doesn't follow a link to a file that isn't there yet, but a save does.
+  for public in [places.public_table, file_details.resolve_link(places.public_table)] {
+    if io.is_within(public, places.private_folder) { fail Clash.public_in_private }
+  }
 }
 
 // Decisions name cells by position, so they only make sense for the table that they were made on.

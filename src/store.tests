@@ -119,3 +119,49 @@ test "whenever the power fails, there's no table without its record" {
     expect io.read_text(places.record()).contains("Column c matters most")
   }
 }
+
+type Link = symbolic | hard
+
+fn Link.make(self, at: Path, to: Path) {
+  match self {
+    :symbolic => file_details.make_symlink(system.any_path("/here/{to.display()}"), at)
+    :hard => file_details.make_hard_link(to, at)
+  }
+}
+
+test "no file that a review writes may be a link to the survey, or the other way round" {
+  places = prepared_places()
+  (link, written) = (each(Link.all), each(places.public_table, places.decisions(), places.record()))
+  (real, other): (Path, Path) = if each(true, false) {
+    ("survey.csv", written)
+  } else {
+    (written, "survey.csv")
+  }
+
+  io.save(real, "the survey")
+  link.make(other, real)
+  expect check_places(places, "survey.csv") fails Clash.overwrites_survey
+}
+
+test "links can't lead the table into the private folder, whether or not its file is there yet" {
+  places = prepared_places()
+  if each(true, false) { io.save_private(places.record(), "earlier") }
+  Link.symbolic.make("one", places.record())
+  Link.symbolic.make("two", "one")
+  Link.symbolic.make("site", places.private_folder)
+  public_table: Path = each("one", "two", "site/record.txt")
+  expect check_places(Places { ..places, public_table }, "survey.csv") fails Clash.public_in_private
+  expect check_places(
+    Places { public_table: "private/table.csv", private_folder: "site" },
+    "survey.csv",
+  ) fails Clash.public_in_private
+}
+
+test "an export parts a hard link between the table and the record" {
+  places = prepared_places()
+  io.save_private(places.record(), "earlier")
+  Link.hard.make(places.public_table, places.record())
+  export(places, finished_review(), export_time)
+  expect io.read_text(places.record()).starts_with("earlier==== PRIVATE")
+  expect io.read_text(places.public_table).starts_with(",a,b,c,Total")
+}
