@@ -21,7 +21,8 @@
 - Every decision needs a reason that isn't blank. A decision that can't be saved isn't made, and one that's taken back leaves no trace, except in the record of an earlier export.
 - The record gives a count's range only as far as the threshold, as in "0 to 5 or more".
 - An export asks first, and warns if it would replace a file. If the table then can't be saved, the record still has its entry.
-- A private folder holds the review of one table at one threshold, for one run at a time. `--out` can't be inside it.
+- A private folder holds the review of one table at one threshold, for one run at a time. `--out` can't be inside it, even by way of a link.
+- A file that the review writes can't be a symbolic or hard link to the survey. Links are checked at the start, and again at each decision and export, which is refused if one has appeared.
 - Commas, semicolons, tabs or bars may separate the input's cells. A blank count, a repeated name, a wrong total and counts that add up to more than 10^18 are refused.
 - Among three or more rows or columns, one that's the sum of the others is refused as unnamed totals, unless `--not-totals` is given.
 - A name that a spreadsheet could run as a formula is published with a ' before it.

@@ -201,6 +201,7 @@ fn export(edit state: App, places: Places) {
   store.export(places, state.review, Clock.now()) catch e {
     state.problem = match e {
       io.Error(error) => "The table wasn't exported: {error}"
+      store.Clash(clash) => "The table wasn't exported: {clash}"
       sheet.Refusal(_) => panic("the queue has every count that's given away")
     }
 

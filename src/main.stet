@@ -58,17 +58,6 @@ fn read_survey(options: Options) -> Table {
   }
 }
 
-fn check_places(places: Places, survey_file: Path) {
-  store.check_places(places, survey_file) catch e {
-    message: Text = match e {
-      store.Clash(clash) => clash.message
-      io.Error(error) => "{error}"
-    }
-
-    fail Failure { message }
-  }
-}
-
 // Two reviews in one folder would overwrite each other's decisions.
 fn claim_folder(folder: Path) -> io.Lock {
   io.make_private_folders(folder) catch e { fail Failure { message: "{e}" } }
@@ -109,11 +98,16 @@ fn run_on_screen(edit state: App, places: Places) -> ui.Ending {
 
 fn run(options: Options) -> ui.Ending {
   survey = read_survey(options)
-  places = Places { public_table: options.out.path(), private_folder: options.private.path() }
+  places = Places {
+    survey_file: options.survey.path(),
+    public_table: options.out.path(),
+    private_folder: options.private.path(),
+  }
+
   _lock = claim_folder(places.private_folder)
 
   // This comes second, since a link may lead nowhere until the folder has been made.
-  check_places(places, options.survey.path())
+  store.check_places(places) catch e { fail Failure { message: "{e}" } }
   var state = App.new(resume(places, survey, options.threshold))
   run_on_screen(edit state, places)
 }

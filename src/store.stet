@@ -10,20 +10,29 @@ import ./review { Decision, Review }
 import ./sheet
 import ./survey { Table }
 
-pub data Places { public_table: Path, private_folder: Path }
+pub data Places { survey_file: Path, public_table: Path, private_folder: Path }
 
 fn Places.decisions(self) -> Path { "{@private_folder}/decisions.json" }
 pub fn Places.record(self) -> Path { "{@private_folder}/record.txt" }
 
-pub table Clash     | message: Str {
+pub table Clash     | message: LogLine {
   overwrites_survey | "that would write over the survey's own file"
   public_in_private | "--out can't be in the private folder, or the two could be published together"
 }
 
-pub fn check_places(places: Places, survey_file: Path) {
-  for written in [places.public_table, places.decisions(), places.record()] {
-    if io.is_same_file(written, survey_file) { fail Clash.overwrites_survey }
-  }
+pub Clash is Shown {
+  fn text(self) -> LogLine { @message }
+}
+
+fn Places.spare_survey(self, written: Path) {
+  if io.is_same_file(written, @survey_file) { fail Clash.overwrites_survey }
+}
+
+// A review can stay open for hours, and links can be made meanwhile, so each export asks again.
+pub fn check_places(places: Places) {
+  places.spare_survey(places.public_table)
+  places.spare_survey(places.decisions())
+  places.spare_survey(places.record())
 
   // `is_within` doesn't follow a link to a file that isn't there yet, but a save does.
   for public in [places.public_table, file_details.resolve_link(places.public_table)] {
@@ -71,6 +80,7 @@ pub fn save_decisions(places: Places, current: Review) {
     decisions: current.history.map(entry => entry.decision),
   }
 
+  places.spare_survey(places.decisions())
   io.save_private(places.decisions(), json.pretty(json.encode(saved)))
 }
 
@@ -84,6 +94,7 @@ pub fn export(places: Places, current: Review, now: Moment) {
   }
 
   published = sheet.publish(current.draft).to_csv()
+  check_places(places)
   add_to_record(places, record.describe_export(current, published, now))
   io.save(places.public_table, published)
 }

@@ -8,7 +8,7 @@ with Fs, Disk, FileInfo, FileControl = FakeDisk.new()
 
 fn prepared_places() -> Places {
   io.make_private_folders("private")
-  Places { public_table: "public.csv", private_folder: "private" }
+  Places { survey_file: "survey.csv", public_table: "public.csv", private_folder: "private" }
 }
 
 fn source() -> Table { draft_of([[1, 4, 10], [1, 6, 20], [30, 40, 50]]).survey }
@@ -140,7 +140,9 @@ test "no file that a review writes may be a link to the survey, or the other way
 
   io.save(real, "the survey")
   link.make(other, real)
-  expect check_places(places, "survey.csv") fails Clash.overwrites_survey
+  expect check_places(places) fails Clash.overwrites_survey
+  expect export(places, finished_review(), export_time) fails Clash.overwrites_survey
+  expect io.read_text(real) == "the survey"
 }
 
 test "links can't lead the table into the private folder, whether or not its file is there yet" {
@@ -150,11 +152,9 @@ test "links can't lead the table into the private folder, whether or not its fil
   Link.symbolic.make("two", "one")
   Link.symbolic.make("site", places.private_folder)
   public_table: Path = each("one", "two", "site/record.txt")
-  expect check_places(Places { ..places, public_table }, "survey.csv") fails Clash.public_in_private
-  expect check_places(
-    Places { public_table: "private/table.csv", private_folder: "site" },
-    "survey.csv",
-  ) fails Clash.public_in_private
+  expect check_places(Places { ..places, public_table }) fails Clash.public_in_private
+  linked_folder = Places { ..places, public_table: "private/table.csv", private_folder: "site" }
+  expect check_places(linked_folder) fails Clash.public_in_private
 }
 
 test "an export parts a hard link between the table and the record" {
@@ -164,4 +164,12 @@ test "an export parts a hard link between the table and the record" {
   export(places, finished_review(), export_time)
   expect io.read_text(places.record()).starts_with("earlier==== PRIVATE")
   expect io.read_text(places.public_table).starts_with(",a,b,c,Total")
+}
+
+test "a decision isn't saved over the survey" {
+  places = prepared_places()
+  io.save(places.survey_file, "the survey")
+  each(Link.all).make(places.decisions(), places.survey_file)
+  expect save_decisions(places, finished_review()) fails Clash.overwrites_survey
+  expect io.read_text(places.survey_file) == "the survey"
 }

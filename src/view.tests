@@ -16,7 +16,7 @@ const one_exposed: List<List<Count>> = [[2, 50, 10], [20, 30, 40]]
 with Fs, Disk, FileInfo, FileControl = FakeDisk.new()
 
 fn test_places() -> Places {
-  Places { public_table: "public.csv", private_folder: "private" }
+  Places { survey_file: "survey.csv", public_table: "public.csv", private_folder: "private" }
 }
 
 type Rig { state: App, session: ui.Session }

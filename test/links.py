@@ -59,6 +59,18 @@ for links, out, message in [
     with review(links, out) as press:
         press("", message)
 
+# A link that's made while the review is open.
+for links, message in [
+    ("ln -s survey.csv public.csv", "write over the survey"),
+    ("ln survey.csv public.csv", "write over the survey"),
+    ("ln -s private/record.txt public.csv", "in the private folder"),
+]:
+    with review("") as press:
+        press("", "Ready")
+        subprocess.run(links, shell=True, check=True)
+        press("ey", message)
+        assert not os.path.exists("private/record.txt"), links
+
 # A link to anywhere else is followed, even if there's no file there yet.
 with review("mkdir site; ln -s site/table.csv public.csv") as press:
     press("", "Ready")
