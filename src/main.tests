@@ -24,11 +24,13 @@ fn press(program: HostProcess, keys: Str, expected: Str) {
   expect becomes_true(5s, () => screen(program).contains(expected))
 }
 
-fn start() -> HostProcess {
-  program = start_command(arguments, has_terminal: true)
+fn start(options: Str = "") -> HostProcess {
+  program = start_command("{arguments} {options}".trim(), has_terminal: true)
   press(program, "", "Too Few to Publish")
   program
 }
+
+fn published() -> Text? { read_file("public.csv")?.replace("\r", "") }
 
 // Returns what the program prints when it refuses to start.
 fn refusal(command: Str) -> Text {
@@ -93,7 +95,7 @@ test "the example is reviewed and exported" with scenarios {
     press(program, "m\x1b[A\x1b[A\rBoth are on the ridge\r", "4 given away")
     press(program, "\x1b[B\x1b[B\x1b[B\rOne loop covers all four\r", "Ready to export")
     press(program, "ey", "Exported")
-    expect read_file("public.csv")?.replace("\r", "") == """
+    expect published() == """
       Neighborhood,Car,Bus,Rail,Bike,Walk,Ferry,Total
       Old Town,212,96,71,38,143,12,572
       Harbor,164,x,x,17,58,46,329
@@ -107,5 +109,80 @@ test "the example is reviewed and exported" with scenarios {
       """
     expect read_file("private/record.txt")?.contains("Reason: Both are on the ridge") == true
     expect read_file("trips.csv")?.bytes == trips
+  })
+}
+
+test "--threshold decides what's hidden in the exported file" with scenarios {
+  with_machine(() => {
+    // Each pair of columns is a loop, and each threshold hides one more pair.
+    counts = "1,1,2,4,5,9,10,30"
+    write_file(
+      "trips.csv",
+      ",a,b,c,d,e,f,g,h\n"
+        + ["A", "B"].map(name => "{name},{counts}\n").join("")
+        + "C,20,20,20,20,20,20,20,20\n",
+    )
+    (options, small, shown) = each(
+      ("--threshold 2", "counts of 1.", "x,x,2,4,5,9,10,30"),
+      ("", "counts of 1 to 4.", "x,x,x,x,5,9,10,30"),
+      ("--threshold 10", "counts of 1 to 9.", "x,x,x,x,x,x,10,30"),
+    )
+    press(start(options), "ey", "Exported")
+    expect published() == """
+      ,a,b,c,d,e,f,g,h,Total
+      A,{shown},62
+      B,{shown},62
+      C,20,20,20,20,20,20,20,20,160
+      Total,22,22,24,28,30,38,40,80,284
+
+      """
+    expect read_file("private/record.txt")?.contains("Too few to publish: {small}") == true
+  })
+}
+
+test "--threshold holds through a merge, an undo and a restart" with scenarios {
+  with_machine(() => {
+    write_file("trips.csv", ",a,b,c\nA,3,20,41\nB,6,30,50\nC,60,70,80\n")
+    first = start("--threshold 10")
+    press(first, "m\rNeighbors\r", "A & B / a is 9")
+    press(first, "\rA slip\r", "Ready to export")
+    press(first, "uy", "Taken back")
+    press(first, "e", "Export refused: 1 small count")
+    first.signal(:kill)
+    _ = first.wait_for_exit(5s)
+
+    // At the default threshold, the 9 would be published.
+    expect refusal(arguments).contains("needs --threshold 10")
+    second = start("--threshold 10")
+    press(second, "e", "Export refused: 1 small count")
+    expect published() is none
+    press(second, "\rCheapest\r", "Ready to export")
+    press(second, "ey", "Exported")
+    expect published() == ",a,b,c,Total\nA & B,x,x,91,150\nC,x,x,80,210\nTotal,69,120,171,360\n"
+    record = read_file("private/record.txt") else ""
+    expect record.contains("Neighbors")
+      and record.contains("Cheapest")
+      and not record.contains("slip")
+  })
+}
+
+test "a threshold that would hide nothing is refused" with scenarios {
+  with_machine(() => {
+    outcome = run_command("{arguments} --threshold {each("1", "0", "-5", "few")}")
+    expect outcome.exit_code == 2 and outcome.stderr.contains("--threshold")
+  })
+}
+
+test "--not-totals keeps a category that's the sum of the others, and still checks a Total"
+    with scenarios {
+  with_machine(() => {
+    write_file("trips.csv", ",Bus,Rail,Car,Total\nHill,7,10,17,34\nPort,12,30,42,85\n")
+    expect refusal("{arguments} --not-totals").contains("column of totals isn't the sum")
+
+    write_file("trips.csv", ",Bus,Rail,Car,Total\nHill,7,10,17,34\nPort,12,30,42,84\n")
+    expect refusal(arguments).contains("the column Car is the sum of the others")
+    press(start("--not-totals"), "ey", "Exported")
+    expect published()
+      == ",Bus,Rail,Car,Total\nHill,7,10,17,34\nPort,12,30,42,84\nTotal,19,40,59,118\n"
   })
 }
