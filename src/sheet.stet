@@ -1,6 +1,7 @@
 // The table as it's published. Only `publish` can make a Sheet, so holding one means that it's
 // safe.
 import csv
+import system
 import ./draft { Draft }
 import ./loops { Move, Web }
 import ./survey { Cell, Count, Line }
@@ -20,6 +21,9 @@ pub type Sheet {
   pub readonly column_totals: List<Int>,
   pub readonly grand_total: Int,
 }
+  claim @cells.size == @row_names.size and @row_totals.size == @row_names.size
+  claim @column_totals.size == @column_names.size
+  claim every row in @cells { row.size == @column_names.size }
 
 pub type Refusal = small_total(Line) | exposed(Cell)
 
@@ -52,25 +56,43 @@ pub spec fn is_in_doubt(sheet: Sheet, row: Int, column: Int, count: Int) -> Bool
   }
 }
 
-pub fn publish(draft: Draft) -> Sheet {
-  // Every published number is true.
-  claim if succeeds { fits(Guess { counts: draft.survey.counts }, result) }
-
-  // No small count can be worked out.
-  claim if succeeds {
-    every row, counts in draft.survey.counts {
+// Whether every number on the sheet is true and stands under its own names, and the hidden cells
+// are just the small ones and the chosen ones.
+pub spec fn is_true_to(sheet: Sheet, draft: Draft) -> Bool {
+  survey = draft.survey
+  fits(Guess { counts: survey.counts }, sheet)
+    and sheet.heading == survey.heading
+    and sheet.row_names == survey.row_names
+    and sheet.column_names == survey.column_names
+    and every row, counts in survey.counts {
       every column, count in counts {
-        if 1 <= count < draft.threshold { is_in_doubt(result, row, column, count) }
+        (sheet.cells[row][column] is none)
+          == (1 <= count < draft.threshold or draft.chosen.has(Cell { row, column }))
       }
     }
-  }
+}
 
-  // No total is a small count.
-  claim if succeeds {
-    every total in result.row_totals + result.column_totals { not (1 <= total < draft.threshold) }
+// Whether no small count can be worked out, and no total is a small count.
+pub spec fn gives_nothing_away(sheet: Sheet, draft: Draft) -> Bool {
+  every row, counts in draft.survey.counts {
+    every column, count in counts {
+      if 1 <= count < draft.threshold { is_in_doubt(sheet, row, column, count) }
+    }
   }
+    and every total in sheet.row_totals + sheet.column_totals { not (1 <= total < draft.threshold) }
+    and not (1 <= sheet.grand_total < draft.threshold)
+}
 
-  claim if succeeds { not (1 <= result.grand_total < draft.threshold) }
+// Whether this text, as a reader gets it, is a true and safe table of the draft.
+pub spec fn is_publication_of(text: [u8], draft: Draft) -> Bool {
+  any sheet: Sheet {
+    reads_as(text, sheet) and is_true_to(sheet, draft) and gives_nothing_away(sheet, draft)
+  }
+}
+
+pub fn publish(draft: Draft) -> Sheet {
+  claim if succeeds { is_true_to(result, draft) }
+  claim if succeeds { gives_nothing_away(result, draft) }
 
   sheet = lay_out(draft)
   for index, total in sheet.row_totals {
@@ -107,7 +129,7 @@ pub fn publish(draft: Draft) -> Sheet {
 }
 
 fn lay_out(draft: Draft) -> Sheet {
-  claim fits(Guess { counts: draft.survey.counts }, result)
+  claim is_true_to(result, draft)
 
   survey = draft.survey
   row_totals = List.filled_by(survey.height(), row => survey.row_total(row))
@@ -159,21 +181,72 @@ fn change_in_column(move: Move, column: Int) -> Int {
   if move.cell.column == column { move.direction.change } else { 0 }
 }
 
-pub fn Sheet.to_csv(self) -> Text {
-  var writer = csv.Writer.for_people(',')
-  writer.write_row([@heading] + @column_names + ["Total"])
-  for row, cells in @cells {
-    writer.write_cell(@row_names[row])
-    for cell in cells {
-      writer.write_cell(if cell is some(count) { "{count}" } else { hidden_mark })
-    }
+// What belongs at this row and column of the public file, counting the names and the totals.
+pub spec fn Sheet.text_at(self, row: Int, column: Int) -> Text {
+  (height, width) = (@row_names.size, @column_names.size)
+  (is_in_rows, is_in_columns) = (1 <= row <= height, 1 <= column <= width)
+  if row == 0 {
+    if column == 0 { @heading } else if is_in_columns { @column_names[column - 1] } else { "Total" }
+  } else if column == 0 {
+    if is_in_rows { @row_names[row - 1] } else { "Total" }
+  } else if is_in_rows and is_in_columns {
+    if @cells[row - 1][column - 1] is some(count) { "{count}" } else { "x" }
+  } else if is_in_rows {
+    "{@row_totals[row - 1]}"
+  } else if is_in_columns {
+    "{@column_totals[column - 1]}"
+  } else {
+    "{@grand_total}"
+  }
+}
 
-    writer.write_cell("{@row_totals[row]}")
-    writer.end_row()
+// Whether a CSV reader finds this sheet in the text, and nothing else. It takes off the ' that
+// keeps a name from running as a formula.
+pub spec fn reads_as(text: [u8], sheet: Sheet) -> Bool {
+  found = csv.table_of(text, ',')
+  csv.is_table(text, ',', system.no_limit)
+    and found.size == sheet.row_names.size + 2
+    and every row, cells in found {
+      cells.size == sheet.column_names.size + 2 and every column, cell in cells {
+        csv.reads_back_as(cell, sheet.text_at(row, column), true)
+      }
+    }
+}
+
+pub fn Sheet.to_csv(self) -> Text {
+  claim reads_as(result, self)
+
+  rows = @text_rows()
+  var writer = csv.Writer.for_people(',')
+  for done, row in rows {
+    invariant writer.escapes_formulas() and writer.separator_byte() == ','
+    invariant csv.is_written_table(writer.pending_text(), rows[..done], ',', true)
+
+    spec before = writer.pending_text()
+    writer.write_row(row)
+    proof csv.written_table_grows(writer.pending_text(), before, rows, done, writer)
   }
 
-  writer.write_cell("Total")
-  for total in @column_totals { writer.write_cell("{total}") }
-  writer.write_cell("{@grand_total}")
+  proof csv.written_table_reads_back(writer.pending_text(), rows, ',', true)
   writer.take_text()
+}
+
+fn Sheet.text_rows(self) -> List<List<Text>> {
+  claim result.size == @row_names.size + 2
+  claim every row, texts in result {
+    texts.size == @column_names.size + 2
+      and every column, text in texts { text == @text_at(row, column) }
+  }
+
+  header = [@heading] + @column_names + ["Total"]
+  body = List.filled_by(@cells.size, row => {
+    [@row_names[row]] + @cells[row].map(cell_text) + ["{@row_totals[row]}"]
+  })
+
+  footer = ["Total"] + @column_totals.map(total => "{total}") + ["{@grand_total}"]
+  [header] + body + [footer]
+}
+
+fn cell_text(cell: Count?) -> Text {
+  if cell is some(count) { "{count}" } else { hidden_mark }
 }

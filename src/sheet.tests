@@ -32,6 +32,17 @@ test "a name can't run as a spreadsheet's formula" {
   expect publish(draft).to_csv().lines()[1] == `"'=1+1","9","9"`
 }
 
+test "an awkward name stays in its own cell, and puts no mark on a number" {
+  name = each("Hill, East", `The "Flats"`, "Two\nlines", "a;b", "-5 to 5", "'t Zand", "x", "Århus")
+  var draft = draft_of([[9, 0]])
+  (draft.survey.heading, draft.survey.row_names[0]) = (name, name)
+  draft.survey.column_names[0] = name
+  rows = csv.rows(publish(draft).to_csv(), ',')
+  expect rows[0].map(cell => csv.unescape_formula(cell)) == [name, name, "b", "Total"]
+  expect csv.unescape_formula(rows[1][0]) == name and rows[1][1..] == ["9", "0", "9"]
+  expect rows[2..] == [["Total", "9", "0", "9"]]
+}
+
 test "the check rejects moves that aren't a loop of hidden cells" {
   draft = draft_of([[2, 10, 9], [20, 0, 9]], chosen: rest)
   passes = [
@@ -40,6 +51,7 @@ test "the check rejects moves that aren't a loop of hidden cells" {
     [(0, 0, true), (0, 2, false), (1, 2, true), (1, 0, false)],  // moves visible cells
     [(0, 0, true), (0, 1, false), (0, 1, true), (0, 0, false)],  // changes nothing
     [(0, 0, true), (0, 1, false), (1, 1, false), (1, 0, true)],  // changes the totals
+    [(0, 0, true), (1, 0, false), (0, 1, true), (1, 1, false)],  // changes only the rows' totals
     [(0, 0, true), (0, 7, false), (1, 7, true), (1, 0, false)],  // leaves the table
   ].map(steps => {
     moves = steps.map(((row, column, is_up)) => {
@@ -49,7 +61,7 @@ test "the check rejects moves that aren't a loop of hidden cells" {
     casts_doubt(moves, corner, draft.survey.counts, lay_out(draft))
   })
 
-  expect passes == [true, false, false, false, false, false]
+  expect passes == [true, false, false, false, false, false, false]
 }
 
 test "a table is refused just when a reader would learn a small count from the file" (seed: u64) {

@@ -85,13 +85,24 @@ pub fn save_decisions(places: Places, current: Review) {
 }
 
 pub fn export(places: Places, current: Review, now: Moment) {
-  // The table is saved only once the record has been.
-  claim before io.save(_, _) { add_to_record returned _ }
-
-  // What's saved is the text of a sheet that `publish` accepted.
-  claim before io.save(_, bytes) {
-    any sheet.publish(_) returned accepted { bytes == accepted.to_csv().bytes }
+  // What's saved is this review's draft, and it goes to the planner's file.
+  claim before io.save(path, bytes) {
+    path == places.public_table and sheet.is_publication_of(bytes, current.draft)
   }
+
+  claim if succeeds { io.save returned _ }
+
+  // It's saved only once this review's account of it is in the record.
+  claim before io.save(_, bytes) {
+    any record.describe_export(described, text, _) returned entry {
+      identical(described, current)
+        and text.bytes == bytes
+        and any add_to_record(used, added) returned _ { used == places and added == entry }
+    }
+  }
+
+  // A table that's refused leaves no trace.
+  claim before add_to_record(_, _) { sheet.publish returned _ }
 
   published = sheet.publish(current.draft).to_csv()
   check_places(places)
@@ -102,7 +113,14 @@ pub fn export(places: Places, current: Review, now: Moment) {
 // The record is only added to, since an earlier table may have been published already.
 fn add_to_record(places: Places, entry: Str) {
   claim if succeeds { io.save_private returned _ }
-  claim before io.save_private(_, bytes) { bytes.ends_with(entry) }
+  claim before io.save_private(path, _) { path == places.record() }
+
+  // The entry goes after all that was there. Only a missing record counts as empty.
+  claim before io.read(path, _) { path == places.record() }
+  claim before io.save_private(_, bytes) {
+    (any io.read(_, _) returned earlier { bytes == earlier + entry.bytes })
+      or (io.read failed io.Error { reason: :missing, .. } and bytes == entry.bytes)
+  }
 
   earlier = io.read(places.record()) catch io.Error { reason: :missing, .. } { [] }
   io.save_private(places.record(), earlier + entry.bytes)
