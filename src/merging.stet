@@ -20,8 +20,48 @@ pub fn Merge.destination(self, cell: Cell) -> Cell {
   if @axis is :row { Cell { ..cell, row: moved } } else { Cell { ..cell, column: moved } }
 }
 
+// Whether `after` is `before` with these two categories joined.
+pub spec fn are_names_merged(after: [Text], before: [Text], merge: Merge) -> Bool {
+  merge.second < before.size and after.size == before.size - 1 and every at, name in after {
+    if at == merge.first {
+      name.bytes == before[merge.first].bytes + " & " + before[merge.second].bytes
+    } else {
+      name == before[if at < merge.second { at } else { at + 1 }]
+    }
+  }
+}
+
+// Whether the joined cells are exact sums, and every other count and name has only moved up.
+pub spec fn is_merge_of(after: Table, before: Table, merge: Merge) -> Bool {
+  (first, second) = (merge.first, merge.second)
+  after.heading == before.heading
+    and if merge.axis is :row {
+      are_names_merged(after.row_names, before.row_names, merge)
+        and after.column_names == before.column_names
+        and every row, counts in after.counts {
+          every column, count in counts {
+            count
+              == before.counts[if row < second { row } else { row + 1 }][column]
+                + if row == first { before.counts[second][column] } else { 0 }
+          }
+        }
+    } else {
+      are_names_merged(after.column_names, before.column_names, merge)
+        and after.row_names == before.row_names
+        and every row, counts in after.counts {
+          every column, count in counts {
+            count
+              == before.counts[row][if column < second { column } else { column + 1 }]
+                + if column == first { before.counts[row][second] } else { 0 }
+          }
+        }
+    }
+}
+
 // The joined cells start afresh, so they're hidden only if they're small. Other cells stay hidden.
 pub fn Merge.apply(self, draft: Draft) -> Draft {
+  claim is_merge_of(result.survey, draft.survey, self) and result.threshold == draft.threshold
+
   untouched =
     draft.chosen.keys().filter(cell => { not [@first, @second].has(cell.line(@axis).index) })
   Draft {

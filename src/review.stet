@@ -1,5 +1,6 @@
 // The planner's decisions, the draft that they lead to, and the queue of small counts in it.
 import ./draft { Draft, Threshold }
+import ./lineage { Groups }
 import ./loops
 import ./merging { Merge }
 import ./survey { Axis, Cell, Line, Table }
@@ -22,23 +23,95 @@ pub type Review {
   pub readonly draft: Draft,
   pub readonly history: List<Entry>,
 }
+  claim follows_from(@draft.survey, @source, @history)
+  claim every method {
+    @source == old @source and @draft.threshold == old @draft.threshold
+  }
+
+// Which of the survey's categories these decisions have joined.
+pub spec fn groups_after(history: [Entry], source: Table, axis: Axis) -> Groups {
+  last = history.last() else return Groups.unmerged(source.names(axis).size)
+  before = groups_after(history[..history.size - 1], source, axis)
+  if last.decision.action is :merge(merge) and merge.axis == axis {
+    before.merged(merge)
+  } else {
+    before
+  }
+}
+
+// Whether `merged` is the survey with just the merges that these decisions ask for.
+pub spec fn follows_from(merged: Table, source: Table, history: [Entry]) -> Bool {
+  lineage.is_grouping(
+    merged,
+    source,
+    groups_after(history, source, :row),
+    groups_after(history, source, :column),
+  )
+}
 
 pub fn Review.new(source: Table, threshold: Threshold) -> Review {
+  claim result.source == source
+    and result.draft.threshold == threshold
+    and result.history.is_empty()
+
+  proof lineage.survey_is_its_own_grouping(source)
   Review { source, draft: Draft { survey: source, threshold }, history: [] }
 }
 
 pub fn Review.decide(edit self, take decision: Decision) {
+  claim if succeeds {
+    @history
+      == old @history + [Entry { decision, summary: decision.action.summary(old @draft.survey) }]
+  }
+
+  claim if fails { identical(self, old self) }
+
   if not decision.action.suits(@draft.survey) { fail OutOfRange {} }
   summary = decision.action.summary(@draft.survey)
+  spec before = @draft.survey
   @draft = decision.action.apply(@draft)
   @history.push(Entry { decision, summary })
+  proof decision_follows(@draft.survey, before, @source, @history)
 }
 
 // Takes back the last decision.
 pub fn Review.undo(edit self) {
+  claim @history == (old @history)[..max(old @history.size - 1, 0)]
+
   _ = @history.pop()
   @draft = Draft { survey: @source, threshold: @draft.threshold }
-  for entry in @history { @draft = entry.decision.action.apply(@draft) }
+  proof lineage.survey_is_its_own_grouping(@source)
+  for done, entry in @history {
+    invariant follows_from(@draft.survey, @source, @history[..done])
+    invariant @draft.threshold == old @draft.threshold
+
+    spec before = @draft.survey
+    @draft = entry.decision.action.apply(@draft)
+    proof decision_follows(@draft.survey, before, @source, @history[..done + 1])
+  }
+}
+
+pub spec fn Action.leads_to(self, after: Table, before: Table) -> Bool {
+  if self is :merge(merge) { merging.is_merge_of(after, before, merge) } else { after == before }
+}
+
+proof fn decision_follows(after: Table, before: Table, source: Table, history: [Entry]) {
+  require history.size > 0
+  require follows_from(before, source, history[..history.size - 1])
+  require history[history.size - 1].decision.action.leads_to(after, before)
+  claim follows_from(after, source, history)
+
+  spec earlier = history[..history.size - 1]
+  if history[history.size - 1].decision.action is :merge(merge) {
+    lineage.merge_keeps_grouping(
+      after,
+      before,
+      merge,
+      source,
+      groups_after(earlier, source, :row),
+      groups_after(earlier, source, :column),
+    )
+  }
 }
 
 fn Action.suits(self, survey: Table) -> Bool {
@@ -49,6 +122,8 @@ fn Action.suits(self, survey: Table) -> Bool {
 }
 
 pub fn Action.apply(self, take draft: Draft) -> Draft {
+  claim @leads_to(result.survey, draft.survey) and result.threshold == draft.threshold
+
   match self {
     :hide(hiding) => draft.with_hidden(hiding.cells)
     :merge(merge) => merge.apply(draft)

@@ -1,0 +1,87 @@
+// Why a survey is a grouping of itself, and is still one after any merge.
+part of lineage
+
+pub proof fn survey_is_its_own_grouping(source: Table) {
+  claim is_grouping(
+    source,
+    source,
+    Groups.unmerged(source.height()),
+    Groups.unmerged(source.width()),
+  )
+
+  unmerged_has_names(source.row_names)
+  unmerged_has_names(source.column_names)
+}
+
+proof fn unmerged_has_names(names: [Text]) {
+  claim Groups.unmerged(names.size).have_names(names, names)
+
+  prove every index in 0..names.size {
+    Groups.unmerged(names.size).members.sum(group => group.count_of(index)) == 1
+  } by {
+    once_in_unmerged(names.size, index)
+  }
+}
+
+proof fn once_in_unmerged(size: Int, index: Int) {
+  require size >= 0, index >= 0
+  claim Groups.unmerged(size).members.sum(group => group.count_of(index))
+    == if index < size { 1 } else { 0 }
+
+  if size > 0 {
+    once_in_unmerged(size - 1, index)
+    prove Groups.unmerged(size).members == Groups.unmerged(size - 1).members + [[size - 1]]
+  }
+}
+
+proof fn names_join(one: [Int], other: [Int], names: [Text]) {
+  require one.size > 0, other.size > 0
+  claim name_of(one + other, names) == name_of(one, names) + " & " + name_of(other, names)
+
+  if other.size > 1 { names_join(one, other[..other.size - 1], names) }
+}
+
+proof fn columns_join(source: Table, rows: [Int], one: [Int], other: [Int]) {
+  claim sum_of(source, rows, one + other) == sum_of(source, rows, one) + sum_of(source, rows, other)
+
+  if rows.size > 0 { columns_join(source, rows[..rows.size - 1], one, other) }
+}
+
+proof fn merge_keeps_names(
+  groups: Groups,
+  merge: Merge,
+  after: [Text],
+  before: [Text],
+  source: [Text],
+) {
+  require groups.have_names(before, source), are_names_merged(after, before, merge)
+  claim groups.merged(merge).have_names(after, source)
+
+  names_join(groups.members[merge.first], groups.members[merge.second], source)
+}
+
+pub proof fn merge_keeps_grouping(
+  after: Table,
+  before: Table,
+  merge: Merge,
+  source: Table,
+  rows: Groups,
+  columns: Groups,
+) {
+  require is_grouping(before, source, rows, columns), is_merge_of(after, before, merge)
+  claim if merge.axis is :row { is_grouping(after, source, rows.merged(merge), columns) }
+  claim if merge.axis is :column { is_grouping(after, source, rows, columns.merged(merge)) }
+
+  if merge.axis is :row {
+    merge_keeps_names(rows, merge, after.row_names, before.row_names, source.row_names)
+  } else {
+    merge_keeps_names(columns, merge, after.column_names, before.column_names, source.column_names)
+    prove every group in rows.members {
+      sum_of(source, group, columns.members[merge.first] + columns.members[merge.second])
+        == sum_of(source, group, columns.members[merge.first])
+          + sum_of(source, group, columns.members[merge.second])
+    } by {
+      columns_join(source, group, columns.members[merge.first], columns.members[merge.second])
+    }
+  }
+}
