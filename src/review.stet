@@ -58,6 +58,8 @@ pub fn Review.new(source: Table, threshold: Threshold) -> Review {
   Review { source, draft: Draft { survey: source, threshold }, history: [] }
 }
 
+pub fn Review.decisions(self) -> List<Decision> { @history.map(entry => entry.decision) }
+
 pub fn Review.decide(edit self, take decision: Decision) {
   claim if succeeds {
     @history

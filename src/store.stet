@@ -60,13 +60,28 @@ fn fingerprint(survey: Table) -> Text { codec.hex(sha256.sha256(json.encode(surv
 
 // Carries on from the saved decisions, if there are any.
 pub fn resume(places: Places, survey: Table, threshold: Threshold) -> Review {
+  claim if succeeds {
+    result.source == survey and result.draft.threshold == threshold
+  }
+
+  // It has every decision that the file holds, in order. Only a missing file counts as empty.
+  claim before io.read(path, _) { path == places.decisions() }
+  claim if succeeds {
+    (any io.read(_, _) returned bytes {
+      json.decode_saved<Saved>(bytes) returns saved and saved.decisions == result.decisions()
+    }) or (io.read failed io.Error { reason: :missing, .. } and result.history.is_empty())
+  }
+
   var resumed = Review.new(survey, threshold)
   bytes = io.read(places.decisions()) catch io.Error { reason: :missing, .. } { return resumed }
   saved = json.decode_saved<Saved>(bytes) catch _ { fail CantResume.damaged }
   if saved.decisions.is_empty() { return resumed }
   if saved.table_sha256 != fingerprint(survey) { fail CantResume.other_table }
   if saved.threshold != threshold { fail CantResume.other_threshold(saved.threshold) }
-  for decision in saved.decisions {
+  for done, decision in saved.decisions {
+    invariant resumed.source == survey and resumed.draft.threshold == threshold
+    invariant resumed.decisions() == saved.decisions[..done]
+
     resumed.decide(decision) catch _ { fail CantResume.damaged }
   }
 
@@ -74,10 +89,19 @@ pub fn resume(places: Places, survey: Table, threshold: Threshold) -> Review {
 }
 
 pub fn save_decisions(places: Places, current: Review) {
+  claim if succeeds { io.save_private returned _ }
+  claim before io.save_private(path, bytes) {
+    path == places.decisions() and any json.encode<Saved>(saved) returned text {
+      bytes == json.pretty(text).bytes
+        and saved.threshold == current.draft.threshold
+        and saved.decisions == current.decisions()
+    }
+  }
+
   saved = Saved {
     table_sha256: fingerprint(current.source),
     threshold: current.draft.threshold,
-    decisions: current.history.map(entry => entry.decision),
+    decisions: current.decisions(),
   }
 
   places.spare_survey(places.decisions())
