@@ -35,6 +35,14 @@ const time_to_stop = 5s
 
 // Only `store.export` saves a file that isn't private, and its claims say what that file may hold.
 claim never uses io.save except [store.export]
+claim never uses io.save_private except [store.export, store.save_decisions]
+
+// A proof can't follow the state through `ui.run`, so these say that there's no other review for it
+// to be mixed up with.
+claim never uses Review.new except [store.resume]
+claim never uses store.resume except [run]
+claim never uses store.export except [view.show]
+claim never uses store.save_decisions except [view.show]
 
 claim never uses files except [
   io.read,
@@ -52,6 +60,14 @@ claim never uses files except [
 type Failure { message: Text }
 
 fn read_survey(options: Options) -> Table {
+  claim if succeeds {
+    any io.read_text(path, _) returned text {
+      path == options.survey.path()
+        and reading.parse(text, options.not_totals) returns survey
+        and result == survey
+    }
+  }
+
   text = io.read_text(options.survey.path()) catch e { fail Failure { message: "{e}" } }
   reading.parse(text, trusts_names: options.not_totals) catch problem {
     fail Failure { message: "{options.survey.text()}: {problem.message()}" }
@@ -83,6 +99,8 @@ fn resume(places: Places, survey: Table, threshold: Threshold) -> Review {
 
 // Takes over the terminal, runs the view until it ends, and then puts the terminal back.
 fn run_on_screen(edit state: App, places: Places) -> ui.Ending {
+  claim before view.show(_, used) { used == places }
+
   (ending, received) = terminal.full_screen(time_to_stop, screen => with ScreenIo = screen.io() {
     ui.run(edit state, (edit current, edit provider) => with ui.View = edit provider {
       view.show(edit current, places)
@@ -97,6 +115,17 @@ fn run_on_screen(edit state: App, places: Places) -> ui.Ending {
 }
 
 fn run(options: Options) -> ui.Ending {
+  // The screen starts from the survey, the threshold and the files that the command line names.
+  claim Review.new.calls.size <= 1
+  claim before run_on_screen(state, places) {
+    places.public_table == options.out.path()
+      and places.private_folder == options.private.path()
+      and places.survey_file == options.survey.path()
+      and any read_survey(given) returned survey {
+        given == options and state.review.is_of(survey, options.threshold)
+      }
+  }
+
   survey = read_survey(options)
   places = Places {
     survey_file: options.survey.path(),

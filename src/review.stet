@@ -58,6 +58,10 @@ pub fn Review.new(source: Table, threshold: Threshold) -> Review {
   Review { source, draft: Draft { survey: source, threshold }, history: [] }
 }
 
+pub spec fn Review.is_of(self, source: Table, threshold: Int) -> Bool {
+  @source == source and @draft.threshold == threshold
+}
+
 pub fn Review.decisions(self) -> List<Decision> { @history.map(entry => entry.decision) }
 
 pub fn Review.decide(edit self, take decision: Decision) {

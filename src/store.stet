@@ -28,6 +28,10 @@ fn Places.spare_survey(self, written: Path) {
   if io.is_same_file(written, @survey_file) { fail Clash.overwrites_survey }
 }
 
+spec fn was_told_apart(written: Path, survey_file: Path) -> Bool {
+  any io.is_same_file(one, other) returned false { one == written and other == survey_file }
+}
+
 // A review can stay open for hours, and links can be made meanwhile, so each export asks again.
 pub fn check_places(places: Places) {
   places.spare_survey(places.public_table)
@@ -90,6 +94,7 @@ pub fn resume(places: Places, survey: Table, threshold: Threshold) -> Review {
 
 pub fn save_decisions(places: Places, current: Review) {
   claim if succeeds { io.save_private returned _ }
+  claim before io.save_private(path, _) { was_told_apart(path, places.survey_file) }
   claim before io.save_private(path, bytes) {
     path == places.decisions() and any json.encode<Saved>(saved) returned text {
       bytes == json.pretty(text).bytes
@@ -122,6 +127,15 @@ pub fn export(places: Places, current: Review, now: Moment) {
       identical(described, current)
         and text.bytes == bytes
         and any add_to_record(used, added) returned _ { used == places and added == entry }
+    }
+  }
+
+  // Neither file is the survey's, and the table isn't in the private folder.
+  claim before io.save(path, _) { was_told_apart(path, places.survey_file) }
+  claim before io.save_private(path, _) { was_told_apart(path, places.survey_file) }
+  claim before io.save(path, _) {
+    any io.is_within(inner, folder) returned false {
+      inner == path and folder == places.private_folder
     }
   }
 

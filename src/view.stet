@@ -23,6 +23,19 @@ const choice_columns = [
 
 // This runs again after every key, so the state changes only inside a handler.
 pub fn show(edit state: App, places: Places) {
+  // No key swaps the survey or the threshold for another.
+  claim state.review.is_of(old state.review.source, old state.review.draft.threshold)
+
+  // What's exported is the review that's on the screen.
+  claim before store.export(used, current, _) {
+    used == places and identical(current, old state.review)
+  }
+
+  // The screen only moves on to a review that has been saved.
+  claim before store.save_decisions(used, _) { used == places }
+  claim identical(state.review, old state.review)
+    or any store.save_decisions(_, saved) returned _ { identical(saved, state.review) }
+
   title_bar(state)
   if state.dialog is :preview(cursor) { return preview.show(edit state, cursor) }
 
