@@ -5,23 +5,60 @@ import ./loops { Web }
 import ./review { Entry, Review }
 import ./wording
 
+part proofs/record
+
+// Whether the text says what this decision did, and has each line of its reason.
+pub spec fn accounts_for(text: [u8], entry: Entry) -> Bool {
+  text.contains(entry.summary)
+    and every line in ("Reason: ".bytes + entry.decision.reason.bytes).line_list() {
+      text.contains(line)
+    }
+}
+
 // `published` is the text of the public file. A later export replaces that file, so the record
 // keeps its own copy.
 pub fn describe_export(current: Review, published: Str, now: Moment) -> Text {
+  claim every entry in current.history { accounts_for(result, entry) }
+
   source = current.source
   var text = "==== PRIVATE: this has the hidden counts. Don't publish it. ====\n"
   text.add("Prepared for export at {to_the_second(now)}, from a table of {source.height()} by ")
   text.add("{source.width()} that adds up to {source.grand_total()}.\n")
   text.add("Too few to publish: {wording.small_counts(current.draft)}.\n")
-  text.add(section("Decisions", decision_lines(current.history)))
+  lines = decision_lines(current.history)
+  decisions = section("Decisions", lines)
+  spec start = text.size
+  text.add(decisions)
   text.add(section("Small counts, and what a reader can tell", small_count_lines(current.draft)))
   text.add(section("Cells hidden to protect them", chosen_lines(current.draft)))
   text.add(section("The table to be published", published.lines().map(line => Text(line))))
-  text + "\n"
+  text.add("\n")
+  prove appears_at(text, decisions, start)
+  prove every entry in current.history { accounts_for(text, entry) } by {
+    mentions_are_found(text, decisions, lines, entry)
+  }
+
+  text
 }
 
 fn section(title: Str, lines: [Text]) -> Text {
-  "\n{title}\n  {if lines.is_empty() { "None." } else { lines.join("\n  ") }}\n"
+  claim every line in lines { result.contains(line) }
+
+  var text = "\n{title}\n"
+  if lines.is_empty() { text.add("  None.\n") }
+  for done, line in lines {
+    invariant every earlier in lines[..done] { text.contains(earlier) }
+
+    spec before = text
+    text.add("  {line}\n")
+    prove appears_at(text, line, before.size + 2)
+    prove appears_at(text, before, 0)
+    prove every earlier in lines[..done] { text.contains(earlier) } by {
+      contains_part(text, before, earlier)
+    }
+  }
+
+  text
 }
 
 fn to_the_second(moment: Moment) -> Text {
@@ -29,11 +66,32 @@ fn to_the_second(moment: Moment) -> Text {
 }
 
 pub fn decision_lines(history: [Entry]) -> List<Text> {
+  claim every entry in history { mentions(result, entry) }
+
   var lines = List<Text>()
   for index, entry in history {
-    lines.push("{index + 1}. {entry.summary}.")
-    for line in "Reason: {entry.decision.reason}".lines() { lines.push("   {line}") }
-    lines.push("   Decided at {to_the_second(entry.decision.at)}.")
+    invariant every earlier in history[..index] { mentions(lines, earlier) }
+
+    lines.append(entry_lines(index + 1, entry))
+  }
+
+  lines
+}
+
+fn entry_lines(number: Int, entry: Entry) -> List<Text> {
+  claim mentions(result, entry)
+
+  title = "{number}. {entry.summary}."
+  reason = "Reason: {entry.decision.reason}"
+  indented = reason.lines().map(line => "   {line}")
+  lines = [title] + indented + ["   Decided at {to_the_second(entry.decision.at)}."]
+  prove appears_at(lines[0], entry.summary, lines[0].size - 1 - entry.summary.size)
+  prove has_line_with(lines, entry.summary)
+  prove reason.bytes == "Reason: ".bytes + entry.decision.reason.bytes
+  prove not reason.starts_with("\u{feff}")
+  prove lines.size == reason.bytes.line_list().size + 2
+  prove every at, line in reason.bytes.line_list() { has_line_with(lines, line) } by {
+    prove appears_at(lines[at + 1], line, 3)
   }
 
   lines

@@ -95,6 +95,19 @@ test "an export saves the table, and a record of the reasons" {
     """
 }
 
+test "a reason of several lines is in the record whole" {
+  var explained = finished_review()
+  action = Action.merge(Merge.between(:column, 1, 2))
+  explained.decide(Decision {
+    action,
+    reason: "Both are rare.\r\nSee the minutes.",
+    at: export_time,
+  })
+
+  expect record.describe_export(explained, "", export_time)
+    .contains("\n     Reason: Both are rare.\n     See the minutes.\n")
+}
+
 test "a second export keeps the record of the first" {
   places = prepared_places()
   export(places, finished_review(), export_time)
