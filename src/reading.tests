@@ -1,3 +1,6 @@
+import random
+import ./model { random_drafts }
+
 test "a table is read with its names trimmed, and blank rows skipped" {
   expect parse("\u{feff}Area, Car ,Bus\r\n\"Hill, East\", 7,0\r\n,,\r\nPort,12,3\r\n") == Table {
     heading: "Area",
@@ -65,4 +68,57 @@ test "totals under another name aren't taken for a category, unless the planner 
     :row,
     "City",
   )
+}
+
+const awkward_names: List<Text> = [
+  "Hill, East",
+  `The "Flats"`,
+  "Two\nlines",
+  "a;b;c",
+  "in|out",
+  "2019",
+  "x",
+  "Århus",
+  "Subtotal",
+  "=A1",
+]
+
+// The proofs start from what `parse` returns, so this is all that ties it to the file.
+test "any table is read back with each count under its own names" (seed: u64) {
+  var rng = random.new(seed), names = awkward_names
+  for draft in random_drafts(seed, 10, side: 5) {
+    counts = draft.survey.counts
+    rng.shuffle(edit names)
+    expected = Table {
+      heading: "Area",
+      row_names: copy names[..counts.size],
+      column_names: copy names[5..5 + counts[0].size],
+      counts,
+    }
+
+    // Either kind of totals may be left out, or stand anywhere among the categories.
+    var row_names = copy expected.row_names, column_names = copy expected.column_names
+    var rows = copy counts
+    if rng.below(2) == 0 {
+      at = rng.below(column_names.size + 1)
+      column_names.insert(at, "Total")
+      for edit row in rows { row.insert(at, row.sum()) }
+    }
+
+    if rng.below(2) == 0 {
+      at = rng.below(row_names.size + 1)
+      row_names.insert(at, "Total")
+      rows.insert(at, List.filled_by(column_names.size, column => rows.sum(row => row[column])))
+    }
+
+    separators: [csv.Separator] = [',', ';', '\t', '|']
+    var writer = csv.Writer.for_programs(separators[rng.below(4)])
+    writer.write_row(["Area"] + column_names)
+    for at, row in rows {
+      writer.write_row([row_names[at]] + row.map(count => "{count}"))
+    }
+
+    text = writer.take_text()
+    expect parse(text, trusts_names: true) == expected
+  }
 }
