@@ -1,8 +1,8 @@
 import system { FakeDisk }
 import ./merging { Merge }
-import ./model { draft_of }
+import ./model { draft_of, random_drafts, read_back }
 import ./review { Action, Hiding }
-import ./survey { Cell }
+import ./survey { Axis, Cell }
 
 with Fs, Disk, FileInfo, FileControl = FakeDisk.new()
 
@@ -38,7 +38,13 @@ test "decisions aren't applied to another table, or under another threshold" {
   places = prepared_places()
   save_decisions(places, finished_review())
   var corrected = source()
-  corrected.counts[2][2] = 51
+  match each(0..4) {
+    0 => corrected.counts[2][2] = 51
+    1 => corrected.counts.swap(0, 2)
+    2 => corrected.row_names.swap(0, 2)
+    else => corrected.column_names.swap(0, 2)
+  }
+
   expect resume(places, corrected, 5) fails CantResume.other_table
   expect resume(places, source(), 10) fails CantResume.other_threshold(5)
 }
@@ -130,6 +136,108 @@ test "whenever the power fails, there's no table without its record" {
   if io.exists(places.public_table) {
     expect io.read_text(places.public_table).ends_with("Total,32,50,80,162\r\n")
     expect io.read_text(places.record()).contains("Column c matters most")
+  }
+}
+
+test "whenever the power fails, what was saved earlier is still there" {
+  places = prepared_places()
+  earlier = finished_review()
+  save_decisions(places, earlier)
+  export(places, earlier, export_time)
+  first_entry = io.read_text(places.record())
+  var later = copy earlier
+  later.decide(Decision {
+    action: :merge(Merge.between(:column, 0, 1)),
+    reason: "One mode",
+    at: export_time,
+  })
+
+  var is_accepted = false
+  Disk.power_loss_after = each(0..24)
+  {
+    save_decisions(places, later)
+    is_accepted = true
+    export(places, later, export_time)
+  } catch _ {}
+
+  Disk.restart(each(0..6))
+  resumed = resume(places, source(), 5)
+  expect resumed == later or (resumed == earlier and not is_accepted)
+  expect io.read_text(places.record()).starts_with(first_entry)
+  if io.read_text(places.public_table).contains("a & b") {
+    expect io.read_text(places.record()).contains("One mode")
+  }
+}
+
+test "a record that can't be read isn't replaced" {
+  places = prepared_places()
+  io.save_private(places.record(), "earlier")
+  file_details.chmod(places.record(), 0o200)
+  expect export(places, finished_review(), export_time) fails io.Error { reason: :denied, .. }
+  file_details.chmod(places.record(), 0o600)
+  expect io.read_text(places.record()) == "earlier" and not io.exists(places.public_table)
+}
+
+// Holds the public file against the survey as a reader would, by nothing but the names in it.
+fn expect_true_and_safe(text: Str, survey: Table, threshold: Int) {
+  lines = text.lines().map(line => line.split(',').list())
+  possible = read_back(text).possible_counts()
+  for row in 1..lines.size {
+    for column in 1..lines[0].size {
+      count = survey.cells().sum(cell => {
+        is_part = is_named(survey.row_names[cell.row], lines[row][0])
+          and is_named(survey.column_names[cell.column], lines[0][column])
+        if is_part { survey.count(cell) } else { 0 }
+      })
+
+      if 1 <= count < threshold {
+        expect lines[row][column] == "x"
+        expect possible[Cell { row: row - 1, column: column - 1 }].size > 1
+      } else {
+        expect lines[row][column] == "x" or lines[row][column] == "{count}"
+      }
+    }
+  }
+}
+
+fn is_named(category: Str, heading: Str) -> Bool {
+  heading == "Total" or heading.split_text(" & ").has(category)
+}
+
+type Step = hide(u8) | merge(Axis, u8, u8) | undo | restart
+
+test "after any decisions, undos and restarts, the public file is true to the survey" (
+  seed: u64,
+  steps: List<Step>,
+) {
+  places = prepared_places()
+  survey = random_drafts(seed, 1, side: 3)[0].survey
+  threshold = 2 + Int(seed % 3)
+  var current = resume(places, survey, threshold)
+  for step in steps.first_items(12) {
+    cells = current.draft.survey.cells()
+    match step {
+      :hide(count) => {
+        hiding = Hiding { protects: cells[0], cells: cells.first_items(Int(count)) }
+        current.decide(Decision { action: :hide(hiding), reason: "why", at: export_time })
+      }
+      :merge(axis, one, other) => {
+        size = current.draft.survey.names(axis).size
+        if Int(one) % size == Int(other) % size { continue }
+        merge = Merge.between(axis, Int(one) % size, Int(other) % size)
+        current.decide(Decision { action: :merge(merge), reason: "why", at: export_time })
+      }
+      :undo => current.undo()
+      :restart => {
+        resumed = resume(places, survey, threshold)
+        expect resumed == current
+        current = resumed
+      }
+    }
+
+    save_decisions(places, current)
+    export(places, current, export_time) catch sheet.Refusal(_) { continue }
+    expect_true_and_safe(io.read_text(places.public_table), survey, threshold)
   }
 }
 
