@@ -139,7 +139,8 @@ pub fn export(places: Places, current: Review, now: Moment) {
     }
   }
 
-  // A table that's refused leaves no trace.
+  // The record is only added to, and a table that's refused leaves no trace in it.
+  claim never uses io.save_private except [add_to_record]
   claim before add_to_record(_, _) { sheet.publish returned _ }
 
   published = sheet.publish(current.draft).to_csv()
