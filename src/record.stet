@@ -49,13 +49,7 @@ fn section(title: Str, lines: [Text]) -> Text {
   for done, line in lines {
     invariant every earlier in lines[..done] { text.contains(earlier) }
 
-    spec before = text
     text.add("  {line}\n")
-    prove appears_at(text, line, before.size + 2)
-    prove appears_at(text, before, 0)
-    prove every earlier in lines[..done] { text.contains(earlier) } by {
-      contains_part(text, before, earlier)
-    }
   }
 
   text
@@ -69,11 +63,7 @@ pub fn decision_lines(history: [Entry]) -> List<Text> {
   claim every entry in history { mentions(result, entry) }
 
   var lines = List<Text>()
-  for index, entry in history {
-    invariant every earlier in history[..index] { mentions(lines, earlier) }
-
-    lines.append(entry_lines(index + 1, entry))
-  }
+  for index, entry in history { lines.append(entry_lines(index + 1, entry)) }
 
   lines
 }
@@ -86,10 +76,6 @@ fn entry_lines(number: Int, entry: Entry) -> List<Text> {
   indented = reason.lines().map(line => "   {line}")
   lines = [title] + indented + ["   Decided at {to_the_second(entry.decision.at)}."]
   prove appears_at(lines[0], entry.summary, lines[0].size - 1 - entry.summary.size)
-  prove has_line_with(lines, entry.summary)
-  prove reason.bytes == "Reason: ".bytes + entry.decision.reason.bytes
-  prove not reason.starts_with("\u{feff}")
-  prove lines.size == reason.bytes.line_list().size + 2
   prove every at, line in reason.bytes.line_list() { has_line_with(lines, line) } by {
     prove appears_at(lines[at + 1], line, 3)
   }

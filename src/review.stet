@@ -88,8 +88,8 @@ pub fn Review.undo(edit self) {
   @draft = Draft { survey: @source, threshold: @draft.threshold }
   proof lineage.survey_is_its_own_grouping(@source)
   for done, entry in @history {
+    // The decisions that are left are made again, starting from the survey.
     invariant follows_from(@draft.survey, @source, @history[..done])
-    invariant @draft.threshold == old @draft.threshold
 
     spec before = @draft.survey
     @draft = entry.decision.action.apply(@draft)

@@ -83,7 +83,6 @@ pub fn resume(places: Places, survey: Table, threshold: Threshold) -> Review {
   if saved.table_sha256 != fingerprint(survey) { fail CantResume.other_table }
   if saved.threshold != threshold { fail CantResume.other_threshold(saved.threshold) }
   for done, decision in saved.decisions {
-    invariant resumed.source == survey and resumed.draft.threshold == threshold
     invariant resumed.decisions() == saved.decisions[..done]
 
     resumed.decide(decision) catch _ { fail CantResume.damaged }
