@@ -17,12 +17,12 @@
 ## Other rules
 - The queue has small totals first, then the counts that are given away, and then the protected ones, each in the table's order. It goes back to its head after each decision.
 - Up to five sets are offered, and none has a cell to spare. The first is the cheapest for that one count. The others are alternatives in order of cost, and needn't be the next four cheapest. Taking the first each time needn't be the cheapest way to protect the whole table.
-- A merged category is called "A & B", and takes the place of the earlier one. Its cells are hidden only if they're small, so a count that relied on one of them goes back in the queue. Cells hidden elsewhere stay hidden until their decision is taken back.
+- A merged category is called "A & B", even if another already has that name, and takes the place of the earlier one. Its cells are hidden only if they're small, so a count that relied on one of them goes back in the queue. Cells hidden elsewhere stay hidden until their decision is taken back.
 - Every decision needs a reason that isn't blank. A decision that can't be saved isn't made, and one that's taken back leaves no trace, except in the record of an earlier export.
 - The record gives a count's range only as far as the threshold, as in "0 to 5 or more".
 - An export asks first, and warns if it would replace a file. If the table then can't be saved, the record still has its entry.
 - A private folder holds the review of one table at one threshold, for one run at a time. `--out` can't be inside it, even by way of a link.
-- A file that the review writes can't be a symbolic or hard link to the survey. Links are checked at the start, and again at each decision and export, which is refused if one has appeared.
+- A file that the review writes can't be a symbolic or hard link to the survey. That's checked at the start, and again before each save, which is refused if such a link has appeared. `--out` may be a link to anywhere else, if the folder that it leads to exists.
 - Commas, semicolons, tabs or bars may separate the input's cells. A blank count, a repeated name, a wrong total and counts that add up to more than 10^18 are refused.
 - Among three or more rows or columns, one that's the sum of the others is refused as unnamed totals, unless `--not-totals` is given.
 - A name that a spreadsheet could run as a formula is published with a ' before it.
