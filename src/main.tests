@@ -186,3 +186,20 @@ test "--not-totals keeps a category that's the sum of the others, and still chec
       == ",Bus,Rail,Car,Total\nHill,7,10,17,34\nPort,12,30,42,84\nTotal,19,40,59,118\n"
   })
 }
+
+test "a table whose own subtotals would give a count away is refused" with scenarios {
+  with_machine(() => {
+    (survey, message) = each(
+      // Hill's 3 is North's 15 less Port's 12.
+      (
+        ",Car,Bus,Bike\nHill,20,3,4\nPort,30,12,15\nNorth,50,15,19\n"
+          + "Mill,40,2,3\nPark,5,9,11\nSouth,45,11,14\n",
+        "the row North is the sum of",
+      ),
+      // Hill's 3 is half of its published total.
+      (",Trips,All modes\nHill,3,3\nPort,4,4\nMill,50,50\n", "the column All modes is the sum of"),
+    )
+    write_file("trips.csv", survey)
+    expect refusal(arguments).contains(message)
+  })
+}
