@@ -122,3 +122,63 @@ test "any table is read back with each count under its own names" (seed: u64) {
     expect parse(text, trusts_names: true) == expected
   }
 }
+
+// The text of a table whose rows, or else whose columns, are these lines.
+fn text_of(axis: Axis, names: [Text], lines: [List<Count>]) -> Text {
+  header: List<Text> = [""] + List.filled_by(lines[0].size, at => "Other {at}")
+  var cells: List<List<Text>> = [header]
+  for at, line in lines { cells.push([names[at]] + line.map(count => "{count}")) }
+  if axis is :column {
+    cells = List.filled_by(cells[0].size, at => cells.map(row => row[at]))
+  }
+
+  cells.map(row => row.join(",") + "\n").join("")
+}
+
+fn sum_of(lines: [List<Count>], width: Size) -> List<Count> {
+  List.filled_by(width, at => lines.sum(line => line[at]))
+}
+
+test "a subtotal before or after its group is never taken for a category" (seed: u64) {
+  var rng = random.new(seed)
+  for draft in random_drafts(seed, 10, side: 7) {
+    var lines = copy draft.survey.counts, names = copy draft.survey.row_names
+    start = rng.below(lines.size)
+    end = start + 1 + rng.below(lines.size - start)
+    subtotal = sum_of(lines[start..end], draft.survey.width())
+
+    // A copy of one category among others can only be told by its name.
+    members = lines[start..end].count(line => line.sum() > 0)
+    is_plain = members >= 2 or (members == 1 and end - start == lines.size)
+    at = if rng.below(2) == 0 { start } else { end }
+    lines.insert(at, subtotal)
+    names.insert(at, if is_plain { "North" } else { "North Total" })
+    expect parse(text_of(Axis.all[rng.below(2)], names, lines)) fails _
+  }
+}
+
+test "a category is only refused if some of the others do add up to it" (seed: u64) {
+  for draft in random_drafts(seed, 10, side: 6) {
+    (names, lines) = (draft.survey.row_names, draft.survey.counts)
+    read_in = parse(text_of(:row, names, lines)) catch _ {
+      turned = List.filled_by(lines[0].size, at => lines.map(line => line[at]))
+      expect has_sum_of_others(lines) or has_sum_of_others(turned)
+      continue
+    }
+
+    expect read_in.counts == lines
+  }
+}
+
+fn has_sum_of_others(lines: [List<Count>]) -> Bool {
+  for at, line in lines {
+    var groups: List<List<List<Count>>> = [[]]
+    for other_at, other in lines {
+      if other_at != at { groups.append(groups.map(group => group + [other])) }
+    }
+
+    if line.sum() > 0 and groups.any(group => sum_of(group, line.size) == line) { return true }
+  }
+
+  false
+}
