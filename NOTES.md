@@ -24,6 +24,6 @@
 - A private folder holds the review of one table at one threshold, for one run at a time. `--out` can't be inside it, even by way of a link.
 - A file that the review writes can't be a symbolic or hard link to the survey. That's checked at the start, and again before each save, which is refused if such a link has appeared. `--out` may be a link to anywhere else, if the folder that it leads to exists.
 - Commas, semicolons, tabs or bars may separate the input's cells. A blank count, a repeated name, a wrong total and counts that add up to more than 10^18 are refused.
-- Among three or more rows or columns, one that's the sum of the others is refused as unnamed totals, unless `--not-totals` is given.
+- Unless `--not-totals` is given, a table is refused if one of its rows or columns is the sum of all the others, or of two or more that come just before or just after it, or has "total" inside its name. A long table of one or two columns can match by chance. The flag turns off all three checks.
 - A name that a spreadsheet could run as a formula is published with a ' before it.
 - The program exits with 0 after q, 1 if it can't start, 2 for a wrong option and 130 after Ctrl-C.

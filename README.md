@@ -35,7 +35,7 @@ Each set closes a loop. Add 1 at each + and take 1 from each −, and no publish
 | `?`, `q` | Help, and quit |
 
 ## Files
-- **The table** is a CSV file with names in its first row and first column, and whole numbers elsewhere. A row or a column called Total is checked and worked out afresh. Take out any subtotals first, since they'd be taken for categories. Counts of 1 to 4 are small, and `--threshold 10` makes that 1 to 9.
+- **The table** is a CSV file with names in its first row and first column, and whole numbers elsewhere. A row or a column called Total is checked and worked out afresh. Take out any subtotals first, since a reader could subtract from them. The program refuses those that it can spot, and `--not-totals` tells it that they're real categories. Counts of 1 to 4 are small, and `--threshold 10` makes that 1 to 9.
 - **`--out`** gets the table to publish, with its totals, and an `x` in each hidden cell.
 - **`--private`** is a folder whose files only you can read. Each export adds your reasons and the hidden counts to record.txt. Each decision is saved in decisions.json as you make it, so the same command carries on where you stopped.
 

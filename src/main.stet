@@ -23,7 +23,7 @@ data Options {
   out: cli.File,  // where to save the table that can be published
   private: cli.File,  // the folder for your decisions and reasons, which mustn't be published
   threshold: Threshold = 5,  // hide the counts from 1 up to, but not including, this
-  not_totals: Bool,  // accept a category that happens to be the sum of the others
+  not_totals: Bool,  // accept a category that only looks like a total or a subtotal
 }
 
 Options is cli.Cli {

@@ -7,6 +7,7 @@ import ./survey { Axis, Count, Line, Table }
 // This leaves room in an Int for the sums that are worked out from a table.
 const max_grand_total = 1_000_000_000_000_000_000
 const total_names: [Str] = ["total", "totals", "grand total"]
+const subtotal_advice = "If it's a subtotal, take them all out, and if not, pass --not-totals"
 
 pub type Problem =
   | not_csv(csv.ParseError)
@@ -18,6 +19,8 @@ pub type Problem =
   | too_large
   | wrong_total(Axis)
   | unnamed_total(Axis, name: Text)
+  | named_subtotal(Axis, name: Text)
+  | unnamed_subtotal(Axis, name: Text)
 
 pub fn Problem.message(self) -> Text {
   match self {
@@ -31,17 +34,24 @@ pub fn Problem.message(self) -> Text {
     :wrong_total(axis) => "the {axis.name} of totals isn't the sum of the other {axis.name}s"
     :unnamed_total(axis, name) => "the {axis.name} {name} is the sum of the others. "
       + "If it holds totals, call it Total, and if not, pass --not-totals"
+    :named_subtotal(axis, name) =>
+      "the {axis.name} {name} is named like a subtotal. {subtotal_advice}"
+    :unnamed_subtotal(axis, name) =>
+      "the {axis.name} {name} is the sum of the {axis.name}s beside it. {subtotal_advice}"
   }
 }
 
 // Totals mustn't be taken for a category, because a reader would know a sum that the review
 // doesn't. So those that are named are checked and dropped, and a line that only looks like totals
-// is refused unless `trusts_names` is set.
+// or subtotals is refused unless `trusts_names` is set.
 pub fn parse(text: Str, trusts_names: Bool = false) -> Table {
   var survey = parse_cells(text)
   for axis in Axis.all { drop_totals(edit survey, axis) }
   if not trusts_names {
+    // The surest signs come first, since a planner who is shown a coincidence turns them all off.
     for axis in Axis.all { refuse_unnamed_totals(survey, axis) }
+    for axis in Axis.all { refuse_named_subtotals(survey, axis) }
+    for axis in Axis.all { refuse_unnamed_subtotals(survey, axis) }
   }
 
   survey
@@ -58,10 +68,59 @@ fn drop_totals(edit survey: Table, axis: Axis) {
 }
 
 fn refuse_unnamed_totals(survey: Table, axis: Axis) {
-  if survey.names(axis).size < 3 or survey.grand_total() == 0 { return }
-  for index, name in survey.names(axis) {
+  if survey.names(axis).size < 2 or survey.grand_total() == 0 { return }
+
+  // Of two that are alike, the later one is likelier to be the totals.
+  for index, name in reverse survey.names(axis) {
     if is_sum_of_others(survey, Line { axis, index }) { fail Problem.unnamed_total(axis, name) }
   }
+}
+
+fn refuse_named_subtotals(survey: Table, axis: Axis) {
+  if survey.names(axis).size < 2 { return }
+  for name in survey.names(axis) {
+    if name.lower_ascii().contains("total") { fail Problem.named_subtotal(axis, name) }
+  }
+}
+
+// A subtotal stands just before or just after its group. The largest is the one that's reported,
+// since it's the least likely to be a coincidence.
+fn refuse_unnamed_subtotals(survey: Table, axis: Axis) {
+  tallies = List.filled_by(survey.names(axis).size, index => Tally.of(survey, Line { axis, index }))
+  forward = tallies.filter(tally => tally.total > 0)
+  subtotals = subtotals_before_groups(forward) + subtotals_before_groups(forward.reversed())
+  if subtotals.max_by(tally => tally.total) is some(largest) {
+    fail Problem.unnamed_subtotal(axis, largest.name)
+  }
+}
+
+// One row or one column.
+type Tally { name: Text, counts: List<Count>, total: Int }
+
+fn Tally.of(survey: Table, line: Line) -> Tally {
+  counts = survey.cells_in(line).map(cell => survey.count(cell))
+  Tally { name: survey.line_name(line), total: counts.sum(), counts }
+}
+
+// Those that are the sum of the next two or more. No total is 0, so only one run of them can match.
+fn subtotals_before_groups(tallies: [Tally]) -> List<Tally> {
+  var found = List<Tally>()
+  for at, head in tallies {
+    var end = at + 1, left = head.total
+    while left > 0 and end < tallies.size {
+      left -= tallies[end].total
+      end += 1
+    }
+
+    group = tallies[at + 1..end]
+    if left == 0 and group.size >= 2 and head.is_sum_of(group) { found.push(head) }
+  }
+
+  found
+}
+
+fn Tally.is_sum_of(self, group: [Tally]) -> Bool {
+  @counts == List.filled_by(@counts.size, at => group.sum(member => member.counts[at]))
 }
 
 fn is_sum_of_others(survey: Table, line: Line) -> Bool {

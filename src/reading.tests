@@ -182,3 +182,13 @@ fn has_sum_of_others(lines: [List<Count>]) -> Bool {
 
   false
 }
+
+test "the likeliest subtotal is the one that's named, and the planner can overrule it" {
+  // By chance, C is the sum of A and B.
+  text = ",Trips\nA,6\nB,7\nC,13\nD,20\nNorth,46\nE,9\n"
+  expect parse(text) fails Problem.unnamed_subtotal(:row, "North")
+  named = text + "Airport,3\nAirport subtotal,3\n"
+  expect parse(named) fails Problem.named_subtotal(:row, "Airport subtotal")
+  expect parse(named, trusts_names: true).height() == 8
+  expect parse(",Total trips\nHill,7\nPort,12\n").counts == [[7], [12]]
+}
