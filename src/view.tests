@@ -199,3 +199,12 @@ test "a long argument leaves room for the offers" {
   rig.state = App.new(squeezed)
   expect_all(rig.press(""), ["at least 2 − 0 = 2", "at most 22 − 20 = 2", "A / c, B / c"])
 }
+
+test "a second export warns of the first, even once that file has been taken away" {
+  var rig = Rig.new(one_exposed)
+  rig.press("\rwhy\rey")
+  io.rename("public.csv", "uploaded.csv")
+
+  // The first shows A / b and the second shows A / c, so together they give away A / a.
+  expect rig.press("uy{down}\rwhy\re").contains("compare the two")
+}
