@@ -208,3 +208,24 @@ test "a second export warns of the first, even once that file has been taken awa
   // The first shows A / b and the second shows A / c, so together they give away A / a.
   expect rig.press("uy{down}\rwhy\re").contains("compare the two")
 }
+
+type Between = nothing | remove_table | undo | merge | restart
+
+test "whatever happens between exports, each one after the first has the warning" (
+  steps: List<Between>,
+) {
+  var rig = Rig.new([[3, 3, 20], [3, 3, 30], [10, 15, 40]])
+  expect not rig.press("e").contains("compare the two")
+  for step in steps.first_items(8) {
+    expect rig.press("y").contains("Exported")
+    match step {
+      :nothing => {}
+      :remove_table => io.remove("public.csv")
+      :undo => rig.press("uy")
+      :merge => rig.press("m\rwhy\r")
+      :restart => rig.state = App.new(store.resume(test_places(), rig.state.review.source, 5))
+    }
+
+    expect rig.press("e").contains("compare the two")
+  }
+}
