@@ -20,7 +20,7 @@
 - A merged category is called "A & B", even if another already has that name, and takes the place of the earlier one. Its cells are hidden only if they're small, so a count that relied on one of them goes back in the queue. Cells hidden elsewhere stay hidden until their decision is taken back.
 - Every decision needs a reason that isn't blank. A decision that can't be saved isn't made, and one that's taken back leaves no trace, except in the record of an earlier export.
 - The record gives a count's range only as far as the threshold, as in "0 to 5 or more".
-- An export asks first, and warns if it would replace a file. If the table then can't be saved, the record still has its entry.
+- An export asks first, and warns if it would replace a file or the record has an earlier export. If the table then can't be saved, the record still has its entry.
 - A private folder holds the review of one table at one threshold, for one run at a time. `--out` can't be inside it, even by way of a link.
 - A file that the review writes can't be a symbolic or hard link to the survey. That's checked at the start, and again before each save, which is refused if such a link has appeared. `--out` may be a link to anywhere else, if the folder that it leads to exists.
 - Commas, semicolons, tabs or bars may separate the input's cells. A blank count, a repeated name, a wrong total and counts that add up to more than 10^18 are refused.

@@ -21,12 +21,15 @@ pub type Finding =
   | given_away(Leak, choices: List<Choice>)
   | in_doubt(Loop, Range)
 
+// The signs that another version of the table may be public already.
+pub data Earlier { has_file: Bool, has_export: Bool }
+
 pub type Dialog =
   | closed
   | merge(Picker)
   | reason(Action)
   | undo
-  | export(replaces_file: Bool)
+  | export(Earlier)
   | preview(cursor: Cell)
   | reasons
   | help

@@ -2,7 +2,7 @@
 import io
 import extra/term_ui as ui
 import extra/tui { Style }
-import ./app { App }
+import ./app { App, Earlier }
 import ./draft { Draft }
 import ./merge_picker { Picker }
 import ./record
@@ -40,7 +40,7 @@ pub fn show(edit state: App, places: Places) {
     :merge(picker) => pick_merge(edit state, picker)
     :reason(action) => ask_reason(edit state, places, action)
     :undo => confirm_undo(edit state, places)
-    :export(replaces_file) => confirm_export(edit state, places, replaces_file)
+    :export(earlier) => confirm_export(edit state, places, earlier)
     :reasons => {
       lines = record.decision_lines(state.review.history)
       inform(
@@ -171,22 +171,31 @@ pub fn begin_export(edit state: App, places: Places) {
     return
   }
 
-  replaces_file = io.exists(places.public_table) catch e {
+  earlier = (Earlier {
+    has_file: io.exists(places.public_table),
+    has_export: places.has_export(),
+  }) catch e {
     state.notice = "Can't export: {e}"
     return
   }
 
-  state.open(:export(replaces_file))
+  state.open(:export(earlier))
 }
 
-fn confirm_export(edit state: App, places: Places, replaces_file: Bool) {
+fn confirm_export(edit state: App, places: Places, earlier: Earlier) {
   ui.dialog("export", "Export the table?", width: width, gap: 1, () => {
     ui.text(
       "To publish: {places.public_table.display()}\nTo keep private: {places.record().display()}"
     )
-    if replaces_file {
+    if earlier.has_file or earlier.has_export {
+      sign = if earlier.has_file {
+        "That table replaces a file"
+      } else {
+        "The record has an earlier export"
+      }
+
       ui.text(
-        "That table replaces a file. If an earlier version is already public, a reader could "
+        "{sign}.\nIf an earlier version of this table is already public, a reader could "
           + "compare the two and work out counts that each one hides.",
         style: Style { color: :yellow },
       )

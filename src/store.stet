@@ -15,6 +15,9 @@ pub data Places { survey_file: Path, public_table: Path, private_folder: Path }
 fn Places.decisions(self) -> Path { "{@private_folder}/decisions.json" }
 pub fn Places.record(self) -> Path { "{@private_folder}/record.txt" }
 
+// The table itself may have been moved since, or saved under another name.
+pub fn Places.has_export(self) -> Bool { io.exists(@record()) }
+
 pub table Clash     | message: LogLine {
   overwrites_survey | "that would write over the survey's own file"
   public_in_private | "--out can't be in the private folder, or the two could be published together"
