@@ -203,3 +203,16 @@ test "a table whose own subtotals would give a count away is refused" with scena
     expect refusal(arguments).contains(message)
   })
 }
+
+test "an export that needed no decision still keeps its threshold" with scenarios {
+  with_machine(() => {
+    write_file("trips.csv", ",a,b\nA,6,7\nB,8,9\n")
+    first = start("--threshold 10")
+    press(first, "ey", "Exported")
+    first.type_text("q")
+    expect first.wait_for_exit(5s) == 0
+
+    // At the default threshold, all four would be published.
+    expect refusal(arguments).contains("needs --threshold 10")
+  })
+}
