@@ -294,3 +294,47 @@ test "a decision isn't saved over the survey" {
   expect save_decisions(places, finished_review()) fails Clash.overwrites_survey
   expect io.read_text(places.survey_file) == "the survey"
 }
+
+// One run of the program, on one of two surveys.
+data Visit { is_corrected: Bool, is_strict: Bool, ending: Ending }
+type Ending = quit | merge | undo | export
+
+test "a folder is kept for one table and threshold just when it has a decision or an export" (
+  visits: List<Visit>,
+) {
+  places = prepared_places()
+  var kept_for: (Table, Threshold)? = none, is_exported = false
+  for visit in visits.first_items(10) {
+    survey = draft_of([[6, 7], [8, if visit.is_corrected { 9 } else { 6 }]]).survey
+    threshold: Threshold = if visit.is_strict { 10 } else { 5 }
+    if kept_for is some(kept) and kept != (survey, threshold) {
+      expect resume(places, survey, threshold) fails CantResume.other_table
+        | CantResume.other_threshold(_)
+      continue
+    }
+
+    var current = resume(places, survey, threshold)
+    match visit.ending {
+      :quit => {}
+      :merge => if current.history.is_empty() {
+        merge = Merge.between(:row, 0, 1)
+        current.decide(Decision { action: :merge(merge), reason: "why", at: export_time })
+        save_decisions(places, current)
+      }
+      :undo => if not current.history.is_empty() {
+        current.undo()
+        save_decisions(places, current)
+      }
+      :export => {
+        export(places, current, export_time)
+        is_exported = true
+      }
+    }
+
+    if is_exported or not current.history.is_empty() {
+      kept_for = (survey, threshold)
+    } else {
+      kept_for = none
+    }
+  }
+}
