@@ -82,7 +82,7 @@ pub fn resume(places: Places, survey: Table, threshold: Threshold) -> Review {
   var resumed = Review.new(survey, threshold)
   bytes = io.read(places.decisions()) catch io.Error { reason: :missing, .. } { return resumed }
   saved = json.decode_saved<Saved>(bytes) catch _ { fail CantResume.damaged }
-  if saved.decisions.is_empty() { return resumed }
+  if saved.decisions.is_empty() and not places.has_export() { return resumed }
   if saved.table_sha256 != fingerprint(survey) { fail CantResume.other_table }
   if saved.threshold != threshold { fail CantResume.other_threshold(saved.threshold) }
   for done, decision in saved.decisions {
@@ -142,11 +142,19 @@ pub fn export(places: Places, current: Review, now: Moment) {
   }
 
   // The record is only added to, and a table that's refused leaves no trace in it.
-  claim never uses io.save_private except [add_to_record]
+  claim never uses io.save_private except [add_to_record, save_decisions]
   claim before add_to_record(_, _) { sheet.publish returned _ }
+
+  // The review is saved even if it has no decisions, so that a later run is held to its threshold.
+  claim before add_to_record(_, _) {
+    any save_decisions(used, saved) returned _ { used == places and identical(saved, current) }
+  }
+
+  claim before save_decisions(used, saved) { used == places and identical(saved, current) }
 
   published = sheet.publish(current.draft).to_csv()
   check_places(places)
+  save_decisions(places, current)
   add_to_record(places, record.describe_export(current, published, now))
   io.save(places.public_table, published)
 }

@@ -130,7 +130,7 @@ test "a refused export writes nothing" {
 
 test "whenever the power fails, there's no table without its record" {
   places = prepared_places()
-  Disk.power_loss_after = each(0..16)
+  Disk.power_loss_after = each(0..24)
   export(places, finished_review(), export_time) catch _ {}
   Disk.restart(each(0..6))
   if io.exists(places.public_table) {
@@ -153,7 +153,7 @@ test "whenever the power fails, what was saved earlier is still there" {
   })
 
   var is_accepted = false
-  Disk.power_loss_after = each(0..24)
+  Disk.power_loss_after = each(0..32)
   {
     save_decisions(places, later)
     is_accepted = true
