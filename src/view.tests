@@ -229,3 +229,16 @@ test "whatever happens between exports, each one after the first has the warning
     expect rig.press("e").contains("compare the two")
   }
 }
+
+fn Rig.with_names(take survey: Table) -> Rig {
+  var rig = Rig.new(survey.counts)
+  rig.state = App.new(Review.new(survey, 5))
+  rig
+}
+
+test "a merge can't take the name of another category" {
+  survey = draft_of([[3, 20, 9], [14, 40, 8]]).survey
+  var rig = Rig.with_names(Table { ..survey, column_names: ["Park", "Ride", "Park & Ride"] })
+  expect rig.press("m{right}\r").contains("There's already a column called Park & Ride.")
+  expect rig.press("{down}\rwhy\r").contains("Saved: Merge the columns Park and Park & Ride.")
+}
