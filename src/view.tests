@@ -3,8 +3,9 @@ import io
 import system { FakeDisk }
 import ./model { draft_of, puzzle_of, random_drafts, read_back, solved_cells }
 import ./review { Review }
-import ./survey { Count }
+import ./survey { Axis, Count }
 
+const up = "\x1b[A"
 const down = "\x1b[B"
 const right = "\x1b[C"
 const escape = "\x1b"
@@ -241,4 +242,23 @@ test "a merge can't take the name of another category" {
   var rig = Rig.with_names(Table { ..survey, column_names: ["Park", "Ride", "Park & Ride"] })
   expect rig.press("m{right}\r").contains("There's already a column called Park & Ride.")
   expect rig.press("{down}\rwhy\r").contains("Saved: Merge the columns Park and Park & Ride.")
+}
+
+test "any two categories can be merged, unless that would leave two of one name" {
+  names: List<Text> = ["A", "B", "C", "a & b", "C & A", "B & C", "A & B & C"]
+  (axis, second) = (each(Axis.all), each(1..names.size))
+  first = each(0..second)
+  (survey, to_picker) = if axis is :row {
+    counts = List.filled(names.size, List<Count>.filled(2, 3))
+    (Table { ..draft_of(counts).survey, row_names: names }, right.repeat(2 * second) + "m")
+  } else {
+    counts = List.filled(2, List<Count>.filled(names.size, 3))
+    (Table { ..draft_of(counts).survey, column_names: names }, right.repeat(second) + "m{right}")
+  }
+
+  var rig = Rig.with_names(survey)
+  rig.press(to_picker + up.repeat(second - 1 - first) + "\rwhy\r")
+  keys = Set.of(rig.state.review.draft.survey.names(axis).map(name => name.lower_ascii()))
+  expect keys.size == rig.state.review.draft.survey.names(axis).size
+  expect keys.has("{names[first]} & {names[second]}".lower_ascii())
 }
