@@ -17,7 +17,7 @@
 ## Other rules
 - The queue has small totals first, then the counts that are given away, and then the protected ones, each in the table's order. It goes back to its head after each decision.
 - Up to five sets are offered, and none has a cell to spare. The first is the cheapest for that one count. The others are alternatives in order of cost, and needn't be the next four cheapest. Taking the first each time needn't be the cheapest way to protect the whole table.
-- A merged category is called "A & B", even if another already has that name, and takes the place of the earlier one. Its cells are hidden only if they're small, so a count that relied on one of them goes back in the queue. Cells hidden elsewhere stay hidden until their decision is taken back.
+- A merged category is called "A & B", and takes the place of the earlier one. The merge isn't offered if another already has that name. Its cells are hidden only if they're small, so a count that relied on one of them goes back in the queue. Cells hidden elsewhere stay hidden until their decision is taken back.
 - Every decision needs a reason that isn't blank. A decision that can't be saved isn't made, and one that's taken back leaves no trace, except in the record of an earlier export.
 - The record gives a count's range only as far as the threshold, as in "0 to 5 or more".
 - An export asks first, and warns if it would replace a file or the record has an earlier export. If the table then can't be saved, the record still has its entry.

@@ -83,9 +83,15 @@ fn pick_merge(edit state: App, take picker: Picker) {
   ui.dialog("merge", "Merge two categories", width: width, gap: 1, () => {
     follow_selection(edit picker, state.review.draft)
     state.open(:merge(picker))
-    before = review.count_blockers(state.queue)
-    ui.label("Counts given away: {before} now, and {picker.blockers_after} after this merge.")
-    if ui.is_pressed(:enter, help: "merge") { state.open(:reason(:merge(picker.merge()))) }
+    merge = picker.merge()
+    if merge.namesake(state.review.draft.survey) is some(name) {
+      state.problem = "There's already a {merge.axis.name} called {name}. Choose another."
+    } else {
+      before = review.count_blockers(state.queue)
+      ui.label("Counts given away: {before} now, and {picker.blockers_after} after this merge.")
+      if ui.is_pressed(:enter, help: "merge") { state.open(:reason(:merge(merge))) }
+    }
+
     footer(edit state)
   })
 }

@@ -1,4 +1,5 @@
 // Joins two categories into one.
+import unicode
 import ./draft { Draft }
 import ./survey { Axis, Cell, Table }
 
@@ -11,6 +12,12 @@ pub fn Merge.between(axis: Axis, one: Size, other: Size) -> Merge {
 
 pub fn Merge.joined_name(self, survey: Table) -> Text {
   "{survey.names(@axis)[@first]} & {survey.names(@axis)[@second]}"
+}
+
+// Returns the category that already has the joined name, by the rule that the survey is read by.
+pub fn Merge.namesake(self, survey: Table) -> read Text? {
+  key = unicode.name_key(@joined_name(survey))
+  survey.names(@axis).first_where(name => unicode.name_key(name) == key)
 }
 
 // Where a cell's count is to be found after the merge.
