@@ -262,3 +262,16 @@ test "any two categories can be merged, unless that would leave two of one name"
   expect keys.size == rig.state.review.draft.survey.names(axis).size
   expect keys.has("{names[first]} & {names[second]}".lower_ascii())
 }
+
+test "the long names of merged rows don't push the offers off the screen" {
+  // Two blocks of ones, which are joined by a 3.
+  var counts = List.filled_by(
+    6,
+    row => List<Count>.filled_by(6, column => if row / 3 == column / 3 { 1 } else { 9 }),
+  )
+  counts[0][3] = 3
+  tract = "Census Tract 101.01, King County, Washington"
+  row_names = List.filled_by(6, at => "Block Group {at}, {tract} & Block Group {at + 6}, {tract}")
+  var rig = Rig.with_names(Table { ..draft_of(counts).survey, row_names })
+  expect_all(rig.press(""), ["so it's 12 − 9 = 3.", "10        1 0 to 6"])
+}
