@@ -1,6 +1,7 @@
 // A Session runs the view with no terminal.
 import io
 import system { FakeDisk }
+import ./loops
 import ./model { draft_of, puzzle_of, random_drafts, read_back, solved_cells }
 import ./review { Review }
 import ./survey { Axis, Count }
@@ -274,4 +275,34 @@ test "the long names of merged rows don't push the offers off the screen" {
   row_names = List.filled_by(6, at => "Block Group {at}, {tract} & Block Group {at + 6}, {tract}")
   var rig = Rig.with_names(Table { ..draft_of(counts).survey, row_names })
   expect_all(rig.press(""), ["so it's 12 − 9 = 3.", "10        1 0 to 6"])
+}
+
+test "whatever the names, 80 by 24 shows all of the arithmetic and an offer" (
+  seed: u64,
+  size: u8,
+  has_line_breaks: Bool,
+) {
+  filler = (if has_line_breaks { "\nWest" } else { " Westminster" }).repeat(Int(size) % 20)
+  for draft in random_drafts(seed, 10) {
+    protects = loops.exposed_cells(draft).first() else continue
+    var current = Review.new(
+      Table {
+        ..draft.survey,
+        row_names: draft.survey.row_names.map(name => name + filler),
+        column_names: draft.survey.column_names.map(name => name + filler),
+      },
+      draft.threshold,
+    )
+    hiding = review.Hiding { protects, cells: draft.chosen.keys() }
+    current.decide(review.Decision { action: :hide(hiding), reason: "why", at: Moment.epoch() })
+    var rig = Rig { state: App.new(current), session: ui.Session.new((80, 24)) }
+    rig.state.step(rig.state.queue.find(:exposed(protects)) else panic("it's in the queue"))
+    screen = rig.press("")
+    :given_away(leak, _) = rig.state.finding else panic("it's exposed")
+    steps = wording.explain(current.draft.survey, leak)
+    expect screen.contains(steps[steps.size - 1])
+    if rig.state.choice() is some(choice) {
+      expect screen.contains(" {wording.range_text(choice.range)} ")
+    }
+  }
 }
