@@ -14,6 +14,9 @@ import ./wording
 // A narrower screen needs all of its room for the table, so it doesn't list the queue.
 const columns_for_queue = 110
 
+// The columns that the lower panel's border and padding take.
+const panel_margins = 4
+
 const choice_columns = [
   ui.TableColumn { title: "Cost", width: :fit, align: :right },
   ui.TableColumn { title: "Protects", width: :fit, align: :right },
@@ -45,7 +48,7 @@ pub fn show(edit state: App, places: Places) {
       if columns >= columns_for_queue { queue_panel(state) }
     })
 
-    finding_panel(edit state, height: panel_height(state, rows))
+    finding_panel(edit state, height: panel_height(state, columns, rows))
   })
 
   if state.notice.is_empty() {
@@ -136,13 +139,15 @@ fn queue_panel(state: App) {
 
 // The panel grows for a long argument, so that the offers stay in view, but leaves some of the
 // table on a short screen.
-fn panel_height(state: App, rows: Size) -> Size {
+fn panel_height(state: App, columns: Size, rows: Size) -> Size {
   var height = if rows < 26 { 11 } else { 14 }
   if state.finding is :given_away(leak, _) {
-    height += wording.explain(state.review.draft.survey, leak).size - 2
+    text = wording.explain(state.review.draft.survey, leak).join("\n")
+    height += tui.wrap([Run { text }], max(columns - panel_margins, 1)).size - 2
   }
 
-  min(height, rows * 2 / 3)
+  rows_for_table = min(rows - rows * 2 / 3, 6)
+  min(height, rows - rows_for_table)
 }
 
 fn finding_panel(edit state: App, height: Size) {

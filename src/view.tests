@@ -1,6 +1,7 @@
 // A Session runs the view with no terminal.
 import io
 import system { FakeDisk }
+import ./draft { Draft }
 import ./loops
 import ./model { draft_of, puzzle_of, random_drafts, read_back, solved_cells }
 import ./review { Review }
@@ -277,6 +278,36 @@ test "the long names of merged rows don't push the offers off the screen" {
   expect_all(rig.press(""), ["so it's 12 − 9 = 3.", "10        1 0 to 6"])
 }
 
+// Opens the draft at its first exposed count, with `filler` after each name.
+fn Rig.at_exposed(draft: Draft, filler: Str) -> Rig {
+  protects = loops.exposed_cells(draft)[0]
+  var current = Review.new(
+    Table {
+      ..draft.survey,
+      row_names: draft.survey.row_names.map(name => name + filler),
+      column_names: draft.survey.column_names.map(name => name + filler),
+    },
+    draft.threshold,
+  )
+  hiding = review.Hiding { protects, cells: draft.chosen.keys() }
+  current.decide(review.Decision { action: :hide(hiding), reason: "why", at: Moment.epoch() })
+  var rig = Rig { state: App.new(current), session: ui.Session.new((80, 24)) }
+  rig.state.step(rig.state.queue.find(:exposed(protects)) else panic("it's in the queue"))
+  rig
+}
+
+test "an argument from both sides, with names that make it wrap, leaves room for an offer" {
+  draft = draft_of([[1, 1, 4, 2], [0, 0, 2, 0], [0, 0, 1, 0], [3, 2, 0, 2]], 3, [
+    (1, 1),
+    (2, 1),
+    (3, 0),
+    (1, 3),
+    (2, 3),
+  ])
+  var rig = Rig.at_exposed(draft, " Westminster")
+  expect_all(rig.press(""), ["at most", " 0 to 2 "])
+}
+
 test "whatever the names, 80 by 24 shows all of the arithmetic and an offer" (
   seed: u64,
   size: u8,
@@ -284,22 +315,11 @@ test "whatever the names, 80 by 24 shows all of the arithmetic and an offer" (
 ) {
   filler = (if has_line_breaks { "\nWest" } else { " Westminster" }).repeat(Int(size) % 20)
   for draft in random_drafts(seed, 10) {
-    protects = loops.exposed_cells(draft).first() else continue
-    var current = Review.new(
-      Table {
-        ..draft.survey,
-        row_names: draft.survey.row_names.map(name => name + filler),
-        column_names: draft.survey.column_names.map(name => name + filler),
-      },
-      draft.threshold,
-    )
-    hiding = review.Hiding { protects, cells: draft.chosen.keys() }
-    current.decide(review.Decision { action: :hide(hiding), reason: "why", at: Moment.epoch() })
-    var rig = Rig { state: App.new(current), session: ui.Session.new((80, 24)) }
-    rig.state.step(rig.state.queue.find(:exposed(protects)) else panic("it's in the queue"))
+    if loops.exposed_cells(draft).is_empty() { continue }
+    var rig = Rig.at_exposed(draft, filler)
     screen = rig.press("")
     :given_away(leak, _) = rig.state.finding else panic("it's exposed")
-    steps = wording.explain(current.draft.survey, leak)
+    steps = wording.explain(rig.state.review.draft.survey, leak)
     expect screen.contains(steps[steps.size - 1])
     if rig.state.choice() is some(choice) {
       expect screen.contains(" {wording.range_text(choice.range)} ")

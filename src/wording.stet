@@ -1,12 +1,16 @@
 // What the program says about a small count.
+import extra/tui
 import ./draft { Draft }
 import ./leaks { Difference, Group, Leak }
 import ./loops { Range }
 import ./review { Concern }
-import ./survey { Table }
+import ./survey { Line, Table }
 
 // The table highlights all of a group's lines, so a sentence needn't name them all.
 const max_names = 3
+
+// This keeps each step of the arithmetic to two rows of an 80-column screen.
+const max_names_width = 64
 
 pub fn small_counts(draft: Draft) -> Text {
   if draft.threshold == 2 { "counts of 1" } else { "counts of 1 to {draft.threshold - 1}" }
@@ -57,11 +61,19 @@ fn sums(survey: Table, difference: Difference) -> List<Text> {
 }
 
 fn sum_line(survey: Table, group: Group) -> Text {
-  var names = group.lines.first_items(max_names).map(line => survey.line_name(line)).join(", ")
-  if group.lines.size > max_names { names.add(" and {group.lines.size - max_names} more") }
+  names = name_some(survey, group.lines)
   kind = if group.axis is :row { "Row" } else { "Column" }
   plural = if group.lines.size == 1 { "" } else { "s" }
   "{kind}{plural} {names}: total {group.total} − visible {group.visible} = {group.hidden()} hidden."
+}
+
+// Names as many of the lines as there's room for, and counts the rest.
+fn name_some(survey: Table, lines: [Line]) -> Text {
+  var names =
+    lines.first_items(max_names).map(line => survey.line_name(line).words().list().join(" "))
+  while names.size > 1 and tui.display_width(names.join(", ")) > max_names_width { _ = names.pop() }
+  shown = tui.truncate(names.join(", "), max_names_width)
+  if names.size == lines.size { shown } else { "{shown} and {lines.size - names.size} more" }
 }
 
 fn subtraction(difference: Difference) -> Text {
