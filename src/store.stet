@@ -153,8 +153,8 @@ pub fn export(places: Places, current: Review, now: Moment) {
   claim before save_decisions(used, saved) { used == places and identical(saved, current) }
 
   published = sheet.publish(current.draft).to_csv()
-  check_places(places)
   save_decisions(places, current)
+  check_places(places)
   add_to_record(places, record.describe_export(current, published, now))
   io.save(places.public_table, published)
 }
