@@ -4,6 +4,9 @@
 - **Is a small total sensitive?** The spec doesn't say. Here it is: a neighborhood with 3 trips in all is as easy to identify as a cell with 3. Totals are always published, so the only cure is a merge. A table whose grand total is small can't be exported.
 - **How small is "very small"?** Here it's 1 to 4, and `--threshold` changes that. A zero describes no household, so it isn't sensitive, though a loop may hide one.
 - **Is a narrow range a disclosure?** The spec refuses only a count that can be worked out *exactly*, so one that's known to be 1 or 2 may be exported. So may a group of hidden cells whose sum is small. The screen gives each count's range, and the record shows the narrow ones, for the planner to judge.
+- **Should an export be refused if it and an earlier one give a count away between them?** The spec speaks of one table, so it's only warned of. Exporting, taking back a set, choosing another and exporting again can be enough. Refusing would mean that a table that was never published still limits the next.
+- **Should the planner have to vouch for the table's shape?** Subtotals that stand apart from their groups, and have no "total" in their names, are taken for categories, and a reader can subtract from them. In a file with no heading row, the first row's counts are published as column names, even small ones, since they look like years or household sizes. The program could list the categories and ask before the first review.
+- **Can others write to the folder that `--out` is in?** It's assumed that they can't. A program that links `--out` to the survey while an export is being written gets the survey replaced. The cure is to follow no link at `--out`, which would also rule out a link to the web site's folder.
 
 ## Rules that must always hold
 1. No table is exported if a small count can be worked out exactly from its visible cells and totals, given that counts can't be negative.
