@@ -1,12 +1,7 @@
 # Notes
 
 ## Open questions
-- **Is a small total sensitive?** The spec doesn't say. Here it is: a neighborhood with 3 trips in all is as easy to identify as a cell with 3. Totals are always published, so the only cure is a merge. A table whose grand total is small can't be exported.
-- **How small is "very small"?** Here it's 1 to 4, and `--threshold` changes that. A zero describes no household, so it isn't sensitive, though a loop may hide one.
-- **Is a narrow range a disclosure?** The spec refuses only a count that can be worked out *exactly*, so one that's known to be 1 or 2 may be exported. So may a group of hidden cells whose sum is small. The screen gives each count's range, and the record shows the narrow ones, for the planner to judge.
-- **Should an export be refused if it and an earlier one give a count away between them?** The spec speaks of one table, so it's only warned of. Exporting, taking back a set, choosing another and exporting again can be enough. Refusing would mean that a table that was never published still limits the next.
-- **Should the planner have to vouch for the table's shape?** Subtotals that stand apart from their groups, and have no "total" in their names, are taken for categories, and a reader can subtract from them. In a file with no heading row, the first row's counts are published as column names, even small ones, since they look like years or household sizes. The program could list the categories and ask before the first review.
-- **Can others write to the folder that `--out` is in?** It's assumed that they can't. A program that links `--out` to the survey while an export is being written gets the survey replaced. The cure is to follow no link at `--out`, which would also rule out a link to the web site's folder.
+None.
 
 ## Rules that must always hold
 1. No table is exported if a small count can be worked out exactly from its visible cells and totals, given that counts can't be negative.
@@ -18,12 +13,15 @@
 7. The survey's own file is never changed.
 
 ## Other rules
+- A small total is sensitive too. Totals are always published, so the only cure is a merge, and a table whose grand total is small can't be exported.
+- A zero isn't small, though a loop may hide one.
+- Only a count that's known exactly stops an export. One that's known to be 1 or 2 may be exported, and so may a group of hidden cells whose sum is small.
 - The queue has small totals first, then the counts that are given away, and then the protected ones, each in the table's order. It goes back to its head after each decision.
 - Up to five sets are offered, and none has a cell to spare. The first is the cheapest for that one count. The others are alternatives in order of cost, and needn't be the next four cheapest. Taking the first each time needn't be the cheapest way to protect the whole table.
 - A merged category is called "A & B", and takes the place of the earlier one. The merge isn't offered if another already has that name. Its cells are hidden only if they're small, so a count that relied on one of them goes back in the queue. Cells hidden elsewhere stay hidden until their decision is taken back.
 - Every decision needs a reason that isn't blank. A decision that can't be saved isn't made, and one that's taken back leaves no trace, except in the record of an earlier export.
 - The record gives a count's range only as far as the threshold, as in "0 to 5 or more".
-- An export asks first, and warns if it would replace a file or the record has an earlier export. If the table then can't be saved, the record still has its entry.
+- An export asks first, and warns if it would replace a file or the record has an earlier export. It's never refused for what an earlier one showed. If the table then can't be saved, the record still has its entry.
 - A private folder holds the review of one table at one threshold, from its first decision or export, and for one run at a time. It's free again if every decision is taken back before any export. `--out` can't be inside it, even by way of a link.
 - A file that the review writes can't be a symbolic or hard link to the survey. That's checked at the start, and again before each save, which is refused if such a link has appeared. `--out` may be a link to anywhere else, if the folder that it leads to exists.
 - Commas, semicolons, tabs or bars may separate the input's cells. A blank count, a repeated name, a wrong total and counts that add up to more than 10^18 are refused.

@@ -35,11 +35,11 @@ Each set closes a loop. Add 1 at each + and take 1 from each −, and no publish
 | `?`, `q` | Help, and quit |
 
 ## Files
-- **The table** is a CSV file with names in its first row and first column, and whole numbers elsewhere. A row or a column called Total is checked and worked out afresh. Take out any subtotals first, since a reader could subtract from them. The program refuses those that it can spot, and `--not-totals` tells it that they're real categories. Counts of 1 to 4 are small, and `--threshold 10` makes that 1 to 9.
-- **`--out`** gets the table to publish, with its totals, and an `x` in each hidden cell.
+- **The table** is a CSV file with names in its first row and first column, and whole numbers elsewhere. A row or a column called Total is checked and worked out afresh. Take out any subtotals first, since a reader could subtract from them. The program refuses those that it can spot, and `--not-totals` tells it that they're real categories. It doesn't spot one that stands apart from its group and has no "total" in its name, and it won't ask you to confirm the categories. Counts of 1 to 4 are small, and `--threshold 10` makes that 1 to 9.
+- **`--out`** gets the table to publish, with its totals, and an `x` in each hidden cell. It may be a link. Nobody else should write to its folder during an export, since a link that's made just then could send the table over another file, even the survey.
 - **`--private`** is a folder whose files only you can read. Each export adds your reasons and the hidden counts to record.txt. Each decision is saved in decisions.json as you make it, so the same command carries on where you stopped.
 
-The review covers one table by itself. Someone who also has another table of the same survey, or an earlier export of this one, may be able to work out more.
+The review covers one table by itself. Someone who also has another table of the same survey, or an earlier export of this one, may be able to work out more. You're warned of an earlier export, but not refused.
 
 ## What's proved
 These hold for the text that's saved to `--out`, as a CSV reader finds it once it has taken off any ' that guards against a formula.
