@@ -216,3 +216,27 @@ test "an export that needed no decision still keeps its threshold" with scenario
     expect refusal(arguments).contains("needs --threshold 10")
   })
 }
+
+// Returns what the program prints when it refuses this table, in which " / " separates the lines.
+fn refusal_of(survey: Str, options: Str = "") -> Text {
+  write_file("trips.csv", survey.replace(" / ", "\n"))
+  refusal("{arguments} {options}".trim())
+}
+
+test "a table with no heading row is refused" with scenarios {
+  with_machine(() => {
+    message = refusal_of(
+      "Harbor,164,41,3 / Millbrook,301,27,19 / Northgate,275,63,48",
+      each("", "--not-totals"),
+    )
+    expect message.contains("first row") and message.contains("--numbered-names")
+    expect published() is none and read_file("private/record.txt") is none
+  })
+}
+
+test "a table with no column of names is refused" with scenarios {
+  with_machine(() => {
+    message = refusal_of("Car,Bus,Rail / 3,41,17 / 301,27,19 / 275,63,48")
+    expect message.contains("first column") and message.contains("--numbered-names")
+  })
+}
