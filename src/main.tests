@@ -1,4 +1,5 @@
 // These tests run the real main on a simulated machine.
+import random
 import extra/tui
 import server/scenarios {
   HostProcess, becomes_true, read_file, run_command, start_command, write_file,
@@ -238,5 +239,36 @@ test "a table with no column of names is refused" with scenarios {
   with_machine(() => {
     message = refusal_of("Car,Bus,Rail / 3,41,17 / 301,27,19 / 275,63,48")
     expect message.contains("first column") and message.contains("--numbered-names")
+  })
+}
+
+test "a small count never passes for a name, and no other table is stopped for that" (seed: u64)
+    with scenarios {
+  with_machine(() => {
+    // A block of bare counts, in which repeats are common. Any name that it has is added below.
+    var rng = random.new(seed)
+    (height, width, threshold) = (2 + rng.below(3), 2 + rng.below(3), 2 + rng.below(9))
+    counts = List.filled_by(height, _ => List.filled_by(width, _ => rng.below(16)))
+    spellings =
+      counts.map(row => row.map(count => ["{count}", " {count} ", "0{count}"][rng.below(3)]))
+    var cells = copy spellings
+    (has_column_name, has_row_name) = (rng.below(3) == 0, rng.below(3) == 0)
+    if has_column_name {
+      cells[0][1 + rng.below(width - 1)] = ["Car", "3+", "-1"][rng.below(3)]
+    }
+
+    if has_row_name {
+      cells[1 + rng.below(height - 1)][0] = ["Hill", "1.5", "+2"][rng.below(3)]
+    }
+
+    leaks_row = not has_column_name and counts[0][1..].any(count => 1 <= count < threshold)
+    leaks_column = not has_row_name and counts[1..].any(row => 1 <= row[0] < threshold)
+    message = refusal_of(
+      cells.map(row => row.join(",")).join(" / "),
+      "--threshold {threshold} {["", "--not-totals"][rng.below(2)]}",
+    )
+    expect message.contains("--numbered-names") == (leaks_row or leaks_column)
+    expect message.contains("first row") == leaks_row
+    expect message.contains("first column") == (leaks_column and not leaks_row)
   })
 }
