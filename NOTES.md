@@ -11,6 +11,7 @@ None.
 5. The published file holds no hidden count and no reason, and marks a small count just as it does a cell that's hidden to protect one.
 6. Every published table has its reasons in the private record, and no decision that the screen accepted is lost.
 7. The survey's own file is never changed.
+8. Without `--numbered-names`, no table is exported if all of its row names, or all of its column names, are whole numbers in digits alone and one of them is small.
 
 ## Other rules
 - A small total is sensitive too. Totals are always published, so the only cure is a merge, and a table whose grand total is small can't be exported.
@@ -26,5 +27,6 @@ None.
 - A file that the review writes can't be a symbolic or hard link to the survey. That's checked at the start, and again before each save, which is refused if such a link has appeared. `--out` may be a link to anywhere else, if the folder that it leads to exists.
 - Commas, semicolons, tabs or bars may separate the input's cells. A blank count, a repeated name, a wrong total and counts that add up to more than 10^18 are refused.
 - Unless `--not-totals` is given, a table is refused if one of its rows or columns is the sum of all the others, or of two or more that come just before or just after it, or has "total" inside its name. A long table of one or two columns can match by chance. The flag turns off all three checks.
+- Spaces around a name and zeros before it don't stop it from looking like a count. If both the first row and the first column look like counts, the message names the row.
 - A name that a spreadsheet could run as a formula is published with a ' before it.
 - The program exits with 0 after q, 1 if it can't start, 2 for a wrong option and 130 after Ctrl-C.

@@ -36,6 +36,7 @@ Each set closes a loop. Add 1 at each + and take 1 from each −, and no publish
 
 ## Files
 - **The table** is a CSV file with names in its first row and first column, and whole numbers elsewhere. A row or a column called Total is checked and worked out afresh. Take out any subtotals first, since a reader could subtract from them. The program refuses those that it can spot, and `--not-totals` tells it that they're real categories. It doesn't spot one that stands apart from its group and has no "total" in its name, and it won't ask you to confirm the categories. Counts of 1 to 4 are small, and `--threshold 10` makes that 1 to 9.
+- **A table with no heading row, or no column of names,** would have counts published as its names. So a table is refused if all of its column names, or all of its row names, are whole numbers in digits alone, and one of them is small. The corner cell is left out, and a Total counts as a name. `--numbered-names` accepts them as names, and numbered zones need it on every run. The rule has a limit: if none of those counts is small, or there's a word among them, they're taken for names and published, and the review doesn't cover them.
 - **`--out`** gets the table to publish, with its totals, and an `x` in each hidden cell. It may be a link. Nobody else should write to its folder during an export, since a link that's made just then could send the table over another file, even the survey.
 - **`--private`** is a folder whose files only you can read. Each export adds your reasons and the hidden counts to record.txt. Each decision is saved in decisions.json as you make it, so the same command carries on where you stopped.
 
@@ -46,6 +47,7 @@ These hold for the text that's saved to `--out`, as a CSV reader finds it once i
 - **No small count can be worked out.** For each one there's another table, with no negative count, that has the same visible cells and totals but a different number in that cell. No total is small. A loop for each small count is checked on every export, and the proof is that passing this check means that such a table exists.
 - **Every number is true to the survey.** After any decisions, undos and restarts, each of the survey's categories is in just one published category, which has its name. Each visible cell is the exact sum of the survey's counts under those names, and the totals are true.
 - **The file has nothing but names, numbers and `x`.** A small count has the same `x` as a cell that's hidden to protect one.
+- **Names that look like counts need `--numbered-names`.** Without it, no review starts on a table whose row names or column names are all digits, with a small number among them.
 - **"Small" means what `--threshold` said.** No decision or undo changes it, and a restart takes it from its own command line.
 
 And of the files:
@@ -56,16 +58,16 @@ And of the files:
 
 ### Where the proofs stop
 - They start from the table that the CSV parser returns, and from the options as they were parsed.
-- They take each row and column for a separate category, and publish the first row and column as names. So a subtotal that isn't spotted, or a file with no heading row, can still give a count away.
+- They take each row and column for a separate category, and publish the first row and column as names. So a subtotal that isn't spotted, or a line of counts that passes for names, can still give a count away.
 - They cover the state that the screen starts with, and each key. That the terminal library carries the state from one key to the next is only tested, though it's proved that a run starts just one review.
 - They take the disk's answers as given. A link that another program makes between a check and its save isn't noticed, and the table's check comes before the record is written.
 - They say what an export may hold, and not that one is ever allowed.
 
 ## What's only tested
 - That a safe table isn't refused, that the arithmetic and the ranges on the screen are right, and that each offer protects its count. These are compared with a reader who tries every way to fill in a small table. That the first offer is the cheapest is tested against every set of cells.
-- Reading the survey's CSV, with generated tables, awkward names, each separator and totals in any place. Spotting a subtotal that's next to its group or has "total" in its name.
+- Reading the survey's CSV, with generated tables, awkward names, each separator and totals in any place. That no other table is asked for `--numbered-names`. Spotting a subtotal that's next to its group or has "total" in its name.
 - That the decision and the reason are the ones that you chose and typed, which cells stay hidden after a merge or an undo, that no merge repeats a name, and the wording of the record, with its hidden counts and ranges.
 - That saved decisions read back the same, that a folder with a decision or an export is refused for another table or threshold, and that they and the record outlive a kill or a power cut.
 - That the private files are inside `--private` and only you can read them, and that symbolic and hard links are seen through. Links are tried on a fake disk and on a real one.
-- The screen and its keys, the warning about an earlier export, and `--threshold` and `--not-totals` from the command line to the exported file.
+- The screen and its keys, the warning about an earlier export, and `--threshold`, `--not-totals` and `--numbered-names` from the command line to the exported file.
 - Size. A table of 500 by 500 is reviewed and exported in the built program. Timed by hand, each step takes under a second, or about two for an export if every count is small.

@@ -4,6 +4,8 @@ import ./survey { Cell, Table }
 // The smallest count, apart from 0, that may be published.
 pub type Threshold = Int where it >= 2, "has to be at least 2"
 
+pub const default_threshold: Threshold = 5
+
 // Small counts are always hidden. `chosen` has the other cells that are hidden to protect them.
 pub data Draft { survey: Table, threshold: Threshold, chosen: Set<Cell> = Set() }
 

@@ -9,7 +9,7 @@ import system
 import terminal
 import extra/term_ui as ui
 import ./app { App }
-import ./draft { Threshold }
+import ./draft { Threshold, default_threshold }
 import ./reading
 import ./review { Review }
 import ./store { Places }
@@ -19,11 +19,13 @@ import ./view
 // Hides the small counts in a survey table, and helps you to hide enough other cells that
 // subtraction can't reveal them.
 data Options {
-  survey: cli.File,  // a CSV file of counts, with names in its first row and first column
-  out: cli.File,  // where to save the table that can be published
+  survey: cli.File,   // a CSV file of counts, with names in its first row and first column
+  out: cli.File,      // where to save the table that can be published
   private: cli.File,  // the folder for your decisions and reasons, which mustn't be published
-  threshold: Threshold = 5,  // hide the counts from 1 up to, but not including, this
-  not_totals: Bool,  // accept a category that only looks like a total or a subtotal
+  // hide the counts from 1 up to, but not including, this
+  threshold: Threshold = default_threshold,
+  not_totals: Bool,      // accept a category that only looks like a total or a subtotal
+  numbered_names: Bool,  // accept row or column names that look like counts
 }
 
 Options is cli.Cli {
@@ -63,13 +65,15 @@ fn read_survey(options: Options) -> Table {
   claim if succeeds {
     any io.read_text(path, _) returned text {
       path == options.survey.path()
-        and reading.parse(text, options.not_totals) returns survey
+        and reading.parse(
+          text, options.not_totals, options.threshold, options.numbered_names,
+        ) returns survey
         and result == survey
     }
   }
 
   text = io.read_text(options.survey.path()) catch e { fail Failure { message: "{e}" } }
-  reading.parse(text, trusts_names: options.not_totals) catch problem {
+  reading.parse(text, options.not_totals, options.threshold, options.numbered_names) catch problem {
     fail Failure { message: "{options.survey.text()}: {problem.message()}" }
   }
 }

@@ -272,3 +272,39 @@ test "a small count never passes for a name, and no other table is stopped for t
     expect message.contains("first column") == (leaks_column and not leaks_row)
   })
 }
+
+const zones = "Zone,1,2 / 1,10,20 / 2,30,45"
+
+test "--numbered-names accepts numbered zones, and turns off no other check" with scenarios {
+  with_machine(() => {
+    expect refusal_of("{zones} / 3,40,65", "--numbered-names").contains("the row 3 is the sum of")
+    expect refusal_of("{zones} / 2,7,9", "--numbered-names").contains("two categories are called 2")
+    expect refusal_of(zones).contains("--numbered-names")
+    press(start("--numbered-names"), "ey", "Exported")
+    expect published() == "Zone,1,2,Total\n1,10,20,30\n2,30,45,75\nTotal,40,65,105\n"
+  })
+}
+
+test "a saved review of numbered zones needs --numbered-names again, and loses nothing"
+    with scenarios {
+  with_machine(() => {
+    write_file("trips.csv", "Zone,1,2\n1,3,20\n2,30,45\n")
+    first = start("--numbered-names")
+    press(first, "\rCheapest\r", "Ready to export")
+    first.type_text("q")
+    expect first.wait_for_exit(5s) == 0
+
+    expect refusal(arguments).contains("--numbered-names")
+    press(start("--numbered-names"), "u", "Reason: Cheapest")
+  })
+}
+
+test "numbers are names if none is small, or if there's a word among them" with scenarios {
+  with_machine(() => {
+    years = "Area,2019,2023 / 7,10,20 / 12,30,45"
+    expect refusal_of(years, "--threshold 10").contains("first column")
+    survey = each(years, "Area,1,2,3+ / Hill,10,20,7 / Port,30,45,9")
+    write_file("trips.csv", survey.replace(" / ", "\n"))
+    press(start(), "", "Ready to export")
+  })
+}

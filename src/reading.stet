@@ -2,6 +2,7 @@
 // followed by its counts.
 import csv
 import unicode
+import ./draft { Threshold, default_threshold }
 import ./survey { Axis, Count, Line, Table }
 
 // This leaves room in an Int for the sums that are worked out from a table.
@@ -14,6 +15,7 @@ pub type Problem =
   | no_counts
   | wrong_width(line: Size)
   | blank_name(line: Size)
+  | counts_as_names(Axis)
   | repeated_name(Text)
   | not_a_count(line: Size, column: Text)
   | too_large
@@ -28,6 +30,9 @@ pub fn Problem.message(self) -> Text {
     :no_counts => "expected a row of column names, and then rows of a name and its counts"
     :wrong_width(line) => "line {line} doesn't have as many cells as the first row"
     :blank_name(line) => "line {line} has a category with no name"
+    :counts_as_names(axis) => "the first {axis.other().name} looks like counts, and would be "
+      + "published as names. If the {axis.name}s have no names, add them, and if these are their "
+      + "names, pass --numbered-names"
     :repeated_name(name) => "two categories are called {name}"
     :not_a_count(line, column) => "line {line} needs a count under {column}, in digits alone"
     :too_large => "the counts are too large to add up"
@@ -44,8 +49,30 @@ pub fn Problem.message(self) -> Text {
 // Totals mustn't be taken for a category, because a reader would know a sum that the review
 // doesn't. So those that are named are checked and dropped, and a line that only looks like totals
 // or subtotals is refused unless `trusts_names` is set.
-pub fn parse(text: Str, trusts_names: Bool = false) -> Table {
+pub fn parse(
+  text: Str,
+  trusts_names: Bool = false,
+  threshold: Threshold = default_threshold,
+  has_numbered_names: Bool = false,
+) -> Table {
+  // Where the file's names are all numbers, none of them is a small count.
+  claim if succeeds and not has_numbered_names {
+    any parse_cells(given) returned written {
+      given == text
+        and publishes_no_count(written.row_names, threshold)
+        and publishes_no_count(written.column_names, threshold)
+    }
+  }
+
   var survey = parse_cells(text)
+
+  // This comes first, since counts often repeat, and that isn't what the planner needs to hear.
+  if not has_numbered_names {
+    if look_like_counts(survey.column_names, threshold) { fail Problem.counts_as_names(:column) }
+    if look_like_counts(survey.row_names, threshold) { fail Problem.counts_as_names(:row) }
+  }
+
+  for axis in Axis.all { check_distinct(survey.names(axis)) }
   for axis in Axis.all { drop_totals(edit survey, axis) }
   if not trusts_names {
     // The surest signs come first, since a planner who is shown a coincidence turns them all off.
@@ -55,6 +82,22 @@ pub fn parse(text: Str, trusts_names: Bool = false) -> Table {
   }
 
   survey
+}
+
+spec fn publishes_no_count(names: [Text], threshold: Int) -> Bool {
+  if every name in names {
+    every byte in name.bytes { '0' <= byte <= '9' }
+  } {
+    every name in names {
+      not (name.parse_digits(10) is some(count) and 1 <= count < threshold)
+    }
+  }
+}
+
+// A number that's too long for an Int is still a number, though not a small one.
+fn look_like_counts(names: [Text], threshold: Threshold) -> Bool {
+  names.all(name => name.bytes.all(byte => byte.is_digit()))
+    and names.any(name => name.parse_digits(10) is some(count) and 0 < count < threshold)
 }
 
 fn drop_totals(edit survey: Table, axis: Axis) {
@@ -148,8 +191,6 @@ fn parse_cells(text: Str) -> Table {
   }
 
   if counts.is_empty() { fail Problem.no_counts }
-  check_distinct(row_names)
-  check_distinct(column_names)
   if counts.sum(row => row.sum(count => i128(count))) > max_grand_total { fail Problem.too_large }
   Table { heading, row_names, column_names, counts }
 }

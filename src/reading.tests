@@ -192,3 +192,11 @@ test "the likeliest subtotal is the one that's named, and the planner can overru
   expect parse(named, trusts_names: true).height() == 8
   expect parse(",Total trips\nHill,7\nPort,12\n").counts == [[7], [12]]
 }
+
+test "names are judged as the file has them, however long a number is" {
+  expect parse("Zone,1,2,Total\nHill,10,20,30\nPort,30,45,75\n").column_names == ["1", "2"]
+  expect parse("Hill,3,20\nPort,30,45\nTotal,33,65\n") fails Problem.counts_as_names(:column)
+  expect parse(",Car\n{"9".repeat(30)},7\n{"0".repeat(30)}3,9\n") fails Problem.counts_as_names(
+    :row
+  )
+}
