@@ -308,3 +308,21 @@ test "numbers are names if none is small, or if there's a word among them" with 
     press(start(), "", "Ready to export")
   })
 }
+
+const plain_survey = "N,Car,Bus\nA,10,20\nB,30,45\n"
+
+test "a mistyped --out is refused at the start, and isn't taken for an export later"
+    with scenarios {
+  with_machine(() => {
+    write_file("trips.csv", plain_survey)
+    write_file("site/index.html", "")
+    (out, why) =
+      each(("sight/public.csv", "is in a folder that doesn't exist"), ("site", "is a folder"))
+    expect refusal("trips.csv --out {out} --private private") == "too-few: --out {why}: {out}\n"
+    expect read_file("private/record.txt") is none
+
+    program = start()
+    press(program, "e", "Export the table?")
+    expect not screen(program).contains("compare the two")
+  })
+}

@@ -22,7 +22,7 @@ fn test_places() -> Places {
   Places { survey_file: "survey.csv", public_table: "public.csv", private_folder: "private" }
 }
 
-type Rig { state: App, session: ui.Session }
+type Rig { state: App, session: ui.Session, places: Places = test_places() }
 
 fn Rig.new(counts: List<List<Count>>, size: (Int, Int) = (80, 24)) -> Rig {
   io.make_private_folders("private")
@@ -32,9 +32,8 @@ fn Rig.new(counts: List<List<Count>>, size: (Int, Int) = (80, 24)) -> Rig {
 // Types the keys, and returns the text on the screen.
 fn Rig.press(edit self, keys: Str) -> ignorable Text {
   @session.send_keys(keys)
-  frame = @session.render((edit provider) => with ui.View = edit provider {
-    show(edit @state, test_places())
-  })
+  frame =
+    @session.render((edit provider) => with ui.View = edit provider { show(edit @state, @places) })
 
   frame.text()
 }
@@ -325,4 +324,16 @@ test "whatever the names, 80 by 24 shows all of the arithmetic and an offer" (
       expect screen.contains(" {wording.range_text(choice.range)} ")
     }
   }
+}
+
+test "an export to a folder that has gone adds nothing to the record, and can be tried again" {
+  var rig = Rig.new([[10, 20], [30, 45]])
+  rig.places.public_table = "site/public.csv"
+  screen = rig.press("ey")
+  expect not io.exists(rig.places.record()) and not io.exists("site")
+  expect screen.contains("is in a folder that doesn't exist")
+
+  io.make_folders("site")
+  expect rig.press("y").contains("Exported to site/public.csv.")
+  expect io.read_text(rig.places.record()).count("==== PRIVATE") == 1
 }
