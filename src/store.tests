@@ -338,3 +338,52 @@ test "a folder is kept for one table and threshold just when it has a decision o
     }
   }
 }
+
+table Spot   | written: Str {
+  one        | "one"
+  two        | "two"
+  inner      | "one/inner"
+  deep       | "two/inner/deep"
+  with_slash | "two/"
+  with_dot   | "two/."
+  roundabout | "two/../one"
+}
+
+fn Spot.path(self) -> Path { system.any_path(@written) }
+
+type Tampering = folder(Spot) | file(Spot) | link(at: Spot, to: Spot) | remove(Spot)
+
+fn Tampering.apply(self) {
+  match self {
+    :folder(spot) => io.make_folders(spot.path())
+    :file(spot) => io.save(spot.path(), "")
+    :link(at, to) => Link.symbolic.make(at.path(), to.path())
+    :remove(spot) => io.remove_tree(spot.path())
+  }
+}
+
+test "wherever --out leads, the record has an entry for each table that's saved, and no other" (
+  out: Spot,
+  changes: List<Tampering>,
+) {
+  places = Places { ..prepared_places(), public_table: out.path() }
+  var saved = 0
+  for change in changes.first_items(10) {
+    change.apply() catch _ {}
+    {
+      export(places, finished_review(), export_time)
+      saved += 1
+    } catch _ {
+      // It was only refused because no file can be saved there.
+      expect io.save(places.public_table, "") fails _
+    }
+
+    entries = if places.has_export() {
+      io.read_text(places.record()).count("==== PRIVATE")
+    } else {
+      0
+    }
+
+    expect entries == saved
+  }
+}

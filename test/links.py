@@ -16,7 +16,7 @@ TOP = os.getcwd()
 
 
 @contextlib.contextmanager
-def review(links, out="public.csv"):
+def review(links, out="public.csv", private="private"):
     """Starts a review in a new folder, after running the shell command `links` there. Yields a
     function that types keys and waits for some text. The survey must never change."""
     os.chdir(tempfile.mkdtemp(dir=TOP))
@@ -24,7 +24,7 @@ def review(links, out="public.csv"):
     subprocess.run(links, shell=True, check=True)
     terminal, child_side = pty.openpty()
     fcntl.ioctl(child_side, termios.TIOCSWINSZ, struct.pack("HHHH", 24, 80, 0, 0))
-    command = [os.environ["PROGRAM"], "survey.csv", "--out", out, "--private", "private"]
+    command = [os.environ["PROGRAM"], "survey.csv", "--out", out, "--private", private]
     program = subprocess.Popen(command, stdin=child_side, stdout=child_side, stderr=child_side)
 
     def press(keys, expected):
@@ -76,3 +76,45 @@ with review("mkdir site; ln -s site/table.csv public.csv") as press:
     press("", "Ready")
     press("ey", "Exported")
     assert Path("site/table.csv").read_text().endswith("Total,40,65,105\n")
+
+# An --out that can't be a file is refused at the start, and no folder is made for it.
+MISSING = "is in a folder that doesn't exist"
+for links, out, private, why in [
+    ("", "sight/public.csv", "private", MISSING),
+    ("", "sight/", "private", MISSING),
+    ("", "sight/../public.csv", "private", MISSING),
+    ("", "survey.csv/public.csv", "private", MISSING),
+    ("", "sight/public.csv", "sight/private", MISSING),
+    ("ln -s sight/public.csv public.csv", "public.csv", "private", MISSING),
+    ("ln -s sight/public.csv public.csv", "public.csv", "sight/private", MISSING),
+    ("ln -s sight/public.csv one; ln -s one two", "two", "private", MISSING),
+    ("ln -s sight/ public.csv", "public.csv", "private", MISSING),
+    ("ln -s sight site", "site/public.csv", "private", MISSING),
+    ("mkdir site", "site", "private", "is a folder"),
+    ("mkdir site", "site/", "private", "is a folder"),
+    ("mkdir site; ln -s site public.csv", "public.csv", "private", "is a folder"),
+]:
+    with review(links, out, private) as press:
+        press("", f"--out {why}: {out}")
+        assert not os.path.exists("sight") and not os.path.exists("private/record.txt"), out
+
+# The private folder is still made, with any that it's in.
+with review("", private="reviews/trips") as press:
+    press("", "Ready")
+
+# It's checked again at each export, and the review stays open for another try.
+for links, out, damage, why, repair in [
+    ("mkdir site", "site/public.csv", "rmdir site", MISSING, "mkdir site"),
+    ("mkdir site; ln -s site/t.csv public.csv", "public.csv", "rmdir site", MISSING, "mkdir site"),
+    ("", "public.csv", "mkdir public.csv", "is a folder", "rmdir public.csv"),
+    ("", "public.csv", "ln -s sight/t.csv public.csv", MISSING, "rm public.csv"),
+]:
+    with review(links, out) as press:
+        press("", "Ready")
+        subprocess.run(damage, shell=True, check=True)
+        press("ey", why)
+        assert not os.path.exists("private/record.txt"), damage
+        subprocess.run(repair, shell=True, check=True)
+        press("y", "Exported")
+        assert Path(out).read_text().endswith("Total,40,65,105\n")
+        assert Path("private/record.txt").read_text().count("==== PRIVATE") == 1, damage
