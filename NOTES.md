@@ -9,7 +9,7 @@ None.
 3. An export is refused only for a count that really is given away, and the arithmetic on the screen shows how.
 4. Each set of cells that's offered protects the count that it's offered for, and the cheapest comes first.
 5. The published file holds no hidden count and no reason, and marks a small count just as it does a cell that's hidden to protect one.
-6. Every published table has its reasons in the private record, and no decision that the screen accepted is lost.
+6. Every published table has its reasons in the private record, and no decision that the screen accepted is lost. An export that's refused for where `--out` leads adds no entry.
 7. The survey's own file is never changed.
 8. Without `--numbered-names`, no table is exported if all of its row names, or all of its column names, are whole numbers in digits alone and one of them is small.
 
@@ -22,7 +22,8 @@ None.
 - A merged category is called "A & B", and takes the place of the earlier one. The merge isn't offered if another already has that name. Its cells are hidden only if they're small, so a count that relied on one of them goes back in the queue. Cells hidden elsewhere stay hidden until their decision is taken back.
 - Every decision needs a reason that isn't blank. A decision that can't be saved isn't made, and one that's taken back leaves no trace, except in the record of an earlier export.
 - The record gives a count's range only as far as the threshold, as in "0 to 5 or more".
-- An export asks first, and warns if it would replace a file or the record has an earlier export. It's never refused for what an earlier one showed. If the table then can't be saved, the record still has its entry.
+- An export asks first, and warns if it would replace a file or the record has an earlier export. It's never refused for what an earlier one showed. If `--out` passes its checks and the table still can't be saved, the record has its entry.
+- An `--out` that ends in a slash and isn't there, or that has a file where its folder should be, is reported as being in a folder that doesn't exist. That folder isn't made even if `--private` is inside it.
 - A private folder holds the review of one table at one threshold, from its first decision or export, and for one run at a time. It's free again if every decision is taken back before any export. `--out` can't be inside it, even by way of a link.
 - A file that the review writes can't be a symbolic or hard link to the survey. That's checked at the start, and again before each save, which is refused if such a link has appeared. `--out` may be a link to anywhere else, if the folder that it leads to exists.
 - Commas, semicolons, tabs or bars may separate the input's cells. A blank count, a repeated name, a wrong total and counts that add up to more than 10^18 are refused.

@@ -37,7 +37,7 @@ Each set closes a loop. Add 1 at each + and take 1 from each −, and no publish
 ## Files
 - **The table** is a CSV file with names in its first row and first column, and whole numbers elsewhere. A row or a column called Total is checked and worked out afresh. Take out any subtotals first, since a reader could subtract from them. The program refuses those that it can spot, and `--not-totals` tells it that they're real categories. It doesn't spot one that stands apart from its group and has no "total" in its name, and it won't ask you to confirm the categories. Counts of 1 to 4 are small, and `--threshold 10` makes that 1 to 9.
 - **A table with no heading row, or no column of names,** would have counts published as its names. So a table is refused if all of its column names, or all of its row names, are whole numbers in digits alone, and one of them is small. The corner cell is left out, and a Total counts as a name. `--numbered-names` accepts them as names, and numbered zones need it on every run. The rule has a limit: if none of those counts is small, or there's a word among them, they're taken for names and published, and the review doesn't cover them.
-- **`--out`** gets the table to publish, with its totals, and an `x` in each hidden cell. It may be a link. Nobody else should write to its folder during an export, since a link that's made just then could send the table over another file, even the survey.
+- **`--out`** gets the table to publish, with its totals, and an `x` in each hidden cell. It's refused if it's a folder, or is in a folder that doesn't exist, even by way of a link. That's checked at the start and again at each export, where you can put it right and try again. It may be a link. Nobody else should write to its folder during an export, since a link that's made just then could send the table over another file, even the survey.
 - **`--private`** is a folder whose files only you can read. Each export adds your reasons and the hidden counts to record.txt. Each decision is saved in decisions.json as you make it, so the same command carries on where you stopped.
 
 The review covers one table by itself. Someone who also has another table of the same survey, or an earlier export of this one, may be able to work out more. You're warned of an earlier export, but not refused.
@@ -53,6 +53,7 @@ These hold for the text that's saved to `--out`, as a CSV reader finds it once i
 And of the files:
 - **The table goes to `--out`, and it's the review that's on the screen.** Nothing else is saved except the record and the decisions, which are saved as private files.
 - **The record comes first.** Before the table is saved, the record has gained an entry with each of this review's decisions and its whole reason, after all that it held already.
+- **Nothing is added to the record until `--out` has passed its check for a folder or a missing one.** That's checked on every export. That the check gives the right answer is only tested.
 - **The screen shows a decision or an undo only once it has been saved,** and a restart takes up every decision that it reads from that file.
 - **No file is saved without asking whether it's the survey's,** or the table without asking whether it's in the private folder. That's checked on every save. The proof is that the question was asked about that path, and that the answer was no.
 
@@ -60,7 +61,7 @@ And of the files:
 - They start from the table that the CSV parser returns, and from the options as they were parsed.
 - They take each row and column for a separate category, and publish the first row and column as names. So a subtotal that isn't spotted, or a line of counts that passes for names, can still give a count away.
 - They cover the state that the screen starts with, and each key. That the terminal library carries the state from one key to the next is only tested, though it's proved that a run starts just one review.
-- They take the disk's answers as given. A link that another program makes between a check and its save isn't noticed, and the table's check comes before the record is written.
+- They take the disk's answers as given. A link that another program makes, or a folder that it removes, between a check and its save isn't noticed, and the table's check comes before the record is written.
 - They say what an export may hold, and not that one is ever allowed.
 
 ## What's only tested
@@ -68,6 +69,6 @@ And of the files:
 - Reading the survey's CSV, with generated tables, awkward names, each separator and totals in any place. That no other table is asked for `--numbered-names`. Spotting a subtotal that's next to its group or has "total" in its name.
 - That the decision and the reason are the ones that you chose and typed, which cells stay hidden after a merge or an undo, that no merge repeats a name, and the wording of the record, with its hidden counts and ranges.
 - That saved decisions read back the same, that a folder with a decision or an export is refused for another table or threshold, and that they and the record outlive a kill or a power cut.
-- That the private files are inside `--private` and only you can read them, and that symbolic and hard links are seen through. Links are tried on a fake disk and on a real one.
+- That the private files are inside `--private` and only you can read them, and that symbolic and hard links are seen through. That `--out` is refused when it's a folder or in a missing one. Links and folders are tried on a fake disk and on a real one.
 - The screen and its keys, the warning about an earlier export, and `--threshold`, `--not-totals` and `--numbered-names` from the command line to the exported file.
 - Size. A table of 500 by 500 is reviewed and exported in the built program. Timed by hand, each step takes under a second, or about two for an export if every count is small.

@@ -217,6 +217,7 @@ fn export(edit state: App, places: Places) {
     state.problem = match e {
       io.Error(error) => "The table wasn't exported: {error}"
       store.Clash(clash) => "The table wasn't exported: {clash}"
+      store.BadOut(why) => "The table wasn't exported: {why.message()}"
       sheet.Refusal(_) => panic("the queue has every count that's given away")
     }
 

@@ -7,6 +7,7 @@ import io
 import screen_io { ScreenIo }
 import system
 import terminal
+import unix { FileInfo }
 import extra/term_ui as ui
 import ./app { App }
 import ./draft { Threshold, default_threshold }
@@ -50,6 +51,8 @@ claim never uses files except [
   io.read,
   io.read_text,
   io.exists,
+  io.stat,
+  FileInfo.open_parent,
   io.is_same_file,
   io.is_within,
   file_details.resolve_link,
@@ -80,13 +83,34 @@ fn read_survey(options: Options) -> Table {
 
 // Two reviews in one folder would overwrite each other's decisions.
 fn claim_folder(folder: Path) -> io.Lock {
-  io.make_private_folders(folder) catch e { fail Failure { message: "{e}" } }
+  io.make_private_folders(folder)
   io.lock("{folder}/", 0s) catch e {
     if e.reason is :busy {
       fail Failure { message: "another review is using the private folder" }
     }
 
     fail Failure { message: "{e}" }
+  }
+}
+
+fn claim_places(places: Places) -> io.Lock {
+  {
+    // The folders above the private one are made with it, and --out's mustn't be among them.
+    if store.lacks_parent(places.private_folder) { store.check_out(places.public_table) }
+    lock = claim_folder(places.private_folder)
+
+    // This comes second, since a link may lead nowhere until the folder has been made.
+    store.check_places(places)
+    lock
+  } catch e {
+    message = match e {
+      Failure(failure) => failure.message
+      store.BadOut(why) => why.message()
+      store.Clash(clash) => "{clash}"
+      io.Error(error) => "{error}"
+    }
+
+    fail Failure { message }
   }
 }
 
@@ -137,10 +161,7 @@ fn run(options: Options) -> ui.Ending {
     private_folder: options.private.path(),
   }
 
-  _lock = claim_folder(places.private_folder)
-
-  // This comes second, since a link may lead nowhere until the folder has been made.
-  store.check_places(places) catch e { fail Failure { message: "{e}" } }
+  _lock = claim_places(places)
   var state = App.new(resume(places, survey, options.threshold))
   run_on_screen(edit state, places)
 }

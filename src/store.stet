@@ -4,6 +4,7 @@ import file_details
 import io
 import json { Json }
 import sha256
+import unix { FileInfo }
 import ./draft { Threshold }
 import ./record
 import ./review { Decision, Review }
@@ -35,11 +36,44 @@ spec fn was_told_apart(written: Path, survey_file: Path) -> Bool {
   any io.is_same_file(one, other) returned false { one == written and other == survey_file }
 }
 
+// Why no table can be saved at --out.
+pub type BadOut = is_folder(Path) | no_folder(Path)
+
+pub fn BadOut.message(self) -> Text {
+  match self {
+    :is_folder(out) => "--out is a folder: {out.display()}"
+    :no_folder(out) => "--out is in a folder that doesn't exist: {out.display()}"
+  }
+}
+
+// The limits don't allow a `stat` of the folder that a listed file is in, but they do allow this.
+pub fn lacks_parent(path: Path) -> Bool {
+  FileInfo.open_parent(path, :read) is :failed(:missing | :not_folder)
+}
+
+pub fn check_out(out: Path) {
+  if io.stat(out) is some(found) {
+    if found.kind is :folder { fail BadOut.is_folder(out) }
+    return
+  }
+
+  // A link into a missing folder comes back as `denied`. The `stat` would have failed already if a
+  // folder on the way were closed to us.
+  target = file_details.resolve_link(out) catch e {
+    if e.reason is :denied | :missing | :not_folder { fail BadOut.no_folder(out) }
+    fail e
+  }
+
+  names_folder = target.name() is none or target.display().ends_with("/")
+  if names_folder or lacks_parent(target) { fail BadOut.no_folder(out) }
+}
+
 // A review can stay open for hours, and links can be made meanwhile, so each export asks again.
 pub fn check_places(places: Places) {
   places.spare_survey(places.public_table)
   places.spare_survey(places.decisions())
   places.spare_survey(places.record())
+  check_out(places.public_table)
 
   // `is_within` doesn't follow a link to a file that isn't there yet, but a save does.
   for public in [places.public_table, file_details.resolve_link(places.public_table)] {
@@ -144,6 +178,13 @@ pub fn export(places: Places, current: Review, now: Moment) {
   // The record is only added to, and a table that's refused leaves no trace in it.
   claim never uses io.save_private except [add_to_record, save_decisions]
   claim before add_to_record(_, _) { sheet.publish returned _ }
+
+  // Nor does one that's refused for where --out leads.
+  claim before add_to_record(_, _) {
+    any check_out(out) returned _ { out == places.public_table }
+  }
+
+  claim if check_places failed _ { add_to_record never called }
 
   // The review is saved even if it has no decisions, so that a later run is held to its threshold.
   claim before add_to_record(_, _) {

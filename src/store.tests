@@ -387,3 +387,12 @@ test "wherever --out leads, the record has an entry for each table that's saved,
     expect entries == saved
   }
 }
+
+test "a save that fails for another reason still has its entry" {
+  places = Places { ..prepared_places(), public_table: each("site/public.csv", "link") }
+  io.make_folders("site")
+  Link.symbolic.make("link", "site/public.csv")
+  file_details.chmod("site", 0o500)
+  expect export(places, finished_review(), export_time) fails io.Error { reason: :denied, .. }
+  expect places.has_export()
+}
