@@ -337,3 +337,39 @@ test "an export to a folder that has gone adds nothing to the record, and can be
   expect rig.press("y").contains("Exported to site/public.csv.")
   expect io.read_text(rig.places.record()).count("==== PRIVATE") == 1
 }
+
+const tracts: List<Text> = ["4012.01", "4012.02", "4013", "4014.01", "4014.02"]
+
+// The part of each row's name that differs comes last, or else in the middle.
+const tract_patterns: List<Text> = [
+  "Block Group 1 of Census Tract #",
+  "Census Tract #, Alameda County, California",
+]
+
+fn census_table(pattern: Str) -> Table {
+  Table {
+    heading: "Area",
+    row_names: tracts.map(tract => pattern.replace("#", tract)),
+    column_names: [
+      "Drove alone",
+      "Carpooled",
+      "Public transportation (excluding taxicab)",
+      "Worked from home",
+    ],
+    counts: [
+      [164, 41, 3, 17],
+      [301, 27, 19, 12],
+      [275, 63, 48, 11],
+      [188, 14, 9, 21],
+      [143, 52, 26, 29],
+    ],
+  }
+}
+
+test "each row of a census table shows its tract" {
+  var rig = Rig.with_names(census_table(each(tract_patterns)))
+  lines = rig.press("").lines()
+  for row, tract in tracts {
+    expect lines[2 + row].contains(tract) and lines[2 + row].contains("…")
+  }
+}
