@@ -1,4 +1,5 @@
-import ./model { draft_of }
+import random
+import ./model { draft_of, random_names, readings }
 import ./offers
 
 const corner = Cell { row: 0, column: 0 }
@@ -41,4 +42,26 @@ test "a table that doesn't fit keeps the loop and the totals in view" {
 test "any size of screen can be drawn on" (width: u8, height: u8) {
   draft = draft_of([[2, 50, 10], [20, 30, 40]])
   _ = drawn(draft, first_offer(draft), (width, height))
+}
+
+test "whatever the names, each row and column is shown by one that can only be its own" (
+  seed: u64,
+) {
+  var rng = random.new(seed)
+  (row_names, column_names) = (random_names(edit rng, 7), random_names(edit rng, 4))
+  plain = draft_of(List.filled(7, List<survey.Count>.filled(4, 77)))
+
+  // The rows' names may take a third of the screen.
+  width = 60 + rng.below(100)
+  by_rows = Draft { ..plain, survey: Table { ..plain.survey, row_names } }
+  for row, line in drawn(by_rows, Marks {}, (width, 9))[1..8] {
+    label = line.cut_text(" 77").0.trim()
+    expect readings(label, row_names) == [row_names[row]]
+    if tui.display_width(row_names[row]) <= width / 3 { expect label == row_names[row] }
+  }
+
+  by_columns = Draft { ..plain, survey: Table { ..plain.survey, column_names } }
+  header = drawn(by_columns, Marks {}, (100, 9))[0]
+  labels = header.split_text("  ").map(label => label.trim()).filter(label => not label.is_empty())
+  for column, name in column_names { expect readings(labels[column], column_names) == [name] }
 }

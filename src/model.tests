@@ -110,3 +110,55 @@ pub fn read_back(text: Str) -> Puzzle {
     column_totals: footer[..footer.size - 1].filter_map(total => total),
   }
 }
+
+// Each # stands for a place, and each @ for a group in it.
+const name_patterns: List<Text> = [
+  "#",
+  "# and the streets around it, as far as the river",
+  "Block Group 1 of Census Tract #",
+  "Census Tract #, Alameda County, California",
+  "Block Group @, Census Tract #, Alameda County, California",
+  "household_travel_survey_zone_#_all_households",
+  "東京都世田谷区の交通調査地区 # の周辺と近隣の地域",
+]
+
+const places: List<Text> = [
+  "4012.01",
+  "4012.02",
+  "4013",
+  "4013.01",
+  "4113",
+  "Northgate",
+  "Northway",
+  "Harbor",
+  "Århus",
+]
+
+// Up to nine names that are much alike. Sometimes there's one that's like none of the others.
+pub fn random_names(edit rng: random.Rng, how_many: Size) -> List<Text> {
+  pattern = name_patterns[rng.below(name_patterns.size)]
+  var names = List<Text>()
+  if rng.below(3) == 0 { names.push("Elsewhere") }
+  while names.size < how_many {
+    place = places[rng.below(places.size)]
+    _ = names.push_unique(pattern.replace("#", place).replace("@", "{1 + rng.below(3)}"))
+  }
+
+  rng.shuffle(edit names)
+  names
+}
+
+// The names that a planner could take this label for, if each … stands for some text.
+pub fn readings(label: Str, names: [Text]) -> List<Text> {
+  names.filter(name => could_stand_for(label, name))
+}
+
+fn could_stand_for(label: Str, name: Str) -> Bool {
+  (kept, some(later)) = label.cut_text("…") else return label == name
+  rest = name.strip_prefix(kept) else return false
+  for at in 1..=rest.size {
+    if rest.slice(at, rest.size) is some(tail) and could_stand_for(later, tail) { return true }
+  }
+
+  false
+}
