@@ -12,6 +12,7 @@ None.
 6. Every published table has its reasons in the private record, and no decision that the screen accepted is lost. An export that's refused for where `--out` leads adds no entry.
 7. The survey's own file is never changed.
 8. Without `--numbered-names`, no table is exported if all of its row names, or all of its column names, are whole numbers in digits alone and one of them is small.
+9. Shortening a name changes only the screen.
 
 ## Other rules
 - A small total is sensitive too. Totals are always published, so the only cure is a merge, and a table whose grand total is small can't be exported.
@@ -29,5 +30,6 @@ None.
 - Commas, semicolons, tabs or bars may separate the input's cells. A blank count, a repeated name, a wrong total and counts that add up to more than 10^18 are refused.
 - Unless `--not-totals` is given, a table is refused if one of its rows or columns is the sum of all the others, or of two or more that come just before or just after it, or has "total" inside its name. A long table of one or two columns can match by chance. The flag turns off all three checks.
 - Spaces around a name and zeros before it don't stop it from looking like a count. If both the first row and the first column look like counts, the message names the row.
+- A name that doesn't fit is cut at its end if its start tells it apart. Otherwise it keeps the words where it parts from the names most like it, then any number that not all of them have, and then as much of its start as fits. A tab in it becomes a space.
 - A name that a spreadsheet could run as a formula is published with a ' before it.
 - The program exits with 0 after q, 1 if it can't start, 2 for a wrong option and 130 after Ctrl-C.

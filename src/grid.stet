@@ -3,6 +3,7 @@ import extra/tui { Frame, Style }
 import ./draft { Draft }
 import ./loops { Move }
 import ./sheet
+import ./shortening { shorten }
 import ./survey { Axis, Cell, Line, Table }
 
 const max_column_name_width = 16
@@ -29,7 +30,7 @@ pub data Marks {
 data Slot { index: Size, start: Int, size: Int, follows_gap: Bool }
 
 data Layout {
-  name_width: Int,
+  name_width: Size,
   rows: List<Slot>,
   columns: List<Slot>,
   total_row: Slot,
@@ -41,20 +42,29 @@ pub fn draw(edit frame: Frame, draft: Draft, marks: Marks) {
   layout = lay_out(survey, marks, frame.columns, frame.rows)
   draw_loop(edit frame, layout, marks.moves)
 
-  frame.put(1, 0, tui.truncate(survey.heading, max(layout.name_width, 0)), muted_style)
+  frame.put(1, 0, tui.truncate(survey.heading, layout.name_width), muted_style)
   draw_column_name(edit frame, layout.total_column, "Total", Style { bold: true })
-  draw_row_name(edit frame, layout, layout.total_row, "Total", Style { bold: true })
+  draw_row_name(edit frame, layout.total_row, tui.truncate("Total", layout.name_width), Style {
+    bold: true,
+  })
+
   draw_number(edit frame, layout.total_row, layout.total_column, "{survey.grand_total()}", Style {})
 
   for column in layout.columns {
     line = Line { axis: :column, index: column.index }
-    draw_column_name(edit frame, column, survey.line_name(line), name_style(marks, line))
+    name = shorten(survey, line, max_column_name_width)
+    draw_column_name(edit frame, column, name, name_style(marks, line))
     draw_total(edit frame, layout.total_row, column, draft, marks, line)
   }
 
   for row in layout.rows {
     line = Line { axis: :row, index: row.index }
-    draw_row_name(edit frame, layout, row, survey.line_name(line), name_style(marks, line))
+    draw_row_name(
+      edit frame,
+      row,
+      shorten(survey, line, layout.name_width),
+      name_style(marks, line),
+    )
     draw_total(edit frame, row, layout.total_column, draft, marks, line)
     for column in layout.columns {
       (text, style) = cell_look(draft, marks, Cell { row: row.index, column: column.index })
@@ -63,7 +73,7 @@ pub fn draw(edit frame: Frame, draft: Draft, marks: Marks) {
   }
 }
 
-fn lay_out(survey: Table, marks: Marks, width: Int, height: Int) -> Layout {
+fn lay_out(survey: Table, marks: Marks, width: Size, height: Size) -> Layout {
   names = survey.row_names + [survey.heading, "Total"]
   name_width = min(names.map(name => tui.display_width(name)).max() else 0, width / 3)
   total_width = column_width("Total", survey.grand_total())
@@ -176,13 +186,12 @@ fn draw_number(edit frame: Frame, row: Slot, column: Slot, text: Str, style: Sty
 
 fn draw_column_name(edit frame: Frame, column: Slot, name: Str, style: Style) {
   if column.follows_gap { frame.put(column.start, 0, "⋯", muted_style) }
-  shown = tui.truncate(name, max_column_name_width)
-  frame.put(column.start + column.size - 2 - tui.display_width(shown), 0, shown, style)
+  frame.put(column.start + column.size - 2 - tui.display_width(name), 0, name, style)
 }
 
-fn draw_row_name(edit frame: Frame, layout: Layout, row: Slot, name: Str, style: Style) {
+fn draw_row_name(edit frame: Frame, row: Slot, name: Str, style: Style) {
   if row.follows_gap { frame.put(0, row.start, "⋮", muted_style) }
-  frame.put(1, row.start, tui.truncate(name, max(layout.name_width, 0)), style)
+  frame.put(1, row.start, name, style)
 }
 
 // The loop runs just to the right of the numbers, with a + or a − at each corner.
