@@ -1,6 +1,7 @@
 // A Session runs the view with no terminal.
 import io
 import system { FakeDisk }
+import unicode
 import ./draft { Draft }
 import ./loops
 import ./model { draft_of, puzzle_of, random_drafts, read_back, solved_cells }
@@ -372,4 +373,20 @@ test "each row of a census table shows its tract" {
   for row, tract in tracts {
     expect lines[2 + row].contains(tract) and lines[2 + row].contains("…")
   }
+}
+
+// The title of the lower panel.
+fn headline_of(screen: Str) -> Text {
+  line = screen.lines().last_where(line => line.starts_with("╭")) else panic("there's no panel")
+  unicode.trim_where(line, char => char is '╭' | '─' | '╮' | ' ')
+}
+
+test "the headline and the queue of a census table have the tract, and the count isn't cut off" {
+  survey = census_table(each(tract_patterns))
+  var rig = Rig.with_names(survey)
+  headline = headline_of(rig.press(""))
+  expect headline.contains("4012.01") and headline.ends_with("is 3, and the totals give it away")
+
+  rig.session = ui.Session.new((120, 30))
+  expect rig.press("").lines()[2].cut_text("│!").1?.contains("4012.01") == true
 }
