@@ -1,12 +1,15 @@
 // A Session runs the view with no terminal.
 import io
+import random
 import system { FakeDisk }
 import unicode
 import ./draft { Draft }
 import ./loops
-import ./model { draft_of, puzzle_of, random_drafts, read_back, solved_cells }
+import ./model {
+  draft_of, puzzle_of, random_drafts, random_names, read_back, readings, solved_cells,
+}
 import ./review { Review }
-import ./survey { Axis, Count }
+import ./survey { Axis, Count, Line }
 
 const up = "\x1b[A"
 const down = "\x1b[B"
@@ -389,4 +392,64 @@ test "the headline and the queue of a census table have the tract, and the count
 
   rig.session = ui.Session.new((120, 30))
   expect rig.press("").lines()[2].cut_text("│!").1?.contains("4012.01") == true
+}
+
+fn random_survey(seed: u64) -> Table {
+  var rng = random.new(seed)
+  plain = random_drafts(seed, 1)[0].survey
+  Table {
+    ..plain,
+    row_names: random_names(edit rng, plain.height()),
+    column_names: random_names(edit rng, plain.width()),
+    counts: plain.counts.map(row => row.map(count => if count < 2 { count } else { 7 * count })),
+  }
+}
+
+// Whether "A / b" can only be read as these lines.
+fn names_only(label: Str, survey: Table, lines: [Line]) -> Bool {
+  parts = label.split_text(" / ").list()
+  parts.size == lines.size and List.filled_by(lines.size, at => at).all(at => {
+    readings(parts[at], survey.names(lines[at].axis)) == [survey.line_name(lines[at])]
+  })
+}
+
+test "whatever the names, the headline ends with its verdict, and it and the queue say where" (
+  seed: u64,
+  size: u8,
+) {
+  (survey, columns) = (random_survey(seed), 20 + Int(size) % 120)
+  var rig = Rig.with_names(survey)
+  rig.session = ui.Session.new((columns, 40))
+  for position, concern in copy rig.state.queue {
+    screen = rig.press(if position == 0 { "" } else { right })
+    (lines, suffix, ending): (List<Line>, Text, Text) = match concern {
+      :small_total(line) => ([line], " / Total", "is only {survey.total(line)}")
+      :exposed(cell) =>
+        ([cell.line(:row), cell.line(:column)], "", "is 1, and the totals give it away")
+      :protected(cell) => ([cell.line(:row), cell.line(:column)], "", "is 1, and is protected")
+    }
+
+    headline = headline_of(screen)
+    expect headline.ends_with(ending.last_bytes(columns - 5))
+    if columns >= 80 {
+      label = headline.trim_prefix("{position + 1} of {rig.state.queue.size}: ")
+      expect names_only(label.trim_suffix("{suffix} {ending}"), survey, lines)
+    }
+
+    if columns >= columns_for_queue {
+      cells = screen.lines()[2 + position].split_text("│").list()
+      label = cells[cells.size - 2].trim().cut(' ').1 else ""
+      expect names_only(label.trim_suffix(suffix), survey, lines)
+    }
+  }
+}
+
+test "no tab, line break or wide letter in a name pushes the verdict off the headline" (
+  name: Text,
+  size: u8,
+) {
+  plain = draft_of(one_exposed).survey
+  var rig = Rig.with_names(Table { ..plain, row_names: ["A\t{name}\tend", "B"] })
+  rig.session = ui.Session.new((40 + Int(size) % 60, 24))
+  expect headline_of(rig.press("")).ends_with("is 2, and the totals give it away")
 }
