@@ -22,17 +22,44 @@ type Name { letters: List<Text>, forks: List<Fork> = [], numbers: List<Span> = [
 
 // Returns the name in at most `room` columns.
 pub fn shorten(survey: Table, line: Line, room: Int) -> Text {
-  whole = survey.line_name(line)
-  if tui.display_width(whole) <= room { whole } else { Name.of(survey, line).within(room) }
+  shorten_all(survey, [line], room)[0]
 }
+
+// Returns the names in at most `room` columns between them. Each gets enough to be told apart
+// before any gets more, and then the shortest grow first.
+pub fn shorten_all(survey: Table, lines: [Line], room: Int) -> List<Text> {
+  wholes = lines.map(line => without_tabs(survey.line_name(line)))
+  whole_widths = wholes.map(whole => tui.display_width(whole))
+  if whole_widths.sum() <= room { return wholes }
+
+  names = lines.map(line => Name.of(survey, line))
+  var widths = List<Size>.filled(lines.size, 0)
+  if widen(edit widths, names.map(name => name.least_width()), room) {
+    _ = widen(edit widths, whole_widths, room)
+  }
+
+  List.filled_by(lines.size, at => {
+    if widths[at] >= whole_widths[at] { wholes[at] } else { names[at].within(widths[at]) }
+  })
+}
+
+// Raises the widths evenly toward their limits. Returns false if the room runs out first.
+fn widen(edit widths: List<Size>, limits: [Size], room: Int) -> Bool {
+  for level in 1..=(limits.max() else 0) {
+    wider = List<Size>.filled_by(widths.size, at => max(widths[at], min(level, limits[at])))
+    if wider.sum() > room { return false }
+    widths = wider
+  }
+
+  true
+}
+
+// A tab's width would depend on where it's drawn.
+fn without_tabs(name: Str) -> Text { name.replace("\t", " ") }
 
 fn Name.of(survey: Table, line: Line) -> Name {
   (whole, names) = (survey.line_name(line), survey.names(line.axis))
-
-  // A tab's width would depend on where it's drawn.
-  var name = Name {
-    letters: unicode.graphemes(whole.replace("\t", " ")).map(letter => Text(letter)),
-  }
+  var name = Name { letters: unicode.graphemes(without_tabs(whole)).map(letter => Text(letter)) }
 
   // The name that's most like this one comes first, since its fork often rules out all the rest.
   var rivals =
@@ -110,6 +137,8 @@ fn Name.words(self) -> List<Span> {
 
   words
 }
+
+fn Name.least_width(self) -> Size { tui.display_width(@showing(@forks.map(fork => fork.word))) }
 
 fn Name.within(self, room: Int) -> Text {
   var kept = List<Span>()

@@ -48,10 +48,11 @@ test "any name fits its room, and has a mark just where something is left out" (
   if names.is_empty() { return }
   for at, label in shortened(names, room) {
     expect tui.display_width(label) <= room
-    if tui.display_width(names[at]) <= room {
-      expect label == names[at]
+    whole = names[at].replace("\t", " ")
+    if tui.display_width(whole) <= room {
+      expect label == whole
     } else if room > 0 {
-      expect readings(label, [names[at].replace("\t", " ")]).size == 1
+      expect readings(label, [whole]).size == 1
     }
   }
 }

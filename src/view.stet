@@ -48,7 +48,7 @@ pub fn show(edit state: App, places: Places) {
       if columns >= columns_for_queue { queue_panel(state) }
     })
 
-    finding_panel(edit state, height: panel_height(state, columns, rows))
+    finding_panel(edit state, columns, height: panel_height(state, columns, rows))
   })
 
   if state.notice.is_empty() {
@@ -130,7 +130,7 @@ fn queue_panel(state: App) {
     first = max(min(state.position - frame.rows / 2, state.queue.size - frame.rows), 0)
     for row, concern in state.queue[first..].first_items(frame.rows) {
       mark = if concern.blocks_export() { "!" } else { "✓" }
-      text = "{mark} {wording.subject(state.review.draft.survey, concern)}"
+      text = "{mark} {wording.subject(state.review.draft.survey, concern, frame.columns - 2)}"
       style = Style { ..concern_style(concern), reverse: first + row == state.position }
       frame.put(0, row, tui.truncate(text, frame.columns), style)
     }
@@ -150,10 +150,10 @@ fn panel_height(state: App, columns: Size, rows: Size) -> Size {
   min(height, rows - rows_for_table)
 }
 
-fn finding_panel(edit state: App, height: Size) {
+fn finding_panel(edit state: App, columns: Size, height: Size) {
   title = if state.concern() is some(concern) {
-    headline = wording.headline(state.review.draft.survey, concern)
-    "{state.position + 1} of {state.queue.size}: {headline}"
+    place = "{state.position + 1} of {state.queue.size}"
+    wording.headline(state.review.draft.survey, concern, place, max(columns - panel_margins, 0))
   } else {
     "Nothing to review"
   }

@@ -1,10 +1,12 @@
 // What the program says about a small count.
+import unicode
 import extra/tui
 import ./draft { Draft }
 import ./leaks { Difference, Group, Leak }
 import ./loops { Range }
 import ./review { Concern }
-import ./survey { Line, Table }
+import ./shortening
+import ./survey { Cell, Line, Table }
 
 // The table highlights all of a group's lines, so a sentence needn't name them all.
 const max_names = 3
@@ -18,21 +20,32 @@ pub fn small_counts(draft: Draft) -> Text {
 
 pub fn range_text(range: Range) -> Text { "{range.low} to {range.high}" }
 
-pub fn subject(survey: Table, concern: Concern) -> Text {
+// Says where the count is. However little `room` there is, each name gets a column.
+pub fn subject(survey: Table, concern: Concern, room: Int) -> Text {
   match concern {
-    :small_total(line) => "{survey.line_name(line)} / Total"
-    :exposed(cell) | :protected(cell) => survey.cell_name(cell)
+    :small_total(line) =>
+      "{shortening.shorten(survey, line, max(room - " / Total".size, 1))} / Total"
+    :exposed(cell) | :protected(cell) => cell_label(survey, cell, room)
   }
 }
 
-pub fn headline(survey: Table, concern: Concern) -> Text {
+pub fn cell_label(survey: Table, cell: Cell, room: Int) -> Text {
+  lines = [cell.line(:row), cell.line(:column)]
+  shortening.shorten_all(survey, lines, max(room - " / ".size, lines.size)).join(" / ")
+}
+
+// `place` is the concern's place in the queue. The names give way to the rest, and on a screen
+// that's too narrow even for that, it's the start that goes.
+pub fn headline(survey: Table, concern: Concern, place: Str, room: Int) -> Text {
   state = match concern {
     :small_total(line) => "is only {survey.total(line)}"
     :exposed(cell) => "is {survey.count(cell)}, and the totals give it away"
     :protected(cell) => "is {survey.count(cell)}, and is protected"
   }
 
-  "{subject(survey, concern)} {state}"
+  names = subject(survey, concern, room - "{place}:  {state}".size)
+  whole = "{place}: {names} {state}"
+  if tui.display_width(whole) <= room { whole } else { unicode.truncate_start(whole, room) }
 }
 
 // The reader's arithmetic, a line for each step.
