@@ -453,3 +453,32 @@ test "no tab, line break or wide letter in a name pushes the verdict off the hea
   rig.session = ui.Session.new((40 + Int(size) % 60, 24))
   expect headline_of(rig.press("")).ends_with("is 2, and the totals give it away")
 }
+
+// Each offer's cost, and the text under "Also hide".
+fn offers_on(screen: Str) -> List<(Text, Text)> {
+  lines = screen.lines()
+  header = lines.find_where(line => line.contains("Could be")) else return []
+  start = lines[header].find_bytes("Also hide") else return []
+  lines[header + 1..]
+    .filter(line => line.starts_with("│") and line.contains(" to "))
+    .map(line => (Text(line.words().list()[1]), Text(line[start..].trim_suffix("│").trim())))
+}
+
+test "the offers for a census table can be told apart, and only the screen has short names" {
+  survey = census_table(each(tract_patterns))
+  var rig = Rig.with_names(survey)
+  offered = offers_on(rig.press(""))
+  expect offered[0].0 == "50" and offered[0].1.contains("4014.01")
+  expect offered[1].0 == "51" and offered[1].1.contains("4012.02")
+  expect Set.of(offered.map(offer => offer.1)).size == 5
+  expect offered.all(offer => offer.1.count(" / ") == 3)
+
+  expect rig.press("\r").contains("Hide {survey.row_names[0]} / Worked from")
+  expect rig.press("why\rey").contains("Exported")
+  (published, record) = (io.read_text("public.csv"), io.read_text(rig.places.record()))
+  expect_all(published, (survey.row_names + survey.column_names).map(name => name[..]))
+  expect record.contains(
+    "Hide {survey.row_names[0]} / Worked from home (17), {survey.row_names[3]}"
+  )
+  expect not published.contains("…") and not record.contains("…")
+}
