@@ -482,3 +482,40 @@ test "the offers for a census table can be told apart, and only the screen has s
   )
   expect not published.contains("…") and not record.contains("…")
 }
+
+test "whatever the names, an offer says which each of its cells is, or counts those left out" (
+  seed: u64,
+  size: u8,
+) {
+  // These names have no comma, so that the cells can be split at one.
+  drawn = random_survey(seed)
+  survey = Table {
+    ..drawn,
+    row_names: drawn.row_names.map(name => name.replace(",", ";")),
+    column_names: drawn.column_names.map(name => name.replace(",", ";")),
+  }
+
+  columns = 50 + Int(size) % 150
+  var rig = Rig.with_names(survey)
+  rig.session = ui.Session.new((columns, 40))
+  for position in 0..rig.state.queue.size {
+    offered = offers_on(rig.press(if position == 0 { "" } else { right }))
+    :given_away(_, choices) = rig.state.finding else continue
+    expect offered.size == choices.size
+    for at, choice in choices {
+      (cells, text) = (choice.offer.cells, offered[at].1)
+      shown = text.count(" / ")
+      more = "{if shown == 0 { "" } else { " and " }}{cells.size - shown} more"
+      expect text.ends_with(more) == (shown < cells.size)
+      for index, label in text.trim_suffix(more).split_text(", ").list().first_items(shown) {
+        expect names_only(label, survey, [cells[index].line(:row), cells[index].line(:column)])
+      }
+
+      // The other columns and the border take under 30, and none of these names needs over 13.
+      room = columns - 30
+      whole = cells.map(cell => survey.cell_name(cell)).join(", ")
+      if tui.display_width(whole) <= room { expect text == whole }
+      if cells.size * (13 + " / ".size + 13 + ", ".size) <= room { expect shown == cells.size }
+    }
+  }
+}
