@@ -31,6 +31,7 @@ None.
 - Unless `--not-totals` is given, a table is refused if one of its rows or columns is the sum of all the others, or of two or more that come just before or just after it, or has "total" inside its name. A long table of one or two columns can match by chance. The flag turns off all three checks.
 - Spaces around a name and zeros before it don't stop it from looking like a count. If both the first row and the first column look like counts, the message names the row.
 - A name that doesn't fit is cut at its end if its start tells it apart. Otherwise it keeps the words where it parts from the names most like it, then any number that not all of them have, and then as much of its start as fits. A tab in a name is shown as a space.
+- The names in an offer shrink as far as the word that tells each apart: a whole number, or about three letters. Then its last cells are left out, as in "and 2 more".
 - On a screen that's too narrow for the headline even with no names, its start is cut off and not its end.
 - A name that a spreadsheet could run as a formula is published with a ' before it.
 - The program exits with 0 after q, 1 if it can't start, 2 for a wrong option and 130 after Ctrl-C.

@@ -24,7 +24,7 @@ A full-screen terminal program for reviewing a table of survey counts before it'
 
 Each set closes a loop. Add 1 at each + and take 1 from each −, and no published number changes, so a reader can't tell which table is the true one. *Protects* is how many counts would no longer be given away, and *Could be* is all that a reader could tell about this one.
 
-A name that has no room keeps the part that tells it from the other rows or columns, with "…" for what's left out, as in `Block Group 1 of C…4012.01`. The reason dialog, the record and the published table have whole names.
+A name that has no room keeps the part that tells it from the other rows or columns, with "…" for what's left out, as in `Block Group 1 of C…4012.01`. An offer whose cells still don't fit says how many more it has. The reason dialog, the record and the published table have whole names.
 
 | Key | What it does |
 |-|-|

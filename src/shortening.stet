@@ -3,6 +3,8 @@ import unicode
 import extra/tui
 import ./survey { Line, Table }
 
+const mark = "…"
+
 // Enough of a word to know it by.
 const min_letters = 3
 
@@ -43,6 +45,9 @@ pub fn shorten_all(survey: Table, lines: [Line], room: Int) -> List<Text> {
   })
 }
 
+// How many columns the name needs in order to be told apart.
+pub fn least_width(survey: Table, line: Line) -> Size { Name.of(survey, line).least_width() }
+
 // Raises the widths evenly toward their limits. Returns false if the room runs out first.
 fn widen(edit widths: List<Size>, limits: [Size], room: Int) -> Bool {
   for level in 1..=(limits.max() else 0) {
@@ -66,10 +71,24 @@ fn Name.of(survey: Table, line: Line) -> Name {
     List.filled_by(names.size, at => (names[at][..], whole.common_prefix(names[at]).size))
   _ = rivals.remove(line.index)
   while rivals.max_by(rival => rival.1) is some((nearest, shared)) {
-    fork = name.fork(whole, nearest)
-    word = name.text(fork.word)
-    name.forks.push(fork)
-    rivals = rivals.filter(rival => rival.1 < shared and rival.0.contains(word))
+    name.forks.push(name.fork(whole, nearest))
+
+    // A short word can turn up elsewhere in another name, as the 3 of a Group 3 does in Tract 4013.
+    // Then it needs what's on either side of it.
+    for turn in 0..max_reach {
+      briefest = name.briefest()
+      pieces = briefest.split_text(mark).list()
+      rivals.retain(rival => has_pieces(rival.0, pieces))
+      if not rivals.any(rival => rival.1 == shared) { break }
+      edit word = name.forks[name.forks.size - 1].word
+      if turn % 2 == 0 {
+        word.start = max(word.start - 1, 0)
+      } else {
+        word.end = min(word.end + 1, name.letters.size)
+      }
+    }
+
+    rivals.retain(rival => rival.1 < shared)
   }
 
   if name.forks.is_empty() { name.forks.push(name.fork(whole, "")) }
@@ -81,6 +100,14 @@ fn Name.of(survey: Table, line: Line) -> Name {
   }
 
   name
+}
+
+// Whether the name starts with the first piece, ends with the last, and has the rest in between.
+fn has_pieces(name: Str, pieces: [Str]) -> Bool {
+  [first, .., last] = pieces else return name == pieces[0]
+  var rest = name.strip_prefix(first)?.strip_suffix(last) else return false
+  for piece in pieces[1..pieces.size - 1] { rest = rest.cut_text(piece).1 else return false }
+  true
 }
 
 fn Name.fork(self, whole: Str, other: Str) -> Fork {
@@ -138,7 +165,8 @@ fn Name.words(self) -> List<Span> {
   words
 }
 
-fn Name.least_width(self) -> Size { tui.display_width(@showing(@forks.map(fork => fork.word))) }
+fn Name.briefest(self) -> Text { @showing(@forks.map(fork => fork.word)) }
+fn Name.least_width(self) -> Size { tui.display_width(@briefest()) }
 
 fn Name.within(self, room: Int) -> Text {
   var kept = List<Span>()
@@ -186,5 +214,5 @@ fn Name.showing(self, kept: [Span]) -> Text {
 
 // Leaving out one narrow letter would save nothing.
 fn Name.mark_for(self, start: Size, end: Size) -> Str {
-  if end == start + 1 and tui.display_width(@letters[start]) <= 1 { @letters[start] } else { "…" }
+  if end == start + 1 and tui.display_width(@letters[start]) <= 1 { @letters[start] } else { mark }
 }

@@ -24,7 +24,13 @@ test "a name that differs in two places keeps both" {
     "Block Group {group} of Census Tract {tract}"
   })
 
-  expect shortened(names, 7) == ["…1…4012", "…2…4012", "…1…4013", "…2…4013", "…3…4013"]
+  expect shortened(names, 7) == ["…1…4012", "…2…4012", "…1…4013", "…2…4013", "… 3 of…"]
+  expect shortened(names, 8)[4] == "… 3…4013"
+}
+
+test "a digit that other names have elsewhere isn't shown alone" {
+  names = [(3, 4012), (1, 4113)].map(((group, tract)) => "Group {group} of Tract {tract}, Alameda")
+  expect shortened(names, 4) == ["… 3…", "… 1…"]
 }
 
 test "a merged name keeps the numbers of both" {

@@ -201,7 +201,9 @@ fn choice_list(survey: Table, choices: [Choice], selected: Size) -> Size {
       0 => ui.label("{choice.offer.cost}", align: :right)
       1 => ui.label("{choice.protects}", align: :right)
       2 => ui.label(wording.range_text(choice.range))
-      else => ui.label(choice.offer.cells.map(cell => survey.cell_name(cell)).join(", "))
+      else => ui.with_size(height: :fixed(1), (room, _) => {
+        ui.label(wording.some_cells(survey, choice.offer.cells, room))
+      })
     }
   })
 }

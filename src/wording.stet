@@ -25,13 +25,45 @@ pub fn subject(survey: Table, concern: Concern, room: Int) -> Text {
   match concern {
     :small_total(line) =>
       "{shortening.shorten(survey, line, max(room - " / Total".size, 1))} / Total"
-    :exposed(cell) | :protected(cell) => cell_label(survey, cell, room)
+    :exposed(cell) | :protected(cell) => cell_labels(survey, [cell], room)
   }
 }
 
-pub fn cell_label(survey: Table, cell: Cell, room: Int) -> Text {
-  lines = [cell.line(:row), cell.line(:column)]
-  shortening.shorten_all(survey, lines, max(room - " / ".size, lines.size)).join(" / ")
+// Lists as many of the cells as there's room to tell apart, and counts the rest.
+pub fn some_cells(survey: Table, cells: [Cell], room: Int) -> Text {
+  whole = cell_labels(survey, cells, Int.max_value())
+  if tui.display_width(whole) <= room { return whole }
+
+  var shown = 0, needed = 0
+  for at, cell in cells {
+    needed += lines_of([cell]).sum(line => shortening.least_width(survey, line))
+    if needed > room { break }
+    if needed + separators_width(at + 1) + and_more(cells.size - at - 1).size <= room {
+      shown = at + 1
+    }
+  }
+
+  if shown == 0 { return "{cells.size} more" }
+  rest = and_more(cells.size - shown)
+  cell_labels(survey, cells[..shown], room - rest.size) + rest
+}
+
+// Such as "Harbor / Bike, Old Town / Rail".
+pub fn cell_labels(survey: Table, cells: [Cell], room: Int) -> Text {
+  lines = lines_of(cells)
+  names =
+    shortening.shorten_all(survey, lines, max(room - separators_width(cells.size), lines.size))
+  names.chunks(2).map(pair => pair.join(" / ")).join(", ")
+}
+
+fn lines_of(cells: [Cell]) -> List<Line> {
+  cells.flat_map(cell => [cell.line(:row), cell.line(:column)])
+}
+
+fn separators_width(cells: Int) -> Int { cells * " / ".size + (cells - 1) * ", ".size }
+
+fn and_more(left_out: Int) -> Text {
+  if left_out == 0 { "" } else { " and {left_out} more" }
 }
 
 // `place` is the concern's place in the queue. The names give way to the rest, and on a screen
@@ -85,8 +117,7 @@ fn name_some(survey: Table, lines: [Line]) -> Text {
   var names =
     lines.first_items(max_names).map(line => survey.line_name(line).words().list().join(" "))
   while names.size > 1 and tui.display_width(names.join(", ")) > max_names_width { _ = names.pop() }
-  shown = tui.truncate(names.join(", "), max_names_width)
-  if names.size == lines.size { shown } else { "{shown} and {lines.size - names.size} more" }
+  tui.truncate(names.join(", "), max_names_width) + and_more(lines.size - names.size)
 }
 
 fn subtraction(difference: Difference) -> Text {
