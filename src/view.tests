@@ -519,3 +519,16 @@ test "whatever the names, an offer says which each of its cells is, or counts th
     }
   }
 }
+
+test "the arithmetic, the merge dialog and the reader's view have the tract too" {
+  pattern = "Households in the regional travel survey, Block Group 1 of Census Tract #"
+  var rig = Rig.with_names(census_table(pattern))
+  expect rig.press("").lines().any(line => line.contains("│ Row ") and line.contains("4012.01"))
+
+  dialog = rig.press("m").lines().map(line => Text(line.cut_text("│").1 else ""))
+  expect dialog.any(line => line.contains("The row") and line.contains("4012.01"))
+  expect dialog.any(line => line.contains("4012.02") and line.contains(" 584 "))
+
+  rig.press(escape)
+  expect rig.press("v").lines().any(line => line.contains("arrows") and line.contains("4012.01"))
+}
