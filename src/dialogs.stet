@@ -8,6 +8,7 @@ import ./merge_picker { Picker }
 import ./record
 import ./review { Action, Decision, Reason, Review }
 import ./sheet
+import ./shortening { shorten }
 import ./store { Places }
 
 const width = ui.Length.fixed(72)
@@ -99,9 +100,7 @@ fn pick_merge(edit state: App, take picker: Picker) {
 // A merge is only tried out when the selection changes, since that's slow on a large table.
 fn follow_selection(edit picker: Picker, draft: Draft) {
   survey = draft.survey
-  titles = picker.sides.map(line => {
-    "The {line.axis.name} {tui.truncate(survey.line_name(line), 20)}"
-  })
+  titles = picker.sides.map(line => "The {line.axis.name} {shorten(survey, line, 20)}")
 
   var side = picker.side
   ui.tabs("side", titles.map(title => title[..]), edit side, takes_focus: false)
@@ -118,7 +117,7 @@ fn follow_selection(edit picker: Picker, draft: Draft) {
     (row, column) => {
       partner = picker.partner(row)
       match column {
-        0 => ui.label(survey.line_name(partner))
+        0 => ui.with_size(height: :fixed(1), (room, _) => ui.label(shorten(survey, partner, room)))
         1 => ui.label("{survey.total(partner)}", align: :right)
         else => ui.label("{survey.total(partner) + survey.total(picker.own())}", align: :right)
       }

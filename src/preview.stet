@@ -4,8 +4,10 @@ import extra/tui { Key }
 import ./app { App }
 import ./grid { Marks }
 import ./survey { Cell }
+import ./wording
 
 const page_rows = 10
+const caption = "What a reader would see. The arrows move around: "
 
 // Each key, with how many rows and columns it moves the cursor.
 const cursor_keys: [(Key, Int, Int)] = [
@@ -21,8 +23,11 @@ pub fn show(edit state: App, cursor: Cell) {
   (height, width) = (state.review.draft.survey.height(), state.review.draft.survey.width())
   marks = Marks { cursor, is_public: true }
   ui.canvas((edit frame) => grid.draw(edit frame, state.review.draft, marks))
-  name = state.review.draft.survey.cell_name(cursor)
-  ui.label("What a reader would see. The arrows move around: {name}")
+  ui.with_size(height: :fixed(1), (room, _) => {
+    ui.label(
+      caption + wording.cell_labels(state.review.draft.survey, [cursor], room - caption.size)
+    )
+  })
 
   for (key, down, across) in cursor_keys {
     if ui.is_pressed(key) {

@@ -114,10 +114,12 @@ fn sum_line(survey: Table, group: Group) -> Text {
 
 // Names as many of the lines as there's room for, and counts the rest.
 fn name_some(survey: Table, lines: [Line]) -> Text {
-  var names =
-    lines.first_items(max_names).map(line => survey.line_name(line).words().list().join(" "))
+  var names = lines.first_items(max_names).map(line => {
+    shortening.shorten(survey, line, max_names_width).words().list().join(" ")
+  })
+
   while names.size > 1 and tui.display_width(names.join(", ")) > max_names_width { _ = names.pop() }
-  tui.truncate(names.join(", "), max_names_width) + and_more(lines.size - names.size)
+  names.join(", ") + and_more(lines.size - names.size)
 }
 
 fn subtraction(difference: Difference) -> Text {
