@@ -18,6 +18,9 @@ data Span { start: Size, end: Size }
 // that's worth showing around it, and from `until` on the two are alike again.
 data Fork { at: Size, word: Span, until: Size }
 
+// Another row's or column's name, and how many bytes the two start with in common.
+data Rival { name: Str, shared: Size }
+
 // `numbers` are those that not every name has. They're worth keeping even if the forks are enough,
 // as the tract of the only Block Group 4 is.
 type Name { letters: List<Text>, forks: List<Fork> = [], numbers: List<Span> = [] }
@@ -67,28 +70,15 @@ fn Name.of(survey: Table, line: Line) -> Name {
   var name = Name { letters: unicode.graphemes(without_tabs(whole)).map(letter => Text(letter)) }
 
   // The name that's most like this one comes first, since its fork often rules out all the rest.
-  var rivals =
-    List.filled_by(names.size, at => (names[at][..], whole.common_prefix(names[at]).size))
+  var rivals = List.filled_by(names.size, at => Rival {
+    name: names[at],
+    shared: whole.common_prefix(names[at]).size,
+  })
+
   _ = rivals.remove(line.index)
-  while rivals.max_by(rival => rival.1) is some((nearest, shared)) {
-    name.forks.push(name.fork(whole, nearest))
-
-    // A short word can turn up elsewhere in another name, as the 3 of a Group 3 does in Tract 4013.
-    // Then it needs what's on either side of it.
-    for turn in 0..max_reach {
-      briefest = name.briefest()
-      pieces = briefest.split_text(mark).list()
-      rivals.retain(rival => has_pieces(rival.0, pieces))
-      if not rivals.any(rival => rival.1 == shared) { break }
-      edit word = name.forks[name.forks.size - 1].word
-      if turn % 2 == 0 {
-        word.start = max(word.start - 1, 0)
-      } else {
-        word.end = min(word.end + 1, name.letters.size)
-      }
-    }
-
-    rivals.retain(rival => rival.1 < shared)
+  while rivals.max_by(rival => rival.shared) is some(nearest) {
+    name.forks.push(name.fork(whole, nearest.name))
+    name.rule_out(edit rivals, nearest.shared)
   }
 
   if name.forks.is_empty() { name.forks.push(name.fork(whole, "")) }
@@ -100,6 +90,26 @@ fn Name.of(survey: Table, line: Line) -> Name {
   }
 
   name
+}
+
+// Drops the rivals that the forks so far tell this name from, and the rest of those that part from
+// it at the latest. A short word can turn up elsewhere in one of those, as the 3 of a Group 3 does
+// in Tract 4013, so the word first grows to take in what's on either side of it.
+fn Name.rule_out(edit self, edit rivals: List<Rival>, shared: Size) {
+  for turn in 0..max_reach {
+    briefest = @briefest()
+    pieces = briefest.split_text(mark).list()
+    rivals.retain(rival => has_pieces(rival.name, pieces))
+    if not rivals.any(rival => rival.shared == shared) { return }
+    edit word = @forks[@forks.size - 1].word
+    if turn % 2 == 0 {
+      word.start = max(word.start - 1, 0)
+    } else {
+      word.end = min(word.end + 1, @letters.size)
+    }
+  }
+
+  rivals.retain(rival => rival.shared < shared)
 }
 
 // Whether the name starts with the first piece, ends with the last, and has the rest in between.
