@@ -73,4 +73,5 @@ And of the files:
 - That saved decisions read back the same, that a folder with a decision or an export is refused for another table or threshold, and that they and the record outlive a kill or a power cut.
 - That the private files are inside `--private` and only you can read them, and that symbolic and hard links are seen through. That `--out` is refused when it's a folder or in a missing one. Links and folders are tried on a fake disk and on a real one.
 - The screen and its keys, the warning about an earlier export, and `--threshold`, `--not-totals` and `--numbered-names` from the command line to the exported file.
+- That a shortened name can only be read as its own row or column, with generated names like those of a census, and that the headline ends with its verdict. That the reason dialog and the record have whole names. A name can still be unclear where even the part that differs has no room, and two offers can read alike if they differ only in cells that are left out. The table draws the selected one's loop, and Enter lists it whole.
 - Size. A table of 500 by 500 is reviewed and exported in the built program. Timed by hand, each step takes under a second, or about two for an export if every count is small.

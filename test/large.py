@@ -22,8 +22,8 @@ counts = [
 counts[0] = [2] + [50] * (ZONES - 1)
 with open("zones.csv", "w", newline="") as file:
     writer = csv.writer(file)
-    writer.writerow(["From"] + [f"To {zone}" for zone in range(ZONES)])
-    writer.writerows([f"Zone {zone}"] + row for zone, row in enumerate(counts))
+    writer.writerow(["From"] + [f"Trips that end in zone {zone}" for zone in range(ZONES)])
+    writer.writerows([f"Block Group 1 of Census Tract {zone}"] + row for zone, row in enumerate(counts))
 
 terminal, child_side = pty.openpty()
 fcntl.ioctl(child_side, termios.TIOCSWINSZ, struct.pack("HHHH", 24, 80, 0, 0))
@@ -51,7 +51,10 @@ finally:
     program.wait()
 
 with open("public.csv", newline="") as file:
-    published = [row[1:] for row in csv.reader(file)][1:]
+    header, *lines = csv.reader(file)
+assert header[1:-1] == [f"Trips that end in zone {zone}" for zone in range(ZONES)]
+assert [row[0] for row in lines[:-1]] == [f"Block Group 1 of Census Tract {z}" for z in range(ZONES)]
+published = [row[1:] for row in lines]
 assert len(published) == ZONES + 1
 assert published[-1] == [str(sum(column)) for column in zip(*counts)] + [str(sum(map(sum, counts)))]
 for true_row, row in zip(counts, published):
