@@ -6,7 +6,7 @@ None.
 ## Rules that must always hold
 1. No table is exported if a small count can be worked out exactly from its visible cells and totals, given that counts can't be negative.
 2. A published number is the true number, and a merged cell is the exact sum of the cells that went into it.
-3. An export is refused only for a count that really is given away, and the arithmetic on the screen shows how.
+3. Apart from trouble with its files, an export is refused only for a count that really is given away, and the arithmetic on the screen shows how.
 4. Each set of cells that's offered protects the count that it's offered for, and the cheapest comes first.
 5. The published file holds no hidden count and no reason, and marks a small count just as it does a cell that's hidden to protect one.
 6. Every published table has its reasons in the private record, and no decision that the screen accepted is lost. An export that's refused for where `--out` leads adds no entry.
