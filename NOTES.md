@@ -1,26 +1,28 @@
 # Notes
 
 ## Open questions
-None.
+- With `--districts`, should a Total row stop numbered names from looking like counts, as it does without? The ticket checks "the remaining rows", so for now it doesn't: districts 1 and 2 need `--numbered-names` even if the file ends in `Total,Total`.
 
 ## Rules that must always hold
-1. No table is exported if a small count can be worked out exactly from its visible cells and totals, given that counts can't be negative.
-2. A published number is the true number, and a merged cell is the exact sum of the cells that went into it.
-3. Apart from trouble with its files, an export is refused only for a count that really is given away, and the arithmetic on the screen shows how.
+1. No table is exported if a small count, a neighborhood's or a subtotal, can be worked out exactly from its visible cells, subtotals and totals in any combination, given that counts can't be negative.
+2. A published number is the true number, a merged cell is the exact sum of the cells that went into it, and a subtotal is the exact sum of the survey's counts for its district.
+3. Apart from trouble with its files, an export is refused only for a count that really is given away, and the arithmetic on the screen shows how, naming each subtotal that it uses.
 4. Each set of cells that's offered protects the count that it's offered for, and the cheapest comes first.
 5. The published file holds no hidden count and no reason, and marks a small count just as it does a cell that's hidden to protect one.
 6. Every published table has its reasons in the private record, and no decision that the screen accepted is lost. An export that's refused for where `--out` leads adds no entry.
 7. The survey's own file is never changed.
-8. Without `--numbered-names`, no table is exported if all of its row names, or all of its column names, are whole numbers in digits alone and one of them is small.
+8. Without `--numbered-names`, no table is exported if all of its row names, or all of its column names, are whole numbers in digits alone and one of them is small. With `--districts`, that goes for each column of names.
 9. Shortening a name changes only the screen.
+10. `--districts` changes no answer for a run without it, and a review that was saved before there were districts still resumes.
 
 ## Other rules
-- A small total is sensitive too. Totals are always published, so the only cure is a merge, and a table whose grand total is small can't be exported.
+- A small total is sensitive too, and so is a district's. Totals are always published, so the only cure is a merge, and a table whose grand total is small can't be exported.
 - A zero isn't small, though a loop may hide one.
 - Only a count that's known exactly stops an export. One that's known to be 1 or 2 may be exported, and so may a group of hidden cells whose sum is small.
-- The queue has small totals first, then the counts that are given away, and then the protected ones, each in the table's order. It goes back to its head after each decision.
+- The queue has small totals first, then the counts that are given away, and then the protected ones, each in the published table's order. It goes back to its head after each decision.
 - Up to five sets are offered, and none has a cell to spare. The first is the cheapest for that one count. The others are alternatives in order of cost, and needn't be the next four cheapest. Taking the first each time needn't be the cheapest way to protect the whole table.
 - A merged category is called "A & B", and takes the place of the earlier one. The merge isn't offered if another already has that name. Its cells are hidden only if they're small, so a count that relied on one of them goes back in the queue. Cells hidden elsewhere stay hidden until their decision is taken back.
+- A neighborhood merges only within its district, and can't take the name of one in any district. A merged district has the earlier one's neighborhoods and then the later one's. They keep their hidden cells, and its subtotals are hidden only if they're small.
 - Every decision needs a reason that isn't blank. A decision that can't be saved isn't made, and one that's taken back leaves no trace, except in the record of an earlier export.
 - The record gives a count's range only as far as the threshold, as in "0 to 5 or more".
 - An export asks first, and warns if it would replace a file or the record has an earlier export. It's never refused for what an earlier one showed. If `--out` passes its checks and the table still can't be saved, the record has its entry.
@@ -29,6 +31,9 @@ None.
 - A file that the review writes can't be a symbolic or hard link to the survey. That's checked at the start, and again before each save, which is refused if such a link has appeared. `--out` may be a link to anywhere else, if the folder that it leads to exists.
 - Commas, semicolons, tabs or bars may separate the input's cells. A blank count, a repeated name, a wrong total and counts that add up to more than 10^18 are refused.
 - Unless `--not-totals` is given, a table is refused if one of its rows or columns is the sum of all the others, or of two or more that come just before or just after it, or has "total" inside its name. A long table of one or two columns can match by chance. The flag turns off all three checks.
+- Districts are told apart as other names are, so "north" is "North", and the first spelling is published. A district takes its place from its first row, even if that's its subtotal. It may have the name of a neighborhood.
+- With `--districts`, Totals and Grand total mean Total in either column of names, and a row whose district is Total may have any neighborhood, or none. Each such row is checked, even a repeated one. A subtotal for a district with no neighborhoods is wrong unless it's all zeros, and then it's dropped.
+- With `--districts`, the checks that `--not-totals` turns off also refuse a district with "total" inside its name, and look for a row's group both in the file's order and in the published one.
 - Spaces around a name and zeros before it don't stop it from looking like a count. If both the first row and the first column look like counts, the message names the row.
 - A name that doesn't fit is cut at its end if its start tells it apart. Otherwise it keeps the words where it parts from the names most like it, then any number that not all of them have, and then as much of its start as fits. A tab in a name is shown as a space.
 - The names in an offer shrink as far as the word that tells each apart: a whole number, or about three letters. Then its last cells are left out, as in "and 2 more".
