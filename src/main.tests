@@ -326,3 +326,31 @@ test "a mistyped --out is refused at the start, and isn't taken for an export la
     expect not screen(program).contains("compare the two")
   })
 }
+
+// As the program wrote it before it knew of districts.
+const saved_without_districts = """
+  \{
+    "table_sha256": "a0f626e74ad91bcf961dbf2bc77f368978128395b3311b85bf664748e3379a33",
+    "threshold": 5,
+    "decisions": [\{
+      "action": \{"hide": \{
+        "protects": \{"row": 0, "column": 1},
+        "cells": [\{"row": 0, "column": 0}, \{"row": 2, "column": 0}, \{"row": 2, "column": 1}]
+      }},
+      "reason": "Cheapest",
+      "at": "2027-01-07T22:23:26.190453Z"
+    }]
+  }
+  """
+
+test "a review that was saved before there were districts resumes" with scenarios {
+  with_machine(() => {
+    write_file("trips.csv", "N,Car,Bus\nHill,10,3\nPort,20,30\nMill,8,6\nFord,9,19\n")
+    write_file("private/decisions.json", saved_without_districts)
+    program = start()
+    press(program, "", "Ready to export")
+    press(program, "ey", "Exported")
+    expect published()
+      == "N,Car,Bus,Total\nHill,x,x,13\nPort,20,30,50\nMill,x,x,14\nFord,9,19,28\nTotal,47,58,105\n"
+  })
+}
