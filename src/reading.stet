@@ -1,8 +1,9 @@
 // Reads a survey table from CSV. The first row names the columns, and each later row is a name
-// followed by its counts.
+// followed by its counts. With districts, the row's district comes before its name.
 import csv
 import unicode
 import ./draft { Threshold, default_threshold }
+import ./listing { District, Listing }
 import ./survey { Axis, Count, Line, Table }
 
 // This leaves room in an Int for the sums that are worked out from a table.
@@ -15,13 +16,17 @@ pub type Problem =
   | no_counts
   | wrong_width(line: Size)
   | blank_name(line: Size)
+  | blank_district(line: Size)
   | counts_as_names(Axis)
+  | counts_as_neighborhoods
   | repeated_name(Text)
   | not_a_count(line: Size, column: Text)
   | too_large
   | wrong_total(Axis)
+  | wrong_subtotal(district: Text)
   | unnamed_total(Axis, name: Text)
   | named_subtotal(Axis, name: Text)
+  | district_named_as_subtotal(Text)
   | unnamed_subtotal(Axis, name: Text)
 
 pub fn Problem.message(self) -> Text {
@@ -30,17 +35,24 @@ pub fn Problem.message(self) -> Text {
     :no_counts => "expected a row of column names, and then rows of a name and its counts"
     :wrong_width(line) => "line {line} doesn't have as many cells as the first row"
     :blank_name(line) => "line {line} has a category with no name"
+    :blank_district(line) => "line {line} has no district"
     :counts_as_names(axis) => "the first {axis.other().name} looks like counts, and would be "
       + "published as names. If the {axis.name}s have no names, add them, and if these are their "
       + "names, pass --numbered-names"
+    :counts_as_neighborhoods => "the second column looks like counts, and would be published as "
+      + "names. If the table has no districts, leave out --districts, and if these are the "
+      + "neighborhoods' names, pass --numbered-names"
     :repeated_name(name) => "two categories are called {name}"
     :not_a_count(line, column) => "line {line} needs a count under {column}, in digits alone"
     :too_large => "the counts are too large to add up"
     :wrong_total(axis) => "the {axis.name} of totals isn't the sum of the other {axis.name}s"
+    :wrong_subtotal(district) => "the subtotal of {district} isn't the sum of its neighborhoods"
     :unnamed_total(axis, name) => "the {axis.name} {name} is the sum of the others. "
       + "If it holds totals, call it Total, and if not, pass --not-totals"
     :named_subtotal(axis, name) =>
       "the {axis.name} {name} is named like a subtotal. {subtotal_advice}"
+    :district_named_as_subtotal(name) =>
+      "the district {name} is named like a subtotal. {subtotal_advice}"
     :unnamed_subtotal(axis, name) =>
       "the {axis.name} {name} is the sum of the {axis.name}s beside it. {subtotal_advice}"
   }
@@ -57,14 +69,14 @@ pub fn parse(
 ) -> Table {
   // Where the file's names are all numbers, none of them is a small count.
   claim if succeeds and not has_numbered_names {
-    any parse_cells(given) returned written {
+    any parse_cells(given, _) returned written {
       given == text
-        and publishes_no_count(written.row_names, threshold)
-        and publishes_no_count(written.column_names, threshold)
+        and publishes_no_count(written.survey.row_names, threshold)
+        and publishes_no_count(written.survey.column_names, threshold)
     }
   }
 
-  var survey = parse_cells(text)
+  var survey = parse_cells(text, has_districts: false).survey
 
   // This comes first, since counts often repeat, and that isn't what the planner needs to hear.
   if not has_numbered_names {
@@ -74,14 +86,86 @@ pub fn parse(
 
   for axis in Axis.all { check_distinct(survey.names(axis)) }
   for axis in Axis.all { drop_totals(edit survey, axis) }
-  if not trusts_names {
-    // The surest signs come first, since a planner who is shown a coincidence turns them all off.
-    for axis in Axis.all { refuse_unnamed_totals(survey, axis) }
-    for axis in Axis.all { refuse_named_subtotals(survey, axis) }
-    for axis in Axis.all { refuse_unnamed_subtotals(survey, axis) }
+  if not trusts_names { refuse_likely_totals(survey) }
+  survey
+}
+
+// As `parse`, of a table whose first column names each row's district.
+pub fn parse_districts(
+  text: Str,
+  trusts_names: Bool = false,
+  threshold: Threshold = default_threshold,
+  has_numbered_names: Bool = false,
+) -> Table {
+  var written = parse_cells(text, has_districts: true)
+  rows = written.rows().filter(row => is_neighborhood(written, row))
+  if rows.is_empty() { fail Problem.no_counts }
+
+  remaining = written.only(rows)
+  if not has_numbered_names {
+    if look_like_counts(remaining.survey.column_names, threshold) {
+      fail Problem.counts_as_names(:column)
+    }
+
+    if look_like_counts(remaining.districts, threshold) { fail Problem.counts_as_names(:row) }
+    if look_like_counts(remaining.survey.row_names, threshold) {
+      fail Problem.counts_as_neighborhoods
+    }
   }
 
-  survey
+  for axis in Axis.all { check_distinct(remaining.survey.names(axis)) }
+  districts = checked_districts(written, rows)
+  drop_totals(edit written.survey, :column)
+  if not trusts_names {
+    for district in districts {
+      if has_total_inside(district.name) { fail Problem.district_named_as_subtotal(district.name) }
+    }
+
+    // A subtotal may stand beside its group in the file, or only once its district is together.
+    refuse_likely_totals(written.only(rows).survey)
+    refuse_unnamed_subtotals(written.only(districts.flat_map(each => each.rows)).survey, :row)
+  }
+
+  written.with_subtotals(districts)
+}
+
+fn is_total(name: Str) -> Bool { total_names.has(name.lower_ascii()) }
+fn has_total_inside(name: Str) -> Bool { name.lower_ascii().contains("total") }
+
+fn is_neighborhood(written: Listing, row: Size) -> Bool {
+  not is_total(written.districts[row]) and not is_total(written.survey.row_names[row])
+}
+
+// Checks each row of subtotals or totals, and returns the districts that have neighborhoods.
+fn checked_districts(written: Listing, neighborhoods: [Size]) -> List<District> {
+  var districts = List<District>()
+  for rows in written.rows_by_district() {
+    name = written.districts[rows[0]]
+    if is_total(name) { continue }
+    members = rows.filter(row => is_neighborhood(written, row))
+    subtotals = written.sum_of(members)
+    if rows.any(
+      row => not is_neighborhood(written, row) and written.survey.counts[row] != subtotals
+    ) {
+      fail Problem.wrong_subtotal(name)
+    }
+
+    if not members.is_empty() { districts.push(District { name, rows: members }) }
+  }
+
+  totals = written.sum_of(neighborhoods)
+  for row, name in written.districts {
+    if is_total(name) and written.survey.counts[row] != totals { fail Problem.wrong_total(:row) }
+  }
+
+  districts
+}
+
+// The surest signs come first, since a planner who is shown a coincidence turns them all off.
+fn refuse_likely_totals(survey: Table) {
+  for axis in Axis.all { refuse_unnamed_totals(survey, axis) }
+  for axis in Axis.all { refuse_named_subtotals(survey, axis) }
+  for axis in Axis.all { refuse_unnamed_subtotals(survey, axis) }
 }
 
 spec fn publishes_no_count(names: [Text], threshold: Int) -> Bool {
@@ -101,7 +185,7 @@ fn look_like_counts(names: [Text], threshold: Threshold) -> Bool {
 }
 
 fn drop_totals(edit survey: Table, axis: Axis) {
-  while survey.names(axis).find_where(name => total_names.has(name.lower_ascii())) is some(index) {
+  while survey.names(axis).find_where(is_total) is some(index) {
     // A lone "Total" is all the data that there is.
     if survey.names(axis).size == 1 { return }
     line = Line { axis, index }
@@ -122,7 +206,7 @@ fn refuse_unnamed_totals(survey: Table, axis: Axis) {
 fn refuse_named_subtotals(survey: Table, axis: Axis) {
   if survey.names(axis).size < 2 { return }
   for name in survey.names(axis) {
-    if name.lower_ascii().contains("total") { fail Problem.named_subtotal(axis, name) }
+    if has_total_inside(name) { fail Problem.named_subtotal(axis, name) }
   }
 }
 
@@ -172,27 +256,45 @@ fn is_sum_of_others(survey: Table, line: Line) -> Bool {
   })
 }
 
-fn parse_cells(text: Str) -> Table {
+fn parse_cells(text: Str, has_districts: Bool) -> Listing {
+  first_count = if has_districts { 2 } else { 1 }
   var reader = csv.reader(text, csv.guess_separator(text))
-  if not next_row(edit reader) or reader.row.size < 2 { fail Problem.no_counts }
-  heading: Text = unicode.trim(reader.row[0])
-  column_names = reader.row[1..].map(cell => parse_name(cell, reader.line))
+  if not next_row(edit reader) or reader.row.size <= first_count { fail Problem.no_counts }
+  district_heading: Text = if has_districts { unicode.trim(reader.row[0]) } else { "" }
+  heading: Text = unicode.trim(reader.row[first_count - 1])
+  column_names = reader.row[first_count..].map(cell => parse_name(cell, reader.line))
 
-  var row_names = List<Text>(), counts = List<List<Count>>()
+  var districts = List<Text>(), row_names = List<Text>(), counts = List<List<Count>>()
   while next_row(edit reader) {
     // Spreadsheets write an empty row as a line of commas.
     if reader.row.all(cell => cell.is_blank()) { continue }
-    if reader.row.size != column_names.size + 1 { fail Problem.wrong_width(reader.line) }
-    row_names.push(parse_name(reader.row[0], reader.line))
+    if reader.row.size != first_count + column_names.size { fail Problem.wrong_width(reader.line) }
+    if has_districts {
+      district = unicode.trim(reader.row[0])
+      if district.is_empty() { fail Problem.blank_district(reader.line) }
+      districts.push(district)
+
+      // The row of totals needs no neighborhood.
+      row_names.push(
+        if is_total(district) { "Total" } else { parse_name(reader.row[1], reader.line) }
+      )
+    } else {
+      row_names.push(parse_name(reader.row[0], reader.line))
+    }
+
     counts.push(List.filled_by(column_names.size, column => {
-      parse_count(reader.row[column + 1])
+      parse_count(reader.row[first_count + column])
         else fail Problem.not_a_count(reader.line, column_names[column])
     }))
   }
 
   if counts.is_empty() { fail Problem.no_counts }
   if counts.sum(row => row.sum(count => i128(count))) > max_grand_total { fail Problem.too_large }
-  Table { heading, row_names, column_names, counts }
+  Listing {
+    survey: Table { heading, row_names, column_names, counts },
+    district_heading,
+    districts,
+  }
 }
 
 fn next_row(edit reader: csv.Reader) -> Bool {

@@ -1,5 +1,6 @@
 import random
 import ./model { random_drafts }
+import ./survey { Districts }
 
 test "a table is read with its names trimmed, and blank rows skipped" {
   expect parse("\u{feff}Area, Car ,Bus\r\n\"Hill, East\", 7,0\r\n,,\r\nPort,12,3\r\n") == Table {
@@ -199,4 +200,138 @@ test "names are judged as the file has them, however long a number is" {
   expect parse(",Car\n{"9".repeat(30)},7\n{"0".repeat(30)}3,9\n") fails Problem.counts_as_names(
     :row
   )
+}
+
+// In `rows`, " / " separates the lines.
+fn by_district(rows: Str) -> Text { "District,Area,Car,Bus\n" + rows.replace(" / ", "\n") }
+
+const four_areas = "North,Hill,10,7 / South,Mill,8,6 / North,Port,20,30 / South,Ford,9,19"
+
+test "each district's rows are gathered, and followed by its subtotals" {
+  survey = parse_districts(by_district(four_areas))
+  expect survey == Table {
+    heading: "Area",
+    row_names: ["Hill", "Port", "North", "Mill", "Ford", "South"],
+    column_names: ["Car", "Bus"],
+    counts: [[10, 7], [20, 30], [30, 37], [8, 6], [9, 19], [17, 25]],
+    districts: Districts { heading: "District", sum_rows: [2, 2, 6, 5, 5, 6] },
+  }
+
+  expect (survey.column_total(0), survey.column_total(1), survey.grand_total()) == (47, 62, 109)
+  expect survey.cell_name(survey.cells()[5]) == "North total / Bus"
+}
+
+test "a district is known however it's spelled, and may share a neighborhood's name" {
+  text = by_district("Bay,Total,9,6 / North,North,10,7 / BAY ,Isle,9,6 / north,Port,20,30")
+  expect parse_districts(text).row_names == ["Isle", "Bay", "North", "Port", "North"]
+}
+
+test "subtotals and totals are optional, and checked" {
+  right = each("North,Total,30,37", "Total,Total,47,62", "Grand total,,47,62", "East,TOTALS,0,0")
+  expect parse_districts(by_district("{four_areas} / {right}"))
+    == parse_districts(by_district(four_areas))
+
+  for (wrong, problem) in [
+    ("North,Total,30,36", Problem.wrong_subtotal("North")),
+    ("South,Total,17,25 / South,Total,47,62", Problem.wrong_subtotal("South")),
+    ("East,Total,5,6", Problem.wrong_subtotal("East")),
+    ("Total,Total,47,61", Problem.wrong_total(:row)),
+    ("Total,Hill,10,7", Problem.wrong_total(:row)),
+  ] {
+    expect parse_districts(by_district("{four_areas} / {right} / {wrong}")) fails found
+      and found == problem
+  }
+
+  expect parse_districts("D,A,Car,Bus,Total\nNorth,Hill,10,7,18\n") fails Problem.wrong_total(
+    :column
+  )
+}
+
+test "each row needs a district, and a name that no other has" {
+  expect parse_districts(by_district("North,Hill,10,7 / ,Port,20,30")) fails Problem.blank_district(
+    3
+  )
+  expect parse_districts(by_district("North,,10,7")) fails Problem.blank_name(2)
+  expect parse_districts(
+    by_district("North,Hill,10,7 / South,hill,8,6")
+  ) fails Problem.repeated_name("hill")
+  expect parse_districts(by_district("North,Hill,10")) fails Problem.wrong_width(2)
+  expect parse_districts(
+    each("D,A\nNorth,Hill\n", by_district("Total,Total,0,0"))
+  ) fails Problem.no_counts
+}
+
+test "names that look like counts are refused in either column, with or without totals" {
+  (rows, problem) = each(
+    ("1,Hill,10,7 / 2,Mill,8,6", Problem.counts_as_names(:row)),
+    ("North,3,10,7 / South,40,8,6", Problem.counts_as_neighborhoods),
+  )
+  text = by_district(rows + each("", " / Total,Total,18,13"))
+  expect parse_districts(text) fails found and found == problem
+  expect parse_districts(text, has_numbered_names: true).height() == 4
+  expect parse_districts("North,Hill,3,20\nNorth,Port,30,45\n") fails Problem.counts_as_names(
+    :column
+  )
+}
+
+test "a subtotal under another name isn't taken for a neighborhood" {
+  (rows, problem) = each(
+    ("{four_areas} / North,All,30,37", Problem.unnamed_subtotal(:row, "All")),
+    ("{four_areas} / Both,Last two,29,49", Problem.unnamed_subtotal(:row, "Last two")),
+    ("{four_areas} / City,All,47,62", Problem.unnamed_total(:row, "All")),
+    ("{four_areas} / North,Subtotal,30,37", Problem.named_subtotal(:row, "Subtotal")),
+    ("{four_areas} / North total,All,30,37", Problem.district_named_as_subtotal("North total")),
+  )
+  expect parse_districts(by_district(rows)) fails found and found == problem
+  expect parse_districts(by_district(rows), trusts_names: true).row_names.size >= 7
+}
+
+test "damaged text with districts is read or refused, without a panic" (
+  position: u8,
+  new_char: Char,
+) {
+  var text = by_district("North,Hill,10,7 / North,Total,10,7 / Bay,Isle,2,1 / Total,,12,8")
+  text.insert(Int(position) % text.size, "{new_char}")
+  _ = parse_districts(text) catch _ { return }
+}
+
+test "any table is read with each row under its own district, wherever the rows stand" (seed: u64) {
+  var rng = random.new(seed), names = awkward_names
+  for draft in random_drafts(seed, 10, side: 5) {
+    rng.shuffle(edit names)
+    counts = draft.survey.counts
+    homes = counts.map(_ => names[5 + rng.below(3)])
+    var lines = List.filled_by(counts.size, row => (homes[row], names[row], counts[row]))
+    for district in Set.of(homes) {
+      own = lines.filter(line => line.0 == district).map(line => line.2)
+      if rng.below(2) == 0 { lines.push((district, "Total", sum_of(own, counts[0].size))) }
+    }
+
+    if rng.below(2) == 0 {
+      lines.push(("Total", "Total", sum_of(counts, counts[0].size)))
+    }
+
+    rng.shuffle(edit lines)
+    var writer = csv.Writer.for_programs(',')
+    writer.write_row(["District", "Area"] + draft.survey.column_names + ["Total"])
+    for (district, name, row) in lines {
+      writer.write_row([district, name] + row.map(count => "{count}") + ["{row.sum()}"])
+    }
+
+    var expected = List<(Text, Text, List<Count>)>()
+    for district in Set.of(lines.map(line => line.0)) {
+      own = lines.filter(line => line.0 == district and line.1 != "Total")
+      if own.is_empty() { continue }
+      expected.append(own + [("", district, sum_of(own.map(line => line.2), counts[0].size))])
+    }
+
+    survey = parse_districts(writer.take_text(), trusts_names: true)
+    expect expected == List.filled_by(survey.height(), row => {
+      (
+        Text(survey.row_names.get(survey.sum_row(row)) else ""),
+        survey.row_names[row],
+        survey.counts[row],
+      )
+    })
+  }
 }

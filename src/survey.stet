@@ -18,13 +18,25 @@ pub fn Cell.line(self, axis: Axis) -> Line {
   Line { axis, index: if axis is :row { @row } else { @column } }
 }
 
-// `heading` is the text in the top left corner, which says what the rows are.
+// In a table with districts, each district's neighborhoods are followed by a row of subtotals,
+// which has the district's name. `sum_rows` has the row that each row is added into: its subtotal
+// row, or for that one the row of totals, which comes just after the table's last.
+pub data Districts { heading: Text, sum_rows: List<Size> }
+  where every row in sum_rows {
+    row == sum_rows.size or (row < sum_rows.size and sum_rows[row] == sum_rows.size)
+  }
+
+// `heading` is the text above the rows' names, which says what the rows are.
 pub data Table {
   heading: Text,
   row_names: List<Text>,
   column_names: List<Text>,
   counts: List<List<Count>>,
-} where counts.size == row_names.size, every row in counts { row.size == column_names.size }
+  districts: Districts? = none,
+}
+  where counts.size == row_names.size,
+    every row in counts { row.size == column_names.size },
+    if districts is some(grouped) { grouped.sum_rows.size == row_names.size }
 
 pub Table is Json
 
@@ -32,9 +44,38 @@ pub fn Table.height(self) -> Size { @row_names.size }
 pub fn Table.width(self) -> Size { @column_names.size }
 pub fn Table.count(self, cell: Cell) -> Count { @counts[cell.row][cell.column] }
 
+pub fn Table.has_districts(self) -> Bool { @districts is not none }
+
+pub fn Table.sum_row(self, row: Size) -> Size {
+  if @districts is some(districts) { districts.sum_rows[row] } else { @height() }
+}
+
+pub fn Table.is_subtotal(self, row: Size) -> Bool {
+  @has_districts() and @sum_row(row) == @height()
+}
+
+pub fn Table.is_district(self, line: Line) -> Bool {
+  line.axis is :row and @is_subtotal(line.index)
+}
+
+// The rows that are added into this one.
+pub fn Table.rows_in(self, sum_row: Size) -> List<Size> {
+  List<Size>.filled_by(@height(), row => row).filter(row => @sum_row(row) == sum_row)
+}
+
+// What those rows add up to in this column.
+pub fn Table.sum_into(self, sum_row: Size, column: Size) -> Int {
+  var sum = 0
+  for row, counts in @counts {
+    if @sum_row(row) == sum_row { sum += counts[column] }
+  }
+
+  sum
+}
+
 pub fn Table.row_total(self, row: Size) -> Int { @counts[row].sum() }
-pub fn Table.column_total(self, column: Size) -> Int { @counts.sum(row => row[column]) }
-pub fn Table.grand_total(self) -> Int { @counts.sum(row => row.sum()) }
+pub fn Table.column_total(self, column: Size) -> Int { @sum_into(@height(), column) }
+pub fn Table.grand_total(self) -> Int { @rows_in(@height()).sum(row => @row_total(row)) }
 
 pub fn Table.names(self, axis: Axis) -> [Text] {
   if axis is :row { @row_names } else { @column_names }
@@ -44,14 +85,17 @@ pub fn Table.total(self, line: Line) -> Int {
   if line.axis is :row { @row_total(line.index) } else { @column_total(line.index) }
 }
 
+// The cells that add up to this line's total. With districts, a column's are its subtotals.
 pub fn Table.cells_in(self, line: Line) -> List<Cell> {
   match line.axis {
     :row => List.filled_by(@width(), column => Cell { row: line.index, column })
-    :column => List.filled_by(@height(), row => Cell { row, column: line.index })
+    :column => @rows_in(@height()).map(row => Cell { row, column: line.index })
   }
 }
 
 pub fn Table.without(take self, line: Line) -> Table {
+  require not @has_districts()
+
   var row_names = @row_names, column_names = @column_names, counts = @counts
   match line.axis {
     :row => {
@@ -75,6 +119,11 @@ pub fn Table.cells(self) -> List<Cell> {
 pub fn Table.has(self, cell: Cell) -> Bool { cell.row < @height() and cell.column < @width() }
 pub fn Table.line_name(self, line: Line) -> Str { @names(line.axis)[line.index] }
 
+// What follows a line's name, so that a district's subtotals are called "North total".
+pub fn Table.name_suffix(self, line: Line) -> Str {
+  if @is_district(line) { " total" } else { "" }
+}
+
 pub fn Table.cell_name(self, cell: Cell) -> Text {
-  "{@row_names[cell.row]} / {@column_names[cell.column]}"
+  "{@row_names[cell.row]}{@name_suffix(cell.line(:row))} / {@column_names[cell.column]}"
 }
