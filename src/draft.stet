@@ -17,6 +17,8 @@ pub fn Draft.sensitive_cells(self) -> List<Cell> {
   @survey.cells().filter(cell => @is_sensitive(cell))
 }
 
+pub fn Draft.hidden_cells(self) -> List<Cell> { @survey.cells().filter(cell => @is_hidden(cell)) }
+
 pub fn Draft.with_hidden(take self, cells: [Cell]) -> Draft {
   @chosen.extend(cells)
   self

@@ -46,7 +46,9 @@ pub fn find_leak(draft: Draft, cell: Cell) -> Leak? {
 
 // Returns why the cell can't move in this direction, or none if it can.
 fn find_bound(draft: Draft, web: Web, cell: Cell, direction: Direction) -> Difference? {
-  :stuck(reached) = web.search(Move { cell, direction }) else return none
+  :stuck(nodes) = web.search(Move { cell, direction }) else return none
+  reached =
+    nodes.filter_map(node => if web.nodes.sum(node) is :total(line) { some(line) } else { none })
   axis: Axis = if direction is :down { :row } else { :column }
   Difference { outer: group(draft, reached, axis), inner: group(draft, reached, axis.other()) }
 }

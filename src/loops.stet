@@ -3,7 +3,8 @@
 // A loop turns a corner at each of its cells, and they take turns to go up and down by one, so that
 // no total changes. A reader can't tell the true table from the shifted one. Any two tables with
 // the same totals differ by such loops, so a hidden count can be worked out exactly when no loop
-// passes through it. A zero can't go down, which is why the search has a direction.
+// passes through it. A zero can't go down, which is why the search has a direction. A loop that
+// leaves a district does so by a hidden subtotal, which moves along with its neighborhood's cell.
 import ./draft { Draft }
 import ./survey { Cell, Count, Line, Table }
 
@@ -17,33 +18,87 @@ pub data Move { cell: Cell, direction: Direction }
 // The moves are in order around the loop, starting with the cell that was asked about.
 pub data Loop { moves: List<Move> }
 
-// If there's no loop, `reached` has every row and column that the search could get to.
-pub type Outcome = closed(Loop) | stuck(reached: List<Line>)
+// If there's no loop, `reached` has every node that the search could get to.
+pub type Outcome = closed(Loop) | stuck(reached: List<Size>)
 
-// A table seen as a graph, with a node for each row and then one for each column. A step from a row
-// to a column raises the cell where they cross, and a step from a column to a row lowers it.
-pub data Nodes { height: Size, width: Size }
+// One of the sums in the published file: a row's or a column's total, or a subtotal of the cells
+// above it.
+pub type Sum = total(Line) | subtotal(Cell)
 
-pub fn Nodes.of(survey: Table) -> Nodes { Nodes { height: survey.height(), width: survey.width() } }
-pub fn Nodes.count(self) -> Size { @height + @width }
+// A table seen as a graph, with a node for each sum: the rows, then the columns, then the
+// subtotals. Each cell joins the two sums that it's in, and a step raises it if it leads away from
+// the rows and toward the columns. With districts, a neighborhood's cell joins its row to its
+// subtotal, and the subtotal's own cell joins that to the column. A subtotal row's node is joined
+// to nothing, since its sum follows from the others.
+//
+// `subtotals` has the cell of each subtotal's node, and `first_sums` has, for each row, the node
+// that its first cell is added into, or that it stands for if it's a subtotal.
+pub type Nodes { height: Size, width: Size, subtotals: List<Cell>, first_sums: List<Size> }
 
-fn Nodes.line(self, node: Size) -> Line {
-  if node < @height { return Line { axis: :row, index: node } }
-  Line { axis: :column, index: node - @height }
-}
-
-pub fn Nodes.step(self, from: Size, to: Size) -> Move {
-  if from < @height {
-    return Move { cell: Cell { row: from, column: to - @height }, direction: :up }
+pub fn Nodes.of(survey: Table) -> Nodes {
+  (height, width) = (survey.height(), survey.width())
+  var subtotals = List<Cell>(), first_sums = List<Size>()
+  for row in 0..height {
+    first_sums.push(if survey.has_districts() { height + width + subtotals.size } else { height })
+    if survey.is_subtotal(row) {
+      subtotals.append(survey.cells_in(Line { axis: :row, index: row }))
+    }
   }
 
-  Move { cell: Cell { row: to, column: from - @height }, direction: :down }
+  Nodes { height, width, subtotals, first_sums }
+}
+
+pub fn Nodes.count(self) -> Size { @height + @width + @subtotals.size }
+
+pub fn Nodes.sum(self, node: Size) -> Sum {
+  if node < @height { return :total(Line { axis: :row, index: node }) }
+  if node < @height + @width { return :total(Line { axis: :column, index: node - @height }) }
+  :subtotal(@subtotals[node - @height - @width])
+}
+
+// The nodes that a cell joins. A step from the first to the second raises it.
+pub fn Nodes.joined_by(self, cell: Cell) -> (Size, Size) {
+  node = @first_sums[cell.row] + cell.column
+  if @subtotals.get(node - @height - @width) == cell {
+    (node, @height + cell.column)
+  } else {
+    (cell.row, node)
+  }
+}
+
+// Returns none unless a cell joins these nodes.
+pub fn Nodes.step(self, from: Size, to: Size) -> Move? {
+  (low, high) = (min(from, to), max(from, to))
+  if low < @height {
+    column = high - @first_sums[low]
+    if not (0 <= column < @width) { return none }
+    return Move {
+      cell: Cell { row: low, column },
+      direction: if from == low { :up } else { :down },
+    }
+  }
+
+  cell = try @subtotals.get(high - @height - @width)
+  if low != @height + cell.column { return none }
+  Move { cell, direction: if from == high { :up } else { :down } }
+}
+
+// For each node, the nodes that one of these cells joins it to.
+pub fn Nodes.links(self, cells: [Cell]) -> List<List<Size>> {
+  var links = List.filled(@count(), List<Size>())
+  for cell in cells {
+    (one, other) = @joined_by(cell)
+    links[one].push(other)
+    links[other].push(one)
+  }
+
+  links
 }
 
 // Where a path has to start and end, to close a loop that begins with this move.
 pub fn Nodes.ends(self, first: Move) -> (Size, Size) {
-  (row, column) = (first.cell.row, @height + first.cell.column)
-  if first.direction is :up { (column, row) } else { (row, column) }
+  (from, to) = @joined_by(first.cell)
+  if first.direction is :up { (to, from) } else { (from, to) }
 }
 
 // Follows a search's trail back from the end of the path.
@@ -52,7 +107,7 @@ pub fn Nodes.trace_loop(self, first: Move, came_from: [Size?]) -> Loop {
   var moves: List<Move> = [first], node = goal
   while node != start {
     previous = came_from[node] else panic("a search records how it reached each node")
-    moves.push(@step(previous, node))
+    moves.push(@step(previous, node) else panic("a search only follows links"))
     node = previous
   }
 
@@ -61,24 +116,22 @@ pub fn Nodes.trace_loop(self, first: Move, came_from: [Size?]) -> Loop {
 
 // The hidden cells of a draft. `counts` is none where a cell is visible, and `links` lists, for
 // each node, the nodes that it shares a hidden cell with.
-pub type Web { nodes: Nodes, counts: List<List<Count?>>, links: List<List<Size>> }
+pub type Web { pub readonly nodes: Nodes, counts: List<List<Count?>>, links: List<List<Size>> }
 
 pub fn Web.of(draft: Draft) -> Web {
   nodes = Nodes.of(draft.survey)
   var counts = List.filled(nodes.height, List<Count?>.filled(nodes.width, none))
-  var links = List.filled(nodes.count(), List<Size>())
-  for cell in draft.survey.cells() {
-    if not draft.is_hidden(cell) { continue }
-    counts[cell.row][cell.column] = draft.survey.count(cell)
-    links[cell.row].push(nodes.height + cell.column)
-    links[nodes.height + cell.column].push(cell.row)
-  }
-
-  Web { nodes, counts, links }
+  hidden = draft.hidden_cells()
+  for cell in hidden { counts[cell.row][cell.column] = draft.survey.count(cell) }
+  Web { links: nodes.links(hidden), nodes, counts }
 }
 
 fn Web.allows(self, move: Move) -> Bool {
   @counts[move.cell.row][move.cell.column] is some(count) and (move.direction is :up or count > 0)
+}
+
+fn Web.can_step(self, from: Size, to: Size) -> Bool {
+  @nodes.step(from, to) is some(move) and @allows(move)
 }
 
 // Searches, breadth first, for a loop that begins with this move, which has to be allowed.
@@ -91,19 +144,19 @@ pub fn Web.search(self, first: Move) -> Outcome {
   while reached.get(next) is some(from) {
     next += 1
     for to in @links[from] {
-      if to == goal or came_from[to] is not none or not @allows(@nodes.step(from, to)) { continue }
+      if to == goal or came_from[to] is not none or not @can_step(from, to) { continue }
       came_from[to] = from
       reached.push(to)
 
       // Looking one step ahead saves visiting most of a table that has many hidden cells.
-      if @nodes.line(to).axis != @nodes.line(goal).axis and @allows(@nodes.step(to, goal)) {
+      if @can_step(to, goal) {
         came_from[goal] = to
         return :closed(@nodes.trace_loop(first, came_from))
       }
     }
   }
 
-  :stuck(reached.map(node => @nodes.line(node)))
+  :stuck(reached)
 }
 
 // Returns a loop through this hidden cell, or none if its count can be worked out.
@@ -146,7 +199,7 @@ fn Web.shift_toward(edit self, first: Move, goal: Count) -> Count {
     if to_go <= 0 { break }
     :closed(found) = @search(first) else break
     lowered = found.moves.filter(move => move.direction is :down)
-    room = lowered.map(move => @count(move.cell)).min() else panic("half of a loop goes down")
+    room = lowered.map(move => @count(move.cell)).min() else panic("a loop lowers some cell")
     amount = min(room, to_go)
     for move in found.moves {
       @counts[move.cell.row][move.cell.column] = @count(move.cell) + amount * move.direction.change

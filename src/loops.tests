@@ -1,4 +1,4 @@
-import ./model { draft_of, puzzle_of, random_drafts, solved_cells }
+import ./model { districts_of, draft_of, puzzle_of, random_districts, random_drafts, solved_cells }
 
 const corner = Cell { row: 0, column: 0 }
 
@@ -25,8 +25,18 @@ test "a loop may have more than four cells" {
   expect Web.of(draft).loop_through(corner) is some(found) and found.moves.size == 6
 }
 
+test "subtotals give away counts that would protect each other without them" {
+  expect exposed_cells(draft_of([[2, 3], [20, 30], [4, 1], [9, 19]])).is_empty()
+  districts: List<List<List<Count>>> = [[[2, 3], [20, 30]], [[4, 1], [9, 19]]]
+  expect exposed_cells(districts_of(districts)).size == 4
+  expect exposed_cells(districts_of(districts, chosen: [(2, 0), (2, 1), (5, 0)])).size == 4
+  expect exposed_cells(districts_of(districts, chosen: [(2, 0), (2, 1), (5, 0), (5, 1)])).is_empty()
+}
+
 test "the exposed counts are the ones that a reader who tries everything works out" (seed: u64) {
-  for draft in random_drafts(seed, 10) { expect exposed_cells(draft) == solved_cells(draft) }
+  for draft in random_drafts(seed, 10) + random_districts(seed, 10) {
+    expect exposed_cells(draft) == solved_cells(draft)
+  }
 }
 
 test "a range ends where some other cell would go below zero" {
@@ -35,7 +45,7 @@ test "a range ends where some other cell would go below zero" {
 }
 
 test "a range is the least and the most of all the tables that fit" (seed: u64) {
-  for draft in random_drafts(seed, 10) {
+  for draft in random_drafts(seed, 10) + random_districts(seed, 10) {
     (web, possible) = (Web.of(draft), puzzle_of(draft).possible_counts())
     hidden = draft.survey.cells().filter(cell => draft.is_hidden(cell))
     for at, range in web.ranges(hidden, 1000) {

@@ -2,7 +2,7 @@
 // reader knows nothing of loops, and calls none of the program's code.
 import random
 import ./draft { Draft, Threshold }
-import ./survey { Cell, Count, Table }
+import ./survey { Cell, Count, Districts, Table }
 
 // The rows are called A, B, C and so on, and the columns a, b, c.
 pub fn draft_of(
@@ -19,10 +19,11 @@ pub fn draft_of(
   }
 }
 
+const likely_counts: [Count] = [0, 0, 0, 1, 1, 2, 3, 4]
+
 // Drafts of up to `side` rows and columns, in which 1 and 2 are small. Zeros are common, since they
 // are the hard case.
 pub fn random_drafts(seed: u64, how_many: Size, side: Size = 4) -> List<Draft> {
-  likely_counts: [Count] = [0, 0, 0, 1, 1, 2, 3, 4]
   var rng = random.new(seed)
   List.filled_by(how_many, _ => {
     (height, width) = (min(1 + rng.below(side + 2), side), min(1 + rng.below(side + 2), side))
@@ -36,8 +37,67 @@ pub fn random_drafts(seed: u64, how_many: Size, side: Size = 4) -> List<Draft> {
   })
 }
 
-// What a reader is given.
-pub data Puzzle { cells: List<List<Int?>>, row_totals: List<Int>, column_totals: List<Int> }
+// The districts are called North, South, East and West. Each is followed by its subtotal row, which
+// `chosen` counts as a row.
+pub fn districts_of(
+  districts: List<List<List<Count>>>,
+  threshold: Threshold = 5,
+  chosen: [(Size, Size)] = [],
+) -> Draft {
+  plain = draft_of(districts.flatten(), threshold, chosen)
+  var counts = copy plain.survey.counts, row_names = copy plain.survey.row_names
+  var sum_rows = List<Size>()
+  for at, rows in districts {
+    place = sum_rows.size + rows.size
+    counts.insert(place, List.filled_by(rows[0].size, column => rows.sum(row => row[column])))
+    row_names.insert(place, ["North", "South", "East", "West"][at])
+    sum_rows.grow_by(rows.size, place)
+    sum_rows.push(plain.survey.counts.size + districts.size)
+  }
+
+  survey = Table {
+    ..plain.survey,
+    row_names,
+    counts,
+    districts: Districts { heading: "", sum_rows },
+  }
+
+  Draft { ..plain, survey }
+}
+
+// As `random_drafts`, with up to `height` neighborhoods in up to four districts.
+pub fn random_districts(
+  seed: u64,
+  how_many: Size,
+  height: Size = 5,
+  width: Size = 3,
+) -> List<Draft> {
+  var rng = random.new(seed)
+  List.filled_by(how_many, _ => {
+    (rows, columns) = (min(1 + rng.below(height + 2), height), min(1 + rng.below(width + 2), width))
+    var districts = List<List<List<Count>>>()
+    for row in 0..rows {
+      if row == 0 or (districts.size < 4 and rng.below(5) < 2) { districts.push([]) }
+      districts[districts.size - 1].push(List.filled_by(columns, _ => likely_counts[rng.below(8)]))
+    }
+
+    var chosen = List<(Size, Size)>()
+    odds = 2 + rng.below(3)
+    for at in 0..(rows + districts.size) * columns {
+      if rng.below(odds) == 0 { chosen.push((at / columns, at % columns)) }
+    }
+
+    districts_of(districts, 3, chosen)
+  })
+}
+
+// What a reader is given. Each of `subtotal_rows` adds up the rows since the one before.
+pub data Puzzle {
+  cells: List<List<Int?>>,
+  row_totals: List<Int>,
+  column_totals: List<Int>,
+  subtotal_rows: List<Size>,
+}
 
 pub fn small_cells(draft: Draft) -> List<Cell> {
   var cells = List<Cell>()
@@ -54,10 +114,20 @@ pub fn puzzle_of(draft: Draft) -> Puzzle {
   counts = draft.survey.counts
   var cells = counts.map(row => row.map(count => some(Int(count))))
   for cell in small_cells(draft) + draft.chosen.keys() { cells[cell.row][cell.column] = none }
+  var subtotal_rows = List<Size>(), neighborhoods = List<List<Count>>()
+  for row in 0..counts.size {
+    if draft.survey.districts?.sum_rows.get(row) == counts.size {
+      subtotal_rows.push(row)
+    } else {
+      neighborhoods.push(counts[row])
+    }
+  }
+
   Puzzle {
     cells,
     row_totals: counts.map(row => row.sum()),
-    column_totals: List.filled_by(counts[0].size, column => counts.sum(row => row[column])),
+    column_totals: List.filled_by(counts[0].size, column => neighborhoods.sum(row => row[column])),
+    subtotal_rows,
   }
 }
 
@@ -79,6 +149,18 @@ fn Puzzle.fill(edit self, edit filled: List<Int>, edit possible: Map<Cell, Set<I
       _ = possible.get_or_insert(Cell { row: at / width, column: at % width }, Set()).add(count)
     }
 
+    return
+  }
+
+  if @subtotal_rows.has(row) {
+    first = @subtotal_rows.last_where(earlier => earlier < row).map(earlier => earlier + 1) else 0
+    subtotal = List.filled_by(row - first, at => filled[(first + at) * width + column]).sum()
+    if @cells[row][column] is some(visible) and visible != subtotal { return }
+    @row_totals[row] -= subtotal
+    filled.push(subtotal)
+    @fill(edit filled, edit possible)
+    _ = filled.pop()
+    @row_totals[row] += subtotal
     return
   }
 
@@ -108,6 +190,7 @@ pub fn read_back(text: Str) -> Puzzle {
     cells: body.map(row => copy row[..row.size - 1]),
     row_totals: body.filter_map(row => row[row.size - 1]),
     column_totals: footer[..footer.size - 1].filter_map(total => total),
+    subtotal_rows: [],
   }
 }
 

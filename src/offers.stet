@@ -14,13 +14,18 @@ pub fn cost_of_hiding(draft: Draft, cell: Cell) -> Int {
 // A loop that's the cheapest of those that keep away from the `avoided` cells.
 type Candidate { offer: Offer, avoided: List<Cell> }
 
+// The graph of all of a table's cells, whether or not they're hidden.
+type Network { nodes: Nodes, links: List<List<Size>> }
+
 // Returns up to `limit` offers, cheapest first. The first is the cheapest there is, and each of the
 // others does without a cell of an earlier one.
 pub fn find_offers(draft: Draft, cell: Cell, limit: Size) -> List<Offer> {
   require draft.is_sensitive(cell)
 
+  nodes = Nodes.of(draft.survey)
+  network = Network { links: nodes.links(draft.survey.cells()), nodes }
   var offers = List<Offer>(), candidates = List<Candidate>()
-  if cheapest_offer(draft, cell, []) is some(offer) {
+  if cheapest_offer(draft, network, cell, []) is some(offer) {
     candidates.push(Candidate { offer, avoided: [] })
   }
 
@@ -29,7 +34,7 @@ pub fn find_offers(draft: Draft, cell: Cell, limit: Size) -> List<Offer> {
     if offers.any(earlier => earlier.cells == offer.cells) { continue }
     for spared in offer.cells {
       further = avoided + [spared]
-      if cheapest_offer(draft, cell, further) is some(next) {
+      if cheapest_offer(draft, network, cell, further) is some(next) {
         candidates.push(Candidate { offer: next, avoided: further })
       }
     }
@@ -40,9 +45,9 @@ pub fn find_offers(draft: Draft, cell: Cell, limit: Size) -> List<Offer> {
   offers
 }
 
-fn cheapest_offer(draft: Draft, cell: Cell, avoided: [Cell]) -> Offer? {
+fn cheapest_offer(draft: Draft, network: Network, cell: Cell, avoided: [Cell]) -> Offer? {
   Direction.all
-    .filter_map(direction => cheapest_loop(draft, Move { cell, direction }, avoided))
+    .filter_map(direction => cheapest_loop(draft, network, Move { cell, direction }, avoided))
     .map(found => offer_of(draft, found))
     .min_by(offer => (offer.cost, offer.closes.moves.size))
 }
@@ -55,8 +60,8 @@ fn offer_of(draft: Draft, take closes: Loop) -> Offer {
 
 // Dijkstra's algorithm. A distance is a cost and then a number of steps, so that of two loops that
 // cost the same, the one that's easier to follow wins.
-fn cheapest_loop(draft: Draft, first: Move, avoided: [Cell]) -> Loop? {
-  nodes = Nodes.of(draft.survey)
+fn cheapest_loop(draft: Draft, network: Network, first: Move, avoided: [Cell]) -> Loop? {
+  nodes = network.nodes
   (start, goal) = nodes.ends(first)
   var distances = List<(Int, Int)?>.filled(nodes.count(), none)
   var came_from = List<Size?>.filled(nodes.count(), none), waiting = Heap<((Int, Int), Size)>()
@@ -66,14 +71,8 @@ fn cheapest_loop(draft: Draft, first: Move, avoided: [Cell]) -> Loop? {
   while waiting.pop((a, b) => a < b) is some((distance, from)) {
     if from == goal { return nodes.trace_loop(first, came_from) }
     if distances[from] != distance { continue }
-    (across, end) = if from < nodes.height {
-      (nodes.height, nodes.count())
-    } else {
-      (0, nodes.height)
-    }
-
-    for to in across..end {
-      move = nodes.step(from, to)
+    for to in network.links[from] {
+      move = nodes.step(from, to) else panic("a cell joins two nodes that are linked")
       if move.cell == first.cell or avoided.has(move.cell) { continue }
       if move.direction is :down and draft.survey.count(move.cell) == 0 { continue }
       further = (distance.0 + cost_of_hiding(draft, move.cell), distance.1 + 1)

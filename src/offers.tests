@@ -1,5 +1,5 @@
 import ./loops { exposed_cells }
-import ./model { draft_of, random_drafts, solved_cells }
+import ./model { districts_of, draft_of, random_districts, random_drafts, solved_cells }
 
 const corner = Cell { row: 0, column: 0 }
 
@@ -30,12 +30,26 @@ test "nothing is offered if no loop can close" {
   expect find_offers(draft_of([[2, 0], [20, 0]]), corner, 5).is_empty()
 }
 
+test "a loop stays in its district, or leaves it by way of the subtotals" {
+  draft = districts_of([[[10, 3], [20, 30]], [[8, 6], [9, 19]]])
+  expect summary(find_offers(draft, Cell { row: 0, column: 1 }, 2)) == [
+    (63, [(0, 0), (1, 0), (1, 1)]),
+    (136, [(0, 0), (2, 0), (2, 1), (3, 0), (3, 1), (5, 0), (5, 1)]),
+  ]
+}
+
+test "a small subtotal is protected across districts" {
+  draft = districts_of([[[10, 2], [20, 0]], [[8, 6], [9, 19]]])
+  expect summary(find_offers(draft, Cell { row: 2, column: 1 }, 1))
+    == [(102, [(0, 0), (2, 0), (3, 0), (3, 1), (5, 0), (5, 1)])]
+}
+
 fn protects(draft: Draft, cells: [Cell], cell: Cell) -> Bool {
   not solved_cells(draft.with_hidden(cells)).has(cell)
 }
 
 test "each offer is new, defeats a reader, and has no cell to spare" (seed: u64) {
-  for draft in random_drafts(seed, 4) {
+  for draft in random_drafts(seed, 4) + random_districts(seed, 4) {
     cell = solved_cells(draft).first() else continue
     offers = find_offers(draft, cell, 5)
     expect offers.map(offer => offer.cost).is_sorted()
@@ -50,7 +64,7 @@ test "each offer is new, defeats a reader, and has no cell to spare" (seed: u64)
 }
 
 test "no set of cells protects a count for less than the first offer" (seed: u64) {
-  for draft in random_drafts(seed, 4, side: 3) {
+  for draft in random_drafts(seed, 4, side: 3) + random_districts(seed, 4, height: 3, width: 2) {
     cell = exposed_cells(draft).last() else continue
     visible = draft.survey.cells().filter(each => not draft.is_hidden(each))
     var subsets: List<List<Cell>> = [[]]
