@@ -182,15 +182,19 @@ pub fn solved_cells(draft: Draft) -> List<Cell> {
   small_cells(draft).filter(cell => possible[cell].size == 1)
 }
 
-// Reads a published file.
+// Reads a published file, which has districts if its last row begins with Total twice.
 pub fn read_back(text: Str) -> Puzzle {
-  rows = text.lines()[1..].map(line => line.split(',').list()[1..].map(cell => cell.to_int()))
+  lines = text.lines()[1..].map(line => line.split(',').list())
+  names = if lines[lines.size - 1][1] == "Total" { 2 } else { 1 }
+  rows = lines.map(line => line[names..].map(cell => cell.to_int()))
   (body, footer) = (rows[..rows.size - 1], rows[rows.size - 1])
   Puzzle {
     cells: body.map(row => copy row[..row.size - 1]),
     row_totals: body.filter_map(row => row[row.size - 1]),
     column_totals: footer[..footer.size - 1].filter_map(total => total),
-    subtotal_rows: [],
+    subtotal_rows: List<Size>
+      .filled_by(body.size, row => row)
+      .filter(row => lines[row][1] == "Total"),
   }
 }
 

@@ -4,7 +4,7 @@ import csv
 import system
 import ./draft { Draft }
 import ./loops { Move, Web }
-import ./survey { Cell, Count, Line }
+import ./survey { Cell, Count, Districts, Line, Table }
 
 part proofs/sheet
 
@@ -16,6 +16,7 @@ pub type Sheet {
   pub readonly heading: Text,
   pub readonly row_names: List<Text>,
   pub readonly column_names: List<Text>,
+  pub readonly districts: Districts?,
   pub readonly cells: List<List<Count?>>,
   pub readonly row_totals: List<Int>,
   pub readonly column_totals: List<Int>,
@@ -24,11 +25,26 @@ pub type Sheet {
   claim @cells.size == @row_names.size and @row_totals.size == @row_names.size
   claim @column_totals.size == @column_names.size
   claim every row in @cells { row.size == @column_names.size }
+  claim if @districts is some(districts) { districts.sum_rows.size == @row_names.size }
+
+// The row that a reader expects this one to be added into: its district's subtotals, or the last.
+fn Sheet.sum_row(self, row: Size) -> Size { @districts?.sum_rows.get(row) else @row_names.size }
+
+fn Sheet.is_subtotal(self, row: Size) -> Bool {
+  @districts is not none and @sum_row(row) == @row_names.size
+}
 
 pub type Refusal = small_total(Line) | exposed(Cell)
 
 // A way to fill in every cell of a table.
 pub spec data Guess { counts: List<List<Int>> }
+
+// What the guess's rows that are added into `sum_row` come to in this column.
+pub spec fn sum_into(guess: Guess, sheet: Sheet, sum_row: Int, column: Int) -> Int {
+  range_list(0, sheet.row_names.size).sum(row => {
+    if sheet.sum_row(row) == sum_row { guess.counts.get(row)?.get(column) else 0 } else { 0 }
+  })
+}
 
 // Whether a reader of the sheet has to accept that this guess may be the true table.
 pub spec fn fits(guess: Guess, sheet: Sheet) -> Bool {
@@ -43,10 +59,17 @@ pub spec fn fits(guess: Guess, sheet: Sheet) -> Bool {
       }
     }
     and every row, total in sheet.row_totals { guess.counts[row].sum() == total }
-    and every column, total in sheet.column_totals {
-      guess.counts.sum(counts => counts.get(column) else 0) == total
+    and every row, counts in guess.counts {
+      every column, count in counts {
+        if sheet.is_subtotal(row) { sum_into(guess, sheet, row, column) == count }
+      }
     }
-    and sheet.row_totals.sum() == sheet.grand_total
+    and every column, total in sheet.column_totals {
+      sum_into(guess, sheet, sheet.cells.size, column) == total
+    }
+    and sheet.grand_total == range_list(0, sheet.row_totals.size).sum(row => {
+      if sheet.sum_row(row) == sheet.cells.size { sheet.row_totals[row] } else { 0 }
+    })
 }
 
 // Whether some table that fits the sheet has another number than `count` in this cell.
@@ -64,6 +87,7 @@ pub spec fn is_true_to(sheet: Sheet, draft: Draft) -> Bool {
     and sheet.heading == survey.heading
     and sheet.row_names == survey.row_names
     and sheet.column_names == survey.column_names
+    and sheet.districts == survey.districts
     and every row, counts in survey.counts {
       every column, count in counts {
         (sheet.cells[row][column] is none)
@@ -132,19 +156,31 @@ fn lay_out(draft: Draft) -> Sheet {
   claim is_true_to(result, draft)
 
   survey = draft.survey
-  row_totals = List.filled_by(survey.height(), row => survey.row_total(row))
+  if not subtotals_add_up(survey) { panic("a subtotal isn't the sum of its district's rows") }
   Sheet {
     heading: survey.heading,
     row_names: survey.row_names,
     column_names: survey.column_names,
+    districts: survey.districts,
     cells: List.filled_by(survey.height(), row => List.filled_by(survey.width(), column => {
       cell = Cell { row, column }
       if draft.is_hidden(cell) { none } else { some(survey.count(cell)) }
     })),
-    row_totals,
+    row_totals: List.filled_by(survey.height(), row => survey.row_total(row)),
     column_totals: List.filled_by(survey.width(), column => survey.column_total(column)),
-    grand_total: row_totals.sum(),
+    grand_total: survey.grand_total(),
   }
+}
+
+fn subtotals_add_up(survey: Table) -> Bool {
+  for row, counts in survey.counts {
+    if not survey.is_subtotal(row) { continue }
+    for column, count in counts {
+      if survey.sum_into(row, column) != count { return false }
+    }
+  }
+
+  true
 }
 
 // Checks that the moves change this cell, and leave a table that fits the sheet. The proof rests on
@@ -162,11 +198,18 @@ fn casts_doubt(moves: [Move], cell: Cell, counts: [List<Count>], sheet: Sheet) -
     if sheet.cells[row][column] is not none { return false }
     if counts[row][column] + moves.sum(other => change_at(other, row, column)) < 0 { return false }
     if moves.sum(other => change_in_row(other, row)) != 0 { return false }
-    if moves.sum(other => change_in_column(other, column)) != 0 { return false }
+    if not stays_a_sum(moves, sheet, sheet.sum_row(row), column) { return false }
+    if sheet.is_subtotal(row) and not stays_a_sum(moves, sheet, row, column) { return false }
   }
 
   proof shifted_table_fits(moves, Guess { counts }, sheet, cell.row, cell.column)
   moves.sum(move => change_at(move, cell.row, cell.column)) != 0
+}
+
+// Whether a subtotal, or a column's total, changes by as much as the cells that are added into it.
+fn stays_a_sum(moves: [Move], sheet: Sheet, sum_row: Size, column: Size) -> Bool {
+  moves.sum(move => change_into(move, sheet, sum_row, column))
+    == moves.sum(move => change_at(move, sum_row, column))
 }
 
 fn change_at(move: Move, row: Int, column: Int) -> Int {
@@ -177,12 +220,34 @@ fn change_in_row(move: Move, row: Int) -> Int {
   if move.cell.row == row { move.direction.change } else { 0 }
 }
 
-fn change_in_column(move: Move, column: Int) -> Int {
-  if move.cell.column == column { move.direction.change } else { 0 }
+fn change_into(move: Move, sheet: Sheet, sum_row: Int, column: Int) -> Int {
+  is_part = sheet.sum_row(move.cell.row) == sum_row and move.cell.column == column
+  if is_part { move.direction.change } else { 0 }
+}
+
+// How many of the public file's columns hold names.
+pub spec fn Sheet.name_columns(self) -> Int {
+  if @districts is none { 1 } else { 2 }
 }
 
 // What belongs at this row and column of the public file, counting the names and the totals.
 pub spec fn Sheet.text_at(self, row: Int, column: Int) -> Text {
+  districts = @districts else return @text_without_districts_at(row, column)
+  is_in_rows = 1 <= row <= @row_names.size
+  if is_in_rows and @is_subtotal(row - 1) and column <= 1 {
+    if column == 0 { @row_names[row - 1] } else { "Total" }
+  } else if column > 0 {
+    @text_without_districts_at(row, column - 1)
+  } else if is_in_rows {
+    @row_names[@sum_row(row - 1)]
+  } else if row == 0 {
+    districts.heading
+  } else {
+    "Total"
+  }
+}
+
+spec fn Sheet.text_without_districts_at(self, row: Int, column: Int) -> Text {
   (height, width) = (@row_names.size, @column_names.size)
   (is_in_rows, is_in_columns) = (1 <= row <= height, 1 <= column <= width)
   if row == 0 {
@@ -207,9 +272,10 @@ pub spec fn reads_as(text: [u8], sheet: Sheet) -> Bool {
   csv.is_table(text, ',', system.no_limit)
     and found.size == sheet.row_names.size + 2
     and every row, cells in found {
-      cells.size == sheet.column_names.size + 2 and every column, cell in cells {
-        csv.reads_back_as(cell, sheet.text_at(row, column), true)
-      }
+      cells.size == sheet.name_columns() + sheet.column_names.size + 1
+        and every column, cell in cells {
+          csv.reads_back_as(cell, sheet.text_at(row, column), true)
+        }
     }
 }
 
@@ -236,17 +302,28 @@ pub fn Sheet.to_csv(self) -> Text {
 fn Sheet.text_rows(self) -> List<List<Text>> {
   claim result.size == @row_names.size + 2
   claim every row, texts in result {
-    texts.size == @column_names.size + 2
+    texts.size == @name_columns() + @column_names.size + 1
       and every column, text in texts { text == @text_at(row, column) }
   }
 
-  header = [@heading] + @column_names + ["Total"]
+  var headings: List<Text> = [@heading], last_names: List<Text> = ["Total"]
+  if @districts is some(districts) {
+    (headings, last_names) = ([districts.heading, @heading], ["Total", "Total"])
+  }
+
+  header = headings + @column_names + ["Total"]
   body = List.filled_by(@cells.size, row => {
-    [@row_names[row]] + @cells[row].map(cell_text) + ["{@row_totals[row]}"]
+    @names_of(row) + @cells[row].map(cell_text) + ["{@row_totals[row]}"]
   })
 
-  footer = ["Total"] + @column_totals.map(total => "{total}") + ["{@grand_total}"]
+  footer = last_names + @column_totals.map(total => "{total}") + ["{@grand_total}"]
   [header] + body + [footer]
+}
+
+fn Sheet.names_of(self, row: Size) -> List<Text> {
+  if @districts is none { return [@row_names[row]] }
+  if @is_subtotal(row) { return [@row_names[row], "Total"] }
+  [@row_names[@sum_row(row)], @row_names[row]]
 }
 
 fn cell_text(cell: Count?) -> Text {

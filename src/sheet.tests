@@ -1,4 +1,6 @@
-import ./model { draft_of, puzzle_of, random_drafts, read_back, solved_cells }
+import ./model {
+  districts_of, draft_of, puzzle_of, random_districts, random_drafts, read_back, solved_cells,
+}
 
 const corner = Cell { row: 0, column: 0 }
 const rest: [(Size, Size)] = [(0, 1), (1, 0), (1, 1)]
@@ -64,8 +66,46 @@ test "the check rejects moves that aren't a loop of hidden cells" {
   expect passes == [true, false, false, false, false, false, false]
 }
 
+test "each district is published with its subtotals, even if it has one neighborhood" {
+  draft = districts_of([[[10, 3], [20, 30]], [[8, 6]]], chosen: [(0, 0), (1, 0), (1, 1)])
+  expect publish(draft).to_csv().lines() == [
+    ",,a,b,Total",
+    "North,A,x,x,13",
+    "North,B,x,x,50",
+    "North,Total,30,33,63",
+    "South,C,8,6,14",
+    "South,Total,8,6,14",
+    "Total,Total,38,39,77",
+  ]
+}
+
+test "the check rejects a loop that would change what a subtotal adds up" {
+  hidden = [0, 1, 2, 3, 5].flat_map(row => [(Size(row), Size(0)), (Size(row), Size(1))])
+  draft = districts_of([[[2, 10], [20, 30]], [[8, 6], [9, 19]]], chosen: hidden)
+
+  // Each of the rows that go up gains one in its first column and loses one in its second.
+  tries: List<(List<Size>, List<Size>)> = [
+    ([0], [1]),
+    ([0, 2], [3, 5]),
+    ([0], [3]),        // leaves the subtotals behind
+    ([0, 2], [1, 5]),  // moves subtotals without their neighborhoods
+    ([0, 2], []),      // changes the columns' totals
+    ([0, 5], [3, 2]),  // moves the subtotals the wrong way
+  ]
+  passes = tries.map(((up, down)) => {
+    raised = up.map(row => Cell { row, column: 0 }) + down.map(row => Cell { row, column: 1 })
+    moves = raised.flat_map(cell => [
+      Move { cell, direction: :up },
+      Move { cell: Cell { ..cell, column: 1 - cell.column }, direction: :down },
+    ])
+    casts_doubt(moves, corner, draft.survey.counts, lay_out(draft))
+  })
+
+  expect passes == [true, true, false, false, false, false]
+}
+
 test "a table is refused just when a reader would learn a small count from the file" (seed: u64) {
-  for draft in random_drafts(seed, 10) {
+  for draft in random_drafts(seed, 10) + random_districts(seed, 20) {
     expected = puzzle_of(draft)
     is_safe = solved_cells(draft).is_empty()
       and (expected.row_totals + expected.column_totals).all(total => total != 1 and total != 2)

@@ -11,7 +11,12 @@ spec fn is_sound(move: Move, moves: [Move], truth: Guess, sheet: Sheet) -> Bool 
     and sheet.cells[row][column] is none
     and truth.counts[row][column] + net(moves, row, column) >= 0
     and moves.sum(other => change_in_row(other, row)) == 0
-    and moves.sum(other => change_in_column(other, column)) == 0
+    and is_balanced(moves, sheet, sheet.sum_row(row), column)
+    and if sheet.is_subtotal(row) { is_balanced(moves, sheet, row, column) } else { true }
+}
+
+spec fn is_balanced(moves: [Move], sheet: Sheet, sum_row: Size, column: Size) -> Bool {
+  moves.sum(move => change_into(move, sheet, sum_row, column)) == net(moves, sum_row, column)
 }
 
 spec fn net(moves: [Move], row: Size, column: Size) -> Int {
@@ -66,18 +71,20 @@ proof fn row_shifts(truth: Guess, moves: [Move], row: Size) {
   }
 }
 
-proof fn column_shifts(truth: Guess, moves: [Move], column: Size) {
-  require every move in moves { is_inside(move, truth) }
-  claim shifted(truth, moves).counts.sum(counts => counts.get(column) else 0)
-    == truth.counts.sum(counts => counts.get(column) else 0)
-      + moves.sum(move => change_in_column(move, column))
-  claim if every move in moves { move.cell.column != column } {
-    moves.sum(move => change_in_column(move, column)) == 0
+proof fn sum_shifts(truth: Guess, moves: [Move], sheet: Sheet, sum_row: Size, column: Size) {
+  require truth.counts.size == sheet.row_names.size, every move in moves { is_inside(move, truth) }
+  claim sum_into(shifted(truth, moves), sheet, sum_row, column)
+    == sum_into(truth, sheet, sum_row, column)
+      + moves.sum(move => change_into(move, sheet, sum_row, column))
+  claim if every move in moves {
+    sheet.sum_row(move.cell.row) != sum_row or move.cell.column != column
+  } {
+    moves.sum(move => change_into(move, sheet, sum_row, column)) == 0
   }
 
   if moves.size > 0 {
     shape_is_kept(truth, moves[..moves.size - 1])
-    column_shifts(truth, moves[..moves.size - 1], column)
+    sum_shifts(truth, moves[..moves.size - 1], sheet, sum_row, column)
   }
 }
 
@@ -100,10 +107,19 @@ proof fn shifted_table_fits(moves: [Move], truth: Guess, sheet: Sheet, row: Size
     row_shifts(truth, moves, r)
   }
 
-  prove every c, total in sheet.column_totals {
-    other.counts.sum(counts => counts.get(c) else 0) == total
+  prove every r, counts in other.counts {
+    every c, count in counts {
+      if sheet.is_subtotal(r) { sum_into(other, sheet, r, c) == count }
+    }
   } by {
-    column_shifts(truth, moves, c)
+    cell_shifts(truth, moves, r, c)
+    sum_shifts(truth, moves, sheet, r, c)
+  }
+
+  prove every c, total in sheet.column_totals {
+    sum_into(other, sheet, sheet.cells.size, c) == total
+  } by {
+    sum_shifts(truth, moves, sheet, sheet.cells.size, c)
   }
 
   prove fits(other, sheet)
