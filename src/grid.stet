@@ -1,7 +1,7 @@
 // Draws a draft as a table, with its totals.
 import extra/tui { Frame, Style }
 import ./draft { Draft }
-import ./loops { Move }
+import ./loops { Move, Sum }
 import ./sheet
 import ./shortening { shorten }
 import ./survey { Axis, Cell, Line, Table }
@@ -15,13 +15,13 @@ pub const loop_style = Style { color: :yellow, bold: true }
 pub const evidence_style = Style { color: :magenta, bold: true, underline: true }
 pub const muted_style = Style { dim: true }
 
-// What to draw attention to. `evidence` is the lines whose totals give a count away, and `moves` is
-// a loop. With no `cursor`, the table is drawn around the first of those lines. `is_public` draws a
+// What to draw attention to. `evidence` is the sums that give a count away, and `moves` is a
+// loop. With no `cursor`, the table is drawn around the first of those sums. `is_public` draws a
 // mark in place of each hidden count.
 pub data Marks {
   cursor: Cell? = none,
   exposed: Set<Cell> = Set(),
-  evidence: List<Line> = [],
+  evidence: List<Sum> = [],
   moves: List<Move> = [],
   is_public: Bool = false,
 }
@@ -103,7 +103,12 @@ fn column_width(name: Str, total: Int) -> Int {
 fn wanted(marks: Marks, axis: Axis) -> List<Size> {
   var cells = marks.moves.map(move => move.cell)
   if marks.cursor is some(cursor) { cells.insert(0, cursor) }
-  lines = cells.map(cell => cell.line(axis)) + marks.evidence.filter(line => line.axis == axis)
+  evidence = marks.evidence.map(sum => match sum {
+    :total(line) => line
+    :subtotal(cell) => cell.line(axis)
+  })
+
+  lines = cells.map(cell => cell.line(axis)) + evidence.filter(line => line.axis == axis)
   lines.map(line => line.index)
 }
 
@@ -142,7 +147,7 @@ fn slot_after(slots: [Slot], index: Size, size: Int) -> Slot {
 }
 
 fn name_style(marks: Marks, line: Line) -> Style {
-  if marks.evidence.has(line) { evidence_style } else { Style { bold: true } }
+  if marks.evidence.has(:total(line)) { evidence_style } else { Style { bold: true } }
 }
 
 // Each state has its own punctuation as well as its color, for terminals that have none.
@@ -154,6 +159,8 @@ fn cell_look(draft: Draft, marks: Marks, cell: Cell) -> (Text, Style) {
     ("![{count}]", exposed_style)
   } else if draft.is_hidden(cell) {
     ("[{count}]", if draft.is_sensitive(cell) { protected_style } else { chosen_style })
+  } else if marks.evidence.has(:subtotal(cell)) {
+    ("{count}", evidence_style)
   } else {
     ("{count}", if marks.moves.any(move => move.cell == cell) { loop_style } else { Style {} })
   }
@@ -163,7 +170,7 @@ fn cell_look(draft: Draft, marks: Marks, cell: Cell) -> (Text, Style) {
 
 fn draw_total(edit frame: Frame, row: Slot, column: Slot, draft: Draft, marks: Marks, line: Line) {
   total = draft.survey.total(line)
-  is_evidence = marks.evidence.has(line)
+  is_evidence = marks.evidence.has(:total(line))
   if draft.is_small(total) {
     style = Style { ..exposed_style, reverse: is_evidence and marks.cursor is none }
     draw_number(edit frame, row, column, "!{total}", style)

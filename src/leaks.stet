@@ -1,31 +1,41 @@
 // The arithmetic by which a reader works out an exposed count.
 //
-// A search that can't close a loop has reached a set of rows and columns that's nearly sealed off:
-// apart from the exposed cell and some zeros, each of its hidden cells is in one of its rows and in
-// one of its columns too. Those cells cancel when the one sum is taken from the other.
+// A search that can't close a loop has reached a set of sums that's nearly sealed off: apart from
+// the exposed cell and some zeros, each of its hidden cells is in two of them. Those cells cancel
+// when some of the sums are taken from the others.
 import ./draft { Draft }
-import ./loops { Direction, Move, Web }
-import ./survey { Axis, Cell, Line }
+import ./loops { Direction, Move, Sum, Web }
+import ./survey { Cell, Line, Table }
 
-// Some rows or some columns, with the sum of their totals and the sum of their visible cells.
-pub data Group { axis: Axis, lines: List<Line>, total: Int, visible: Int }
+pub type Kind = rows | hidden_subtotals | published_subtotals | columns
 
-pub fn Group.hidden(self) -> Int { @total - @visible }
+// Some sums of one kind. `total` is what's published of them, and `visible` is the sum of the
+// visible cells in them.
+pub data Group { kind: Kind, sums: List<Sum>, total: Int, visible: Int }
 
-// What's hidden in `outer`, less what's hidden in `inner`. The exposed cell is in `outer` alone.
-pub data Difference { outer: Group, inner: Group }
+// What a reader can tell of the group's hidden cells: their sum, or else by how much its hidden
+// subtotals exceed those above them.
+pub fn Group.value(self) -> Int {
+  if @kind is :hidden_subtotals { @visible } else { @total - @visible }
+}
 
-pub fn Difference.value(self) -> Int { @outer.hidden() - @inner.hidden() }
-fn Difference.lines(self) -> List<Line> { @outer.lines + @inner.lines }
+// The values of `outer`, less those of `inner`. The exposed cell is in `outer` alone.
+pub data Difference { outer: List<Group>, inner: List<Group>, leaves_one_cell: Bool }
+
+pub fn Difference.value(self) -> Int {
+  @outer.sum(group => group.value()) - @inner.sum(group => group.value())
+}
+
+fn Difference.sums(self) -> List<Sum> { (@outer + @inner).flat_map(group => group.sums) }
 
 // A count is `squeezed` if it takes the fact that counts can't be negative to pin it down.
 pub type Leak = exact(Difference) | squeezed(at_least: Difference, at_most: Difference)
 
-// The rows and columns whose totals a reader uses.
-pub fn Leak.lines(self) -> List<Line> {
+// The totals and subtotals that a reader uses.
+pub fn Leak.sums(self) -> List<Sum> {
   match self {
-    :exact(difference) => difference.lines()
-    :squeezed(at_least, at_most) => at_least.lines() + at_most.lines()
+    :exact(difference) => difference.sums()
+    :squeezed(at_least, at_most) => at_least.sums() + at_most.sums()
   }
 }
 
@@ -36,8 +46,8 @@ pub fn find_leak(draft: Draft, cell: Cell) -> Leak? {
   web = Web.of(draft)
   at_least = try find_bound(draft, web, cell, :down)
   at_most = try find_bound(draft, web, cell, :up)
-  exact = [at_least, at_most].filter(difference => leaves_one_cell(draft, difference))
-  if exact.min_by(difference => difference.lines().size) is some(shortest) {
+  exact = [at_least, at_most].filter(difference => difference.leaves_one_cell)
+  if exact.min_by(difference => difference.sums().size) is some(shortest) {
     return :exact(shortest)
   }
 
@@ -47,30 +57,70 @@ pub fn find_leak(draft: Draft, cell: Cell) -> Leak? {
 // Returns why the cell can't move in this direction, or none if it can.
 fn find_bound(draft: Draft, web: Web, cell: Cell, direction: Direction) -> Difference? {
   :stuck(nodes) = web.search(Move { cell, direction }) else return none
-  reached =
-    nodes.filter_map(node => if web.nodes.sum(node) is :total(line) { some(line) } else { none })
-  axis: Axis = if direction is :down { :row } else { :column }
-  Difference { outer: group(draft, reached, axis), inner: group(draft, reached, axis.other()) }
+  reached = Set.of(nodes)
+  left_over = draft.hidden_cells().filter(hidden => {
+    (one, other) = web.nodes.joined_by(hidden)
+    reached.has(one) != reached.has(other)
+  })
+
+  sums = by_district(draft, nodes.sorted().map(node => web.nodes.sum(node)), left_over)
+  one_side = groups(draft, sums, [:rows, :hidden_subtotals])
+  other_side = groups(draft, sums, [:published_subtotals, :columns])
+  (outer, inner) = if direction is :down { (one_side, other_side) } else { (other_side, one_side) }
+  Difference { outer, inner, leaves_one_cell: left_over.size == 1 }
 }
 
-fn group(draft: Draft, reached: [Line], axis: Axis) -> Group {
-  lines = reached.filter(line => line.axis == axis).sorted_by(line => line.index)
-  visible =
-    lines.flat_map(line => draft.survey.cells_in(line)).filter(cell => not draft.is_hidden(cell))
-  Group {
-    axis,
-    lines,
-    total: lines.sum(line => draft.survey.total(line)),
-    visible: visible.sum(cell => draft.survey.count(cell)),
+// Where a district's sums leave just its hidden subtotals, its subtotal row says the same in one
+// step. `left_over` has the hidden cells that don't cancel.
+fn by_district(draft: Draft, sums: [Sum], left_over: [Cell]) -> List<Sum> {
+  (survey, used) = (draft.survey, Set.of(sums))
+  unsealed = Set.of(left_over.map(cell => survey.sum_row(cell.row)))
+  sealed = Set.of(survey.rows_in(survey.height()).filter(row => {
+    if not survey.is_subtotal(row) or unsealed.has(row) { return false }
+    hidden = survey.cells_in(Line { axis: :row, index: row }).filter(cell => draft.is_hidden(cell))
+    not hidden.is_empty() and hidden.all(cell => used.has(:subtotal(cell)))
+  }))
+
+  others = sums.filter(sum => match sum {
+    :total(line) => line.axis is :column or not sealed.has(survey.sum_row(line.index))
+    :subtotal(cell) => not sealed.has(cell.row)
+  })
+
+  sealed.map(index => Sum.total(Line { axis: :row, index })) + others
+}
+
+fn groups(draft: Draft, sums: [Sum], kinds: [Kind]) -> List<Group> {
+  kinds.filter_map(kind => {
+    members = sums.filter(sum => kind_of(draft, sum) == kind)
+    if members.is_empty() { none } else { some(group(draft, kind, members)) }
+  })
+}
+
+fn kind_of(draft: Draft, sum: Sum) -> Kind {
+  match sum {
+    :total(line) => if line.axis is :row { :rows } else { :columns }
+    :subtotal(cell) => if draft.is_hidden(cell) { :hidden_subtotals } else { :published_subtotals }
   }
 }
 
-// Whether all of the other hidden cells cancel.
-fn leaves_one_cell(draft: Draft, difference: Difference) -> Bool {
-  lines = Set.of(difference.lines())
-  left_over = draft.survey.cells().count(cell => {
-    draft.is_hidden(cell) and lines.has(cell.line(:row)) != lines.has(cell.line(:column))
+fn group(draft: Draft, kind: Kind, take sums: List<Sum>) -> Group {
+  total = sums.sum(sum => match sum {
+    :total(line) => draft.survey.total(line)
+    :subtotal(cell) => if draft.is_hidden(cell) { 0 } else { draft.survey.count(cell) }
   })
 
-  left_over == 1
+  visible = visible_cells(draft, sums).sum(cell => draft.survey.count(cell))
+  Group { kind, sums, total, visible }
+}
+
+// The visible cells that these sums add up.
+pub fn visible_cells(draft: Draft, sums: [Sum]) -> List<Cell> {
+  sums.flat_map(sum => cells_in(draft.survey, sum)).filter(cell => not draft.is_hidden(cell))
+}
+
+fn cells_in(survey: Table, sum: Sum) -> List<Cell> {
+  match sum {
+    :total(line) => survey.cells_in(line)
+    :subtotal(cell) => survey.rows_in(cell.row).map(row => Cell { ..cell, row })
+  }
 }

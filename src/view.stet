@@ -111,11 +111,11 @@ fn legend() {
 fn marks(state: App) -> Marks {
   var shown = Marks { exposed: state.exposed }
   match state.concern() else return shown {
-    :small_total(line) => shown.evidence = [line]
+    :small_total(line) => shown.evidence = [:total(line)]
     :exposed(cell) | :protected(cell) => shown.cursor = cell
   }
 
-  if state.finding is :given_away(leak, _) { shown.evidence = leak.lines() }
+  if state.finding is :given_away(leak, _) { shown.evidence = leak.sums() }
   if state.finding is :in_doubt(protecting, _) { shown.moves = protecting.moves }
   if state.choice() is some(choice) { shown.moves = choice.offer.closes.moves }
   shown
@@ -142,7 +142,7 @@ fn queue_panel(state: App) {
 fn panel_height(state: App, columns: Size, rows: Size) -> Size {
   var height = if rows < 26 { 11 } else { 14 }
   if state.finding is :given_away(leak, _) {
-    text = wording.explain(state.review.draft.survey, leak).join("\n")
+    text = wording.explain(state.review.draft, leak).join("\n")
     height += tui.wrap([Run { text }], max(columns - panel_margins, 1)).size - 2
   }
 
@@ -181,7 +181,7 @@ fn describe_finding(state: App) -> Size {
         + "A reader can only tell that this count is {wording.range_text(range)}."
     )
     :given_away(leak, choices) => {
-      ui.text(wording.explain(survey, leak).join("\n"))
+      ui.text(wording.explain(state.review.draft, leak).join("\n"))
       if not choices.is_empty() { return choice_list(survey, choices, state.selected_choice) }
       ui.text("No loop can close through this cell. Press m to merge its row or its column.")
     }

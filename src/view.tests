@@ -322,7 +322,7 @@ test "whatever the names, 80 by 24 shows all of the arithmetic and an offer" (
     var rig = Rig.at_exposed(draft, filler)
     screen = rig.press("")
     :given_away(leak, _) = rig.state.finding else panic("it's exposed")
-    steps = wording.explain(rig.state.review.draft.survey, leak)
+    steps = wording.explain(rig.state.review.draft, leak)
     expect screen.contains(steps[steps.size - 1])
     if rig.state.choice() is some(choice) {
       expect screen.contains(" {wording.range_text(choice.range)} ")

@@ -1,9 +1,9 @@
-import ./model { draft_of }
+import ./model { districts_of, draft_of }
 import ./survey { Cell }
 
 fn explained(draft: Draft, row: Size, column: Size) -> List<Text> {
   leak = leaks.find_leak(draft, Cell { row, column }) else panic("the cell is protected")
-  explain(draft.survey, leak)
+  explain(draft, leak, names_all: draft.survey.has_districts())
 }
 
 test "one subtraction" {
@@ -28,4 +28,49 @@ test "a bound from each side" {
     "Row B: total 20 − visible 0 = 20 hidden.",
     "No count is negative, so it's also at most 22 − 20 = 2.",
   ]
+}
+
+test "a district's subtotal" {
+  expect explained(districts_of([[[2, 3], [20, 30]], [[4, 1], [9, 19]]]), 0, 0) == [
+    "North total / a: subtotal 22 − visible 20 = 2 hidden.",
+    "It's the only hidden cell there, so it's 2.",
+  ]
+}
+
+test "a small subtotal, by its own row or by the other subtotals in its column" {
+  expect explained(districts_of([[[10, 2], [20, 0]], [[8, 1], [9, 0]]]), 2, 1) == [
+    "Row North total: total 32 − visible 30 = 2 hidden.",
+    "It's the only hidden cell there, so it's 2.",
+  ]
+  expect explained(districts_of([[[4, 2]], [[8, 6]], [[9, 19]]]), 1, 1) == [
+    "Column b: total 27 − visible 25 (South total / b, East total / b) = 2 hidden.",
+    "It's the only hidden cell there, so it's 2.",
+  ]
+}
+
+test "a hidden subtotal on the way to a neighborhood's count" {
+  draft = districts_of([[[2, 3], [20, 30]], [[8, 6], [9, 19]]], chosen: [(2, 0), (2, 1)])
+  expect explained(draft, 0, 0) == [
+    "Column a: total 39 − visible 17 (South total / a) = 22 hidden.",
+    "North total / a: hidden subtotal = visible 20 + what's hidden above it.",
+    "The other hidden cells cancel, so it's 22 − 20 = 2.",
+  ]
+}
+
+test "the arithmetic names each subtotal that it uses" (seed: u64) {
+  for draft in model.random_districts(seed, 20, height: 8, width: 4) {
+    for cell in draft.sensitive_cells() {
+      leak = leaks.find_leak(draft, cell) else continue
+      text = explain(draft, leak, names_all: true).join("\n")
+      expect text.ends_with(" {draft.survey.count(cell)}.") and not text.contains("more")
+      for used in leak.sums() {
+        for each in draft.survey.cells().filter(each => draft.survey.is_subtotal(each.row)) {
+          is_in_column = used == :total(each.line(:column)) and not draft.is_hidden(each)
+          if used == :subtotal(each) or is_in_column {
+            expect text.contains(draft.survey.cell_name(each))
+          }
+        }
+      }
+    }
+  }
 }
