@@ -1,20 +1,32 @@
 // How a merged table comes from the survey as it was read. This is only for claims.
 import ./merging { Merge, are_names_merged, is_merge_of }
-import ./survey { Table }
+import ./survey { Axis, Districts, Table }
 
 part proofs/lineage
 
-// For each category on one axis, the positions of the survey's categories that went into it.
-pub spec data Groups { members: List<List<Int>> }
+// For each category on one axis, the positions of the survey's categories that went into it. The
+// rows' `districts` say which of them move when two districts are joined.
+pub spec data Groups { members: List<List<Int>>, districts: Districts? }
 
-pub spec fn Groups.unmerged(size: Int) -> Groups {
-  Groups { members: range_list(0, size).map(index => [index]) }
+pub spec fn Groups.unmerged(source: Table, axis: Axis) -> Groups {
+  Groups {
+    members: range_list(0, source.names(axis).size).map(index => [index]),
+    districts: if axis is :row { source.districts } else { none },
+  }
 }
 
 pub spec fn Groups.merged(self, merge: Merge) -> Groups {
-  if merge.second >= @members.size { return self }
-  joined = @members[merge.first] + @members[merge.second]
-  Groups { members: @members.with_item_at(merge.first, joined).without(merge.second) }
+  (first, second) = (merge.first, merge.second)
+  if second >= @members.size { return self }
+  start = second - merge.carried(@districts)
+  Groups {
+    members: @members[..first]
+      + @members[start..second]
+      + [@members[first] + @members[second]]
+      + @members[first + 1..start]
+      + @members[second + 1..],
+    districts: merge.districts_after(@districts),
+  }
 }
 
 // Whether each of the survey's categories is in just one group, so that nobody is left out or
@@ -38,6 +50,22 @@ pub spec fn Groups.have_names(self, merged: [Text], source: [Text]) -> Bool {
     and every at, group in @members { merged[at].bytes == name_of(group, source) }
 }
 
+// Whether each of the survey's neighborhoods is in a row of the district that its own went into,
+// and each of its districts is in a district.
+pub spec fn Groups.stay_in_districts(self, merged: Table, source: Table) -> Bool {
+  @members.size == merged.height() and every row, group in @members {
+    every member in group {
+      0 <= member < source.height()
+        and if source.sum_row(member) == source.height() {
+          merged.sum_row(row) == merged.height()
+        } else {
+          merged.sum_row(row) < merged.height()
+            and @members[merged.sum_row(row)].has(source.sum_row(member))
+        }
+    }
+  }
+}
+
 pub spec fn sum_in_row(source: Table, row: Int, columns: [Int]) -> Int {
   columns.sum(column => source.counts.get(row)?.get(column) else 0)
 }
@@ -50,6 +78,10 @@ pub spec fn sum_of(source: Table, rows: [Int], columns: [Int]) -> Int {
 // Whether each category has its group's names, and each cell the exact sum of its groups' counts.
 pub spec fn is_grouping(merged: Table, source: Table, rows: Groups, columns: Groups) -> Bool {
   merged.heading == source.heading
+    and merged.districts?.heading == source.districts?.heading
+    and rows.districts == merged.districts
+    and columns.districts is none
+    and rows.stay_in_districts(merged, source)
     and rows.have_names(merged.row_names, source.row_names)
     and columns.have_names(merged.column_names, source.column_names)
     and every row, counts in merged.counts {

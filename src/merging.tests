@@ -1,4 +1,5 @@
-import ./model { draft_of, random_drafts }
+import ./model { districts_of, draft_of, random_districts, random_drafts }
+import ./survey { Count }
 
 test "two rows or two columns become one, in the place of the earlier" {
   draft = draft_of([[1, 2, 3], [10, 20, 30], [100, 200, 300]])
@@ -35,5 +36,93 @@ test "after any merges, a cell is the sum of the cells that its names list" (
     })
 
     expect draft.survey.count(cell) == parts.sum(each => source.survey.count(each))
+  }
+}
+
+test "two districts become one, in the place of the earlier, and keep their neighborhoods" {
+  (north, south, east): (List<List<Count>>, List<List<Count>>, List<List<Count>>) =
+    ([[1, 2]], [[10, 20]], [[100, 200], [300, 400]])
+  after = Merge.between(:row, 6, 1).apply(districts_of([north, south, east])).survey
+  expect after.row_names == ["A", "C", "D", "North & East", "B", "South"]
+  expected = districts_of([north + east, south]).survey
+  expect after.counts == expected.counts and after.districts == expected.districts
+}
+
+test "merged districts' neighborhoods stay hidden, and their subtotals only if they're small" {
+  draft = districts_of([[[9, 1]], [[9, 9]], [[9, 2], [9, 0]]], chosen: [
+    (0, 0),
+    (1, 0),
+    (3, 0),
+    (5, 1),
+    (6, 0),
+  ])
+  after = Merge.between(:row, 1, 6).apply(draft)
+  expect after.hidden_cells().map(cell => after.survey.cell_name(cell))
+    == ["A / a", "A / b", "C / b", "D / b", "North & East total / b", "South total / a"]
+}
+
+test "a row merges only within its district, and a district only with another" {
+  survey = districts_of([[[1], [2]], [[3]]]).survey
+  second = each(1..6)
+  first = each(0..second)
+  expect Merge.between(:row, first, second).suits(survey) == [(0, 1), (2, 4)].has((first, second))
+}
+
+test "a merge can't take the name of a neighborhood in any district, or of a district if it's one" {
+  survey = districts_of([[[1], [2]], [[3]], [[4]]]).survey
+  (rows, districts) = (Merge.between(:row, 0, 1), Merge.between(:row, 2, 4))
+  alike = Table { ..survey, row_names: ["A", "B", "N", "a & b", "S", "D", "n & s"] }
+  expect rows.namesake(alike) == "a & b" and districts.namesake(alike) == "n & s"
+  unlike = Table { ..survey, row_names: ["A", "B", "N", "n & s", "S", "D", "a & b"] }
+  expect rows.namesake(unlike) is none and districts.namesake(unlike) is none
+}
+
+// A district's name, and those of its rows.
+data Outline { name: Text, rows: List<Text> }
+
+fn outline_of(survey: Table) -> List<Outline> {
+  var outlines = List<Outline>(), start = 0
+  for row, name in survey.row_names {
+    if not survey.is_subtotal(row) { continue }
+    for member in start..row { expect survey.sum_row(member) == row }
+    outlines.push(Outline { name, rows: survey.row_names[start..row] })
+    start = row + 1
+  }
+
+  expect start == survey.height()
+  outlines
+}
+
+test "after any merges, districts are laid out as the ticket says, and keep their hidden cells" (
+  seed: u64,
+  steps: List<(u8, u8)>,
+) {
+  var draft = random_districts(seed, 1, height: 12)[0]
+  for (one, other) in steps {
+    survey = copy draft.survey
+    own = Int(one) % survey.height()
+    partners = survey.rows_in(survey.sum_row(own)).filter(row => row != own)
+    if partners.is_empty() { continue }
+    merge = Merge.between(:row, own, partners[Int(other) % partners.size])
+    (first, second) = (survey.row_names[merge.first], survey.row_names[merge.second])
+
+    var expected = outline_of(survey)
+    if expected.find_where(district => district.name == second) is some(at) {
+      later = expected.remove(at)
+      edit earlier = expected.first_where(district => district.name == first) else panic("it's one")
+      earlier = Outline { name: "{first} & {second}", rows: earlier.rows + later.rows }
+    } else {
+      for edit district in expected {
+        district.rows = district.rows
+          .filter(name => name != second)
+          .map(name => if name == first { "{first} & {second}" } else { name })
+      }
+    }
+
+    kept = draft.chosen.keys().filter(cell => not [merge.first, merge.second].has(cell.row))
+    draft = merge.apply(draft)
+    expect outline_of(draft.survey) == expected
+    expect draft.chosen.map(cell => draft.survey.cell_name(cell))
+      == kept.map(cell => survey.cell_name(cell))
   }
 }

@@ -15,7 +15,7 @@ pub data Decision { action: Action, reason: Reason, at: Moment }
 // `summary` gives the action by the names and counts of its time, which a later merge may change.
 pub data Entry { decision: Decision, summary: Text }
 
-// The decision names a category that the draft doesn't have.
+// The decision names a category that the draft doesn't have, or two that can't be merged.
 pub data OutOfRange {}
 
 pub type Review {
@@ -30,7 +30,7 @@ pub type Review {
 
 // Which of the survey's categories these decisions have joined.
 pub spec fn groups_after(history: [Entry], source: Table, axis: Axis) -> Groups {
-  last = history.last() else return Groups.unmerged(source.names(axis).size)
+  last = history.last() else return Groups.unmerged(source, axis)
   before = groups_after(history[..history.size - 1], source, axis)
   if last.decision.action is :merge(merge) and merge.axis == axis {
     before.merged(merge)
@@ -123,7 +123,7 @@ proof fn decision_follows(after: Table, before: Table, source: Table, history: [
 fn Action.suits(self, survey: Table) -> Bool {
   match self {
     :hide(hiding) => survey.has(hiding.protects) and hiding.cells.all(cell => survey.has(cell))
-    :merge(merge) => merge.second < survey.names(merge.axis).size
+    :merge(merge) => merge.suits(survey)
   }
 }
 
@@ -144,7 +144,7 @@ pub fn Action.summary(self, survey: Table) -> Text {
     }
     :merge(merge) => {
       names = survey.names(merge.axis)
-      "Merge the {merge.axis.name}s {names[merge.first]} and {names[merge.second]}"
+      "Merge the {survey.kind_name(merge.line())}s {names[merge.first]} and {names[merge.second]}"
     }
   }
 }

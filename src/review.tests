@@ -1,4 +1,4 @@
-import ./model { draft_of, random_drafts }
+import ./model { districts_of, draft_of, random_districts, random_drafts }
 import ./offers
 import ./sheet
 
@@ -14,6 +14,21 @@ test "the queue has small totals, then exposed counts, then protected ones" {
     :protected(cell(0, 1)),
     :protected(cell(1, 0)),
     :protected(cell(1, 1)),
+  ]
+}
+
+test "small subtotals join the queue in the published table's order" {
+  draft = districts_of([[[10, 2], [20, 0]], [[1, 2]]])
+  expect queue_of(draft) == [
+    :small_total(Line { axis: :row, index: 3 }),
+    :small_total(Line { axis: :row, index: 4 }),
+    :small_total(Line { axis: :column, index: 1 }),
+    :exposed(cell(0, 1)),
+    :exposed(cell(2, 1)),
+    :exposed(cell(3, 0)),
+    :exposed(cell(3, 1)),
+    :exposed(cell(4, 0)),
+    :exposed(cell(4, 1)),
   ]
 }
 
@@ -49,15 +64,24 @@ fn can_publish(draft: Draft) -> Bool {
   true
 }
 
+// The first two rows that can be merged, or else the first two columns.
+fn some_merge(survey: Table) -> Merge {
+  for row in 0..survey.height() {
+    if survey.rows_in(survey.sum_row(row)) is [first, second, ..] {
+      return Merge.between(:row, first, second)
+    }
+  }
+
+  Merge.between(:column, 0, 1)
+}
+
 test "working through the queue ends in a table that can be published" (seed: u64) {
-  for start in random_drafts(seed, 10, side: 6) {
+  for start in random_drafts(seed, 10, side: 6) + random_districts(seed, 10, height: 8, width: 4) {
     if start.survey.grand_total() is 1..=2 { continue }
     var review = Review.new(start.survey, start.threshold)
     while queue_of(review.draft).first_where(each => each.blocks_export()) is some(concern) {
       expect not can_publish(review.draft)
-      var action = Action.merge(
-        Merge.between(if review.draft.survey.height() > 1 { :row } else { :column }, 0, 1)
-      )
+      var action = Action.merge(some_merge(review.draft.survey))
       if concern is :exposed(protects)
           and offers.find_offers(review.draft, protects, 1).first() is some(offer) {
         action = :hide(Hiding { protects, cells: offer.cells })

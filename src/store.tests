@@ -1,6 +1,6 @@
 import system { FakeDisk }
 import ./merging { Merge }
-import ./model { draft_of, random_drafts, read_back }
+import ./model { districts_of, draft_of, random_districts, random_drafts, read_back }
 import ./review { Action, Hiding }
 import ./survey { Axis, Cell }
 
@@ -206,6 +206,38 @@ fn is_named(category: Str, heading: Str) -> Bool {
 
 type Step = hide(u8) | merge(Axis, u8, u8) | undo | restart
 
+// Takes the step and saves the review.
+fn take_step(edit current: Review, step: Step, places: Places) {
+  survey = copy current.draft.survey
+  match step {
+    :hide(count) => {
+      hiding = Hiding { protects: survey.cells()[0], cells: survey.cells().first_items(Int(count)) }
+      current.decide(Decision { action: :hide(hiding), reason: "why", at: export_time })
+    }
+    :merge(axis, one, other) => {
+      own = Int(one) % survey.names(axis).size
+      alike = if axis is :row {
+        survey.rows_in(survey.sum_row(own))
+      } else {
+        List<Size>.filled_by(survey.width(), column => column)
+      }
+
+      partner = alike[Int(other) % alike.size]
+      if partner == own { return }
+      merge = Merge.between(axis, own, partner)
+      current.decide(Decision { action: :merge(merge), reason: "why", at: export_time })
+    }
+    :undo => current.undo()
+    :restart => {
+      resumed = resume(places, current.source, current.draft.threshold)
+      expect resumed == current
+      current = resumed
+    }
+  }
+
+  save_decisions(places, current)
+}
+
 test "after any decisions, undos and restarts, the public file is true to the survey" (
   seed: u64,
   steps: List<Step>,
@@ -215,30 +247,70 @@ test "after any decisions, undos and restarts, the public file is true to the su
   threshold = 2 + Int(seed % 3)
   var current = resume(places, survey, threshold)
   for step in steps.first_items(12) {
-    cells = current.draft.survey.cells()
-    match step {
-      :hide(count) => {
-        hiding = Hiding { protects: cells[0], cells: cells.first_items(Int(count)) }
-        current.decide(Decision { action: :hide(hiding), reason: "why", at: export_time })
-      }
-      :merge(axis, one, other) => {
-        size = current.draft.survey.names(axis).size
-        if Int(one) % size == Int(other) % size { continue }
-        merge = Merge.between(axis, Int(one) % size, Int(other) % size)
-        current.decide(Decision { action: :merge(merge), reason: "why", at: export_time })
-      }
-      :undo => current.undo()
-      :restart => {
-        resumed = resume(places, survey, threshold)
-        expect resumed == current
-        current = resumed
-      }
-    }
-
-    save_decisions(places, current)
+    take_step(edit current, step, places)
     export(places, current, export_time) catch sheet.Refusal(_) { continue }
     expect_true_and_safe(io.read_text(places.public_table), survey, threshold)
   }
+}
+
+// As `expect_true_and_safe`. Each of the survey's neighborhoods counts toward a line of the file if
+// both it and its district are named there.
+fn expect_districts_true_and_safe(text: Str, survey: Table, threshold: Int) {
+  lines = text.lines().map(line => line.split(',').list())
+  possible = read_back(text).possible_counts()
+  neighborhoods = survey.cells().filter(cell => not survey.is_subtotal(cell.row))
+  for row in 1..lines.size {
+    for column in 2..lines[0].size {
+      count = neighborhoods.sum(cell => {
+        is_part = is_named(survey.row_names[survey.sum_row(cell.row)], lines[row][0])
+          and is_named(survey.row_names[cell.row], lines[row][1])
+          and is_named(survey.column_names[cell.column], lines[0][column])
+        if is_part { survey.count(cell) } else { 0 }
+      })
+
+      if 1 <= count < threshold {
+        expect lines[row][column] == "x"
+        expect possible[Cell { row: row - 1, column: column - 2 }].size > 1
+      } else {
+        expect lines[row][column] == "x" or lines[row][column] == "{count}"
+      }
+    }
+  }
+}
+
+test "after any decisions, undos and restarts, each subtotal is true to the survey" (
+  seed: u64,
+  steps: List<Step>,
+) {
+  places = prepared_places()
+  survey = random_districts(seed, 1, height: 4, width: 2)[0].survey
+  threshold = 2 + Int(seed % 3)
+  var current = resume(places, survey, threshold)
+  for step in steps.first_items(12) {
+    take_step(edit current, step, places)
+    export(places, current, export_time) catch sheet.Refusal(_) { continue }
+    expect_districts_true_and_safe(io.read_text(places.public_table), survey, threshold)
+  }
+}
+
+test "decisions aren't applied once a neighborhood is in another district" {
+  places = prepared_places()
+  survey = districts_of([[[10, 3], [20, 30]], [[8, 6], [9, 19]]]).survey
+  var saved = Review.new(survey, 5)
+  saved.decide(Decision {
+    action: :merge(Merge.between(:row, 0, 1)),
+    reason: "why",
+    at: export_time,
+  })
+
+  save_decisions(places, saved)
+  moved = districts_of([[[10, 3]], [[20, 30], [8, 6], [9, 19]]]).survey
+  expect resume(places, moved, 5) fails CantResume.other_table
+
+  // Nor can the file merge a neighborhood with its subtotals, or with one of another district.
+  changed = io.read_text(places.decisions()).replace(`"second": 1`, "\"second\": {each(2, 3)}")
+  io.save(places.decisions(), changed)
+  expect resume(places, survey, 5) fails CantResume.damaged
 }
 
 type Link = symbolic | hard

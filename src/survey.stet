@@ -119,6 +119,10 @@ pub fn Table.cells(self) -> List<Cell> {
 pub fn Table.has(self, cell: Cell) -> Bool { cell.row < @height() and cell.column < @width() }
 pub fn Table.line_name(self, line: Line) -> Str { @names(line.axis)[line.index] }
 
+pub fn Table.kind_name(self, line: Line) -> Str {
+  if @is_district(line) { "district" } else { line.axis.name }
+}
+
 // What follows a line's name, so that a district's subtotals are called "North total".
 pub fn Table.name_suffix(self, line: Line) -> Str {
   if @is_district(line) { " total" } else { "" }

@@ -2,22 +2,17 @@
 part of lineage
 
 pub proof fn survey_is_its_own_grouping(source: Table) {
-  claim is_grouping(
-    source,
-    source,
-    Groups.unmerged(source.height()),
-    Groups.unmerged(source.width()),
-  )
+  claim is_grouping(source, source, Groups.unmerged(source, :row), Groups.unmerged(source, :column))
 
-  unmerged_has_names(source.row_names)
-  unmerged_has_names(source.column_names)  // The same holds on either axis.
+  unmerged_has_names(source, :row)
+  unmerged_has_names(source, :column)  // The same holds on either axis.
 }
 
-proof fn unmerged_has_names(names: [Text]) {
-  claim Groups.unmerged(names.size).have_names(names, names)
+proof fn unmerged_has_names(source: Table, axis: Axis) {
+  claim Groups.unmerged(source, axis).have_names(source.names(axis), source.names(axis))
 
-  prove every index in 0..names.size {
-    Groups.unmerged(names.size).members.sum(group => group.count_of(index)) == 1
+  prove every index in 0..source.names(axis).size {
+    Groups.unmerged(source, axis).members.sum(group => group.count_of(index)) == 1
   }
 }
 
@@ -35,7 +30,8 @@ proof fn merge_keeps_names(
   before: [Text],
   source: [Text],
 ) {
-  require groups.have_names(before, source), are_names_merged(after, before, merge)
+  require groups.have_names(before, source),
+    are_names_merged(after, before, merge, merge.carried(groups.districts))
   claim groups.merged(merge).have_names(after, source)
 
   names_join(groups.members[merge.first], groups.members[merge.second], source)
