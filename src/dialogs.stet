@@ -10,8 +10,13 @@ import ./review { Action, Decision, Reason, Review }
 import ./sheet
 import ./shortening { shorten }
 import ./store { Places }
+import ./survey { Line, Table }
 
 const width = ui.Length.fixed(72)
+
+// The columns inside a dialog's border and padding, and those that a tab takes besides its title.
+const inner_width = 68
+const tab_margins = 3
 
 const partner_columns = [
   ui.TableColumn { title: "With" },
@@ -86,7 +91,8 @@ fn pick_merge(edit state: App, take picker: Picker) {
     state.open(:merge(picker))
     merge = picker.merge()
     if merge.namesake(state.review.draft.survey) is some(name) {
-      state.problem = "There's already a {merge.axis.name} called {name}. Choose another."
+      kind = state.review.draft.survey.kind_name(merge.line())
+      state.problem = "There's already a {kind} called {name}. Choose another."
     } else {
       before = review.count_blockers(state.queue)
       ui.label("Counts given away: {before} now, and {picker.blockers_after} after this merge.")
@@ -100,13 +106,13 @@ fn pick_merge(edit state: App, take picker: Picker) {
 // A merge is only tried out when the selection changes, since that's slow on a large table.
 fn follow_selection(edit picker: Picker, draft: Draft) {
   survey = draft.survey
-  titles = picker.sides.map(line => "The {line.axis.name} {shorten(survey, line, 20)}")
+  titles = side_titles(survey, picker.sides)
 
   var side = picker.side
   ui.tabs("side", titles.map(title => title[..]), edit side, takes_focus: false)
   if side != picker.side { picker.turn_to(draft, side) }
 
-  count = picker.partner_count(draft)
+  count = picker.partners.size
   height = ui.Length.fixed(min(count, 10) + 1)
   selected = ui.table_list(
     "partners",
@@ -115,7 +121,7 @@ fn follow_selection(edit picker: Picker, draft: Draft) {
     picker.selected,
     height: height,
     (row, column) => {
-      partner = picker.partner(row)
+      partner = picker.partners[row]
       match column {
         0 => ui.with_size(height: :fixed(1), (room, _) => ui.label(shorten(survey, partner, room)))
         1 => ui.label("{survey.total(partner)}", align: :right)
@@ -124,6 +130,17 @@ fn follow_selection(edit picker: Picker, draft: Draft) {
     },
   )
   if selected != picker.selected { picker.select(draft, selected) }
+}
+
+fn side_titles(survey: Table, sides: [Line]) -> List<Text> {
+  names = if survey.has_districts() {
+    words = sides.sum(line => "The {survey.kind_name(line)} ".size)
+    shortening.shorten_all(survey, sides, inner_width - words - sides.size * tab_margins)
+  } else {
+    sides.map(line => shorten(survey, line, 20))
+  }
+
+  List.filled_by(sides.size, at => "The {survey.kind_name(sides[at])} {names[at]}")
 }
 
 fn ask_reason(edit state: App, places: Places, action: Action) {

@@ -2,46 +2,55 @@
 import ./draft { Draft }
 import ./merging { Merge }
 import ./review { Concern }
-import ./survey { Line }
+import ./survey { Line, Table }
 
-// `sides` has the concern's own row, column or both. `blockers_after` is how many counts would be
-// given away after the selected merge.
+// `sides` has the concern's own row, column and district, as far as it has them. `partners` has
+// what the chosen side can merge with, and `blockers_after` is how many counts would be given away
+// after the selected merge.
 pub type Picker {
   pub readonly sides: List<Line>,
   pub readonly side: Size = 0,
+  pub readonly partners: List<Line> = [],
   pub readonly selected: Size = 0,
   pub readonly blockers_after: Size = 0,
 }
 
 // Returns none if there's no other category.
 pub fn Picker.new(draft: Draft, concern: Concern) -> Picker? {
-  lines: List<Line> = match concern {
+  survey = draft.survey
+  var lines: List<Line> = match concern {
     :small_total(line) => [line]
     :exposed(cell) | :protected(cell) => [cell.line(:row), cell.line(:column)]
   }
 
-  var picker = Picker { sides: lines.filter(line => draft.survey.names(line.axis).size > 1) }
+  // A subtotal's own row stands for its district already.
+  if lines[0].axis is :row and survey.sum_row(lines[0].index) < survey.height() {
+    lines.push(Line { axis: :row, index: survey.sum_row(lines[0].index) })
+  }
+
+  var picker = Picker { sides: lines.filter(line => not partners_of(survey, line).is_empty()) }
   if picker.sides.is_empty() { return none }
   picker.turn_to(draft, 0)
   picker
 }
 
-pub fn Picker.own(self) -> Line { @sides[@side] }
-pub fn Picker.partner_count(self, draft: Draft) -> Size { draft.survey.names(@own().axis).size - 1 }
-
-// The other categories are listed in the table's order.
-pub fn Picker.partner(self, position: Size) -> Line {
-  Line { axis: @own().axis, index: if position < @own().index { position } else { position + 1 } }
+// They're listed in the table's order.
+fn partners_of(survey: Table, own: Line) -> List<Line> {
+  lines = List.filled_by(survey.names(own.axis).size, index => Line { axis: own.axis, index })
+  lines.filter(line => line != own and Merge.between(own.axis, own.index, line.index).suits(survey))
 }
 
+pub fn Picker.own(self) -> Line { @sides[@side] }
+
 pub fn Picker.merge(self) -> Merge {
-  Merge.between(@own().axis, @own().index, @partner(@selected).index)
+  Merge.between(@own().axis, @own().index, @partners[@selected].index)
 }
 
 // Starts at a neighbor, since like categories tend to be listed together.
 pub fn Picker.turn_to(edit self, draft: Draft, side: Size) {
   @side = side
-  @select(draft, max(@own().index - 1, 0))
+  @partners = partners_of(draft.survey, @own())
+  @select(draft, @partners.find_last_where(partner => partner.index < @own().index) else 0)
 }
 
 pub fn Picker.select(edit self, draft: Draft, position: Size) {

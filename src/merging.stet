@@ -28,8 +28,7 @@ pub fn Merge.joined_name(self, survey: Table) -> Text {
 pub fn Merge.namesake(self, survey: Table) -> read Text? {
   key = unicode.name_key(@joined_name(survey))
   for index, name in survey.names(@axis) {
-    is_alike = survey.is_district(Line { axis: @axis, index }) == survey.is_district(@line())
-    if is_alike and unicode.name_key(name) == key { return name }
+    if survey.is_like(@line(), index) and unicode.name_key(name) == key { return name }
   }
 
   none

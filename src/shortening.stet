@@ -65,17 +65,22 @@ fn widen(edit widths: List<Size>, limits: [Size], room: Int) -> Bool {
 // A tab's width would depend on where it's drawn.
 fn without_tabs(name: Str) -> Text { name.replace("\t", " ") }
 
+// A district is only told from other districts, and a neighborhood from other neighborhoods.
+fn names_beside(survey: Table, line: Line) -> List<Str> {
+  var names = List<Str>()
+  for index, name in survey.names(line.axis) {
+    if survey.is_like(line, index) and index != line.index { names.push(name) }
+  }
+
+  names
+}
+
 fn Name.of(survey: Table, line: Line) -> Name {
-  (whole, names) = (survey.line_name(line), survey.names(line.axis))
+  (whole, others) = (survey.line_name(line), names_beside(survey, line))
   var name = Name { letters: unicode.graphemes(without_tabs(whole)).map(letter => Text(letter)) }
 
   // The name that's most like this one comes first, since its fork often rules out all the rest.
-  var rivals = List.filled_by(names.size, at => Rival {
-    name: names[at],
-    shared: whole.common_prefix(names[at]).size,
-  })
-
-  _ = rivals.remove(line.index)
+  var rivals = others.map(other => Rival { name: other, shared: whole.common_prefix(other).size })
   while rivals.max_by(rival => rival.shared) is some(nearest) {
     name.forks.push(name.fork(whole, nearest.name))
     name.rule_out(edit rivals, nearest.shared)
@@ -85,7 +90,7 @@ fn Name.of(survey: Table, line: Line) -> Name {
   if name.forks[0].word.start > 0 {
     name.numbers = name.words().filter(word => {
       text = name.text(word)
-      has_digit(text) and not names.all(other => other.contains(text))
+      has_digit(text) and not others.all(other => other.contains(text))
     })
   }
 

@@ -58,6 +58,11 @@ pub fn Table.is_district(self, line: Line) -> Bool {
   line.axis is :row and @is_subtotal(line.index)
 }
 
+// Whether the line at `index` is of this one's kind: a district, another row or a column.
+pub fn Table.is_like(self, line: Line, index: Size) -> Bool {
+  @is_district(Line { ..line, index }) == @is_district(line)
+}
+
 // The rows that are added into this one.
 pub fn Table.rows_in(self, sum_row: Size) -> List<Size> {
   List<Size>.filled_by(@height(), row => row).filter(row => @sum_row(row) == sum_row)

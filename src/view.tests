@@ -6,7 +6,7 @@ import unicode
 import ./draft { Draft }
 import ./loops
 import ./model {
-  draft_of, puzzle_of, random_drafts, random_names, read_back, readings, solved_cells,
+  districts_of, draft_of, puzzle_of, random_drafts, random_names, read_back, readings, solved_cells,
 }
 import ./review { Review }
 import ./survey { Axis, Count, Line }
@@ -531,4 +531,57 @@ test "the arithmetic, the merge dialog and the reader's view have the tract too"
 
   rig.press(escape)
   expect rig.press("v").lines().any(line => line.contains("arrows") and line.contains("4012.01"))
+}
+
+// The tabs of the merge dialog, and the names that it lists.
+fn merges_on(screen: Str) -> (Text, List<Text>) {
+  lines = screen.lines().map(line => {
+    Text(unicode.graphemes(line.pad_end(80)).list()[5..75].join("").trim())
+  })
+
+  header = lines.find_where(line => line.contains("Joined total")) else panic("there's no dialog")
+  listed = lines[header + 1..].split_where(line => line.is_empty())[0]
+  (lines[header - 2].words().list().join(" "), listed.map(line => Text(line.cut_text("  ").0)))
+}
+
+test "a neighborhood is offered its own district's rows, and its district the others" {
+  survey = districts_of([[[8, 6]], [[10, 3], [20, 30]], [[9, 19], [7, 7]]]).survey
+  var rig = Rig.with_names(survey)
+  expect merges_on(rig.press("m")) == ("The row B The column b The district South", ["C"])
+  expect merges_on(rig.press(right + right)).1 == ["North", "East"]
+  expect rig.press(down).contains("1 now, and 1 after this merge")
+  expect rig.press("\r").contains("Merge the districts South and East.")
+  rig.press("One board\r")
+  expect rig.state.review.draft.survey.row_names
+    == ["A", "North", "B", "C", "D", "E", "South & East"]
+  expect rig.is_saved()
+}
+
+test "a subtotal or a total in a district offers that district too" {
+  var rig = Rig.with_names(districts_of([[[10, 20]], [[2, 1], [0, 0]]]).survey)
+  (position, tabs) = each(
+    (0, "The row B The district South"),
+    (1, "The district South"),
+    (4, "The district South The column a"),
+  )
+  expect merges_on(rig.press(right.repeat(position) + "m")).0 == tabs
+}
+
+test "a merge of districts can't take the name of another district" {
+  survey = districts_of([[[10, 3]], [[8, 6]], [[9, 19]]]).survey
+  var rig = Rig.with_names(Table { ..survey, row_names: ["A", "N", "B", "S", "C", "N & S"] })
+  expect rig.press("m{right}\r").contains("There's already a district called N & S.")
+}
+
+test "long names leave room for all three tabs" {
+  plain = districts_of([[[10, 3], [20, 30]], [[8, 6]]]).survey
+  survey = Table {
+    ..plain,
+    row_names: plain.row_names.map(name => "The streets and the squares of {name}"),
+    column_names: plain.column_names.map(name => "Public transportation of kind {name}"),
+  }
+
+  var rig = Rig.with_names(survey)
+  expect merges_on(rig.press("m")).0
+    == "The row The str…A The column Public …b The district The…North"
 }
