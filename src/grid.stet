@@ -7,6 +7,7 @@ import ./shortening { shorten }
 import ./survey { Axis, Cell, Line, Table }
 
 const max_column_name_width = 16
+const district_gap = 2
 
 pub const exposed_style = Style { color: :red, bold: true }
 pub const protected_style = Style { color: :green }
@@ -29,7 +30,9 @@ pub data Marks {
 // A row or a column that's on the screen. `follows_gap` means that the one before it isn't.
 data Slot { index: Size, start: Int, size: Int, follows_gap: Bool }
 
+// The rows' names begin at `name_start`, which leaves room for their districts' if there are any.
 data Layout {
+  name_start: Size,
   name_width: Size,
   rows: List<Slot>,
   columns: List<Slot>,
@@ -42,11 +45,14 @@ pub fn draw(edit frame: Frame, draft: Draft, marks: Marks) {
   layout = lay_out(survey, marks, frame.columns, frame.rows)
   draw_loop(edit frame, layout, marks.moves)
 
-  frame.put(1, 0, tui.truncate(survey.heading, layout.name_width), muted_style)
+  if survey.districts is some(districts) {
+    draw_districts(edit frame, layout, survey, districts.heading, marks)
+  }
+
+  frame.put(layout.name_start, 0, tui.truncate(survey.heading, layout.name_width), muted_style)
   draw_column_name(edit frame, layout.total_column, "Total", Style { bold: true })
-  draw_row_name(edit frame, layout.total_row, tui.truncate("Total", layout.name_width), Style {
-    bold: true,
-  })
+  total = tui.truncate("Total", layout.name_width)
+  draw_row_name(edit frame, layout, layout.total_row, total, Style { bold: true })
 
   draw_number(edit frame, layout.total_row, layout.total_column, "{survey.grand_total()}", Style {})
 
@@ -59,12 +65,8 @@ pub fn draw(edit frame: Frame, draft: Draft, marks: Marks) {
 
   for row in layout.rows {
     line = Line { axis: :row, index: row.index }
-    draw_row_name(
-      edit frame,
-      row,
-      shorten(survey, line, layout.name_width),
-      name_style(marks, line),
-    )
+    name = if survey.is_district(line) { total } else { shorten(survey, line, layout.name_width) }
+    draw_row_name(edit frame, layout, row, name, name_style(marks, line))
     draw_total(edit frame, row, layout.total_column, draft, marks, line)
     for column in layout.columns {
       (text, style) = cell_look(draft, marks, Cell { row: row.index, column: column.index })
@@ -73,19 +75,52 @@ pub fn draw(edit frame: Frame, draft: Draft, marks: Marks) {
   }
 }
 
+// Every row has its district's name, since the rest of the district may be off the screen.
+fn draw_districts(edit frame: Frame, layout: Layout, survey: Table, heading: Str, marks: Marks) {
+  room = layout.name_start - 1 - district_gap
+  frame.put(1, 0, tui.truncate(heading, room), muted_style)
+  frame.put(1, layout.total_row.start, tui.truncate("Total", room), Style { bold: true })
+  for row in layout.rows {
+    is_subtotal = survey.is_subtotal(row.index)
+    line = Line {
+      axis: :row,
+      index: if is_subtotal { row.index } else { survey.sum_row(row.index) },
+    }
+
+    style = if is_subtotal { name_style(marks, line) } else { muted_style }
+    frame.put(1, row.start, shorten(survey, line, room), style)
+  }
+}
+
+// The width of the widest name in the column of districts, or else in that of the other rows.
+fn widest_name(survey: Table, heading: Str, of_districts: Bool) -> Size {
+  var widest = max(tui.display_width(heading), "Total".size)
+  for row, name in survey.row_names {
+    if survey.is_subtotal(row) == of_districts { widest = max(widest, tui.display_width(name)) }
+  }
+
+  widest
+}
+
 fn lay_out(survey: Table, marks: Marks, width: Size, height: Size) -> Layout {
-  names = survey.row_names + [survey.heading, "Total"]
-  name_width = min(names.map(name => tui.display_width(name)).max() else 0, width / 3)
+  var name_start: Size = 1
+  if survey.districts is some(districts) {
+    name_start += min(widest_name(survey, districts.heading, of_districts: true), width / 6)
+      + district_gap
+  }
+
+  name_width = min(widest_name(survey, survey.heading, of_districts: false), width / 3)
   total_width = column_width("Total", survey.grand_total())
   rows = place(survey.height(), wanted(marks, :row), 1, height - 2, _ => 1)
   columns = place(
     survey.width(),
     wanted(marks, :column),
-    name_width + 1,
-    width - name_width - 1 - total_width,
+    name_start + name_width,
+    width - name_start - name_width - total_width,
     column => column_width(survey.column_names[column], survey.column_total(column)),
   )
   Layout {
+    name_start,
     name_width,
     total_row: slot_after(rows, survey.height(), 1),
     total_column: slot_after(columns, survey.width(), total_width),
@@ -196,9 +231,9 @@ fn draw_column_name(edit frame: Frame, column: Slot, name: Str, style: Style) {
   frame.put(column.start + column.size - 2 - tui.display_width(name), 0, name, style)
 }
 
-fn draw_row_name(edit frame: Frame, row: Slot, name: Str, style: Style) {
+fn draw_row_name(edit frame: Frame, layout: Layout, row: Slot, name: Str, style: Style) {
   if row.follows_gap { frame.put(0, row.start, "⋮", muted_style) }
-  frame.put(1, row.start, name, style)
+  frame.put(layout.name_start, row.start, name, style)
 }
 
 // The loop runs just to the right of the numbers, with a + or a − at each corner.

@@ -1,5 +1,5 @@
 import random
-import ./model { draft_of, random_names, readings }
+import ./model { districts_of, draft_of, random_names, readings }
 import ./offers
 
 const corner = Cell { row: 0, column: 0 }
@@ -40,8 +40,9 @@ test "a table that doesn't fit keeps the loop and the totals in view" {
 }
 
 test "any size of screen can be drawn on" (width: u8, height: u8) {
-  draft = draft_of([[2, 50, 10], [20, 30, 40]])
-  _ = drawn(draft, first_offer(draft), (width, height))
+  for draft in [draft_of([[2, 50, 10], [20, 30, 40]]), districts_of([[[2, 50]], [[20, 30]]])] {
+    _ = drawn(draft, first_offer(draft), (width, height))
+  }
 }
 
 test "whatever the names, each row and column is shown by one that can only be its own" (
@@ -64,4 +65,37 @@ test "whatever the names, each row and column is shown by one that can only be i
   header = drawn(by_columns, Marks {}, (100, 9))[0]
   labels = header.split_text("  ").map(label => label.trim()).filter(label => not label.is_empty())
   for column, name in column_names { expect readings(labels[column], column_names) == [name] }
+}
+
+test "districts have a column of their own, and a loop may pass through their subtotals" {
+  draft = districts_of([[[2, 50]], [[20, 30], [90, 90]]])
+  expect drawn(draft, first_offer(draft), (50, 7)) == [
+    "                 a      b   Total",
+    " North  A      ![2]+───50─−    52",
+    " North  Total   [2]+   50 −    52",
+    " South  B       20 −───30─+    50",
+    " South  C       90 │   90 │   180",
+    " South  Total  110 −  120 +   230",
+    " Total  Total  112    170     282",
+  ]
+}
+
+test "whatever the names, each row's district is shown by one that can only be its own" (
+  seed: u64,
+) {
+  var rng = random.new(seed)
+  names = random_names(edit rng, 4)
+  var draft = districts_of(List.filled(4, List.filled(1, List<survey.Count>.filled(2, 77))))
+
+  // Each district has the name of its neighborhood, which it needn't be told from.
+  draft.survey.row_names = names.flat_map(name => [name, name])
+  for row, line in drawn(draft, Marks {}, (80 + rng.below(80), 10))[1..9] {
+    labels = line.split_text("  ").map(label => label.trim()).filter(label => not label.is_empty())
+    expect readings(labels[0], names) == [names[row / 2]]
+    expect if row % 2 == 0 {
+      readings(labels[1], names) == [names[row / 2]]
+    } else {
+      labels[1] == "Total"
+    }
+  }
 }

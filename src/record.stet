@@ -3,6 +3,7 @@ import time
 import ./draft { Draft }
 import ./loops { Web }
 import ./review { Entry, Review }
+import ./survey { Table }
 import ./wording
 
 part proofs/record
@@ -22,8 +23,8 @@ pub fn describe_export(current: Review, published: Str, now: Moment) -> Text {
 
   source = current.source
   var text = "==== PRIVATE: this has the hidden counts. Don't publish it. ====\n"
-  text.add("Prepared for export at {to_the_second(now)}, from a table of {source.height()} by ")
-  text.add("{source.width()} that adds up to {source.grand_total()}.\n")
+  text.add("Prepared for export at {to_the_second(now)}, from a table of {size_of(source)} ")
+  text.add("that adds up to {source.grand_total()}.\n")
   text.add("Too few to publish: {wording.small_counts(current.draft)}.\n")
   lines = decision_lines(current.history)
   decisions = section("Decisions", lines)
@@ -39,6 +40,12 @@ pub fn describe_export(current: Review, published: Str, now: Moment) -> Text {
   }
 
   text
+}
+
+fn size_of(source: Table) -> Text {
+  if not source.has_districts() { return "{source.height()} by {source.width()}" }
+  districts = source.rows_in(source.height()).size
+  "{source.height() - districts} by {source.width()} in {districts.with_noun("district", "districts")}"
 }
 
 fn section(title: Str, lines: [Text]) -> Text {

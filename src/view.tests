@@ -585,3 +585,31 @@ test "long names leave room for all three tabs" {
   expect merges_on(rig.press("m")).0
     == "The row The str…A The column Public …b The district The…North"
 }
+
+test "the screen, the reader's view and the record show districts and their subtotals" {
+  var rig = Rig.with_names(districts_of([[[10, 2], [20, 0]], [[8, 6], [9, 19]]]).survey)
+  expect headline_of(rig.press(right))
+    == "2 of 2: North total / b is 2, and the totals give it away"
+  expect offers_on(rig.press(""))[0].1 == "A / a, North total / a, C / a, C / b and 2 more"
+  rig.press("\rwhy\r")
+  rows = rig.press("v").lines()[2..9].map(line => line.words().list().join(" "))
+  expect rows == [
+    "North A x x 12",
+    "North B 20 0 20",
+    "North Total x x 32",
+    "South C x x 14",
+    "South D 9 19 28",
+    "South Total x x 42",
+    "Total Total 47 27 74",
+  ]
+  expect rig.press(down + down).contains("North total / b")
+
+  rig.press(escape)
+  rig.press("ey")
+  expect_all(io.read_text(rig.places.record()), [
+    "from a table of 4 by 2 in 2 districts that adds up to 74.",
+    "to protect North total / b (2).",
+    "  North total / b (2): 0 to 5 or more",
+    "  South total / a (17)",
+  ])
+}
