@@ -31,6 +31,7 @@ pub type Dialog =
   | undo
   | export(Earlier)
   | preview(cursor: Cell)
+  | arithmetic(Text)
   | reasons
   | help
 

@@ -40,6 +40,13 @@ const help_text = """
   Could be     All that a reader could then tell about this count.
   """
 
+const district_help = """
+
+
+  With districts, m also merges this count's district with another,
+  and a shows the whole arithmetic for a count that's given away.
+  """
+
 pub fn show(edit state: App, places: Places) {
   match copy state.dialog {
     :closed | :preview(_) => {}
@@ -55,7 +62,11 @@ pub fn show(edit state: App, places: Places) {
         if lines.is_empty() { "None yet." } else { lines.join("\n") },
       )
     }
-    :help => inform(edit state, "Help", help_text)
+    :arithmetic(steps) => inform(edit state, "How a reader works it out", steps)
+    :help => {
+      has_districts = state.review.source.has_districts()
+      inform(edit state, "Help", help_text + if has_districts { district_help } else { "" })
+    }
   }
 }
 

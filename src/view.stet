@@ -3,7 +3,9 @@ import extra/term_ui as ui
 import extra/tui { Run, Style }
 import ./app { App, Choice }
 import ./dialogs
+import ./draft { Draft }
 import ./grid { Marks }
+import ./leaks { Leak }
 import ./merge_picker { Picker }
 import ./preview
 import ./review { Concern }
@@ -16,6 +18,11 @@ const columns_for_queue = 110
 
 // The columns that the lower panel's border and padding take.
 const panel_margins = 4
+
+// The rows that it takes for its border, and for an offer under its headings.
+const rows_for_an_offer = 5
+
+const whole_hint = "Press a for all of the arithmetic, with every name."
 
 const choice_columns = [
   ui.TableColumn { title: "Cost", width: :fit, align: :right },
@@ -48,7 +55,7 @@ pub fn show(edit state: App, places: Places) {
       if columns >= columns_for_queue { queue_panel(state) }
     })
 
-    finding_panel(edit state, columns, height: panel_height(state, columns, rows))
+    finding_panel(edit state, columns, rows)
   })
 
   if state.notice.is_empty() {
@@ -82,6 +89,12 @@ fn handle_keys(edit state: App, places: Places) {
 
   if ui.is_pressed(:char('v'), help: "view") {
     state.open(:preview(marks(state).cursor else Cell { row: 0, column: 0 }))
+  }
+
+  if state.review.source.has_districts()
+      and state.finding is :given_away(leak, _)
+      and ui.is_pressed(:char('a')) {
+    state.open(:arithmetic(wording.explain(state.review.draft, leak, names_all: true).join("\n")))
   }
 
   if ui.is_pressed(:char('r')) { state.open(:reasons) }
@@ -137,20 +150,33 @@ fn queue_panel(state: App) {
   }))
 }
 
-// The panel grows for a long argument, so that the offers stay in view, but leaves some of the
-// table on a short screen.
-fn panel_height(state: App, columns: Size, rows: Size) -> Size {
-  var height = if rows < 26 { 11 } else { 14 }
-  if state.finding is :given_away(leak, _) {
-    text = wording.explain(state.review.draft, leak).join("\n")
-    height += tui.wrap([Run { text }], max(columns - panel_margins, 1)).size - 2
+// With districts, the arithmetic names all that it uses if there's room, and else says where to
+// find that.
+fn arithmetic_within(draft: Draft, leak: Leak, columns: Size, rows: Int) -> Text {
+  brief = wording.explain(draft, leak)
+  if not draft.survey.has_districts() { return brief.join("\n") }
+  for steps in [wording.explain(draft, leak, names_all: true), brief + [whole_hint]] {
+    if wrapped_height(steps.join("\n"), columns) <= rows { return steps.join("\n") }
   }
 
-  rows_for_table = min(rows - rows * 2 / 3, 6)
-  min(height, rows - rows_for_table)
+  "{brief[brief.size - 1]}\n{whole_hint}"
 }
 
-fn finding_panel(edit state: App, columns: Size, height: Size) {
+fn wrapped_height(text: Str, columns: Size) -> Size {
+  tui.wrap([Run { text }], max(columns - panel_margins, 1)).size
+}
+
+// The panel grows for a long argument, so that the offers stay in view, but leaves some of the
+// table on a short screen.
+fn finding_panel(edit state: App, columns: Size, rows: Size) {
+  max_height = rows - min(rows - rows * 2 / 3, 6)
+  var height = if rows < 26 { 11 } else { 14 }, arithmetic = ""
+  if state.finding is :given_away(leak, _) {
+    arithmetic =
+      arithmetic_within(state.review.draft, leak, columns, max_height - rows_for_an_offer)
+    height += wrapped_height(arithmetic, columns) - 2
+  }
+
   title = if state.concern() is some(concern) {
     place = "{state.position + 1} of {state.queue.size}"
     wording.headline(state.review.draft.survey, concern, place, max(columns - panel_margins, 0))
@@ -158,13 +184,13 @@ fn finding_panel(edit state: App, columns: Size, height: Size) {
     "Nothing to review"
   }
 
-  ui.panel(title, height: :fixed(height), padding: (1, 0), () => {
-    state.selected_choice = describe_finding(state)
+  ui.panel(title, height: :fixed(min(height, max_height)), padding: (1, 0), () => {
+    state.selected_choice = describe_finding(state, arithmetic)
   })
 }
 
 // Returns the position of the selected choice.
-fn describe_finding(state: App) -> Size {
+fn describe_finding(state: App, arithmetic: Str) -> Size {
   survey = state.review.draft.survey
   match state.finding {
     :nothing_small => ui.text("This table has no {wording.small_counts(state.review.draft)}.")
@@ -180,8 +206,8 @@ fn describe_finding(state: App) -> Size {
       "Add 1 at each + of the loop and take 1 from each −, and nothing that's published changes. "
         + "A reader can only tell that this count is {wording.range_text(range)}."
     )
-    :given_away(leak, choices) => {
-      ui.text(wording.explain(state.review.draft, leak).join("\n"))
+    :given_away(_, choices) => {
+      ui.text(arithmetic)
       if not choices.is_empty() { return choice_list(survey, choices, state.selected_choice) }
       ui.text("No loop can close through this cell. Press m to merge its row or its column.")
     }

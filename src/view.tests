@@ -6,8 +6,10 @@ import unicode
 import ./draft { Draft }
 import ./loops
 import ./model {
-  districts_of, draft_of, puzzle_of, random_drafts, random_names, read_back, readings, solved_cells,
+  districts_of, draft_of, puzzle_of, random_districts, random_drafts, random_names, read_back,
+  readings, solved_cells,
 }
+import ./reading
 import ./review { Review }
 import ./survey { Axis, Count, Line }
 
@@ -170,6 +172,7 @@ table Step | keys: Str {
   undo     | "uy"
   export   | "ey"
   view     | "v"
+  explain  | "a"
   back     | escape
 }
 
@@ -178,8 +181,16 @@ test "whatever is pressed, the screen is what's saved, and an export defeats a r
   steps: List<Step>,
   size: (u8, u8),
 ) {
-  var rig =
-    Rig.new(random_drafts(seed, 1, side: 3)[0].survey.counts, (Int(size.0) % 130, Int(size.1) % 40))
+  press_anything(random_drafts(seed, 1, side: 3)[0].survey, steps, size)
+}
+
+test "that holds with districts too" (seed: u64, steps: List<Step>, size: (u8, u8)) {
+  press_anything(random_districts(seed, 1, height: 4, width: 2)[0].survey, steps, size)
+}
+
+fn press_anything(survey: Table, steps: [Step], size: (u8, u8)) {
+  var rig = Rig.with_names(survey)
+  rig.session = ui.Session.new((Int(size.0) % 130, Int(size.1) % 40))
   for step in steps.first_items(25) {
     rig.press(step.keys)
     expect rig.is_saved()
@@ -237,7 +248,7 @@ test "whatever happens between exports, each one after the first has the warning
 }
 
 fn Rig.with_names(take survey: Table) -> Rig {
-  var rig = Rig.new(survey.counts)
+  var rig = Rig.new(one_exposed)
   rig.state = App.new(Review.new(survey, 5))
   rig
 }
@@ -612,4 +623,40 @@ test "the screen, the reader's view and the record show districts and their subt
     "  North total / b (2): 0 to 5 or more",
     "  South total / a (17)",
   ])
+}
+
+test "with districts, 80 by 24 shows an offer, and the arithmetic is all there or a key away" (
+  seed: u64,
+  size: u8,
+) {
+  for draft in random_districts(seed, 5, height: 8, width: 4) {
+    if loops.exposed_cells(draft).is_empty() { continue }
+    var rig = Rig.at_exposed(draft, " Westminster".repeat(Int(size) % 8))
+    screen = rig.press("")
+    :given_away(leak, _) = rig.state.finding else panic("it's exposed")
+    steps = wording.explain(rig.state.review.draft, leak, names_all: true)
+    expect screen.contains(steps[steps.size - 1])
+    expect screen.contains(whole_hint) or unwrapped(screen).contains(steps.join(" "))
+    if rig.state.choice() is some(choice) {
+      expect screen.contains(" {wording.range_text(choice.range)} ")
+    }
+  }
+}
+
+fn unwrapped(screen: Str) -> Text { screen.replace("│", " ").words().list().join(" ") }
+
+test "a shows arithmetic that names too many subtotals for the panel" {
+  // The first district's two small subtotals are given away by those of 99 others.
+  var text = "District,Area,Car,Bus\nFirst,Hill,4,2\n"
+  for at in 1..100 { text.add("District {at},Area {at},{50 + at},60\n") }
+  var rig = Rig.with_names(reading.parse_districts(text, trusts_names: true))
+  expect_all(unwrapped(rig.press(right + right)), [
+    "First total / Car is 4",
+    "(District 1 total / Car, District 2 total / Car and 97 more) = 4 hidden.",
+    whole_hint,
+  ])
+  expect rig.press("a").contains("District 3 total / Car,")
+  expect_all(unwrapped(rig.press("\x1b[6~".repeat(5))), ["District 99", "so it's 4."])
+  rig.press(escape)
+  expect rig.press("?").contains("a shows the whole arithmetic")
 }
