@@ -25,6 +25,7 @@ data Options {
   private: cli.File,  // the folder for your decisions and reasons, which mustn't be published
   // hide the counts from 1 up to, but not including, this
   threshold: Threshold = default_threshold,
+  districts: Bool,       // the first column names each row's district, which gets a subtotal
   not_totals: Bool,      // accept a category that only looks like a total or a subtotal
   numbered_names: Bool,  // accept row or column names that look like counts
 }
@@ -68,15 +69,24 @@ fn read_survey(options: Options) -> Table {
   claim if succeeds {
     any io.read_text(path, _) returned text {
       path == options.survey.path()
-        and reading.parse(
-          text, options.not_totals, options.threshold, options.numbered_names,
-        ) returns survey
-        and result == survey
+        and if options.districts {
+          reading.parse_districts(
+            text, options.not_totals, options.threshold, options.numbered_names,
+          ) returns survey and result == survey
+        } else {
+          reading.parse(
+            text, options.not_totals, options.threshold, options.numbered_names,
+          ) returns survey and result == survey
+        }
     }
   }
 
   text = io.read_text(options.survey.path()) catch e { fail Failure { message: "{e}" } }
-  reading.parse(text, options.not_totals, options.threshold, options.numbered_names) catch problem {
+  (if options.districts {
+    reading.parse_districts(text, options.not_totals, options.threshold, options.numbered_names)
+  } else {
+    reading.parse(text, options.not_totals, options.threshold, options.numbered_names)
+  }) catch problem {
     fail Failure { message: "{options.survey.text()}: {problem.message()}" }
   }
 }

@@ -97,8 +97,19 @@ pub fn parse_districts(
   threshold: Threshold = default_threshold,
   has_numbered_names: Bool = false,
 ) -> Table {
+  // That goes for both columns of names, leaving out the rows of totals and subtotals.
+  claim if succeeds and not has_numbered_names {
+    any parse_cells(given, _) returned listed {
+      named = listed.only(neighborhood_rows(listed))
+      given == text
+        and publishes_no_count(named.districts, threshold)
+        and publishes_no_count(named.survey.row_names, threshold)
+        and publishes_no_count(named.survey.column_names, threshold)
+    }
+  }
+
   var written = parse_cells(text, has_districts: true)
-  rows = written.rows().filter(row => is_neighborhood(written, row))
+  rows = neighborhood_rows(written)
   if rows.is_empty() { fail Problem.no_counts }
 
   remaining = written.only(rows)
@@ -134,6 +145,10 @@ fn has_total_inside(name: Str) -> Bool { name.lower_ascii().contains("total") }
 
 fn is_neighborhood(written: Listing, row: Size) -> Bool {
   not is_total(written.districts[row]) and not is_total(written.survey.row_names[row])
+}
+
+fn neighborhood_rows(written: Listing) -> List<Size> {
+  written.rows().filter(row => is_neighborhood(written, row))
 }
 
 // Checks each row of subtotals or totals, and returns the districts that have neighborhoods.
