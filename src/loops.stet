@@ -159,11 +159,20 @@ pub fn Web.search(self, first: Move) -> Outcome {
   :stuck(reached)
 }
 
+// As `search`, for a caller that only wants the loop. Where no step leads to the path's end, that
+// saves searching all of a large district.
+fn Web.loop_from(self, first: Move) -> Loop? {
+  (start, goal) = @nodes.ends(first)
+  if not @links[goal].any(from => from != start and @can_step(from, goal)) { return none }
+  :closed(found) = @search(first) else return none
+  found
+}
+
 // Returns a loop through this hidden cell, or none if its count can be worked out.
 pub fn Web.loop_through(self, cell: Cell) -> Loop? {
   for direction in Direction.all {
     first = Move { cell, direction }
-    if @allows(first) and @search(first) is :closed(found) { return found }
+    if @allows(first) and @loop_from(first) is some(found) { return found }
   }
 
   none
@@ -197,7 +206,7 @@ fn Web.shift_toward(edit self, first: Move, goal: Count) -> Count {
   loop {
     to_go = (goal - @count(first.cell)) * first.direction.change
     if to_go <= 0 { break }
-    :closed(found) = @search(first) else break
+    found = @loop_from(first) else break
     lowered = found.moves.filter(move => move.direction is :down)
     room = lowered.map(move => @count(move.cell)).min() else panic("a loop lowers some cell")
     amount = min(room, to_go)
