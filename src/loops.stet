@@ -159,11 +159,18 @@ pub fn Web.search(self, first: Move) -> Outcome {
   :stuck(reached)
 }
 
-// As `search`, for a caller that only wants the loop. Where no step leads to the path's end, that
-// saves searching all of a large district.
+// The loop that `search` would find. Two common cases need no search: where no step leads to the
+// path's end, and where its first step leads to a rectangle.
 fn Web.loop_from(self, first: Move) -> Loop? {
   (start, goal) = @nodes.ends(first)
   if not @links[goal].any(from => from != start and @can_step(from, goal)) { return none }
+  near = try @links[start].first_where(to => to != goal and @can_step(start, to))
+  if @links[near].first_where(to => to != start and @can_step(near, to) and @can_step(to, goal))
+      is some(far) {
+    steps = [(far, goal), (near, far), (start, near)]
+    return Loop { moves: [first] + steps.filter_map(((from, to)) => @nodes.step(from, to)) }
+  }
+
   :closed(found) = @search(first) else return none
   found
 }

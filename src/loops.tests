@@ -61,3 +61,17 @@ test "a range is the least and the most of all the tables that fit" (seed: u64) 
     }
   }
 }
+
+test "the shortcuts find the loop that the search finds" (seed: u64) {
+  for draft in random_drafts(seed, 10, side: 6) + random_districts(seed, 10, height: 8, width: 4) {
+    web = Web.of(draft)
+    for cell in draft.hidden_cells() {
+      for direction in Direction.all {
+        first = Move { cell, direction }
+        if not web.allows(first) { continue }
+        searched = if web.search(first) is :closed(found) { some(found) } else { none }
+        expect web.loop_from(first) == searched
+      }
+    }
+  }
+}
