@@ -157,7 +157,7 @@ fn lay_out(draft: Draft) -> Sheet {
 
   survey = draft.survey
   if not subtotals_add_up(survey) { panic("a subtotal isn't the sum of its district's rows") }
-  Sheet {
+  sheet = Sheet {
     heading: survey.heading,
     row_names: survey.row_names,
     column_names: survey.column_names,
@@ -170,9 +170,30 @@ fn lay_out(draft: Draft) -> Sheet {
     column_totals: List.filled_by(survey.width(), column => survey.column_total(column)),
     grand_total: survey.grand_total(),
   }
+
+  prove every row in 0..=survey.height() {
+    every column in 0..survey.width() {
+      sum_into(Guess { counts: survey.counts }, sheet, row, column)
+        == survey.sum_of_first(survey.height(), row, column)
+    }
+  }
+
+  prove sheet.grand_total == range_list(0, sheet.row_totals.size).sum(row => {
+    if sheet.sum_row(row) == sheet.cells.size { sheet.row_totals[row] } else { 0 }
+  })
+
+  sheet
 }
 
 fn subtotals_add_up(survey: Table) -> Bool {
+  claim if result {
+    every row, counts in survey.counts {
+      every column, count in counts {
+        if survey.is_subtotal(row) { survey.sum_of_first(survey.height(), row, column) == count }
+      }
+    }
+  }
+
   for row, counts in survey.counts {
     if not survey.is_subtotal(row) { continue }
     for column, count in counts {

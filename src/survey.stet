@@ -70,17 +70,34 @@ pub fn Table.rows_in(self, sum_row: Size) -> List<Size> {
 
 // What those rows add up to in this column.
 pub fn Table.sum_into(self, sum_row: Size, column: Size) -> Int {
+  claim result == @sum_of_first(@height(), sum_row, column)
+
   var sum = 0
   for row, counts in @counts {
+    invariant sum == @sum_of_first(row, sum_row, column)
+
     if @sum_row(row) == sum_row { sum += counts[column] }
   }
 
   sum
 }
 
+pub spec fn Table.sum_of_first(self, rows: Int, sum_row: Int, column: Int) -> Int {
+  range_list(0, rows).sum(row => {
+    if @sum_row(row) == sum_row { @counts.get(row)?.get(column) else 0 } else { 0 }
+  })
+}
+
 pub fn Table.row_total(self, row: Size) -> Int { @counts[row].sum() }
 pub fn Table.column_total(self, column: Size) -> Int { @sum_into(@height(), column) }
-pub fn Table.grand_total(self) -> Int { @rows_in(@height()).sum(row => @row_total(row)) }
+
+pub fn Table.grand_total(self) -> Int {
+  claim result == range_list(0, @height()).sum(row => {
+    if @sum_row(row) == @height() { @row_total(row) } else { 0 }
+  })
+
+  @rows_in(@height()).sum(row => @row_total(row))
+}
 
 pub fn Table.names(self, axis: Axis) -> [Text] {
   if axis is :row { @row_names } else { @column_names }

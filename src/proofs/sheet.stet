@@ -120,6 +120,7 @@ proof fn shifted_table_fits(moves: [Move], truth: Guess, sheet: Sheet, row: Size
     sum_into(other, sheet, sheet.cells.size, c) == total
   } by {
     sum_shifts(truth, moves, sheet, sheet.cells.size, c)
+    prove net(moves, sheet.cells.size, c) == 0  // No move is in the row of totals.
   }
 
   prove fits(other, sheet)
