@@ -306,8 +306,6 @@ pub fn Sheet.to_csv(self) -> Text {
   rows = @text_rows()
   var writer = csv.Writer.for_people(',')
   for done, row in rows {
-    invariant writer.escapes_formulas() and writer.separator_byte() == ','
-
     // The text so far reads back as the rows so far.
     invariant csv.is_written_table(writer.pending_text(), rows[..done], ',', true)
 

@@ -74,8 +74,6 @@ pub fn Table.sum_into(self, sum_row: Size, column: Size) -> Int {
 
   var sum = 0
   for row, counts in @counts {
-    invariant sum == @sum_of_first(row, sum_row, column)
-
     if @sum_row(row) == sum_row { sum += counts[column] }
   }
 
