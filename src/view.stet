@@ -209,7 +209,8 @@ fn describe_finding(state: App, arithmetic: Str) -> Size {
     :given_away(_, choices) => {
       ui.text(arithmetic)
       if not choices.is_empty() { return choice_list(survey, choices, state.selected_choice) }
-      ui.text("No loop can close through this cell. Press m to merge its row or its column.")
+      sides = if survey.has_districts() { "row, column or district" } else { "row or its column" }
+      ui.text("No loop can close through this cell. Press m to merge its {sides}.")
     }
   }
 

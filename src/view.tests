@@ -660,3 +660,8 @@ test "a shows arithmetic that names too many subtotals for the panel" {
   rig.press(escape)
   expect rig.press("?").contains("a shows the whole arithmetic")
 }
+
+test "where no loop can close, a merge of districts is suggested too" {
+  var rig = Rig.with_names(districts_of([[[2], [9]], [[8]]]).survey)
+  expect unwrapped(rig.press(right)).contains("Press m to merge its row, column or district.")
+}
