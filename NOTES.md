@@ -22,7 +22,7 @@
 - The queue has small totals first, then the counts that are given away, and then the protected ones, each in the published table's order. It goes back to its head after each decision.
 - Up to five sets are offered, and none has a cell to spare. The first is the cheapest for that one count. The others are alternatives in order of cost, and needn't be the next four cheapest. Taking the first each time needn't be the cheapest way to protect the whole table.
 - A merged category is called "A & B", and takes the place of the earlier one. The merge isn't offered if another already has that name. Its cells are hidden only if they're small, so a count that relied on one of them goes back in the queue. Cells hidden elsewhere stay hidden until their decision is taken back.
-- A neighborhood merges only within its district, and can't take the name of one in any district. A merged district has the earlier one's neighborhoods and then the later one's. They keep their hidden cells, and its subtotals are hidden only if they're small.
+- A neighborhood merges only within its district, and can't take the name of one in any district. A merged district can't take another district's. A merged district has the earlier one's neighborhoods and then the later one's. They keep their hidden cells, and its subtotals are hidden only if they're small.
 - Every decision needs a reason that isn't blank. A decision that can't be saved isn't made, and one that's taken back leaves no trace, except in the record of an earlier export.
 - The record gives a count's range only as far as the threshold, as in "0 to 5 or more".
 - An export asks first, and warns if it would replace a file or the record has an earlier export. It's never refused for what an earlier one showed. If `--out` passes its checks and the table still can't be saved, the record has its entry.
@@ -34,8 +34,11 @@
 - Districts are told apart as other names are, so "north" is "North", and the first spelling is published. A district takes its place from its first row, even if that's its subtotal. It may have the name of a neighborhood.
 - With `--districts`, Totals and Grand total mean Total in either column of names, and a row whose district is Total may have any neighborhood, or none. Each such row is checked, even a repeated one. A subtotal for a district with no neighborhoods is wrong unless it's all zeros, and then it's dropped.
 - With `--districts`, the checks that `--not-totals` turns off also refuse a district with "total" inside its name, and look for a row's group both in the file's order and in the published one.
+- Where a column's total is used with districts, the arithmetic names that column's visible subtotals. A district's subtotal row stands in for its neighborhoods' sums where it says the same.
+- With districts, the record's size of the table counts neighborhoods, and then says how many districts there are.
 - Spaces around a name and zeros before it don't stop it from looking like a count. If both the first row and the first column look like counts, the message names the row.
 - A name that doesn't fit is cut at its end if its start tells it apart. Otherwise it keeps the words where it parts from the names most like it, then any number that not all of them have, and then as much of its start as fits. A tab in a name is shown as a space.
+- A shortened district is told only from other districts, and a neighborhood from other neighborhoods. The " total" after a district's name is never cut.
 - The names in an offer shrink as far as the word that tells each apart: a whole number, or about three letters. Then its last cells are left out, as in "and 2 more".
 - On a screen that's too narrow for the headline even with no names, its start is cut off and not its end.
 - A name that a spreadsheet could run as a formula is published with a ' before it.

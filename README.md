@@ -30,15 +30,41 @@ A name that has no room keeps the part that tells it from the other rows or colu
 |-|-|
 | Left, Right | Go through the queue of small counts |
 | Up, Down, Enter | Choose a set of cells, and hide it |
-| `m` | Merge this count's row or column with another. Left and Right switch between them |
+| `m` | Merge this count's row, column or district with another. Left and Right switch between them |
+| `a` | With districts, read all of the arithmetic. Page Up and Page Down scroll it |
 | `u`, `r` | Take back the last decision, or read your reasons |
 | `v` | View the whole table as a reader would |
 | `e` | Export |
 | `?`, `q` | Help, and quit |
 
+## Districts
+With `--districts`, the first column names each row's district and the second its neighborhood. The published table has a row of subtotals after each district, and the review covers them. There's only one level of districts, and only for rows.
+
+    tmp/main examples/districts.csv --districts --out public.csv --private private-districts
+
+```text
+The table                             Published, after two decisions
+District,Neighborhood,Car,Bus,Bike    District,Neighborhood,Car,Bus,Bike,Total
+North,Hill,10,2,14                    North,Hill,x,x,14,26
+South,Mill,8,6,25                     North,Port,20,0,31,51
+North,Port,20,0,31                    North,Total,x,x,45,77
+South,Ford,9,19,12                    South,Mill,x,x,25,39
+East,Quay,44,27,3                     South,Ford,9,19,12,40
+East,Moor,35,16,9                     South,Total,x,x,37,79
+                                      East,Quay,44,x,x,74
+                                      East,Moor,35,x,x,60
+                                      East,Total,79,43,12,134
+                                      Total,Total,126,70,94,290
+```
+
+- **A district's rows needn't be together.** A blank district is refused, and so is a neighborhood's name that's repeated, even in another district. A row whose neighborhood is Total is its district's subtotal, and one whose district is Total has the table's totals. Both are optional, and are checked and worked out afresh.
+- **A subtotal is a cell like any other,** called "North total / Bus". It's hidden if it's small, as that 2 is, and can be hidden to protect another count. The Total column and the last row are always published, so a district whose own total is small has to be merged.
+- **A reader is taken to use every sum in the file.** A loop either stays in its district, as Quay's does, or moves subtotals along with their neighborhoods. The arithmetic names each subtotal that it uses. Where the panel has no room for that, it says so, and `a` shows it all.
+- **A neighborhood merges only within its district.** Two districts can merge too, and their neighborhoods stay separate.
+
 ## Files
-- **The table** is a CSV file with names in its first row and first column, and whole numbers elsewhere. A row or a column called Total is checked and worked out afresh. Take out any subtotals first, since a reader could subtract from them. The program refuses those that it can spot, and `--not-totals` tells it that they're real categories. It doesn't spot one that stands apart from its group and has no "total" in its name, and it won't ask you to confirm the categories. Counts of 1 to 4 are small, and `--threshold 10` makes that 1 to 9.
-- **A table with no heading row, or no column of names,** would have counts published as its names. So a table is refused if all of its column names, or all of its row names, are whole numbers in digits alone, and one of them is small. The corner cell is left out, and a Total counts as a name. `--numbered-names` accepts them as names, and numbered zones need it on every run. The rule has a limit: if none of those counts is small, or there's a word among them, they're taken for names and published, and the review doesn't cover them.
+- **The table** is a CSV file with names in its first row and first column, and whole numbers elsewhere. A row or a column called Total is checked and worked out afresh. Take out any subtotals first, since a reader could subtract from them, or use `--districts` if they're those of districts. The program refuses those that it can spot, and `--not-totals` tells it that they're real categories. It doesn't spot one that stands apart from its group and has no "total" in its name, and it won't ask you to confirm the categories. Counts of 1 to 4 are small, and `--threshold 10` makes that 1 to 9.
+- **A table with no heading row, or no column of names,** would have counts published as its names. So a table is refused if all of its column names, or all of its row names, are whole numbers in digits alone, and one of them is small. The corner cell is left out, and a Total counts as a name. With `--districts` the rule covers each column of names, and leaves out the rows of totals and subtotals. `--numbered-names` accepts them as names, and numbered zones need it on every run. The rule has a limit: if none of those counts is small, or there's a word among them, they're taken for names and published, and the review doesn't cover them.
 - **`--out`** gets the table to publish, with its totals, and an `x` in each hidden cell. It's refused if it's a folder, or is in a folder that doesn't exist, even by way of a link. That's checked at the start and again at each export, where you can put it right and try again. It may be a link. Nobody else should write to its folder during an export, since a link that's made just then could send the table over another file, even the survey.
 - **`--private`** is a folder whose files only you can read. Each export adds your reasons and the hidden counts to record.txt. Each decision is saved in decisions.json as you make it, so the same command carries on where you stopped.
 
@@ -46,10 +72,11 @@ The review covers one table by itself. Someone who also has another table of the
 
 ## What's proved
 These hold for the text that's saved to `--out`, as a CSV reader finds it once it has taken off any ' that guards against a formula.
-- **No small count can be worked out.** For each one there's another table, with no negative count, that has the same visible cells and totals but a different number in that cell. No total is small. A loop for each small count is checked on every export, and the proof is that passing this check means that such a table exists.
+- **No small count can be worked out.** That goes for a small subtotal too. For each one there's another table, with no negative count, that has the same visible cells, subtotals and totals, and in which they all add up, but with a different number in that cell. No total is small, a district's included. A loop for each small count is checked on every export, and the proof is that passing this check means that such a table exists.
 - **Every number is true to the survey.** After any decisions, undos and restarts, each of the survey's categories is in just one published category, which has its name. Each visible cell is the exact sum of the survey's counts under those names, and the totals are true.
+- **Every subtotal is the sum of its district.** After any decisions, undos and restarts, each neighborhood is published under the district that the survey gave it, or the one that this was merged into. That each subtotal is the sum of the rows under that district's name is checked on every export.
 - **The file has nothing but names, numbers and `x`.** A small count has the same `x` as a cell that's hidden to protect one.
-- **Names that look like counts need `--numbered-names`.** Without it, no review starts on a table whose row names or column names are all digits, with a small number among them.
+- **Names that look like counts need `--numbered-names`.** Without it, no review starts on a table whose row names, column names or districts are all digits, with a small number among them.
 - **"Small" means what `--threshold` said.** No decision or undo changes it, and a restart takes it from its own command line.
 
 And of the files:
@@ -60,18 +87,19 @@ And of the files:
 - **No file is saved without asking whether it's the survey's,** or the table without asking whether it's in the private folder. That's checked on every save. The proof is that the question was asked about that path, and that the answer was no.
 
 ### Where the proofs stop
-- They start from the table that the CSV parser returns, and from the options as they were parsed.
-- They take each row and column for a separate category, and publish the first row and column as names. So a subtotal that isn't spotted, or a line of counts that passes for names, can still give a count away.
+- They start from the table that the CSV parser returns, with its rows gathered into districts, and from the options as they were parsed.
+- They take each row and column for a separate category, apart from the districts' own subtotals, and publish the first row and column as names, and with `--districts` the second column too. So a subtotal that isn't spotted, or a line of counts that passes for names, can still give a count away.
 - They cover the state that the screen starts with, and each key. That the terminal library carries the state from one key to the next is only tested, though it's proved that a run starts just one review.
 - They take the disk's answers as given. A link that another program makes, or a folder that it removes, between a check and its save isn't noticed, and the table's check comes before the record is written.
 - They say what an export may hold, and not that one is ever allowed.
 
 ## What's only tested
-- That a safe table isn't refused, that the arithmetic and the ranges on the screen are right, and that each offer protects its count. These are compared with a reader who tries every way to fill in a small table. That the first offer is the cheapest is tested against every set of cells.
+- That a safe table isn't refused, that the arithmetic and the ranges on the screen are right, and that each offer protects its count. These are compared with a reader who tries every way to fill in a small table, with districts and without. That the first offer is the cheapest is tested against every set of cells.
 - Reading the survey's CSV, with generated tables, awkward names, each separator and totals in any place. That no other table is asked for `--numbered-names`. Spotting a subtotal that's next to its group or has "total" in its name.
+- Reading districts and checking their subtotals, the order of a district's rows before and after a merge, and that the arithmetic names each subtotal that it uses.
 - That the decision and the reason are the ones that you chose and typed, which cells stay hidden after a merge or an undo, that no merge repeats a name, and the wording of the record, with its hidden counts and ranges.
-- That saved decisions read back the same, that a folder with a decision or an export is refused for another table or threshold, and that they and the record outlive a kill or a power cut.
+- That saved decisions read back the same, that a folder with a decision or an export is refused for another table, other districts or another threshold, and that they and the record outlive a kill or a power cut.
 - That the private files are inside `--private` and only you can read them, and that symbolic and hard links are seen through. That `--out` is refused when it's a folder or in a missing one. Links and folders are tried on a fake disk and on a real one.
-- The screen and its keys, the warning about an earlier export, and `--threshold`, `--not-totals` and `--numbered-names` from the command line to the exported file.
+- The screen and its keys, the warning about an earlier export, and `--threshold`, `--districts`, `--not-totals` and `--numbered-names` from the command line to the exported file.
 - That a shortened name can only be read as its own row or column, with generated names like those of a census, and that the headline ends with its verdict. That the reason dialog and the record have whole names. A name can still be unclear where even the part that differs has no room, and two offers can read alike if they differ only in cells that are left out. The table draws the selected one's loop, and Enter lists it whole.
-- Size. A table of 500 by 500 is reviewed and exported in the built program. Timed by hand, each step takes under a second, or about two for an export if every count is small.
+- Size. A table of 500 by 500, and one of 3,000 neighborhoods in 100 districts with 8 columns, are reviewed and exported in the built program. Timed by hand, each step takes under a second.

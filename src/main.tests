@@ -6,6 +6,7 @@ import server/scenarios {
 }
 
 const trips: [u8] = embed "../examples/trips.csv"
+const districts: [u8] = embed "../examples/districts.csv"
 const arguments = "trips.csv --out public.csv --private private"
 const right = "\x1b[C"
 
@@ -535,5 +536,29 @@ test "a review isn't resumed once a neighborhood has moved to another district" 
     quit(program)
     write_districts(one_small.replace("North,Port", "South,Port"))
     expect refusal("{arguments} --districts").contains("the review of a different table")
+  })
+}
+
+test "the example of districts is reviewed and exported" with scenarios {
+  with_machine(() => {
+    write_file("trips.csv", districts)
+    program = start("--districts")
+    press(program, "{right}\rCheapest\r", "1 given away")
+    press(program, "\rCheapest\r", "Ready to export")
+    press(program, "ey", "Exported")
+    expect published() == """
+      District,Neighborhood,Car,Bus,Bike,Total
+      North,Hill,x,x,14,26
+      North,Port,20,0,31,51
+      North,Total,x,x,45,77
+      South,Mill,x,x,25,39
+      South,Ford,9,19,12,40
+      South,Total,x,x,37,79
+      East,Quay,44,x,x,74
+      East,Moor,35,x,x,60
+      East,Total,79,43,12,134
+      Total,Total,126,70,94,290
+
+      """
   })
 }
