@@ -1,10 +1,10 @@
 # Notes
 
 ## Open questions
-- With `--districts`, should a Total row stop numbered names from looking like counts, as it does without? The ticket checks "the remaining rows", so for now it doesn't: districts 1 and 2 need `--numbered-names` even if the file ends in `Total,Total`.
+- Is an `x` right for a share that would give a small count away? The ticket asks for a share in every row, but 2.9% of 70 trips is 2, so rule 1 outranks it there. For now such a share is hidden, along with any that it could be subtracted from, and the export goes ahead. The other way is to refuse the export until more is hidden or merged, which would reopen a finished review whenever `--share` changed.
 
 ## Rules that must always hold
-1. No table is exported if a small count, a neighborhood's or a subtotal, can be worked out exactly from its visible cells, subtotals and totals in any combination, given that counts can't be negative.
+1. No table is exported if a small count, a neighborhood's or a subtotal, can be worked out exactly from its visible cells, subtotals, totals and shares in any combination, given that counts can't be negative. Nor do the shares give away a small count or total that was merged into another column.
 2. A published number is the true number, a merged cell is the exact sum of the cells that went into it, and a subtotal is the exact sum of the survey's counts for its district.
 3. Apart from trouble with its files, an export is refused only for a count that really is given away, and the arithmetic on the screen shows how, naming each subtotal that it uses.
 4. Each set of cells that's offered protects the count that it's offered for, and the cheapest comes first.
@@ -14,6 +14,8 @@
 8. Without `--numbered-names`, no table is exported if all of its row names, or all of its column names, are whole numbers in digits alone and one of them is small. With `--districts`, that goes for each column of names.
 9. Shortening a name changes only the screen.
 10. `--districts` changes no answer for a run without it, and a review that was saved before there were districts still resumes.
+11. A percentage that's published is the true one for the survey's counts, correctly rounded, after any merges, undos and restarts.
+12. `--share` changes no answer for a run without it, and isn't saved with the review.
 
 ## Other rules
 - A small total is sensitive too, and so is a district's. Totals are always published, so the only cure is a merge, and a table whose grand total is small can't be exported.
@@ -36,6 +38,12 @@
 - With `--districts`, the checks that `--not-totals` turns off also refuse a district with "total" inside its name, and look for a row's group both in the file's order and in the published one.
 - Where a column's total is used with districts, the arithmetic names that column's visible subtotals. A district's subtotal row stands in for its neighborhoods' sums where it says the same.
 - With districts, the record's size of the table counts neighborhoods, and then says how many districts there are.
+- With `--districts`, a Total row doesn't stop numbered names from looking like counts.
+- Shares never change the queue or the offers, and never stop an export. They're hidden only to keep a small count in doubt, so a reader may use one to narrow a small count's range, or to work out a hidden count that isn't small and that no small one needs.
+- Where a merged column has both columns that `--share` names and others, each of its two parts is protected as a count is, in every row, even if the part is several of the survey's columns.
+- Shares are hidden for one small count at a time, its own row's first, and the last row's only if nothing else was found to do. That needn't hide the fewest for the whole table. While a count is given away anyhow, the reader's view hides no share for it.
+- The ranges on the screen and in the record leave the shares out, and say so.
+- `--share` ignores spaces around a name, and refuses Total even where that's the survey's only column. A name is refused before the private folder is made.
 - Spaces around a name and zeros before it don't stop it from looking like a count. If both the first row and the first column look like counts, the message names the row.
 - A name that doesn't fit is cut at its end if its start tells it apart. Otherwise it keeps the words where it parts from the names most like it, then any number that not all of them have, and then as much of its start as fits. A tab in a name is shown as a space.
 - A shortened district is told only from other districts, and a neighborhood from other neighborhoods. The " total" after a district's name is never cut.
