@@ -140,7 +140,7 @@ pub fn parse_districts(
   written.with_subtotals(districts)
 }
 
-fn is_total(name: Str) -> Bool { total_names.has(name.lower_ascii()) }
+pub fn is_total(name: Str) -> Bool { total_names.has(name.lower_ascii()) }
 fn has_total_inside(name: Str) -> Bool { name.lower_ascii().contains("total") }
 
 fn is_neighborhood(written: Listing, row: Size) -> Bool {

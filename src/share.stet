@@ -1,0 +1,42 @@
+// The column that --share adds: which of the survey's columns it counts, and what its cells say.
+import unicode
+import ./reading
+import ./sheet
+import ./survey { Table }
+
+// `columns` are positions in the survey as it was read, before any merge.
+pub data Share { heading: Text, columns: List<Size> }
+
+pub data UnknownColumn { name: Text }
+
+// Returns none if there are no names.
+pub fn Share.of(source: Table, names: [Text]) -> Share? {
+  known = source.column_names.map(name => unicode.name_key(name))
+  for name in names {
+    key = unicode.name_key(name)
+    if reading.is_total(key) or not known.has(key) { fail UnknownColumn { name } }
+  }
+
+  if names.is_empty() { return none }
+  wanted = names.map(name => unicode.name_key(name))
+  columns = List<Size>.filled_by(known.size, at => at).filter(at => wanted.has(known[at]))
+  Share { heading: "{columns.map(at => source.column_names[at]).join(" + ")} %", columns }
+}
+
+// A row whose total is 0 has an `empty` cell.
+pub type Percentage = tenths(Int) | empty | hidden
+
+pub fn Percentage.of(part: Int, total: Int) -> Percentage {
+  require 0 <= part <= total
+
+  if total == 0 { return :empty }
+  :tenths(part.mul_div(1000, total, :half_up) else panic("a part is at most 1,000 tenths"))
+}
+
+pub fn Percentage.text(self) -> Text {
+  match self {
+    :tenths(tenths) => "{tenths / 10}.{tenths % 10}"
+    :empty => ""
+    :hidden => sheet.hidden_mark
+  }
+}
