@@ -65,6 +65,17 @@ fn Merge.gather<T: Copy>(self, items: [T], carried: Size) -> List<T> {
   items[..@first] + items[start..@second] + items[@first..start] + items[@second + 1..]
 }
 
+// Given what went into each category before the merge, returns what's in each one after it.
+pub fn Merge.members_after(
+  self,
+  take members: List<List<Size>>,
+  districts: Districts?,
+) -> List<List<Size>> {
+  absorbed = members[@second]
+  members[@first].append(absorbed)
+  @gather(members, @carried(districts))
+}
+
 pub fn Merge.districts_after(self, districts: Districts?) -> Districts? {
   before = try districts
   if @axis is :column or @second >= before.sum_rows.size { return before }

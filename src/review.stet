@@ -3,6 +3,8 @@ import ./draft { Draft, Threshold }
 import ./lineage { Groups }
 import ./loops
 import ./merging { Merge }
+import ./share { Share }
+import ./split { Split }
 import ./survey { Axis, Cell, Line, Table }
 
 // Positions are those of the draft as it stood when the decision was made.
@@ -18,14 +20,16 @@ pub data Entry { decision: Decision, summary: Text }
 // The decision names a category that the draft doesn't have, or two that can't be merged.
 pub data OutOfRange {}
 
+// `share` comes from the command line, and no decision depends on it.
 pub type Review {
   pub readonly source: Table,
+  pub readonly share: Share?,
   pub readonly draft: Draft,
   pub readonly history: List<Entry>,
 }
   claim follows_from(@draft.survey, @source, @history)
   claim every method {
-    @source == old @source and @draft.threshold == old @draft.threshold
+    @source == old @source and @share == old @share and @draft.threshold == old @draft.threshold
   }
 
 // Which of the survey's categories these decisions have joined.
@@ -49,13 +53,14 @@ pub spec fn follows_from(merged: Table, source: Table, history: [Entry]) -> Bool
   )
 }
 
-pub fn Review.new(source: Table, threshold: Threshold) -> Review {
+pub fn Review.new(source: Table, threshold: Threshold, share: Share? = none) -> Review {
   claim result.source == source
+    and result.share == share
     and result.draft.threshold == threshold
     and result.history.is_empty()
 
   proof lineage.survey_is_its_own_grouping(source)
-  Review { source, draft: Draft { survey: source, threshold }, history: [] }
+  Review { source, share, draft: Draft { survey: source, threshold }, history: [] }
 }
 
 pub spec fn Review.is_of(self, source: Table, threshold: Int) -> Bool {
@@ -63,6 +68,26 @@ pub spec fn Review.is_of(self, source: Table, threshold: Int) -> Bool {
 }
 
 pub fn Review.decisions(self) -> List<Decision> { @history.map(entry => entry.decision) }
+
+// Returns none if no share was asked for.
+pub fn Review.split(self) -> Split? {
+  wanted = try @share
+  Split.of(wanted, @source, @draft.survey, @members(:row), @members(:column))
+}
+
+// The survey's categories that went into each of the draft's.
+fn Review.members(self, axis: Axis) -> List<List<Size>> {
+  var members = List<List<Size>>.filled_by(@source.names(axis).size, index => [index])
+  var districts = if axis is :row { @source.districts } else { none }
+  for entry in @history {
+    if entry.decision.action is :merge(merge) and merge.axis == axis {
+      members = merge.members_after(members, districts)
+      districts = merge.districts_after(districts)
+    }
+  }
+
+  members
+}
 
 pub fn Review.decide(edit self, take decision: Decision) {
   claim if succeeds {

@@ -93,3 +93,31 @@ test "working through the queue ends in a table that can be published" (seed: u6
     expect can_publish(review.draft)
   }
 }
+
+fn shares_of(current: Review) -> List<Text> {
+  found = current.split() else panic("the review has a share")
+  found.percentages(current.draft.survey).map(percentage => percentage.text())
+}
+
+test "a share counts just its own columns, even once they're merged with others" {
+  source = draft_of([[55, 15, 10, 20], [28, 12, 8, 12]]).survey
+  var review = Review.new(source, 5, Share.of(source, ["c", "d"]))
+  review.decide(because(:merge(Merge.between(:column, 1, 3))))
+  expect review.split()?.makeups == [:none_named, :mixed, :all_named]
+  expect review.split()?.named.counts == [[0, 20, 10], [0, 12, 8]]
+  expect shares_of(review) == ["30.0", "33.3", "31.3"]
+
+  review.undo()
+  review.decide(because(:merge(Merge.between(:column, 2, 3))))
+  expect review.split()?.makeups == [:none_named, :none_named, :all_named]
+  expect shares_of(review) == ["30.0", "33.3", "31.3"]
+}
+
+test "shares follow their rows through a merge of districts" {
+  source = districts_of([[[90, 10]], [[80, 20]], [[50, 50]]]).survey
+  var review = Review.new(source, 5, Share.of(source, ["b"]))
+  review.decide(because(:merge(Merge.between(:row, 1, 5))))
+  expect shares_of(review) == ["10.0", "50.0", "30.0", "20.0", "20.0", "26.7"]
+  review.decide(because(:merge(Merge.between(:row, 0, 1))))
+  expect shares_of(review) == ["30.0", "30.0", "20.0", "20.0", "26.7"]
+}

@@ -97,6 +97,11 @@ pub fn Table.grand_total(self) -> Int {
   @rows_in(@height()).sum(row => @row_total(row))
 }
 
+// Each row's total, and then the grand total.
+pub fn Table.total_column(self) -> List<Int> {
+  List.filled_by(@height(), row => @row_total(row)) + [@grand_total()]
+}
+
 pub fn Table.names(self, axis: Axis) -> [Text] {
   if axis is :row { @row_names } else { @column_names }
 }
