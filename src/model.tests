@@ -2,6 +2,9 @@
 // reader knows nothing of loops, and calls none of the program's code.
 import random
 import ./draft { Draft, Threshold }
+import ./merging { Merge }
+import ./review { Action, Decision, Hiding, Review }
+import ./share { Share }
 import ./survey { Cell, Count, Districts, Table }
 
 // The rows are called A, B, C and so on, and the columns a, b, c.
@@ -89,6 +92,17 @@ pub fn random_districts(
 
     districts_of(districts, 3, chosen)
   })
+}
+
+// A review that has hidden the draft's chosen cells, and then made these merges.
+pub fn review_with_share(draft: Draft, names: List<Text>, merges: [Merge] = []) -> Review {
+  var current = Review.new(draft.survey, draft.threshold, Share.of(draft.survey, names))
+  hiding = Hiding { protects: Cell { row: 0, column: 0 }, cells: draft.chosen.keys() }
+  for action in [Action.hide(hiding)] + merges.map(merge => Action.merge(merge)) {
+    current.decide(Decision { action, reason: "why", at: Moment.epoch() })
+  }
+
+  current
 }
 
 // What a reader is given. Each of `subtotal_rows` adds up the rows since the one before.

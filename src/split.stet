@@ -1,6 +1,7 @@
 // How much of each count in a merged table is under the names that --share gave.
+import ./draft { Draft }
 import ./share { Percentage, Share }
-import ./survey { Count, Table }
+import ./survey { Cell, Count, Table }
 
 // Which of the survey's columns went into a column of the merged table.
 pub type Makeup = all_named | none_named | mixed
@@ -38,4 +39,43 @@ fn makeup_of(members: [Size], share: Share) -> Makeup {
 pub fn Split.percentages(self, merged: Table) -> List<Percentage> {
   (parts, totals) = (@named.total_column(), merged.total_column())
   List.filled_by(totals.size, row => Percentage.of(parts[row], totals[row]))
+}
+
+pub type Part = whole | named | other
+
+// A count, or one of its two parts. The row after the table's last has the columns' totals.
+pub data Amount { cell: Cell, part: Part }
+
+pub fn Split.size_of(self, amount: Amount, merged: Table) -> Int {
+  cell = amount.cell
+  (whole, named) = if cell.row < merged.height() {
+    (Int(merged.count(cell)), Int(@named.count(cell)))
+  } else {
+    (merged.column_total(cell.column), @named.column_total(cell.column))
+  }
+
+  match amount.part {
+    :whole => whole
+    :named => named
+    :other => whole - named
+  }
+}
+
+// What the shares mustn't give away: the small counts, and the small parts of mixed columns, since
+// a share can undo the merge that hid those.
+pub fn Split.secrets(self, draft: Draft) -> List<Amount> {
+  var secrets = List<Amount>()
+  for row in 0..draft.survey.height() + 1 {
+    for column, makeup in @makeups {
+      for part in Part.all {
+        amount = Amount { cell: Cell { row, column }, part }
+        is_unpublished = if part is :whole { row < draft.survey.height() } else { makeup is :mixed }
+        if is_unpublished and draft.is_small(@size_of(amount, draft.survey)) {
+          secrets.push(amount)
+        }
+      }
+    }
+  }
+
+  secrets
 }
