@@ -41,7 +41,8 @@
 - With `--districts`, a Total row doesn't stop numbered names from looking like counts.
 - Shares never change the queue or the offers, and never stop an export. They're hidden only to keep a small count in doubt, so a reader may use one to narrow a small count's range, or to work out a hidden count that isn't small and that no small one needs.
 - Where a merged column has both columns that `--share` names and others, each of its two parts is protected as a count is, in every row, even if the part is several of the survey's columns.
-- Shares are hidden for one small count at a time, its own row's first, and the last row's only if nothing else was found to do. That needn't hide the fewest for the whole table. While a count is given away anyhow, the reader's view hides no share for it.
+- Shares are hidden for one small count at a time, its own row's first, and the last row's only if nothing else was found to do. That needn't hide the fewest for the whole table. None is hidden if all are safe together, except now and then where the doubt rests on the rounding in rows of more than 1,000, in a table with districts or such a merged column.
+- While a count is given away anyhow, the reader's view hides no share for it.
 - The ranges on the screen and in the record leave the shares out, and say so.
 - `--share` ignores spaces around a name, and refuses Total even where that's the survey's only column. A name is refused before the private folder is made.
 - Spaces around a name and zeros before it don't stop it from looking like a count. If both the first row and the first column look like counts, the message names the row.

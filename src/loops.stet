@@ -118,11 +118,12 @@ pub fn Nodes.trace_loop(self, first: Move, came_from: [Size?]) -> Loop {
 // each node, the nodes that it shares a hidden cell with.
 pub type Web { pub readonly nodes: Nodes, counts: List<List<Count?>>, links: List<List<Size>> }
 
-pub fn Web.of(draft: Draft) -> Web {
-  nodes = Nodes.of(draft.survey)
+pub fn Web.of(draft: Draft) -> Web { Web.over(draft.survey, draft.hidden_cells()) }
+
+pub fn Web.over(survey: Table, hidden: [Cell]) -> Web {
+  nodes = Nodes.of(survey)
   var counts = List.filled(nodes.height, List<Count?>.filled(nodes.width, none))
-  hidden = draft.hidden_cells()
-  for cell in hidden { counts[cell.row][cell.column] = draft.survey.count(cell) }
+  for cell in hidden { counts[cell.row][cell.column] = survey.count(cell) }
   Web { links: nodes.links(hidden), nodes, counts }
 }
 

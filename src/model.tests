@@ -3,6 +3,7 @@
 import random
 import ./draft { Draft, Threshold }
 import ./merging { Merge }
+import ./offers
 import ./review { Action, Decision, Hiding, Review }
 import ./share { Share }
 import ./survey { Cell, Count, Districts, Table }
@@ -103,6 +104,18 @@ pub fn review_with_share(draft: Draft, names: List<Text>, merges: [Merge] = []) 
   }
 
   current
+}
+
+// Returns false if that isn't enough, and the review needs a merge.
+pub fn take_first_offers(edit current: Review) -> Bool {
+  while review.queue_of(current.draft).first_where(each => each.blocks_export()) is some(concern) {
+    :exposed(protects) = concern else return false
+    [offer] = offers.find_offers(current.draft, protects, 1) else return false
+    action = Action.hide(Hiding { protects, cells: offer.cells })
+    current.decide(Decision { action, reason: "why", at: Moment.epoch() })
+  }
+
+  true
 }
 
 // What a reader is given. Each of `subtotal_rows` adds up the rows since the one before.
