@@ -33,6 +33,11 @@ pub fn Percentage.of(part: Int, total: Int) -> Percentage {
   :tenths(part.mul_div(1000, total, :half_up) else panic("a part is at most 1,000 tenths"))
 }
 
+// Whether a reader who sees this has to accept that it may stand for `part` out of `total`.
+pub fn Percentage.allows(self, part: Int, total: Int) -> Bool {
+  self is :hidden or (0 <= part <= total and self == Percentage.of(part, total))
+}
+
 pub fn Percentage.text(self) -> Text {
   match self {
     :tenths(tenths) => "{tenths / 10}.{tenths % 10}"

@@ -4,9 +4,12 @@ import csv
 import system
 import ./draft { Draft }
 import ./loops { Move, Web }
+import ./share { Percentage }
+import ./split { Amount, Makeup, Split }
 import ./survey { Cell, Count, Districts, Line, Table }
+import ./withholding { Plan, Shift }
 
-part proofs/sheet
+part share_column, proofs/sheet
 
 // Every hidden cell has the same mark, whatever it was hidden for.
 pub const hidden_mark = "x"
@@ -21,6 +24,7 @@ pub type Sheet {
   pub readonly row_totals: List<Int>,
   pub readonly column_totals: List<Int>,
   pub readonly grand_total: Int,
+  pub readonly share_column: ShareColumn?,
 }
   claim @cells.size == @row_names.size and @row_totals.size == @row_names.size
   claim @column_totals.size == @column_names.size
@@ -114,11 +118,22 @@ pub spec fn is_publication_of(text: [u8], draft: Draft) -> Bool {
   }
 }
 
-pub fn publish(draft: Draft) -> Sheet {
+pub fn publish(draft: Draft, wanted: Split? = none) -> Sheet {
   claim if succeeds { is_true_to(result, draft) }
   claim if succeeds { gives_nothing_away(result, draft) }
 
-  sheet = lay_out(draft)
+  if wanted is some(split) {
+    publish_with_shares(draft, split)
+  } else {
+    publish_counts(draft, none)
+  }
+}
+
+fn publish_counts(draft: Draft, share_column: ShareColumn?) -> Sheet {
+  claim if succeeds { is_true_to(result, draft) }
+  claim if succeeds { gives_nothing_away(result, draft) }
+
+  sheet = lay_out(draft, share_column)
   for index, total in sheet.row_totals {
     if draft.is_small(total) { fail Refusal.small_total(Line { axis: :row, index }) }
   }
@@ -152,7 +167,7 @@ pub fn publish(draft: Draft) -> Sheet {
   sheet
 }
 
-fn lay_out(draft: Draft) -> Sheet {
+fn lay_out(draft: Draft, share_column: ShareColumn? = none) -> Sheet {
   claim is_true_to(result, draft)
 
   survey = draft.survey
@@ -169,6 +184,7 @@ fn lay_out(draft: Draft) -> Sheet {
     row_totals: List.filled_by(survey.height(), row => survey.row_total(row)),
     column_totals: List.filled_by(survey.width(), column => survey.column_total(column)),
     grand_total: survey.grand_total(),
+    share_column,
   }
 
   prove every row in 0..=survey.height() {
@@ -213,6 +229,13 @@ fn casts_doubt(moves: [Move], cell: Cell, counts: [List<Count>], sheet: Sheet) -
     is_in_doubt(sheet, cell.row, cell.column, counts[cell.row][cell.column])
   }
 
+  if not keeps_counts(moves, counts, sheet) { return false }
+  proof shifted_table_fits(moves, Guess { counts }, sheet, cell.row, cell.column)
+  moves.sum(move => change_at(move, cell.row, cell.column)) != 0
+}
+
+// Whether the moves change only hidden cells, leave none negative, and keep every sum.
+fn keeps_counts(moves: [Move], counts: [List<Count>], sheet: Sheet) -> Bool {
   for move in moves {
     (row, column) = (move.cell.row, move.cell.column)
     if row >= counts.size or column >= counts[row].size { return false }
@@ -223,8 +246,7 @@ fn casts_doubt(moves: [Move], cell: Cell, counts: [List<Count>], sheet: Sheet) -
     if sheet.is_subtotal(row) and not stays_a_sum(moves, sheet, row, column) { return false }
   }
 
-  proof shifted_table_fits(moves, Guess { counts }, sheet, cell.row, cell.column)
-  moves.sum(move => change_at(move, cell.row, cell.column)) != 0
+  true
 }
 
 // Whether a subtotal, or a column's total, changes by as much as the cells that are added into it.
@@ -315,7 +337,26 @@ pub fn Sheet.to_csv(self) -> Text {
   }
 
   proof csv.written_table_reads_back(writer.pending_text(), rows, ',', true)
-  writer.take_text()
+  text = writer.take_text()
+  if @share_column is none { text } else { with_bare_header(text, rows[0]) }
+}
+
+// The writer quotes a whole row for the + in a share's heading, though a + between spaces can't
+// start a formula. This leaves the quotes off if it has no other reason for them.
+fn with_bare_header(text: Str, header: [Text]) -> Text {
+  stand_in = header.map(name => name.replace(" + ", " & "))
+  var writer = csv.Writer.for_people(',')
+  writer.write_row(stand_in)
+  if writer.take_text() != "{stand_in.join(",")}\r\n" { return text }
+
+  (_, some(body)) = text.cut('\n') else panic("the header ends in a line break")
+  bare = "{header.join(",")}\r\n{body}"
+  if have_same_cells(bare, text) { bare } else { text }
+}
+
+fn have_same_cells(one: Str, other: Str) -> Bool {
+  if one.starts_with("\u{feff}") or other.starts_with("\u{feff}") { return false }
+  (csv.rows(one, ',') == csv.rows(other, ',')) catch _ { false }
 }
 
 fn Sheet.text_rows(self) -> List<List<Text>> {
@@ -330,12 +371,16 @@ fn Sheet.text_rows(self) -> List<List<Text>> {
     (headings, last_names) = ([districts.heading, @heading], ["Total", "Total"])
   }
 
-  header = headings + @column_names + ["Total"]
+  share_heading: List<Text> = if @share_column is some(column) { [column.heading] } else { [] }
+  header = headings + @column_names + ["Total"] + share_heading
   body = List.filled_by(@cells.size, row => {
-    @names_of(row) + @cells[row].map(cell_text) + ["{@row_totals[row]}"]
+    @names_of(row) + @cells[row].map(cell_text) + ["{@row_totals[row]}"] + @share_of(row)
   })
 
-  footer = last_names + @column_totals.map(total => "{total}") + ["{@grand_total}"]
+  footer = last_names
+    + @column_totals.map(total => "{total}")
+    + ["{@grand_total}"]
+    + @share_of(@cells.size)
   [header] + body + [footer]
 }
 
@@ -343,6 +388,10 @@ fn Sheet.names_of(self, row: Size) -> List<Text> {
   if @districts is none { return [@row_names[row]] }
   if @is_subtotal(row) { return [@row_names[row], "Total"] }
   [@row_names[@sum_row(row)], @row_names[row]]
+}
+
+fn Sheet.share_of(self, row: Size) -> List<Text> {
+  if @share_column is some(column) { [column.shares[row].text()] } else { [] }
 }
 
 fn cell_text(cell: Count?) -> Text {

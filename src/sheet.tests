@@ -1,5 +1,7 @@
+import ./merging { Merge }
 import ./model {
-  districts_of, draft_of, puzzle_of, random_districts, random_drafts, read_back, solved_cells,
+  districts_of, draft_of, puzzle_of, random_districts, random_drafts, read_back, review_with_share,
+  solved_cells,
 }
 
 const corner = Cell { row: 0, column: 0 }
@@ -116,4 +118,58 @@ test "a table is refused just when a reader would learn a small count from the f
 
     expect is_safe and read_back(sheet.to_csv()) == expected
   }
+}
+
+test "the shares come last, and a hidden one has the mark of any other hidden cell" {
+  current = review_with_share(draft_of([[2, 18], [20, 30], [0, 0], [8, 22]], chosen: rest), ["a"])
+  expect publish(current.draft, current.split()).to_csv().lines() == [
+    ",a,b,Total,a %",
+    "A,x,x,20,x",
+    "B,x,x,50,x",
+    "C,0,0,0,",
+    "D,8,22,30,26.7",
+    "Total,30,70,100,30.0",
+  ]
+}
+
+test "a share's heading can't run as a formula" {
+  var draft = draft_of([[9]])
+  draft.survey.column_names[0] = "=1"
+  current = review_with_share(draft, ["=1"])
+  expect publish(current.draft, current.split()).to_csv().lines()[0].ends_with(`"'=1 %"`)
+}
+
+test "the check rejects a shift that a share or a zero rules out" {
+  draft = draft_of([[2, 98], [20, 80], [8, 92], [0, 100]])
+  current = review_with_share(draft, ["a"], [Merge.between(:column, 0, 1)])
+  found = current.split() else panic("it has a share")
+  sheet = publish(current.draft, found)
+  verdicts = [1, 2, 3].map(row => {
+    lowered = Move { cell: Cell { row, column: 0 }, direction: :down }
+    shift = Shift { moves: [], named_moves: [Move { cell: corner, direction: :up }, lowered] }
+    (
+      keeps_parts(shift, current.draft.survey, found, sheet),
+      keeps_shares(shift.named_moves, found.named.total_column(), sheet),
+    )
+  })
+
+  expect verdicts == [(true, true), (true, false), (false, false)]
+}
+
+test "the + in a share's heading needs no quotes, but an awkward name keeps its own" {
+  (name, header) = each(
+    ("Walk", ",a,Walk,Total,a + Walk %"),
+    ("On foot, alone", `"","a","On foot, alone","Total","a + On foot, alone %"`),
+    ("-5", `"","a","-5","Total","a + -5 %"`),
+  )
+  var draft = draft_of([[9, 7]])
+  draft.survey.column_names[1] = name
+  current = review_with_share(draft, ["a", name])
+  expect publish(current.draft, current.split()).to_csv().lines()[0] == header
+}
+
+test "a table is published even if a small total is left in doubt only by hiding every share" {
+  current = review_with_share(draft_of([[2, 98]]), ["a"], [Merge.between(:column, 0, 1)])
+  expect publish(current.draft, current.split()).to_csv().lines()[1..]
+    == ["A,100,100,x", "Total,100,100,x"]
 }

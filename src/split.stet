@@ -6,6 +6,15 @@ import ./survey { Cell, Count, Table }
 // Which of the survey's columns went into a column of the merged table.
 pub type Makeup = all_named | none_named | mixed
 
+// Whether such a column could have a count of `whole`, with this much of it named.
+pub fn Makeup.allows(self, named: Int, whole: Int) -> Bool {
+  match self {
+    :all_named => named == whole
+    :none_named => named == 0
+    :mixed => 0 <= named <= whole
+  }
+}
+
 // `named` is laid out as the merged table is, and has the named part of each of its counts.
 pub data Split { heading: Text, makeups: List<Makeup>, named: Table }
 
@@ -43,6 +52,14 @@ pub fn Split.percentages(self, merged: Table) -> List<Percentage> {
 
 pub type Part = whole | named | other
 
+pub fn Part.within(self, whole: Int, named: Int) -> Int {
+  match self {
+    :whole => whole
+    :named => named
+    :other => whole - named
+  }
+}
+
 // A count, or one of its two parts. The row after the table's last has the columns' totals.
 pub data Amount { cell: Cell, part: Part }
 
@@ -54,11 +71,7 @@ pub fn Split.size_of(self, amount: Amount, merged: Table) -> Int {
     (merged.column_total(cell.column), @named.column_total(cell.column))
   }
 
-  match amount.part {
-    :whole => whole
-    :named => named
-    :other => whole - named
-  }
+  amount.part.within(whole, named)
 }
 
 // What the shares mustn't give away: the small counts, and the small parts of mixed columns, since

@@ -8,6 +8,7 @@ import unix { FileInfo }
 import ./draft { Threshold }
 import ./record
 import ./review { Decision, Review }
+import ./share { Share }
 import ./sheet
 import ./survey { Table }
 
@@ -100,9 +101,9 @@ pub fn CantResume.message(self) -> Text {
 fn fingerprint(survey: Table) -> Text { codec.hex(sha256.sha256(json.encode(survey))) }
 
 // Carries on from the saved decisions, if there are any.
-pub fn resume(places: Places, survey: Table, threshold: Threshold) -> Review {
+pub fn resume(places: Places, survey: Table, threshold: Threshold, share: Share? = none) -> Review {
   claim if succeeds {
-    result.source == survey and result.draft.threshold == threshold
+    result.source == survey and result.share == share and result.draft.threshold == threshold
   }
 
   // It has every decision that the file holds, in order. Only a missing file counts as empty.
@@ -113,7 +114,7 @@ pub fn resume(places: Places, survey: Table, threshold: Threshold) -> Review {
     }) or (io.read failed io.Error { reason: :missing, .. } and result.history.is_empty())
   }
 
-  var resumed = Review.new(survey, threshold)
+  var resumed = Review.new(survey, threshold, share)
   bytes = io.read(places.decisions()) catch io.Error { reason: :missing, .. } { return resumed }
   saved = json.decode_saved<Saved>(bytes) catch _ { fail CantResume.damaged }
   if saved.decisions.is_empty() and not places.has_export() { return resumed }
@@ -193,7 +194,7 @@ pub fn export(places: Places, current: Review, now: Moment) {
 
   claim before save_decisions(used, saved) { used == places and identical(saved, current) }
 
-  published = sheet.publish(current.draft).to_csv()
+  published = sheet.publish(current.draft, current.split()).to_csv()
   save_decisions(places, current)
   check_places(places)
   add_to_record(places, record.describe_export(current, published, now))

@@ -2,6 +2,7 @@ import system { FakeDisk }
 import ./merging { Merge }
 import ./model { districts_of, draft_of, random_districts, random_drafts, read_back }
 import ./review { Action, Hiding }
+import ./share_model { SharePuzzle, members_of, true_rows }
 import ./survey { Axis, Cell }
 
 with Fs, Disk, FileInfo, FileControl = FakeDisk.new()
@@ -229,7 +230,7 @@ fn take_step(edit current: Review, step: Step, places: Places) {
     }
     :undo => current.undo()
     :restart => {
-      resumed = resume(places, current.source, current.draft.threshold)
+      resumed = resume(places, current.source, current.draft.threshold, current.share)
       expect resumed == current
       current = resumed
     }
@@ -290,6 +291,61 @@ test "after any decisions, undos and restarts, each subtotal is true to the surv
     take_step(edit current, step, places)
     export(places, current, export_time) catch sheet.Refusal(_) { continue }
     expect_districts_true_and_safe(io.read_text(places.public_table), survey, threshold)
+  }
+}
+
+// As `expect_true_and_safe`, for the last column. The rest has to be the file without shares.
+fn expect_shares_true_and_safe(text: Str, current: Review) {
+  (source, names) = (current.source, if current.source.has_districts() { 2 } else { 1 })
+  lines = text.lines().map(line => line.split(',').map(cell => Text(cell)))
+  counts = lines.map(line => "{line[..line.size - 1].join(",")}\r\n").join("")
+  expect counts == sheet.publish(current.draft).to_csv()
+
+  shares = lines.map(line => line[line.size - 1])
+  reader = SharePuzzle {
+    puzzle: read_back(counts),
+    members: lines[0][names..lines[0].size - 2].map(
+      name => members_of(name, " & ", source.column_names)
+    ),
+    named: members_of(shares[0].trim_suffix(" %"), " + ", source.column_names),
+    shares: shares[1..],
+  }
+
+  row_names = lines[1..lines.size - 1].map(line => if line[names - 1] == "Total" {
+    line[0]
+  } else {
+    line[names - 1]
+  })
+
+  truth = true_rows(source, row_names)
+  for row, share in reader.shares { expect share == "x" or share == reader.share_of(truth[row]) }
+  expect reader.count_solved(truth, current.draft.threshold) == 0
+}
+
+test "after any decisions, undos and restarts, each share is true and gives nothing away" (
+  seed: u64,
+  has_districts: Bool,
+  named: (u8, u8),
+  steps: List<Step>,
+) {
+  places = prepared_places()
+  drafts = if has_districts {
+    random_districts(seed, 1, height: 3)
+  } else {
+    random_drafts(seed, 1, side: 3)
+  }
+
+  survey = drafts[0].survey
+  names = [named.0, named.1].map(at => survey.column_names[Int(at) % survey.width()])
+  var current = resume(places, survey, 2 + Int(seed % 3), Share.of(survey, names))
+  for step in steps.first_items(12) {
+    take_step(edit current, step, places)
+    export(places, current, export_time) catch sheet.Refusal(_) {
+      expect review.count_blockers(review.queue_of(current.draft)) > 0
+      continue
+    }
+
+    expect_shares_true_and_safe(io.read_text(places.public_table), current)
   }
 }
 

@@ -99,8 +99,9 @@ fn Search.best_shift(self, secret: Amount, shares: [Percentage]) -> Shift? {
   for changes in found.first_items(Direction.all.size) {
     for row in @rows_under(@rows_seen(@shift_of(changes), shares)) {
       for trade in @trades_in(row) {
-        if not @can_cover(changes + trade, secret) { continue }
-        shift = @shift_of(changes + trade)
+        both = (copy changes) + trade
+        if not @can_cover(both, secret) { continue }
+        shift = @shift_of(both)
         if @rows_seen(shift, shares).is_empty() { return shift }
         shifts.push(shift)
       }
