@@ -5,6 +5,7 @@ import ./loops { Loop, Range, Web }
 import ./merge_picker { Picker }
 import ./offers { Offer }
 import ./review { Action, Concern, Hiding, Review }
+import ./sheet { ShareColumn }
 import ./survey { Cell }
 
 const max_offers = 5
@@ -30,7 +31,7 @@ pub type Dialog =
   | reason(Action)
   | undo
   | export(Earlier)
-  | preview(cursor: Cell)
+  | preview(cursor: Cell, ShareColumn?)
   | arithmetic(Text)
   | reasons
   | help

@@ -49,7 +49,7 @@ const district_help = """
 
 pub fn show(edit state: App, places: Places) {
   match copy state.dialog {
-    :closed | :preview(_) => {}
+    :closed | :preview(_, _) => {}
     :merge(picker) => pick_merge(edit state, picker)
     :reason(action) => ask_reason(edit state, places, action)
     :undo => confirm_undo(edit state, places)

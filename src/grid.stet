@@ -2,7 +2,7 @@
 import extra/tui { Frame, Style }
 import ./draft { Draft }
 import ./loops { Move, Sum }
-import ./sheet
+import ./sheet { ShareColumn }
 import ./shortening { shorten }
 import ./survey { Axis, Cell, Line, Table }
 
@@ -18,13 +18,14 @@ pub const muted_style = Style { dim: true }
 
 // What to draw attention to. `evidence` is the sums that give a count away, and `moves` is a
 // loop. With no `cursor`, the table is drawn around the first of those sums. `is_public` draws a
-// mark in place of each hidden count.
+// mark in place of each hidden count, and `share_column` is drawn after the totals.
 pub data Marks {
   cursor: Cell? = none,
   exposed: Set<Cell> = Set(),
   evidence: List<Sum> = [],
   moves: List<Move> = [],
   is_public: Bool = false,
+  share_column: ShareColumn? = none,
 }
 
 // A row or a column that's on the screen. `follows_gap` means that the one before it isn't.
@@ -55,6 +56,8 @@ pub fn draw(edit frame: Frame, draft: Draft, marks: Marks) {
   draw_row_name(edit frame, layout, layout.total_row, total, Style { bold: true })
 
   draw_number(edit frame, layout.total_row, layout.total_column, "{survey.grand_total()}", Style {})
+
+  if marks.share_column is some(column) { draw_shares(edit frame, layout, column) }
 
   for column in layout.columns {
     line = Line { axis: :column, index: column.index }
@@ -92,6 +95,27 @@ fn draw_districts(edit frame: Frame, layout: Layout, survey: Table, heading: Str
   }
 }
 
+fn draw_shares(edit frame: Frame, layout: Layout, column: ShareColumn) {
+  totals = layout.total_column
+  slot = slot_after([totals], totals.index + 1, share_width(column, frame.columns))
+  draw_column_name(edit frame, slot, share_heading(column, frame.columns), Style { bold: true })
+  for row in layout.rows + [layout.total_row] {
+    share = column.shares[row.index]
+    style = if share is :hidden { chosen_style } else { Style {} }
+    draw_number(edit frame, row, slot, share.text(), style)
+  }
+}
+
+// A long heading keeps its percent sign.
+fn share_heading(column: ShareColumn, screen_width: Size) -> Text {
+  names = column.heading.trim_suffix(" %").replace("\t", " ")
+  "{tui.truncate(names, screen_width / 3)} %"
+}
+
+fn share_width(column: ShareColumn, screen_width: Size) -> Int {
+  max(tui.display_width(share_heading(column, screen_width)), "100.0".size) + 3
+}
+
 // The width of the widest name in the column of districts, or else in that of the other rows.
 fn widest_name(survey: Table, heading: Str, of_districts: Bool) -> Size {
   var widest = max(tui.display_width(heading), "Total".size)
@@ -111,12 +135,13 @@ fn lay_out(survey: Table, marks: Marks, width: Size, height: Size) -> Layout {
 
   name_width = min(widest_name(survey, survey.heading, of_districts: false), width / 3)
   total_width = column_width("Total", survey.grand_total())
+  shares_width = marks.share_column.map(column => share_width(column, width)) else 0
   rows = place(survey.height(), wanted(marks, :row), 1, height - 2, _ => 1)
   columns = place(
     survey.width(),
     wanted(marks, :column),
     name_start + name_width,
-    width - name_start - name_width - total_width,
+    width - name_start - name_width - total_width - shares_width,
     column => column_width(survey.column_names[column], survey.column_total(column)),
   )
   Layout {

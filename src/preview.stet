@@ -3,7 +3,9 @@ import extra/term_ui as ui
 import extra/tui { Key }
 import ./app { App }
 import ./grid { Marks }
+import ./sheet { ShareColumn }
 import ./survey { Cell }
+import ./withholding
 import ./wording
 
 const page_rows = 10
@@ -19,9 +21,19 @@ const cursor_keys: [(Key, Int, Int)] = [
   (:page_down, page_rows, 0),
 ]
 
-pub fn show(edit state: App, cursor: Cell) {
+// The shares are worked out just once, since that's too slow to do for every frame.
+pub fn open(edit state: App, cursor: Cell) {
+  draft = state.review.draft
+  share_column = state.review.split().map(split => {
+    ShareColumn.of(draft.survey, split, withholding.plan(draft, split))
+  })
+
+  state.open(:preview(cursor, share_column))
+}
+
+pub fn show(edit state: App, cursor: Cell, share_column: ShareColumn?) {
   (height, width) = (state.review.draft.survey.height(), state.review.draft.survey.width())
-  marks = Marks { cursor, is_public: true }
+  marks = Marks { cursor, is_public: true, share_column }
   ui.canvas((edit frame) => grid.draw(edit frame, state.review.draft, marks))
   ui.with_size(height: :fixed(1), (room, _) => {
     ui.label(
@@ -33,7 +45,7 @@ pub fn show(edit state: App, cursor: Cell) {
     if ui.is_pressed(key) {
       row = (cursor.row + down).clamp(0, height - 1)
       column = (cursor.column + across).clamp(0, width - 1)
-      state.open(:preview(Cell { row, column }))
+      state.open(:preview(Cell { row, column }, share_column))
     }
   }
 

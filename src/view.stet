@@ -47,7 +47,9 @@ pub fn show(edit state: App, places: Places) {
     or any store.save_decisions(_, saved) returned _ { identical(saved, state.review) }
 
   title_bar(state)
-  if state.dialog is :preview(cursor) { return preview.show(edit state, cursor) }
+  if state.dialog is :preview(cursor, share_column) {
+    return preview.show(edit state, cursor, share_column)
+  }
 
   ui.with_size((columns, rows) => {
     ui.row(height: :fill, () => {
@@ -88,7 +90,7 @@ fn handle_keys(edit state: App, places: Places) {
   }
 
   if ui.is_pressed(:char('v'), help: "view") {
-    state.open(:preview(marks(state).cursor else Cell { row: 0, column: 0 }))
+    preview.open(edit state, marks(state).cursor else Cell { row: 0, column: 0 })
   }
 
   if state.review.source.has_districts()

@@ -7,7 +7,7 @@ import ./draft { Draft }
 import ./loops
 import ./model {
   districts_of, draft_of, puzzle_of, random_districts, random_drafts, random_names, read_back,
-  readings, solved_cells,
+  readings, review_with_share, solved_cells,
 }
 import ./reading
 import ./review { Review }
@@ -664,4 +664,35 @@ test "a shows arithmetic that names too many subtotals for the panel" {
 test "where no loop can close, a merge of districts is suggested too" {
   var rig = Rig.with_names(districts_of([[[2], [9]], [[8]]]).survey)
   expect unwrapped(rig.press(right)).contains("Press m to merge its row, column or district.")
+}
+
+fn Rig.with_share(draft: Draft, names: List<Text>, size: (Int, Int) = (80, 24)) -> Rig {
+  var rig = Rig.new(one_exposed, size)
+  rig.state = App.new(review_with_share(draft, names))
+  rig
+}
+
+const one_bare_row: List<List<Count>> = [[2, 18], [20, 30], [0, 0], [80, 220]]
+
+test "the reader's view has the shares, and hides those that the file does" {
+  var rig = Rig.with_share(draft_of(one_bare_row), ["a"])
+  expect not rig.press("").contains("a %")
+  expect rig.press("\rwhy\rv{down}").lines()[1..7].map(line => line.trim_end()) == [
+    "          a      b   Total     a %",
+    " A        x      x      20       x",
+    " B        x      x      50       x",
+    " C        0      0       0",
+    " D       80    220     300    26.7",
+    " Total  102    268     370    27.6",
+  ]
+}
+
+test "the shares stay in view beside a table that doesn't fit, on a screen of any size" {
+  draft = draft_of(List.filled(25, List<Count>.filled(20, 50)))
+  names = draft.survey.column_names[..10]
+  var rig = Rig.with_share(draft, names), tiny = Rig.with_share(draft, names, (each(1, 2, 9), 5))
+  lines = rig.press("v").lines().map(line => line.trim_end())
+  expect lines[1].ends_with("Total   a + b + c + d + e + f + g… %")
+  expect lines[2..22].all(line => line.ends_with(" 50.0"))
+  tiny.press("v")
 }
