@@ -240,7 +240,7 @@ fn confirm_export(edit state: App, places: Places, earlier: Earlier) {
 }
 
 fn export(edit state: App, places: Places) {
-  store.export(places, state.review, Clock.now()) catch e {
+  hidden_shares = store.export(places, state.review, Clock.now()) catch e {
     state.problem = match e {
       io.Error(error) => "The table wasn't exported: {error}"
       store.Clash(clash) => "The table wasn't exported: {clash}"
@@ -253,4 +253,8 @@ fn export(edit state: App, places: Places) {
 
   state.open(:closed)
   state.notice = "Exported to {places.public_table.display()}."
+  if hidden_shares > 0 {
+    shares = hidden_shares.with_noun("share is", "shares are")
+    state.notice.add(" {shares} hidden to protect small counts.")
+  }
 }

@@ -3,7 +3,7 @@ import time
 import ./draft { Draft }
 import ./loops { Web }
 import ./review { Entry, Review }
-import ./survey { Table }
+import ./survey { Line, Table }
 import ./wording
 
 part proofs/record
@@ -17,8 +17,13 @@ pub spec fn accounts_for(text: [u8], entry: Entry) -> Bool {
 }
 
 // `published` is the text of the public file. A later export replaces that file, so the record
-// keeps its own copy.
-pub fn describe_export(current: Review, published: Str, now: Moment) -> Text {
+// keeps its own copy. `hidden_shares` has the rows whose share it hides.
+pub fn describe_export(
+  current: Review,
+  published: Str,
+  now: Moment,
+  hidden_shares: [Size] = [],
+) -> Text {
   claim every entry in current.history { accounts_for(result, entry) }
 
   source = current.source
@@ -32,6 +37,7 @@ pub fn describe_export(current: Review, published: Str, now: Moment) -> Text {
   text.add(decisions)
   text.add(section("Small counts, and what a reader can tell", small_count_lines(current.draft)))
   text.add(section("Cells hidden to protect them", chosen_lines(current.draft)))
+  text.add(about_shares(current, hidden_shares))
   text.add(section("The table to be published", published.lines().map(line => Text(line))))
   text.add("\n")
   prove appears_at(text, decisions, start)
@@ -104,4 +110,22 @@ fn small_count_lines(draft: Draft) -> List<Text> {
 fn chosen_lines(draft: Draft) -> List<Text> {
   chosen = draft.survey.cells().filter(cell => draft.chosen.has(cell))
   chosen.map(cell => review.name_and_count(draft.survey, cell))
+}
+
+fn about_shares(current: Review, hidden: [Size]) -> Text {
+  survey = current.draft.survey
+  shares = current.split()?.percentages(survey) else return ""
+  lines = hidden.map(row => {
+    line = Line { axis: :row, index: row }
+    name: Text = if row == survey.height() {
+      "Total"
+    } else {
+      survey.line_name(line) + survey.name_suffix(line)
+    }
+
+    "{name} ({shares[row].text()}%)"
+  })
+
+  section("Shares hidden to protect them", lines)
+    + "\nThe ranges above leave out the shares, which may narrow one, but never to a single number.\n"
 }

@@ -150,7 +150,8 @@ pub fn save_decisions(places: Places, current: Review) {
   io.save_private(places.decisions(), json.pretty(json.encode(saved)))
 }
 
-pub fn export(places: Places, current: Review, now: Moment) {
+// Returns how many shares it had to hide.
+pub fn export(places: Places, current: Review, now: Moment) -> ignorable Size {
   // What's saved is this review's draft, and it goes to the planner's file.
   claim before io.save(path, bytes) {
     path == places.public_table and sheet.is_publication_of(bytes, current.draft)
@@ -160,7 +161,7 @@ pub fn export(places: Places, current: Review, now: Moment) {
 
   // It's saved only once this review's account of it is in the record.
   claim before io.save(_, bytes) {
-    any record.describe_export(described, text, _) returned entry {
+    any record.describe_export(described, text, _, _) returned entry {
       identical(described, current)
         and text.bytes == bytes
         and any add_to_record(used, added) returned _ { used == places and added == entry }
@@ -194,11 +195,13 @@ pub fn export(places: Places, current: Review, now: Moment) {
 
   claim before save_decisions(used, saved) { used == places and identical(saved, current) }
 
-  published = sheet.publish(current.draft, current.split()).to_csv()
+  safe = sheet.publish(current.draft, current.split())
+  (published, hidden_shares) = (safe.to_csv(), safe.hidden_shares())
   save_decisions(places, current)
   check_places(places)
-  add_to_record(places, record.describe_export(current, published, now))
+  add_to_record(places, record.describe_export(current, published, now, hidden_shares))
   io.save(places.public_table, published)
+  hidden_shares.size
 }
 
 // The record is only added to, since an earlier table may have been published already.

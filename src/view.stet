@@ -24,6 +24,8 @@ const rows_for_an_offer = 5
 
 const whole_hint = "Press a for all of the arithmetic, with every name."
 
+const share_caveat = "\nThat leaves out the shares, which may narrow it, but never to one number."
+
 const choice_columns = [
   ui.TableColumn { title: "Cost", width: :fit, align: :right },
   ui.TableColumn { title: "Protects", width: :fit, align: :right },
@@ -194,6 +196,7 @@ fn finding_panel(edit state: App, columns: Size, rows: Size) {
 // Returns the position of the selected choice.
 fn describe_finding(state: App, arithmetic: Str) -> Size {
   survey = state.review.draft.survey
+  has_shares = state.review.share is not none
   match state.finding {
     :nothing_small => ui.text("This table has no {wording.small_counts(state.review.draft)}.")
     :needs_merge => ui.text(
@@ -207,10 +210,14 @@ fn describe_finding(state: App, arithmetic: Str) -> Size {
     :in_doubt(_, range) => ui.text(
       "Add 1 at each + of the loop and take 1 from each −, and nothing that's published changes. "
         + "A reader can only tell that this count is {wording.range_text(range)}."
+        + if has_shares { share_caveat } else { "" }
     )
     :given_away(_, choices) => {
       ui.text(arithmetic)
-      if not choices.is_empty() { return choice_list(survey, choices, state.selected_choice) }
+      if not choices.is_empty() {
+        return choice_list(survey, choices, state.selected_choice, has_shares)
+      }
+
       sides = if survey.has_districts() { "row, column or district" } else { "row or its column" }
       ui.text("No loop can close through this cell. Press m to merge its {sides}.")
     }
@@ -219,11 +226,14 @@ fn describe_finding(state: App, arithmetic: Str) -> Size {
   0
 }
 
-fn choice_list(survey: Table, choices: [Choice], selected: Size) -> Size {
-  ui.label(
-    "Hide one of these sets, or merge. A cell costs its count, plus 1.",
-    style: grid.muted_style,
-  )
+fn choice_list(survey: Table, choices: [Choice], selected: Size, has_shares: Bool) -> Size {
+  advice = if has_shares {
+    "Hide a set, or merge. A cell costs its count + 1. Ranges leave out shares."
+  } else {
+    "Hide one of these sets, or merge. A cell costs its count, plus 1."
+  }
+
+  ui.label(advice, style: grid.muted_style)
   ui.table_list("choices", choice_columns, choices.size, selected, (row, column) => {
     choice = choices[row]
     match column {

@@ -696,3 +696,15 @@ test "the shares stay in view beside a table that doesn't fit, on a screen of an
   expect lines[2..22].all(line => line.ends_with(" 50.0"))
   tiny.press("v")
 }
+
+test "the planner is told which shares were hidden, and that ranges leave shares out" {
+  var rig = Rig.with_share(draft_of(one_bare_row), ["a"])
+  expect rig.press("").contains("Ranges leave out shares.")
+  expect rig.press("\rwhy\r").contains("That leaves out the shares")
+  expect rig.press("ey").contains("public.csv. 2 shares are hidden to protect small counts.")
+  expect_all(io.read_text("private/record.txt"), [
+    "Shares hidden to protect them\n  A (10.0%)\n  B (40.0%)\n",
+    "The ranges above leave out the shares",
+    "  A,x,x,20,x\n",
+  ])
+}
