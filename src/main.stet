@@ -13,6 +13,7 @@ import ./app { App }
 import ./draft { Threshold, default_threshold }
 import ./reading
 import ./review { Review }
+import ./share { Share }
 import ./store { Places }
 import ./survey { Table }
 import ./view
@@ -28,10 +29,11 @@ data Options {
   districts: Bool,       // the first column names each row's district, which gets a subtotal
   not_totals: Bool,      // accept a category that only looks like a total or a subtotal
   numbered_names: Bool,  // accept row or column names that look like counts
+  share: List<Text>,     // publish what percentage of each row is in the columns of these names
 }
 
 Options is cli.Cli {
-  survey as "TABLE", out as "--out FILE", private as "--private FOLDER"
+  survey as "TABLE", out as "--out FILE", private as "--private FOLDER", share as "--share NAME"
 }
 
 // How long the program has to finish after a signal such as SIGTERM.
@@ -91,6 +93,12 @@ fn read_survey(options: Options) -> Table {
   }
 }
 
+fn find_share(survey: Table, names: [Text]) -> Share? {
+  Share.of(survey, names) catch unknown {
+    fail Failure { message: "--share {unknown.name}: the table has no such column of counts" }
+  }
+}
+
 // Two reviews in one folder would overwrite each other's decisions.
 fn claim_folder(folder: Path) -> io.Lock {
   io.make_private_folders(folder)
@@ -124,8 +132,8 @@ fn claim_places(places: Places) -> io.Lock {
   }
 }
 
-fn resume(places: Places, survey: Table, threshold: Threshold) -> Review {
-  store.resume(places, survey, threshold) catch e {
+fn resume(places: Places, survey: Table, threshold: Threshold, share: Share?) -> Review {
+  store.resume(places, survey, threshold, share) catch e {
     message = match e {
       store.CantResume(why) => why.message()
       io.Error(error) => "{error}"
@@ -165,6 +173,7 @@ fn run(options: Options) -> ui.Ending {
   }
 
   survey = read_survey(options)
+  share = find_share(survey, options.share)
   places = Places {
     survey_file: options.survey.path(),
     public_table: options.out.path(),
@@ -172,7 +181,7 @@ fn run(options: Options) -> ui.Ending {
   }
 
   _lock = claim_places(places)
-  var state = App.new(resume(places, survey, options.threshold))
+  var state = App.new(resume(places, survey, options.threshold, share))
   run_on_screen(edit state, places)
 }
 

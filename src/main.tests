@@ -562,3 +562,154 @@ test "the example of districts is reviewed and exported" with scenarios {
       """
   })
 }
+
+const three_areas = "N,Car,Bus,Bike,Walk / Hill,55,15,10,20 / Port,28,12,8,12 / Mill,61,14,0,5"
+const few_by_bus = "N,Car,Bus,Bike,Walk / Hill,10,3,40,50 / Port,20,6,60,70"
+const few_by_bike = "N,Car,Bus,Bike,Walk / Hill,35,15,2,18 / Port,44,6,9,21"
+const active = "--share Bike --share Walk"
+
+fn start_on(survey: Str, options: Str = "") -> HostProcess {
+  write_file("trips.csv", survey.replace(" / ", "\n"))
+  start(options)
+}
+
+// The record has its own copy of the file.
+fn expect_file(program: HostProcess, lines: [Str]) {
+  press(program, "ey", "Exported")
+  expect published() == "{lines.join("\n")}\n"
+  expect read_file("private/record.txt")?.ends_with("  {lines.join("\n  ")}\n\n") == true
+}
+
+test "--share adds a column to the file, the record and the reader's view" with scenarios {
+  with_machine(() => {
+    program = start_on(three_areas, each(active, "--share walk --share Bike --share Walk"))
+    expect_file(program, [
+      "N,Car,Bus,Bike,Walk,Total,Bike + Walk %",
+      "Hill,55,15,10,20,100,30.0",
+      "Port,28,12,8,12,60,33.3",
+      "Mill,61,14,0,5,80,6.3",
+      "Total,144,41,18,37,240,22.9",
+    ])
+    press(program, "v", "Total   Bike + Walk %")
+    expect screen(program)
+        .lines()[2..6]
+        .filter_map(line => line.words().last().map(last => Text(last)))
+      == ["30.0", "33.3", "6.3", "22.9"]
+  })
+}
+
+test "a row whose total is 0 has no share" with scenarios {
+  with_machine(() => {
+    program = start_on("N,Car,Bus / Hill,0,9 / Port,0,0 / Mill,12,0 / Ford,10,20", "--share Bus")
+    expect_file(program, [
+      "N,Car,Bus,Total,Bus %",
+      "Hill,0,9,9,100.0",
+      "Port,0,0,0,",
+      "Mill,12,0,12,0.0",
+      "Ford,10,20,30,66.7",
+      "Total,22,29,51,56.9",
+    ])
+  })
+}
+
+test "each district's subtotals have a share" with scenarios {
+  with_machine(() => {
+    write_districts(all_large)
+    expect_file(start("--districts --share Bus"), [
+      "District,Area,Car,Bus,Total,Bus %",
+      "North,Hill,10,7,17,41.2",
+      "North,Port,20,30,50,60.0",
+      "North,Total,30,37,67,55.2",
+      "South,Mill,8,6,14,42.9",
+      "South,Ford,9,19,28,67.9",
+      "South,Total,17,25,42,59.5",
+      "Total,Total,47,62,109,56.9",
+    ])
+  })
+}
+
+test "--share can be added, changed or dropped when a review is resumed" with scenarios {
+  with_machine(() => {
+    first = start_on(few_by_bus)
+    press(first, "", "1 given away")
+    expect offers(first)[0].starts_with("39 ")
+    press(first, "\rCheapest\r", "Ready to export")
+    quit(first)
+    saved = read_file("private/decisions.json")
+
+    for (options, added) in [
+      (active, [",Bike + Walk %", ",87.4", ",83.3", ",84.9"]),
+      ("--share Bus", [",Bus %", ",x", ",x", ",3.5"]),  // 2.9% of 103 would be Hill's 3.
+      ("", ["", "", "", ""]),
+    ] {
+      program = start(options)
+      press(program, "", "Ready to export")
+      expect_file(program, [
+        "N,Car,Bus,Bike,Walk,Total{added[0]}",
+        "Hill,x,x,40,50,103{added[1]}",
+        "Port,x,x,60,70,156{added[2]}",
+        "Total,30,9,100,120,259{added[3]}",
+      ])
+      quit(program)
+      expect read_file("private/decisions.json") == saved
+    }
+  })
+}
+
+test "a merged row has the share of its sums" with scenarios {
+  with_machine(() => {
+    program = start_on(few_by_bus, active)
+    press(program, "m\rNeighbors\r", "Ready to export")
+    expect_file(program, [
+      "N,Car,Bus,Bike,Walk,Total,Bike + Walk %",
+      "Hill & Port,30,9,100,120,259,84.9",
+      "Total,30,9,100,120,259,84.9",
+    ])
+  })
+}
+
+test "--share names the survey's own columns after a merge and a kill, and doesn't undo the merge"
+    with scenarios {
+  with_machine(() => {
+    first = start_on(few_by_bike, active)
+    press(first, "m{right}\x1b[B\rBoth are active\r", "Merge the columns Bike and Walk.")
+    press(first, "", "Ready to export")
+    first.signal(:kill)
+    _ = first.wait_for_exit(5s)
+
+    (options, added) = each(
+      (active, ["Bike + Walk %", "28.6", "37.5", "33.3"]),
+      ("--share Bike", ["Bike %", "x", "x", "7.3"]),
+      ("--share Walk", ["Walk %", "x", "x", "26.0"]),
+    )
+    expect_file(start(options), [
+      "N,Car,Bus,Bike & Walk,Total,{added[0]}",
+      "Hill,35,15,20,70,{added[1]}",
+      "Port,44,6,30,80,{added[2]}",
+      "Total,79,21,50,150,{added[3]}",
+    ])
+  })
+}
+
+test "a share of huge counts that's just under a half is rounded down" with scenarios {
+  with_machine(() => {
+    counts = "750000000000000001,49999999999999999"
+    expect_file(start_on("N,Car,Bus / Hill,{counts}", "--share Bus"), [
+      "N,Car,Bus,Total,Bus %",
+      "Hill,{counts},800000000000000000,6.2",
+      "Total,{counts},800000000000000000,6.2",
+    ])
+  })
+}
+
+test "--share stops the program at the start unless it names a column of counts" with scenarios {
+  with_machine(() => {
+    for name in ["Tram", "Total", "N"] {
+      expect refusal_of(three_areas, "--share Bike --share {name}")
+        == "too-few: --share {name}: the table has no such column of counts\n"
+    }
+
+    write_districts(all_large)
+    expect refusal("{arguments} --districts --share Area").contains("--share Area:")
+  })
+}
