@@ -161,14 +161,16 @@ fn run_on_screen(edit state: App, places: Places) -> ui.Ending {
 }
 
 fn run(options: Options) -> ui.Ending {
-  // The screen starts from the survey, the threshold and the files that the command line names.
+  // The screen starts from the survey, threshold, share and files that the command line names.
   claim Review.new.calls.size <= 1
   claim before run_on_screen(state, places) {
     places.public_table == options.out.path()
       and places.private_folder == options.private.path()
       and places.survey_file == options.survey.path()
       and any read_survey(given) returned survey {
-        given == options and state.review.is_of(survey, options.threshold)
+        given == options
+          and Share.of(survey, options.share) returns share
+          and state.review.is_of(survey, options.threshold, share)
       }
   }
 

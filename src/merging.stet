@@ -68,9 +68,9 @@ fn Merge.gather<T: Copy>(self, items: [T], carried: Size) -> List<T> {
 // Given what went into each category before the merge, returns what's in each one after it.
 pub fn Merge.members_after(
   self,
-  take members: List<List<Size>>,
+  take members: List<List<Int>>,
   districts: Districts?,
-) -> List<List<Size>> {
+) -> List<List<Int>> {
   absorbed = members[@second]
   members[@first].append(absorbed)
   @gather(members, @carried(districts))

@@ -63,23 +63,41 @@ pub fn Review.new(source: Table, threshold: Threshold, share: Share? = none) -> 
   Review { source, share, draft: Draft { survey: source, threshold }, history: [] }
 }
 
-pub spec fn Review.is_of(self, source: Table, threshold: Int) -> Bool {
-  @source == source and @draft.threshold == threshold
+pub spec fn Review.is_of(self, source: Table, threshold: Int, share: Share?) -> Bool {
+  @source == source and @draft.threshold == threshold and @share == share
 }
 
 pub fn Review.decisions(self) -> List<Decision> { @history.map(entry => entry.decision) }
 
+pub spec fn Review.has_split(self, found: Split?) -> Bool {
+  wanted = @share else return found is none
+  found is some(split)
+    and split.is_of(
+      wanted,
+      @source,
+      groups_after(@history, @source, :row).members,
+      groups_after(@history, @source, :column).members,
+    )
+}
+
 // Returns none if no share was asked for.
 pub fn Review.split(self) -> Split? {
+  claim @has_split(result)
+
   wanted = try @share
   Split.of(wanted, @source, @draft.survey, @members(:row), @members(:column))
 }
 
 // The survey's categories that went into each of the draft's.
-fn Review.members(self, axis: Axis) -> List<List<Size>> {
-  var members = List<List<Size>>.filled_by(@source.names(axis).size, index => [index])
+fn Review.members(self, axis: Axis) -> List<List<Int>> {
+  claim result == groups_after(@history, @source, axis).members
+
+  var members = List<List<Int>>.filled_by(@source.names(axis).size, index => [index])
   var districts = if axis is :row { @source.districts } else { none }
-  for entry in @history {
+  for done, entry in @history {
+    invariant members == groups_after(@history[..done], @source, axis).members
+    invariant districts == groups_after(@history[..done], @source, axis).districts
+
     if entry.decision.action is :merge(merge) and merge.axis == axis {
       members = merge.members_after(members, districts)
       districts = merge.districts_after(districts)

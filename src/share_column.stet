@@ -1,9 +1,49 @@
 // The sheet's last column, and the check that it gives no small count away.
 part of sheet
 
-// `shares` has one for each row, and then one for the totals. A reader can tell the `makeups` from
-// the columns' names.
-pub data ShareColumn { heading: Text, makeups: List<Makeup>, shares: List<Percentage> }
+// `shares` has one for each row, and then one for the totals.
+pub data ShareColumn { heading: Text, shares: List<Percentage> }
+
+// What belongs on this line of the public file.
+pub spec fn ShareColumn.text_at(self, line: Int) -> Text {
+  share = @shares.get(line - 1) else return @heading
+  match share {
+    :tenths(tenths) => "{tenths / 10}.{tenths % 10}"
+    :empty => ""
+    :hidden => "x"
+  }
+}
+
+// What a row of the guess adds up to. The row after its last is that of the totals.
+pub spec fn total_in(guess: Guess, sheet: Sheet, row: Int) -> Int {
+  if row < sheet.row_names.size { return guess.counts.get(row)?.sum() else 0 }
+  range_list(0, sheet.row_names.size).sum(each => {
+    if sheet.sum_row(each) == sheet.row_names.size {
+      guess.counts.get(each)?.sum() else 0
+    } else {
+      0
+    }
+  })
+}
+
+// Whether each share that's published is right, if these are the named parts of the counts.
+pub spec fn shares_fit(named: Guess, sheet: Sheet) -> Bool {
+  sheet.share_column is some(column)
+    and column.shares.size == sheet.row_names.size + 1
+    and every row, share in column.shares {
+      share.stands_for(
+        total_in(named, sheet, row),
+        sheet.row_totals.get(row) else sheet.grand_total,
+      )
+    }
+}
+
+// Whether the sheet has this split's shares, or has no such column if there's no split.
+pub spec fn has_true_shares(sheet: Sheet, wanted: Split?) -> Bool {
+  split = wanted else return sheet.share_column is none
+  sheet.share_column?.heading == split.heading
+    and shares_fit(Guess { counts: split.named.counts }, sheet)
+}
 
 // Only the choice of shares to hide is taken from the plan.
 pub fn ShareColumn.of(survey: Table, split: Split, plan: Plan) -> ShareColumn {
@@ -12,7 +52,7 @@ pub fn ShareColumn.of(survey: Table, split: Split, plan: Plan) -> ShareColumn {
     if plan.shares[row] is :hidden { Percentage.hidden } else { truth[row] }
   })
 
-  ShareColumn { heading: split.heading, makeups: split.makeups, shares }
+  ShareColumn { heading: split.heading, shares }
 }
 
 pub fn Sheet.hidden_shares(self) -> List<Size> {
@@ -21,9 +61,29 @@ pub fn Sheet.hidden_shares(self) -> List<Size> {
 }
 
 fn publish_with_shares(draft: Draft, split: Split) -> Sheet {
+  require split.named.districts == draft.survey.districts,
+    split.named.height() == draft.survey.height(),
+    split.named.width() == draft.survey.width(),
+    split.makeups.size == draft.survey.width()
+  claim if succeeds {
+    is_true_to(result, draft) and gives_nothing_away(result, draft)
+  }
+
+  claim if succeeds { has_true_shares(result, split) }
+
   if not subtotals_add_up(split.named) { panic("a subtotal isn't the sum of its district's rows") }
   plan = withholding.plan(draft, split)
   sheet = publish_counts(draft, ShareColumn.of(draft.survey, split, plan))
+  spec named = Guess { counts: split.named.counts }
+  prove every row in 0..=sheet.row_names.size {
+    total_in(named, sheet, row) == split.named.total_at(row)
+  }
+
+  prove every row in 0..=sheet.row_names.size {
+    (sheet.row_totals.get(row) else sheet.grand_total) == draft.survey.total_at(row)
+  }
+
+  prove shares_fit(named, sheet)
 
   named_totals = split.named.total_column()
   for secret in split.secrets(draft) {

@@ -112,15 +112,19 @@ pub spec fn gives_nothing_away(sheet: Sheet, draft: Draft) -> Bool {
 }
 
 // Whether this text, as a reader gets it, is a true and safe table of the draft.
-pub spec fn is_publication_of(text: [u8], draft: Draft) -> Bool {
+pub spec fn is_publication_of(text: [u8], draft: Draft, split: Split?) -> Bool {
   any sheet: Sheet {
-    reads_as(text, sheet) and is_true_to(sheet, draft) and gives_nothing_away(sheet, draft)
+    reads_as(text, sheet)
+      and is_true_to(sheet, draft)
+      and gives_nothing_away(sheet, draft)
+      and has_true_shares(sheet, split)
   }
 }
 
 pub fn publish(draft: Draft, wanted: Split? = none) -> Sheet {
   claim if succeeds { is_true_to(result, draft) }
   claim if succeeds { gives_nothing_away(result, draft) }
+  claim if succeeds { has_true_shares(result, wanted) }
 
   if wanted is some(split) {
     publish_with_shares(draft, split)
@@ -130,6 +134,7 @@ pub fn publish(draft: Draft, wanted: Split? = none) -> Sheet {
 }
 
 fn publish_counts(draft: Draft, share_column: ShareColumn?) -> Sheet {
+  claim if succeeds { result.share_column == share_column }
   claim if succeeds { is_true_to(result, draft) }
   claim if succeeds { gives_nothing_away(result, draft) }
 
@@ -169,6 +174,7 @@ fn publish_counts(draft: Draft, share_column: ShareColumn?) -> Sheet {
 
 fn lay_out(draft: Draft, share_column: ShareColumn? = none) -> Sheet {
   claim is_true_to(result, draft)
+  claim result.share_column == share_column
 
   survey = draft.survey
   if not subtotals_add_up(survey) { panic("a subtotal isn't the sum of its district's rows") }
@@ -273,6 +279,11 @@ pub spec fn Sheet.name_columns(self) -> Int {
   if @districts is none { 1 } else { 2 }
 }
 
+// How many come after the counts: the totals, and any shares.
+pub spec fn Sheet.last_columns(self) -> Int {
+  if @share_column is none { 1 } else { 2 }
+}
+
 // What belongs at this row and column of the public file, counting the names and the totals.
 pub spec fn Sheet.text_at(self, row: Int, column: Int) -> Text {
   districts = @districts else return @text_without_districts_at(row, column)
@@ -293,7 +304,9 @@ pub spec fn Sheet.text_at(self, row: Int, column: Int) -> Text {
 spec fn Sheet.text_without_districts_at(self, row: Int, column: Int) -> Text {
   (height, width) = (@row_names.size, @column_names.size)
   (is_in_rows, is_in_columns) = (1 <= row <= height, 1 <= column <= width)
-  if row == 0 {
+  if column == width + 2 and @share_column is some(last) {
+    last.text_at(row)
+  } else if row == 0 {
     if column == 0 { @heading } else if is_in_columns { @column_names[column - 1] } else { "Total" }
   } else if column == 0 {
     if is_in_rows { @row_names[row - 1] } else { "Total" }
@@ -315,7 +328,7 @@ pub spec fn reads_as(text: [u8], sheet: Sheet) -> Bool {
   csv.is_table(text, ',', system.no_limit)
     and found.size == sheet.row_names.size + 2
     and every row, cells in found {
-      cells.size == sheet.name_columns() + sheet.column_names.size + 1
+      cells.size == sheet.name_columns() + sheet.column_names.size + sheet.last_columns()
         and every column, cell in cells {
           csv.reads_back_as(cell, sheet.text_at(row, column), true)
         }
@@ -344,6 +357,8 @@ pub fn Sheet.to_csv(self) -> Text {
 // The writer quotes a whole row for the + in a share's heading, though a + between spaces can't
 // start a formula. This leaves the quotes off if it has no other reason for them.
 fn with_bare_header(text: Str, header: [Text]) -> Text {
+  claim result == text or reads_like(result, text)
+
   stand_in = header.map(name => name.replace(" + ", " & "))
   var writer = csv.Writer.for_people(',')
   writer.write_row(stand_in)
@@ -354,7 +369,13 @@ fn with_bare_header(text: Str, header: [Text]) -> Text {
   if have_same_cells(bare, text) { bare } else { text }
 }
 
+spec fn reads_like(one: [u8], other: [u8]) -> Bool {
+  csv.is_table(one, ',', system.no_limit) and csv.table_of(one, ',') == csv.table_of(other, ',')
+}
+
 fn have_same_cells(one: Str, other: Str) -> Bool {
+  claim if result { reads_like(one, other) }
+
   if one.starts_with("\u{feff}") or other.starts_with("\u{feff}") { return false }
   (csv.rows(one, ',') == csv.rows(other, ',')) catch _ { false }
 }
@@ -362,7 +383,7 @@ fn have_same_cells(one: Str, other: Str) -> Bool {
 fn Sheet.text_rows(self) -> List<List<Text>> {
   claim result.size == @row_names.size + 2
   claim every row, texts in result {
-    texts.size == @name_columns() + @column_names.size + 1
+    texts.size == @name_columns() + @column_names.size + @last_columns()
       and every column, text in texts { text == @text_at(row, column) }
   }
 

@@ -1,5 +1,6 @@
 // How much of each count in a merged table is under the names that --share gave.
 import ./draft { Draft }
+import ./lineage
 import ./share { Percentage, Share }
 import ./survey { Cell, Count, Table }
 
@@ -18,15 +19,49 @@ pub fn Makeup.allows(self, named: Int, whole: Int) -> Bool {
 // `named` is laid out as the merged table is, and has the named part of each of its counts.
 pub data Split { heading: Text, makeups: List<Makeup>, named: Table }
 
+// Whether this has the survey's counts under the share's names, for these groups of categories.
+pub spec fn Split.is_of(
+  self,
+  share: Share,
+  source: Table,
+  rows: [List<Int>],
+  columns: [List<Int>],
+) -> Bool {
+  @heading == share.heading
+    and @named.height() == rows.size
+    and @named.width() == columns.size
+    and @makeups.size == columns.size
+    and every at, members in columns {
+      match @makeups[at] {
+        :all_named => every member in members { share.columns.has(member) }
+        :none_named => every member in members { not share.columns.has(member) }
+        :mixed => (any member in members { share.columns.has(member) })
+          and any member in members { not share.columns.has(member) }
+      }
+    }
+    and every row, counts in @named.counts {
+      every at, count in counts {
+        count == lineage.sum_of(
+          source,
+          rows[row],
+          columns[at].filter(member => share.columns.has(member)),
+        )
+      }
+    }
+}
+
 // `rows` and `columns` list the survey's categories that went into each of the merged table's.
 pub fn Split.of(
   share: Share,
   source: Table,
   merged: Table,
-  rows: [List<Size>],
-  columns: [List<Size>],
+  rows: [List<Int>],
+  columns: [List<Int>],
 ) -> Split {
-  named = columns.map(members => members.filter(column => share.columns.has(column)))
+  require rows.size == merged.height(), columns.size == merged.width()
+  claim result.is_of(share, source, rows, columns)
+
+  named = columns.map(members => members.filter(member => share.columns.has(member)))
   counts = rows.map(members => named.map(wanted => add_up(source, members, wanted)))
   Split {
     heading: share.heading,
@@ -35,17 +70,22 @@ pub fn Split.of(
   }
 }
 
-fn add_up(source: Table, rows: [Size], columns: [Size]) -> Count {
+fn add_up(source: Table, rows: [Int], columns: [Int]) -> Count {
+  claim result == lineage.sum_of(source, rows, columns)
+
   rows.sum(row => columns.sum(column => source.counts[row][column]))
 }
 
-fn makeup_of(members: [Size], share: Share) -> Makeup {
-  if members.all(column => share.columns.has(column)) { return :all_named }
-  if members.any(column => share.columns.has(column)) { :mixed } else { :none_named }
+fn makeup_of(members: [Int], share: Share) -> Makeup {
+  if members.all(member => share.columns.has(member)) { return :all_named }
+  if members.any(member => share.columns.has(member)) { :mixed } else { :none_named }
 }
 
 // The true share of each row of the merged table, and then of its totals.
 pub fn Split.percentages(self, merged: Table) -> List<Percentage> {
+  claim result.size == merged.height() + 1
+    and every row, share in result { share.stands_for(@named.total_at(row), merged.total_at(row)) }
+
   (parts, totals) = (@named.total_column(), merged.total_column())
   List.filled_by(totals.size, row => Percentage.of(parts[row], totals[row]))
 }

@@ -10,6 +10,7 @@ import ./record
 import ./review { Decision, Review }
 import ./share { Share }
 import ./sheet
+import ./split { Split }
 import ./survey { Table }
 
 pub data Places { survey_file: Path, public_table: Path, private_folder: Path }
@@ -152,9 +153,11 @@ pub fn save_decisions(places: Places, current: Review) {
 
 // Returns how many shares it had to hide.
 pub fn export(places: Places, current: Review, now: Moment) -> ignorable Size {
-  // What's saved is this review's draft, and it goes to the planner's file.
+  // What's saved is this review's draft with its shares, and it goes to the planner's file.
   claim before io.save(path, bytes) {
-    path == places.public_table and sheet.is_publication_of(bytes, current.draft)
+    path == places.public_table and any split: Split? {
+      current.has_split(split) and sheet.is_publication_of(bytes, current.draft, split)
+    }
   }
 
   claim if succeeds { io.save returned _ }

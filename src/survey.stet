@@ -99,7 +99,16 @@ pub fn Table.grand_total(self) -> Int {
 
 // Each row's total, and then the grand total.
 pub fn Table.total_column(self) -> List<Int> {
+  claim result.size == @height() + 1 and every row, total in result { total == @total_at(row) }
+
   List.filled_by(@height(), row => @row_total(row)) + [@grand_total()]
+}
+
+pub spec fn Table.total_at(self, row: Int) -> Int {
+  if row < @height() { return @counts.get(row)?.sum() else 0 }
+  range_list(0, @height()).sum(each => {
+    if @sum_row(each) == @height() { @counts.get(each)?.sum() else 0 } else { 0 }
+  })
 }
 
 pub fn Table.names(self, axis: Axis) -> [Text] {

@@ -35,8 +35,12 @@ const choice_columns = [
 
 // This runs again after every key, so the state changes only inside a handler.
 pub fn show(edit state: App, places: Places) {
-  // No key swaps the survey or the threshold for another.
-  claim state.review.is_of(old state.review.source, old state.review.draft.threshold)
+  // No key swaps the survey, the threshold or the share for another.
+  claim state.review.is_of(
+    old state.review.source,
+    old state.review.draft.threshold,
+    old state.review.share,
+  )
 
   // What's exported is the review that's on the screen.
   claim before store.export(used, current, _) {

@@ -59,7 +59,7 @@ test "no reader gets a small count from the shares, and none is hidden where all
     reader = SharePuzzle {
       puzzle: puzzle_of(draft),
       members: draft.survey.column_names.map(name => members_of(name, " & ", source.column_names)),
-      named: current.share?.columns else [],
+      named: current.share?.columns.map(column => Size(column)) else [],
       shares: planned(current),
     }
 
