@@ -9,7 +9,7 @@ import ./split { Amount, Makeup, Split }
 import ./survey { Cell, Count, Districts, Line, Table }
 import ./withholding { Plan, Shift }
 
-part share_column, proofs/sheet
+part share_column, proofs/sheet, proofs/share_column
 
 // Every hidden cell has the same mark, whatever it was hidden for.
 pub const hidden_mark = "x"
@@ -118,6 +118,7 @@ pub spec fn is_publication_of(text: [u8], draft: Draft, split: Split?) -> Bool {
       and is_true_to(sheet, draft)
       and gives_nothing_away(sheet, draft)
       and has_true_shares(sheet, split)
+      and shares_give_nothing_away(sheet, draft, split)
   }
 }
 
@@ -125,6 +126,7 @@ pub fn publish(draft: Draft, wanted: Split? = none) -> Sheet {
   claim if succeeds { is_true_to(result, draft) }
   claim if succeeds { gives_nothing_away(result, draft) }
   claim if succeeds { has_true_shares(result, wanted) }
+  claim if succeeds { shares_give_nothing_away(result, draft, wanted) }
 
   if wanted is some(split) {
     publish_with_shares(draft, split)
@@ -236,12 +238,17 @@ fn casts_doubt(moves: [Move], cell: Cell, counts: [List<Count>], sheet: Sheet) -
   }
 
   if not keeps_counts(moves, counts, sheet) { return false }
-  proof shifted_table_fits(moves, Guess { counts }, sheet, cell.row, cell.column)
+  proof shifted_table_fits(moves, Guess { counts }, sheet)
+  proof cell_shifts(Guess { counts }, moves, cell.row, cell.column)
   moves.sum(move => change_at(move, cell.row, cell.column)) != 0
 }
 
 // Whether the moves change only hidden cells, leave none negative, and keep every sum.
 fn keeps_counts(moves: [Move], counts: [List<Count>], sheet: Sheet) -> Bool {
+  claim if result {
+    every move in moves { is_sound(move, moves, Guess { counts }, sheet) }
+  }
+
   for move in moves {
     (row, column) = (move.cell.row, move.cell.column)
     if row >= counts.size or column >= counts[row].size { return false }

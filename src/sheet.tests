@@ -144,16 +144,23 @@ test "the check rejects a shift that a share or a zero rules out" {
   current = review_with_share(draft, ["a"], [Merge.between(:column, 0, 1)])
   found = current.split() else panic("it has a share")
   sheet = publish(current.draft, found)
-  verdicts = [1, 2, 3].map(row => {
-    lowered = Move { cell: Cell { row, column: 0 }, direction: :down }
-    shift = Shift { moves: [], named_moves: [Move { cell: corner, direction: :up }, lowered] }
-    (
-      keeps_parts(shift, current.draft.survey, found, sheet),
-      keeps_shares(shift.named_moves, found.named.total_column(), sheet),
-    )
+  secret = Amount { cell: corner, part: :named }
+
+  // The first row's named part goes up, and those of these rows go down.
+  tries: List<List<Size>> = [
+    [1],
+    [2],  // changes a row's share that's published
+    [],   // changes the last row's
+    [3],  // lowers a zero
+    [0],  // changes nothing
+  ]
+  passes = tries.map(rows => {
+    lowered = rows.map(row => Move { cell: Cell { row, column: 0 }, direction: :down })
+    shift = Shift { moves: [], named_moves: [Move { cell: corner, direction: :up }] + lowered }
+    covers(shift, secret, sheet, current.draft.survey, found, found.named.total_column())
   })
 
-  expect verdicts == [(true, true), (true, false), (false, false)]
+  expect passes == [true, false, false, false, false]
 }
 
 test "the + in a share's heading needs no quotes, but an awkward name keeps its own" {

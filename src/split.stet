@@ -9,10 +9,10 @@ pub type Makeup = all_named | none_named | mixed
 
 // Whether such a column could have a count of `whole`, with this much of it named.
 pub fn Makeup.allows(self, named: Int, whole: Int) -> Bool {
-  match self {
+  0 <= named <= whole and match self {
     :all_named => named == whole
     :none_named => named == 0
-    :mixed => 0 <= named <= whole
+    :mixed => true
   }
 }
 
@@ -92,6 +92,10 @@ pub fn Split.percentages(self, merged: Table) -> List<Percentage> {
 
 pub type Part = whole | named | other
 
+pub spec fn Part.size_in(self, whole: Int, named: Int) -> Int {
+  if self is :whole { whole } else if self is :named { named } else { whole - named }
+}
+
 pub fn Part.within(self, whole: Int, named: Int) -> Int {
   match self {
     :whole => whole
@@ -104,31 +108,71 @@ pub fn Part.within(self, whole: Int, named: Int) -> Int {
 pub data Amount { cell: Cell, part: Part }
 
 pub fn Split.size_of(self, amount: Amount, merged: Table) -> Int {
-  cell = amount.cell
-  (whole, named) = if cell.row < merged.height() {
-    (Int(merged.count(cell)), Int(@named.count(cell)))
-  } else {
-    (merged.column_total(cell.column), @named.column_total(cell.column))
-  }
+  amount.part.within(number_at(merged, amount.cell), number_at(@named, amount.cell))
+}
 
-  amount.part.within(whole, named)
+fn number_at(survey: Table, cell: Cell) -> Int {
+  claim result == count_or_total(survey, cell)
+
+  if cell.row < survey.height() { survey.count(cell) } else { survey.column_total(cell.column) }
 }
 
 // What the shares mustn't give away: the small counts, and the small parts of mixed columns, since
 // a share can undo the merge that hid those.
+pub spec fn Split.is_secret(self, amount: Amount, draft: Draft) -> Bool {
+  (cell, survey) = (amount.cell, draft.survey)
+  cell.row <= survey.height()
+    and cell.column < @makeups.size
+    and (if amount.part is :whole {
+      cell.row < survey.height()
+    } else {
+      @makeups[cell.column] is :mixed
+    })
+    and 1
+      <= amount.part.size_in(count_or_total(survey, cell), count_or_total(@named, cell))
+      < draft.threshold
+}
+
+pub spec fn count_or_total(survey: Table, cell: Cell) -> Int {
+  if cell.row < survey.height() { return survey.counts[cell.row].get(cell.column) else 0 }
+  survey.sum_of_first(survey.height(), survey.height(), cell.column)
+}
+
 pub fn Split.secrets(self, draft: Draft) -> List<Amount> {
+  claim every amount: Amount {
+    if @is_secret(amount, draft) { result.has(amount) }
+  }
+
   var secrets = List<Amount>()
   for row in 0..draft.survey.height() + 1 {
-    for column, makeup in @makeups {
-      for part in Part.all {
-        amount = Amount { cell: Cell { row, column }, part }
-        is_unpublished = if part is :whole { row < draft.survey.height() } else { makeup is :mixed }
-        if is_unpublished and draft.is_small(@size_of(amount, draft.survey)) {
-          secrets.push(amount)
+    invariant every amount: Amount {
+      if @is_secret(amount, draft) and amount.cell.row < row { secrets.has(amount) }
+    }
+
+    for column in 0..@makeups.size {
+      invariant every amount: Amount {
+        if @is_secret(amount, draft) and (amount.cell.row, amount.cell.column) < (row, column) {
+          secrets.has(amount)
         }
       }
+
+      secrets.append(@secrets_in(Cell { row, column }, draft))
     }
   }
 
   secrets
+}
+
+fn Split.secrets_in(self, cell: Cell, draft: Draft) -> List<Amount> {
+  claim every amount: Amount {
+    if amount.cell == cell and @is_secret(amount, draft) { result.has(amount) }
+  }
+
+  var amounts = List<Amount>()
+  if cell.row < draft.survey.height() { amounts.push(Amount { cell, part: :whole }) }
+  if @makeups[cell.column] is :mixed {
+    amounts.append([Amount { cell, part: :named }, Amount { cell, part: :other }])
+  }
+
+  amounts.filter(amount => draft.is_small(@size_of(amount, draft.survey)))
 }

@@ -88,12 +88,9 @@ proof fn sum_shifts(truth: Guess, moves: [Move], sheet: Sheet, sum_row: Size, co
   }
 }
 
-proof fn shifted_table_fits(moves: [Move], truth: Guess, sheet: Sheet, row: Size, column: Size) {
+proof fn shifted_table_fits(moves: [Move], truth: Guess, sheet: Sheet) {
   require fits(truth, sheet), every move in moves { is_sound(move, moves, truth, sheet) }
-  require row < truth.counts.size and column < truth.counts[row].size
-  claim if net(moves, row, column) != 0 {
-    is_in_doubt(sheet, row, column, truth.counts[row][column])
-  }
+  claim fits(shifted(truth, moves), sheet)
 
   spec other = shifted(truth, moves)
   shape_is_kept(truth, moves)
@@ -122,7 +119,4 @@ proof fn shifted_table_fits(moves: [Move], truth: Guess, sheet: Sheet, row: Size
     sum_shifts(truth, moves, sheet, sheet.cells.size, c)
     prove net(moves, sheet.cells.size, c) == 0  // No move is in the row of totals.
   }
-
-  prove fits(other, sheet)
-  cell_shifts(truth, moves, row, column)
 }
