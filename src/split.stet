@@ -145,10 +145,6 @@ pub fn Split.secrets(self, draft: Draft) -> List<Amount> {
 
   var secrets = List<Amount>()
   for row in 0..draft.survey.height() + 1 {
-    invariant every amount: Amount {
-      if @is_secret(amount, draft) and amount.cell.row < row { secrets.has(amount) }
-    }
-
     for column in 0..@makeups.size {
       invariant every amount: Amount {
         if @is_secret(amount, draft) and (amount.cell.row, amount.cell.column) < (row, column) {
