@@ -7,6 +7,7 @@ import ./shortening { shorten }
 import ./survey { Axis, Cell, Line, Table }
 
 const max_column_name_width = 16
+const min_share_width = "100.0".size + 3
 const district_gap = 2
 
 pub const exposed_style = Style { color: :red, bold: true }
@@ -39,6 +40,7 @@ data Layout {
   columns: List<Slot>,
   total_row: Slot,
   total_column: Slot,
+  share_heading: Text,
 }
 
 pub fn draw(edit frame: Frame, draft: Draft, marks: Marks) {
@@ -97,8 +99,8 @@ fn draw_districts(edit frame: Frame, layout: Layout, survey: Table, heading: Str
 
 fn draw_shares(edit frame: Frame, layout: Layout, column: ShareColumn) {
   totals = layout.total_column
-  slot = slot_after([totals], totals.index + 1, share_width(column, frame.columns))
-  draw_column_name(edit frame, slot, share_heading(column, frame.columns), Style { bold: true })
+  slot = slot_after([totals], totals.index + 1, share_width(layout.share_heading))
+  draw_column_name(edit frame, slot, layout.share_heading, Style { bold: true })
   for row in layout.rows + [layout.total_row] {
     share = column.shares[row.index]
     style = if share is :hidden { chosen_style } else { Style {} }
@@ -107,14 +109,12 @@ fn draw_shares(edit frame: Frame, layout: Layout, column: ShareColumn) {
 }
 
 // A long heading keeps its percent sign.
-fn share_heading(column: ShareColumn, screen_width: Size) -> Text {
-  names = column.heading.trim_suffix(" %").replace("\t", " ")
-  "{tui.truncate(names, screen_width / 3)} %"
+fn shorten_share_heading(heading: Str, room: Int) -> Text {
+  names = heading.trim_suffix(" %").replace("\t", " ")
+  "{tui.truncate(names, max(room, min_share_width) - 3 - " %".size)} %"
 }
 
-fn share_width(column: ShareColumn, screen_width: Size) -> Int {
-  max(tui.display_width(share_heading(column, screen_width)), "100.0".size) + 3
-}
+fn share_width(heading: Str) -> Int { max(tui.display_width(heading) + 3, min_share_width) }
 
 // The width of the widest name in the column of districts, or else in that of the other rows.
 fn widest_name(survey: Table, heading: Str, of_districts: Bool) -> Size {
@@ -133,9 +133,19 @@ fn lay_out(survey: Table, marks: Marks, width: Size, height: Size) -> Layout {
       + district_gap
   }
 
-  name_width = min(widest_name(survey, survey.heading, of_districts: false), width / 3)
+  var name_width: Size = min(widest_name(survey, survey.heading, of_districts: false), width / 3)
   total_width = column_width("Total", survey.grand_total())
-  shares_width = marks.share_column.map(column => share_width(column, width)) else 0
+  var share_heading = "", shares_width = 0
+  if marks.share_column is some(column) {
+    // A column of counts is always drawn, so the shares' heading gives way, and then the rows'
+    // names.
+    widest = survey.column_names.map(name => column_width(name, survey.grand_total())).max() else 0
+    room = width - name_start - widest - total_width
+    share_heading = shorten_share_heading(column.heading, min(room - name_width, width * 2 / 5))
+    shares_width = share_width(share_heading)
+    name_width = min(name_width, max(room - shares_width, "Total".size))
+  }
+
   rows = place(survey.height(), wanted(marks, :row), 1, height - 2, _ => 1)
   columns = place(
     survey.width(),
@@ -151,6 +161,7 @@ fn lay_out(survey: Table, marks: Marks, width: Size, height: Size) -> Layout {
     total_column: slot_after(columns, survey.width(), total_width),
     rows,
     columns,
+    share_heading,
   }
 }
 

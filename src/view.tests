@@ -692,7 +692,7 @@ test "the shares stay in view beside a table that doesn't fit, on a screen of an
   names = draft.survey.column_names[..10]
   var rig = Rig.with_share(draft, names), tiny = Rig.with_share(draft, names, (each(1, 2, 9), 5))
   lines = rig.press("v").lines().map(line => line.trim_end())
-  expect lines[1].ends_with("Total   a + b + c + d + e + f + g… %")
+  expect lines[1].ends_with("Total   a + b + c + d + e + f + g … %")
   expect lines[2..22].all(line => line.ends_with(" 50.0"))
   tiny.press("v")
 }
@@ -707,4 +707,13 @@ test "the planner is told which shares were hidden, and that ranges leave shares
     "The ranges above leave out the shares",
     "  A,x,x,20,x\n",
   ])
+}
+
+test "long names don't push the shares off the screen" {
+  var draft = districts_of([[[5000, 5000, 10_000]]])
+  draft.survey.row_names = draft.survey.row_names.map(name => name.repeat(40))
+  draft.survey.column_names = draft.survey.column_names.map(name => name.repeat(40))
+  var rig = Rig.with_share(draft, draft.survey.column_names[..1], (each(60, 80, 120), 24))
+  lines = rig.press("v").lines().map(line => line.trim_end())
+  expect lines[1].ends_with("a… %") and lines[2..5].all(line => line.ends_with(" 25.0"))
 }

@@ -2,6 +2,7 @@ import ./merging { Merge }
 import ./model { districts_of, draft_of, puzzle_of, review_with_share }
 import ./review { Review }
 import ./share_model { SharePuzzle, members_of, random_reviews, true_rows }
+import ./sheet
 import ./survey
 
 const first_two: List<Merge> = [Merge.between(:column, 0, 1)]
@@ -73,5 +74,12 @@ test "no reader gets a small count from the shares, and none is hidden where all
     if reader.shares != all and (is_plain or not has_room) {
       expect SharePuzzle { ..reader, shares: all }.count_solved(truth, draft.threshold) > 0
     }
+  }
+}
+
+test "shares never stop a review that's ready from being published" (seed: u64) {
+  for current in random_reviews(seed, 6) {
+    published = sheet.publish(current.draft, current.split())
+    expect published.share_column?.shares.map(each => each.text()) == planned(current)
   }
 }

@@ -65,3 +65,31 @@ for true_row, row in zip(counts, published):
 
 for path in ["private", "private/decisions.json", "private/record.txt"]:
     assert os.stat(path).st_mode & 0o077 == 0, f"others can read {path}"
+
+# The same review again, with the share of one zone. The totals are near 2,000, where some shares
+# leave a count in doubt and some don't.
+terminal, child_side = pty.openpty()
+fcntl.ioctl(child_side, termios.TIOCSWINSZ, struct.pack("HHHH", 24, 80, 0, 0))
+command += ["--share", "Trips that end in zone 250"]
+program = subprocess.Popen(command, stdin=child_side, stdout=child_side, stderr=child_side)
+try:
+    press("", "Ready")
+    press("v", "%")
+    press("vey", "Exported")
+finally:
+    program.kill()
+    program.wait()
+
+
+def share(part, total):
+    return "%d.%d" % divmod((2000 * part + total) // (2 * total), 10)
+
+
+with open("public.csv", newline="") as file:
+    _, *with_shares = csv.reader(file)
+assert [line[:-1] for line in with_shares] == lines
+assert with_shares[-1][-1] == share(sum(row[250] for row in counts), sum(map(sum, counts)))
+for true_row, line in zip(counts, with_shares):
+    count, total = true_row[250], sum(true_row)
+    is_exact = share(count - 1, total) != share(count, total) != share(count + 1, total)
+    assert line[-1] == ("x" if 1 <= count <= 4 and is_exact else share(count, total))
