@@ -62,20 +62,43 @@ East,Moor,35,16,9                     South,Total,x,x,37,79
 - **A reader is taken to use every sum in the file.** A loop either stays in its district, as Quay's does, or moves subtotals along with their neighborhoods. The arithmetic names each subtotal that it uses. Where the panel has no room for that, it says so, and `a` shows it all.
 - **A neighborhood merges only within its district.** Two districts can merge too, and their neighborhoods stay separate.
 
+## Shares
+`--share NAME`, which can be given more than once, adds a last column to the published table, the reader's view and the record's copy. It has the survey's counts under those names as a percentage of each row's total, to one decimal place, with an exact half rounded up. A row whose total is 0 has an empty cell.
+
+    tmp/main examples/shares.csv --share Bike --share Walk --out public.csv --private private-shares
+
+```text
+The table                        Published, after two decisions
+Neighborhood,Car,Bus,Bike,Walk   Neighborhood,Car,Bus,Bike,Walk,Total,Bike + Walk %
+Hill,35,45,2,18                  Hill,35,45,x,x,100,20.0
+Port,20,40,8,12                  Port,20,40,x,x,80,25.0
+Mill,61,3,30,16                  Mill,61,x,30,x,110,x
+Ford,70,6,15,9                   Ford,70,x,15,x,100,x
+                                 Total,186,94,55,55,390,28.2
+```
+
+- **A name is one of the survey's columns of counts,** in any case, as it was before any merge. Any other name stops the program at the start.
+- **The option isn't saved,** and changes neither the queue nor the offers. Add, change or drop it when you resume.
+- **A share is `x` if it would give a small count away.** Mill's is 41.8, which would say that 46 of its 110 walk or cycle, and so that 3 take the bus. Ford's would say the same by way of the Bus column's total. Hill's is safe, since it only gives the sum of two hidden cells. The export says how many were hidden, and the record lists them. To keep a share, choose a loop that stays among the named columns, or among the others.
+- **A share can't undo a merge.** If you merge Bike with Bus to cover a small count, the share would tell the two apart again, so it's hidden in that row. It's hidden in another row too, or it could be subtracted from the last.
+- **The ranges on the screen and in the record leave the shares out.** A share may narrow one, but never to a single number.
+
 ## Files
 - **The table** is a CSV file with names in its first row and first column, and whole numbers elsewhere. A row or a column called Total is checked and worked out afresh. Take out any subtotals first, since a reader could subtract from them, or use `--districts` if they're those of districts. The program refuses those that it can spot, and `--not-totals` tells it that they're real categories. It doesn't spot one that stands apart from its group and has no "total" in its name, and it won't ask you to confirm the categories. Counts of 1 to 4 are small, and `--threshold 10` makes that 1 to 9.
 - **A table with no heading row, or no column of names,** would have counts published as its names. So a table is refused if all of its column names, or all of its row names, are whole numbers in digits alone, and one of them is small. The corner cell is left out, and a Total counts as a name. With `--districts` the rule covers each column of names, and leaves out the rows of totals and subtotals. `--numbered-names` accepts them as names, and numbered zones need it on every run. The rule has a limit: if none of those counts is small, or there's a word among them, they're taken for names and published, and the review doesn't cover them.
 - **`--out`** gets the table to publish, with its totals, and an `x` in each hidden cell. It's refused if it's a folder, or is in a folder that doesn't exist, even by way of a link. That's checked at the start and again at each export, where you can put it right and try again. It may be a link. Nobody else should write to its folder during an export, since a link that's made just then could send the table over another file, even the survey.
 - **`--private`** is a folder whose files only you can read. Each export adds your reasons and the hidden counts to record.txt. Each decision is saved in decisions.json as you make it, so the same command carries on where you stopped.
 
-The review covers one table by itself. Someone who also has another table of the same survey, or an earlier export of this one, may be able to work out more. You're warned of an earlier export, but not refused.
+The review covers one table by itself. Someone who also has another table of the same survey, or an earlier export of this one, even one that differs only in `--share`, may be able to work out more. You're warned of an earlier export, but not refused.
 
 ## What's proved
 These hold for the text that's saved to `--out`, as a CSV reader finds it once it has taken off any ' that guards against a formula.
 - **No small count can be worked out.** That goes for a small subtotal too. For each one there's another table, with no negative count, that has the same visible cells, subtotals and totals, and in which they all add up, but with a different number in that cell. No total is small, a district's included. A loop for each small count is checked on every export, and the proof is that passing this check means that such a table exists.
 - **Every number is true to the survey.** After any decisions, undos and restarts, each of the survey's categories is in just one published category, which has its name. Each visible cell is the exact sum of the survey's counts under those names, and the totals are true.
 - **Every subtotal is the sum of its district.** After any decisions, undos and restarts, each neighborhood is published under the district that the survey gave it, or the one that this was merged into. That each subtotal is the sum of the rows under that district's name is checked on every export.
-- **The file has nothing but names, numbers and `x`.** A small count has the same `x` as a cell that's hidden to protect one.
+- **Every percentage is the true one.** After any decisions, undos and restarts, a share that's published is the survey's counts in the chosen columns, for that row's neighborhoods, over the row's total, correctly rounded. A cell is empty only if its total is 0.
+- **The shares give no small count away.** For each one there's another table as above, for which every published share is right too. Where a merged column has both chosen columns and others, that also goes for each of those two parts, in a cell, a subtotal or the total, if it's small. Such a table is checked for each on every export, and the proof is that passing this check is enough.
+- **The file has nothing but names, numbers and `x`,** and the shares' heading and empty cells. A small count has the same `x` as a cell that's hidden to protect one.
 - **Names that look like counts need `--numbered-names`.** Without it, no review starts on a table whose row names, column names or districts are all digits, with a small number among them.
 - **"Small" means what `--threshold` said.** No decision or undo changes it, and a restart takes it from its own command line.
 
@@ -97,9 +120,10 @@ And of the files:
 - That a safe table isn't refused, that the arithmetic and the ranges on the screen are right, and that each offer protects its count. These are compared with a reader who tries every way to fill in a small table, with districts and without. That the first offer is the cheapest is tested against every set of cells.
 - Reading the survey's CSV, with generated tables, awkward names, each separator and totals in any place. That no other table is asked for `--numbered-names`. Spotting a subtotal that's next to its group or has "total" in its name.
 - Reading districts and checking their subtotals, the order of a district's rows before and after a merge, and that the arithmetic names each subtotal that it uses.
+- Which columns `--share` chooses, and their heading. That shares never stop an export, and which of them are hidden: the proofs would allow an `x` for every one. A reader who tries every way to fill in the survey's own columns checks that none is hidden where all are safe, with the exception in NOTES.md, and that no small count inside a merged column comes out. The shares in the reader's view and the record.
 - That the decision and the reason are the ones that you chose and typed, which cells stay hidden after a merge or an undo, that no merge repeats a name, and the wording of the record, with its hidden counts and ranges.
 - That saved decisions read back the same, that a folder with a decision or an export is refused for another table, other districts or another threshold, and that they and the record outlive a kill or a power cut.
 - That the private files are inside `--private` and only you can read them, and that symbolic and hard links are seen through. That `--out` is refused when it's a folder or in a missing one. Links and folders are tried on a fake disk and on a real one.
 - The screen and its keys, the warning about an earlier export, and `--threshold`, `--districts`, `--not-totals` and `--numbered-names` from the command line to the exported file.
 - That a shortened name can only be read as its own row or column, with generated names like those of a census, and that the headline ends with its verdict. That the reason dialog and the record have whole names. A name can still be unclear where even the part that differs has no room, and two offers can read alike if they differ only in cells that are left out. The table draws the selected one's loop, and Enter lists it whole.
-- Size. A table of 500 by 500, and one of 3,000 neighborhoods in 100 districts with 8 columns, are reviewed and exported in the built program. Timed by hand, each step takes under a second.
+- Size. A table of 500 by 500, and one of 3,000 neighborhoods in 100 districts with 8 columns, are reviewed and exported in the built program. Timed by hand, each step takes under a second. With `--share`, an export or the reader's view can take up to three.

@@ -7,6 +7,7 @@ import server/scenarios {
 
 const trips: [u8] = embed "../examples/trips.csv"
 const districts: [u8] = embed "../examples/districts.csv"
+const shares: [u8] = embed "../examples/shares.csv"
 const arguments = "trips.csv --out public.csv --private private"
 const right = "\x1b[C"
 
@@ -711,5 +712,22 @@ test "--share stops the program at the start unless it names a column of counts"
 
     write_districts(all_large)
     expect refusal("{arguments} --districts --share Area").contains("--share Area:")
+  })
+}
+
+test "the example of shares is reviewed and exported" with scenarios {
+  with_machine(() => {
+    write_file("trips.csv", shares)
+    program = start(active)
+    press(program, "\rCheapest\r", "1 given away")
+    press(program, "\rCheapest\r", "Ready to export")
+    expect_file(program, [
+      "Neighborhood,Car,Bus,Bike,Walk,Total,Bike + Walk %",
+      "Hill,35,45,x,x,100,20.0",
+      "Port,20,40,x,x,80,25.0",
+      "Mill,61,x,30,x,110,x",
+      "Ford,70,x,15,x,100,x",
+      "Total,186,94,55,55,390,28.2",
+    ])
   })
 }
