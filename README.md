@@ -92,29 +92,31 @@ Ford,70,6,15,9                   Ford,70,x,15,x,100,x
 The review covers one table by itself. Someone who also has another table of the same survey, or an earlier export of this one, even one that differs only in `--share`, may be able to work out more. You're warned of an earlier export, but not refused.
 
 ## What's proved
-These hold for the text that's saved to `--out`, as a CSV reader finds it once it has taken off any ' that guards against a formula.
-- **No small count can be worked out.** That goes for a small subtotal too. For each one there's another table, with no negative count, that has the same visible cells, subtotals and totals, and in which they all add up, but with a different number in that cell. No total is small, a district's included. A loop for each small count is checked on every export, and the proof is that passing this check means that such a table exists.
-- **Every number is true to the survey.** After any decisions, undos and restarts, each of the survey's categories is in just one published category, which has its name. Each visible cell is the exact sum of the survey's counts under those names, and the totals are true.
-- **Every subtotal is the sum of its district.** After any decisions, undos and restarts, each neighborhood is published under the district that the survey gave it, or the one that this was merged into. That each subtotal is the sum of the rows under that district's name is checked on every export.
-- **Every percentage is the true one.** After any decisions, undos and restarts, a share that's published is the survey's counts in the chosen columns, for that row's neighborhoods, over the row's total, correctly rounded. A cell is empty only if its total is 0.
-- **The shares give no small count away.** For each one there's another table as above, for which every published share is right too. Where a merged column has both chosen columns and others, that also goes for each of those two parts, in a cell, a subtotal or the total, if it's small. Such a table is checked for each on every export, and the proof is that passing this check is enough.
+These hold for the table that's saved to `--out`, after any decisions, undos and restarts. A ' that keeps a name from running as a formula doesn't count as part of the name.
+- **No small count can be worked out exactly from the published numbers.** That goes for a small subtotal too. For each one, the hidden cells can be filled in another way, with no negative count, so that everything still adds up and that count is different. No total is small, a district's included.
+- **Nor can one be worked out from the published shares.** The other way to fill in the table fits every share too. If you merge a column that `--share` names with one that it doesn't, a small count in either part stays in doubt as well. This rule and the one above are checked on every export, and it's proved that the check is enough.
+- **Every number is true to the survey.** Each of the survey's categories is in just one published category, which has its name. Each visible cell is the exact sum of the survey's counts under those names, and the totals are true.
+- **Every subtotal is the sum of its district.** Each neighborhood is published under the district that the survey gave it, or the one that this was merged into. That each subtotal is the sum of those rows is checked on every export.
+- **Every percentage is the true one.** It's the row's counts in the chosen columns over the row's total, correctly rounded. A cell is empty only if the row's total is 0. That `--share` chooses the columns that you named is only tested.
 - **The file has nothing but names, numbers and `x`,** and the shares' heading and empty cells. A small count has the same `x` as a cell that's hidden to protect one.
-- **Names that look like counts need `--numbered-names`.** Without it, no review starts on a table whose row names, column names or districts are all digits, with a small number among them.
+- **Names that look like counts need `--numbered-names`.** Without it, no review starts on a table whose row names, column names or districts are all digits, with a small number among them. One word among them lets the table through, even Total, except for a Total row with `--districts`.
 - **"Small" means what `--threshold` said.** No decision or undo changes it, and a restart takes it from its own command line.
 
 And of the files:
 - **The table goes to `--out`, and it's the review that's on the screen.** Nothing else is saved except the record and the decisions, which are saved as private files.
 - **The record comes first.** Before the table is saved, the record has gained an entry with each of this review's decisions and its whole reason, after all that it held already.
-- **Nothing is added to the record until `--out` has passed its check for a folder or a missing one.** That's checked on every export. That the check gives the right answer is only tested.
-- **The screen shows a decision or an undo only once it has been saved,** and a restart takes up every decision that it reads from that file.
-- **No file is saved without asking whether it's the survey's,** or the table without asking whether it's in the private folder. That's checked on every save. The proof is that the question was asked about that path, and that the answer was no.
+- **The screen shows a decision or an undo only once it has been saved,** and a restart takes up every decision that it reads from decisions.json.
+- **No file is saved over the survey, and the table isn't saved in the private folder.** That's checked on every save.
+- **The record gets no entry if `--out` is a folder, or is in a missing one.** That's checked on every export. For this rule and the one above, it's proved that the check is made and obeyed. That it gives the right answer is only tested.
 
 ### Where the proofs stop
-- They start from the table that the CSV parser returns, with its rows gathered into districts, and from the options as they were parsed.
-- They take each row and column for a separate category, apart from the districts' own subtotals, and publish the first row and column as names, and with `--districts` the second column too. So a subtotal that isn't spotted, or a line of counts that passes for names, can still give a count away.
-- They cover the state that the screen starts with, and each key. That the terminal library carries the state from one key to the next is only tested, though it's proved that a run starts just one review.
-- They take the disk's answers as given. A link that another program makes, or a folder that it removes, between a check and its save isn't noticed, and the table's check comes before the record is written.
-- They say what an export may hold, and not that one is ever allowed.
+- **They keep each count in doubt, but not a sum of counts.** A reader may learn that a count is 1 or 2, or that two hidden cells add up to 1. A Bike + Walk share of 2.0 in a row of 100 is published if it doesn't say how the 2 are split.
+- **Their reader only does arithmetic.** One who also knows how the program chooses what to hide can sometimes get an exact count from where the `x`s are. REVIEWS.md has an example with shares.
+- **They start from the survey as it was read when the run began.** Reading the file, dropping its totals, gathering its districts and reading the options are only tested. A change to the file during a run isn't noticed.
+- **They take each row and column for a separate category,** apart from the districts' own subtotals, and take the names to be names. So a subtotal that isn't spotted, or a line of counts that passes for names, can still give a count away.
+- **They don't cover what another program does to the files.** A link that's made, or a folder that's removed, between a check and its save isn't noticed. If the private folder is replaced while a review is open, that review can write over another's decisions.
+- **They cover the start of a run, and each key.** That the terminal library carries the review from one key to the next is only tested.
+- **They say what an export may hold,** and not that one is ever allowed.
 
 ## What's only tested
 - That a safe table isn't refused, that the arithmetic and the ranges on the screen are right, and that each offer protects its count. These are compared with a reader who tries every way to fill in a small table, with districts and without. That the first offer is the cheapest is tested against every set of cells.
