@@ -731,3 +731,31 @@ test "the example of shares is reviewed and exported" with scenarios {
     ])
   })
 }
+
+const one_empty_member = "N,Car,Bus,Ferry,Transit / Hill,10,2,0,2 / Mill,8,6,0,6 / Ford,9,19,0,19"
+
+test "a subtotal is refused even if only one of its group has any trips" with scenarios {
+  with_machine(() => {
+    expect refusal_of(one_empty_member).contains("the column Transit is the sum of")
+    expect refusal_of(
+      "N,Car,Bus,Bike / Hill,10,2,30 / Park,0,0,0 / North,10,2,30 / Mill,8,6,9 / Ford,9,19,7"
+    ).contains("the row North is the sum of")
+    expect refusal_of(
+      "D,N,Car,Bus / North,Hill,10,2 / North,Park,0,0 / North,All,10,2 / South,Ford,9,19 / "
+        + "South,Mill,8,6",
+      "--districts",
+    ).contains("the row All is the sum of")
+    press(start_on(one_empty_member, "--not-totals"), "", "given away")
+  })
+}
+
+test "rows of zeros aren't subtotals, and nor is a row that's just like the next" with scenarios {
+  with_machine(() => {
+    (rows, totals) = each(
+      ("Park,0,0 / Pond,0,0 / Moor,0,0", "Total,48,71,119\n"),
+      ("Dale,10,20", "Total,58,91,149\n"),
+    )
+    press(start_on("N,Car,Bus / Hill,10,20 / {rows} / Port,30,45 / Mill,8,6"), "ey", "Exported")
+    expect published()?.ends_with(totals) == true
+  })
+}
