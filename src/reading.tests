@@ -148,9 +148,8 @@ test "a subtotal before or after its group is never taken for a category" (seed:
     end = start + 1 + rng.below(lines.size - start)
     subtotal = sum_of(lines[start..end], draft.survey.width())
 
-    // A copy of one category among others can only be told by its name.
-    members = lines[start..end].count(line => line.sum() > 0)
-    is_plain = members >= 2 or (members == 1 and end - start == lines.size)
+    // The subtotal of an empty group, or of one category among others, can only be told by name.
+    is_plain = subtotal.sum() > 0 and (end - start >= 2 or lines.size == 1)
     at = if rng.below(2) == 0 { start } else { end }
     lines.insert(at, subtotal)
     names.insert(at, if is_plain { "North" } else { "North Total" })
@@ -182,6 +181,52 @@ fn has_sum_of_others(lines: [List<Count>]) -> Bool {
   }
 
   false
+}
+
+// The lines that NOTES.md takes for the subtotal of a group beside them, found by trying every
+// group. Where one of the group is just like it, it's the later of the two.
+fn subtotals_in(lines: [List<Count>]) -> List<Size> {
+  var found = List<Size>()
+  for start in 0..lines.size {
+    for end in start + 2..=lines.size {
+      for at in [start - 1, end] {
+        line = lines.get(at) else continue
+        if line.sum() == 0 or line != sum_of(lines[start..end], line.size) { continue }
+        alike = lines[start..end].find(line).map(offset => start + offset) else at
+        found.push(max(at, alike))
+      }
+    }
+  }
+
+  found
+}
+
+type Layout = rows | columns | neighborhoods
+
+test "a line is taken for a subtotal just when it's the sum of two or more beside it" (seed: u64) {
+  var rng = random.new(seed)
+  for _ in 0..20 {
+    // Zeros and repeats are common. The first two keep any sum of all the others out of it.
+    likely: List<List<Count>> = [[0, 0], [0, 0], [5, 0], [0, 7], [5, 7], [10, 7]]
+    var lines: List<List<Count>> = [[100, 300], [200, 500]]
+    for _ in 0..rng.below(7) {
+      lines.insert(rng.below(lines.size + 1), likely[rng.below(6)])
+    }
+
+    names = List.filled_by(lines.size, at => "Line {at}")
+    expected = subtotals_in(lines).map(at => names[at])
+    _ = match Layout.all[rng.below(3)] {
+      :rows => parse(text_of(:row, names, lines))
+      :columns => parse(text_of(:column, names, lines))
+      :neighborhoods =>
+        parse_districts(text_of(:row, names, lines).lines().map(line => "North,{line}\n").join(""))
+    } catch problem {
+      expect problem is :unnamed_subtotal(_, name) and expected.has(name)
+      continue
+    }
+
+    expect expected.is_empty()
+  }
 }
 
 test "the likeliest subtotal is the one that's named, and the planner can overrule it" {
