@@ -33,6 +33,7 @@
 - A file that the review writes can't be a symbolic or hard link to the survey. That's checked at the start, and again before each save, which is refused if such a link has appeared. `--out` may be a link to anywhere else, if the folder that it leads to exists.
 - Commas, semicolons, tabs or bars may separate the input's cells. A blank count, a repeated name, a wrong total and counts that add up to more than 10^18 are refused.
 - Unless `--not-totals` is given, a table is refused if one of its rows or columns is the sum of all the others, or of two or more that come just before or just after it, or has "total" inside its name. A long table of one or two columns can match by chance. The flag turns off all three checks.
+- A row or column of zeros counts among those two or more, with districts too, but is never itself taken for their sum. Only "total" inside its name gets it refused. Where the rest of a group is zeros, so that two are alike, the message names the later one.
 - Districts are told apart as other names are, so "north" is "North", and the first spelling is published. A district takes its place from its first row, even if that's its subtotal. It may have the name of a neighborhood.
 - With `--districts`, Totals and Grand total mean Total in either column of names, and a row whose district is Total may have any neighborhood, or none. Each such row is checked, even a repeated one. A subtotal for a district with no neighborhoods is wrong unless it's all zeros, and then it's dropped.
 - With `--districts`, the checks that `--not-totals` turns off also refuse a district with "total" inside its name, and look for a row's group both in the file's order and in the published one.

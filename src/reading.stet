@@ -229,33 +229,38 @@ fn refuse_named_subtotals(survey: Table, axis: Axis) {
 // since it's the least likely to be a coincidence.
 fn refuse_unnamed_subtotals(survey: Table, axis: Axis) {
   tallies = List.filled_by(survey.names(axis).size, index => Tally.of(survey, Line { axis, index }))
-  forward = tallies.filter(tally => tally.total > 0)
-  subtotals = subtotals_before_groups(forward) + subtotals_before_groups(forward.reversed())
+  subtotals = subtotals_before_groups(tallies) + subtotals_before_groups(tallies.reversed())
   if subtotals.max_by(tally => tally.total) is some(largest) {
     fail Problem.unnamed_subtotal(axis, largest.name)
   }
 }
 
 // One row or one column.
-type Tally { name: Text, counts: List<Count>, total: Int }
+type Tally { index: Size, name: Text, counts: List<Count>, total: Int }
 
 fn Tally.of(survey: Table, line: Line) -> Tally {
   counts = survey.cells_in(line).map(cell => survey.count(cell))
-  Tally { name: survey.line_name(line), total: counts.sum(), counts }
+  Tally { index: line.index, name: survey.line_name(line), total: counts.sum(), counts }
 }
 
-// Those that are the sum of the next two or more. No total is 0, so only one run of them can match.
+// Those that are the sum of the next two or more, and aren't all zeros. Only the shortest run that
+// reaches the total needs trying, since a longer one that matches just has more zeros.
 fn subtotals_before_groups(tallies: [Tally]) -> List<Tally> {
   var found = List<Tally>()
   for at, head in tallies {
+    if head.total == 0 { continue }
     var end = at + 1, left = head.total
-    while left > 0 and end < tallies.size {
+    while (left > 0 or end <= at + 2) and end < tallies.size {
       left -= tallies[end].total
       end += 1
     }
 
     group = tallies[at + 1..end]
-    if left == 0 and group.size >= 2 and head.is_sum_of(group) { found.push(head) }
+    if left != 0 or group.size < 2 or not head.is_sum_of(group) { continue }
+
+    // If the rest of the group is zeros, two are alike, and the later is likelier the subtotal.
+    later = group.first_where(member => member.total == head.total and member.index > head.index)
+    found.push(later else head)
   }
 
   found
