@@ -2,7 +2,7 @@
 import random
 import extra/tui
 import server/scenarios {
-  HostProcess, becomes_true, read_file, run_command, start_command, write_file,
+  HostProcess, becomes_true, main_host, read_file, run_command, start_command, write_file,
 }
 
 const trips: [u8] = embed "../examples/trips.csv"
@@ -757,5 +757,56 @@ test "rows of zeros aren't subtotals, and nor is a row that's just like the next
     )
     press(start_on("N,Car,Bus / Hill,10,20 / {rows} / Port,30,45 / Mill,8,6"), "ey", "Exported")
     expect published()?.ends_with(totals) == true
+  })
+}
+
+const two_to_protect =
+  "N,Car,Bus,Bike,Walk / Hill,35,45,2,18 / Port,20,40,8,12 / Mill,61,3,30,16 / Ford,70,6,15,9"
+
+const escape = "\x1b"
+const moved = "the private folder was moved or replaced"
+
+fn rename(from: Path, to: Path) { main_host().run_function(() => io.rename(from, to)) }
+
+// The reasons of the decisions that are saved in this folder.
+fn saved_reasons(folder: Str) -> List<Text> {
+  lines = (read_file("{folder}/decisions.json") else "").lines()
+  lines.filter_map(line => line.cut_text(`"reason": "`).1.map(rest => Text(rest.cut('"').0)))
+}
+
+test "a run whose private folder was moved aside leaves the next review's decisions alone"
+    with scenarios {
+  with_machine(() => {
+    first = start_on(two_to_protect)
+    press(first, "\rfirst\r", "1 given away")
+    rename("private", "old")
+    second = start()
+    press(second, "\rone\r", "1 given away")
+    press(second, "\rtwo\r", "Ready to export")
+
+    for keys in ["\rlate\r", "uy"] {
+      press(first, keys, moved)
+      press(first, escape, "q quit")
+      expect screen(first).contains("1 given away")
+    }
+
+    press(first, "r", "Reason: first")
+    press(first, escape, "q quit")
+    quit(first)
+    quit(second)
+    expect saved_reasons("private") == ["one", "two"] and saved_reasons("old") == ["first"]
+    press(start(), "r", "Reason: two")
+  })
+}
+
+test "a run whose private folder was moved aside exports nothing" with scenarios {
+  with_machine(() => {
+    first = start_on(two_to_protect)
+    press(first, "\rfirst\r\rsecond\r", "Ready to export")
+    rename("private", "old")
+    if each(true, false) { _ = start() }
+    press(first, "ey", moved)
+    expect published() is none
+    expect read_file("private/record.txt") is none and read_file("old/record.txt") is none
   })
 }
