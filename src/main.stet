@@ -59,7 +59,9 @@ claim never uses files except [
   io.is_same_file,
   io.is_within,
   file_details.resolve_link,
-  io.lock,
+  io.Folder.open_to_edit,
+  io.Folder.lock,
+  io.Folder.stat,
   io.make_private_folders,
   io.save_private,
   io.save,
@@ -99,27 +101,33 @@ fn find_share(survey: Table, names: [Text]) -> Share? {
   }
 }
 
-// Two reviews in one folder would overwrite each other's decisions.
-fn claim_folder(folder: Path) -> io.Lock {
-  io.make_private_folders(folder)
-  io.lock("{folder}/", 0s) catch e {
+// Two reviews in one folder would overwrite each other's decisions. The lock also keeps the folder
+// open, so no other can come to have its identity, even if it's removed.
+fn claim_folder(path: Path) -> (io.Lock, io.Stat) {
+  io.make_private_folders(path)
+  folder = io.Folder.open_to_edit(path)
+  lock = folder.lock(0s) catch e {
     if e.reason is :busy {
       fail Failure { message: "another review is using the private folder" }
     }
 
     fail Failure { message: "{e}" }
   }
+
+  (lock, folder.stat() else panic("an open folder is there"))
 }
 
-fn claim_places(places: Places) -> io.Lock {
+fn claim_places(options: Options) -> (io.Lock, Places) {
+  (public_table, private_folder) = (options.out.path(), options.private.path())
   {
     // The folders above the private one are made with it, and --out's mustn't be among them.
-    if store.lacks_parent(places.private_folder) { store.check_out(places.public_table) }
-    lock = claim_folder(places.private_folder)
+    if store.lacks_parent(private_folder) { store.check_out(public_table) }
+    (lock, own_folder) = claim_folder(private_folder)
+    places = Places { survey_file: options.survey.path(), public_table, private_folder, own_folder }
 
     // This comes second, since a link may lead nowhere until the folder has been made.
     store.check_places(places)
-    lock
+    (lock, places)
   } catch e {
     message = match e {
       Failure(failure) => failure.message
@@ -176,13 +184,7 @@ fn run(options: Options) -> ui.Ending {
 
   survey = read_survey(options)
   share = find_share(survey, options.share)
-  places = Places {
-    survey_file: options.survey.path(),
-    public_table: options.out.path(),
-    private_folder: options.private.path(),
-  }
-
-  _lock = claim_places(places)
+  (_lock, places) = claim_places(options)
   var state = App.new(resume(places, survey, options.threshold, share))
   run_on_screen(edit state, places)
 }

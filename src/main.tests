@@ -810,3 +810,66 @@ test "a run whose private folder was moved aside exports nothing" with scenarios
     expect read_file("private/record.txt") is none and read_file("old/record.txt") is none
   })
 }
+
+// A run is picked by its number. `swap` changes the private folder for the one that's set aside.
+type FolderStep = start | swap | remove | decide_or_undo(u8) | export(u8)
+
+// An open review, and the number of the folder that it started in.
+data Run { program: HostProcess, folder: Int, has_decided: Bool = false }
+
+fn every_saved_file() -> List<Text?> {
+  ["private", "old"].flat_map(folder => [
+    read_file("{folder}/decisions.json"),
+    read_file("{folder}/record.txt"),
+  ]) + [published()]
+}
+
+test "however folders are moved, a run saves just when --private leads to its own" (
+  steps: List<FolderStep>,
+) with scenarios {
+  with_machine(() => {
+    // Its small counts protect each other, so it can be exported with a merge or without.
+    write_file("trips.csv", ",a,b\nA,3,3\nB,3,4\nC,20,30\n")
+    var runs: List<Run> = [Run { program: start(), folder: 0 }]
+    var in_place: Int? = 0, aside: Int? = none
+    for step in steps.first_items(8) {
+      match step {
+        :start => if in_place is none {
+          in_place = runs.size
+          runs.push(Run { program: start(), folder: runs.size })
+        }
+        :swap => {
+          if in_place is not none { rename("private", "spare") }
+          if aside is not none { rename("old", "private") }
+          if in_place is not none { rename("spare", "old") }
+          swap(edit in_place, edit aside)
+        }
+        :remove => {
+          main_host().run_function(() => io.remove_tree("private"))
+          in_place = none
+        }
+        :decide_or_undo(number) | :export(number) => {
+          edit run = runs[Int(number) % runs.size]
+          (opening, question, keys, notice) = match (step, run.has_decided) {
+            (:export(_), _) => ("e", "Export the table?", "y", "Exported")
+            (_, true) => ("u", "Take back the last", "y", "Taken back")
+            (_, false) => ("m\r", "Why this choice?", "why\r", "Saved")
+          }
+
+          press(run.program, opening, question)
+          main_host().run_function(() => io.remove("public.csv"))
+          before = every_saved_file()
+          if in_place == run.folder {
+            press(run.program, keys, notice)
+            if step is :decide_or_undo(_) { run.has_decided = not run.has_decided }
+            expect saved_reasons("private").is_empty() != run.has_decided
+          } else {
+            press(run.program, keys, moved)
+            press(run.program, escape, "q quit")
+            expect every_saved_file() == before
+          }
+        }
+      }
+    }
+  })
+}

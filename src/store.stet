@@ -13,7 +13,8 @@ import ./sheet
 import ./split { Split }
 import ./survey { Table }
 
-pub data Places { survey_file: Path, public_table: Path, private_folder: Path }
+// `own_folder` is the folder that `private_folder` led to when this run locked it.
+pub data Places { survey_file: Path, public_table: Path, private_folder: Path, own_folder: io.Stat }
 
 fn Places.decisions(self) -> Path { "{@private_folder}/decisions.json" }
 pub fn Places.record(self) -> Path { "{@private_folder}/record.txt" }
@@ -36,6 +37,14 @@ fn Places.spare_survey(self, written: Path) {
 
 spec fn was_told_apart(written: Path, survey_file: Path) -> Bool {
   any io.is_same_file(one, other) returned false { one == written and other == survey_file }
+}
+
+// Whether the latest look at --private found the folder that this run locked.
+spec fn was_just_found(places: Places) -> Bool {
+  last io.stat(path) returned some(found)
+    and path == places.private_folder
+    and found.device == places.own_folder.device
+    and found.inode == places.own_folder.inode
 }
 
 // Why no table can be saved at --out.
@@ -133,6 +142,7 @@ pub fn resume(places: Places, survey: Table, threshold: Threshold, share: Share?
 pub fn save_decisions(places: Places, current: Review) {
   claim if succeeds { io.save_private returned _ }
   claim before io.save_private(path, _) { was_told_apart(path, places.survey_file) }
+  claim before io.save_private(_, _) { was_just_found(places) }
   claim before io.save_private(path, bytes) {
     path == places.decisions() and any json.encode<Saved>(saved) returned text {
       bytes == json.pretty(text).bytes
@@ -179,6 +189,9 @@ pub fn export(places: Places, current: Review, now: Moment) -> ignorable Size {
       inner == path and folder == places.private_folder
     }
   }
+
+  // Nothing is saved in a folder that has taken the place of this run's.
+  claim before io.save_private(_, _) { was_just_found(places) }
 
   // The record is only added to, and a table that's refused leaves no trace in it.
   claim never uses io.save_private except [add_to_record, save_decisions]

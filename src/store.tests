@@ -9,7 +9,12 @@ with Fs, Disk, FileInfo, FileControl = FakeDisk.new()
 
 fn prepared_places() -> Places {
   io.make_private_folders("private")
-  Places { survey_file: "survey.csv", public_table: "public.csv", private_folder: "private" }
+  Places {
+    survey_file: "survey.csv",
+    public_table: "public.csv",
+    private_folder: "private",
+    own_folder: io.stat("private") else panic("it was just made"),
+  }
 }
 
 fn source() -> Table { draft_of([[1, 4, 10], [1, 6, 20], [30, 40, 50]]).survey }

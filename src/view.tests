@@ -25,14 +25,20 @@ const one_exposed: List<List<Count>> = [[2, 50, 10], [20, 30, 40]]
 with Fs, Disk, FileInfo, FileControl = FakeDisk.new()
 
 fn test_places() -> Places {
-  Places { survey_file: "survey.csv", public_table: "public.csv", private_folder: "private" }
+  io.make_private_folders("private")
+  Places {
+    survey_file: "survey.csv",
+    public_table: "public.csv",
+    private_folder: "private",
+    own_folder: io.stat("private") else panic("it was just made"),
+  }
 }
 
-type Rig { state: App, session: ui.Session, places: Places = test_places() }
+type Rig { state: App, session: ui.Session, places: Places }
 
 fn Rig.new(counts: List<List<Count>>, size: (Int, Int) = (80, 24)) -> Rig {
-  io.make_private_folders("private")
-  Rig { state: App.new(Review.new(draft_of(counts).survey, 5)), session: ui.Session.new(size) }
+  state = App.new(Review.new(draft_of(counts).survey, 5))
+  Rig { state, session: ui.Session.new(size), places: test_places() }
 }
 
 // Types the keys, and returns the text on the screen.
@@ -305,7 +311,12 @@ fn Rig.at_exposed(draft: Draft, filler: Str) -> Rig {
   )
   hiding = review.Hiding { protects, cells: draft.chosen.keys() }
   current.decide(review.Decision { action: :hide(hiding), reason: "why", at: Moment.epoch() })
-  var rig = Rig { state: App.new(current), session: ui.Session.new((80, 24)) }
+  var rig = Rig {
+    state: App.new(current),
+    session: ui.Session.new((80, 24)),
+    places: test_places(),
+  }
+
   rig.state.step(rig.state.queue.find(:exposed(protects)) else panic("it's in the queue"))
   rig
 }
