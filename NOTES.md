@@ -16,6 +16,7 @@
 10. `--districts` changes no answer for a run without it, and a review that was saved before there were districts still resumes.
 11. A percentage that's published is the true one for the survey's counts, correctly rounded, after any merges, undos and restarts.
 12. `--share` changes no answer for a run without it, and isn't saved with the review.
+13. No run writes over the decisions or the record of another review that has taken its folder's place.
 
 ## Other rules
 - A small total is sensitive too, and so is a district's. Totals are always published, so the only cure is a merge, and a table whose grand total is small can't be exported.
@@ -30,6 +31,7 @@
 - An export asks first, and warns if it would replace a file or the record has an earlier export. It's never refused for what an earlier one showed. If `--out` passes its checks and the table still can't be saved, the record has its entry.
 - An `--out` that ends in a slash and isn't there, or that has a file where its folder should be, is reported as being in a folder that doesn't exist. That folder isn't made even if `--private` is inside it.
 - A private folder holds the review of one table at one threshold, from its first decision or export, and for one run at a time. It's free again if every decision is taken back before any export. `--out` can't be inside it, even by way of a link.
+- While `--private` doesn't lead to the folder that a run opened, that run refuses each decision, undo and export as it's confirmed, and writes nothing. A copy of the folder is another folder. The run carries on once the folder is put back, or a link leads to it.
 - A file that the review writes can't be a symbolic or hard link to the survey. That's checked at the start, and again before each save, which is refused if such a link has appeared. `--out` may be a link to anywhere else, if the folder that it leads to exists.
 - Commas, semicolons, tabs or bars may separate the input's cells. A blank count, a repeated name, a wrong total and counts that add up to more than 10^18 are refused.
 - Unless `--not-totals` is given, a table is refused if one of its rows or columns is the sum of all the others, or of two or more that come just before or just after it, or has "total" inside its name. A long table of one or two columns can match by chance. The flag turns off all three checks.

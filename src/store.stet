@@ -25,6 +25,7 @@ pub fn Places.has_export(self) -> Bool { io.exists(@record()) }
 pub table Clash     | message: LogLine {
   overwrites_survey | "that would write over the survey's own file"
   public_in_private | "--out can't be in the private folder, or the two could be published together"
+  folder_moved      | "the private folder was moved or replaced"
 }
 
 pub Clash is Shown {
@@ -37,6 +38,13 @@ fn Places.spare_survey(self, written: Path) {
 
 spec fn was_told_apart(written: Path, survey_file: Path) -> Bool {
   any io.is_same_file(one, other) returned false { one == written and other == survey_file }
+}
+
+// The lock stays with the folder, but files are saved by name. Once that leads elsewhere, it may be
+// to another review.
+fn Places.check_folder(self) {
+  found = io.stat(@private_folder) else fail Clash.folder_moved
+  if not found.is_same_file(@own_folder) { fail Clash.folder_moved }
 }
 
 // Whether the latest look at --private found the folder that this run locked.
@@ -157,8 +165,10 @@ pub fn save_decisions(places: Places, current: Review) {
     decisions: current.decisions(),
   }
 
+  text = json.pretty(json.encode(saved))
   places.spare_survey(places.decisions())
-  io.save_private(places.decisions(), json.pretty(json.encode(saved)))
+  places.check_folder()
+  io.save_private(places.decisions(), text)
 }
 
 // Returns how many shares it had to hide.
@@ -233,5 +243,6 @@ fn add_to_record(places: Places, entry: Str) {
   }
 
   earlier = io.read(places.record()) catch io.Error { reason: :missing, .. } { [] }
+  places.check_folder()
   io.save_private(places.record(), earlier + entry.bytes)
 }

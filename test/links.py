@@ -118,3 +118,22 @@ for links, out, damage, why, repair in [
         press("y", "Exported")
         assert Path(out).read_text().endswith("Total,40,65,105\n")
         assert Path("private/record.txt").read_text().count("==== PRIVATE") == 1, damage
+
+# A real disk may give a new folder the number of one that was just removed.
+for change in [
+    "mv private old",
+    f"rm -r private; {FOLDER}",
+    "mv private old; mkdir other; ln -s other private",
+    "mv private old; touch private",
+]:
+    with review("") as press:
+        press("", "Ready")
+        subprocess.run(change, shell=True, check=True)
+        press("ey", "moved or replaced")
+        assert not list(Path().glob("*/*")) and not os.path.exists("public.csv"), change
+
+with review("") as press:
+    press("", "Ready")
+    subprocess.run("mv private old; ln -s old private", shell=True, check=True)
+    press("ey", "Exported")
+    assert os.path.exists("old/record.txt")
