@@ -2,7 +2,8 @@
 import random
 import extra/tui
 import server/scenarios {
-  HostProcess, becomes_true, main_host, read_file, run_command, start_command, write_file,
+  HostProcess, becomes_true, main_host, read_file, remove_file, run_command, start_command,
+  write_file,
 }
 
 const trips: [u8] = embed "../examples/trips.csv"
@@ -871,5 +872,20 @@ test "however folders are moved, a run saves just when --private leads to its ow
         }
       }
     }
+  })
+}
+
+test "an export is refused while the survey's file holds another table, or is gone" with scenarios {
+  with_machine(() => {
+    program = start_on("N,Car,Bus / Hill,10,20 / Port,30,45")
+    write_file("trips.csv", "N,Car,Bus\nHill,10,2\nPort,30,45\n")
+    press(program, "ey", "the survey has changed")
+    remove_file("trips.csv")
+    press(program, "y", "the survey can't be read")
+    expect published() is none and read_file("private/record.txt") is none
+
+    press(program, escape, "q quit")
+    write_file("trips.csv", "N;Car;Bus\nHill;10;20\nPort;30;45\n")
+    expect_file(program, ["N,Car,Bus,Total", "Hill,10,20,30", "Port,30,45,75", "Total,40,65,105"])
   })
 }
