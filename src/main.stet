@@ -69,6 +69,12 @@ claim never uses files except [
 
 type Failure { message: Text }
 
+// Only a plain file can be read a second time.
+fn is_piped(survey_file: Path) -> Bool {
+  found = io.stat(survey_file) catch e { fail Failure { message: "{e}" } }
+  found is some(stat) and stat.kind is not :file
+}
+
 fn read_survey(options: Options) -> Table {
   claim if succeeds {
     any io.read_text(path, _) returned text {
@@ -117,13 +123,19 @@ fn claim_folder(path: Path) -> (io.Lock, io.Stat) {
   (lock, folder.stat() else panic("an open folder is there"))
 }
 
-fn claim_places(options: Options) -> (io.Lock, Places) {
+fn claim_places(options: Options, is_survey_piped: Bool) -> (io.Lock, Places) {
   (public_table, private_folder) = (options.out.path(), options.private.path())
   {
     // The folders above the private one are made with it, and --out's mustn't be among them.
     if store.lacks_parent(private_folder) { store.check_out(public_table) }
     (lock, own_folder) = claim_folder(private_folder)
-    places = Places { survey_file: options.survey.path(), public_table, private_folder, own_folder }
+    places = Places {
+      survey_file: options.survey.path(),
+      is_survey_piped,
+      public_table,
+      private_folder,
+      own_folder,
+    }
 
     // This comes second, since a link may lead nowhere until the folder has been made.
     store.check_places(places)
@@ -175,6 +187,9 @@ fn run(options: Options) -> ui.Ending {
     places.public_table == options.out.path()
       and places.private_folder == options.private.path()
       and places.survey_file == options.survey.path()
+      and any is_piped(path) returned answer {
+        path == places.survey_file and answer == places.is_survey_piped
+      }
       and any read_survey(given) returned survey {
         given == options
           and Share.of(survey, options.share) returns share
@@ -182,9 +197,11 @@ fn run(options: Options) -> ui.Ending {
       }
   }
 
+  // This comes first, since a named pipe may be removed as soon as it has been read.
+  is_survey_piped = is_piped(options.survey.path())
   survey = read_survey(options)
   share = find_share(survey, options.share)
-  (_lock, places) = claim_places(options)
+  (_lock, places) = claim_places(options, is_survey_piped)
   var state = App.new(resume(places, survey, options.threshold, share))
   run_on_screen(edit state, places)
 }

@@ -5,7 +5,8 @@ import io
 import json { Json }
 import sha256
 import unix { FileInfo }
-import ./draft { Threshold }
+import ./draft { Threshold, default_threshold }
+import ./reading
 import ./record
 import ./review { Decision, Review }
 import ./share { Share }
@@ -14,7 +15,13 @@ import ./split { Split }
 import ./survey { Table }
 
 // `own_folder` is the folder that `private_folder` led to when this run locked it.
-pub data Places { survey_file: Path, public_table: Path, private_folder: Path, own_folder: io.Stat }
+pub data Places {
+  survey_file: Path,
+  is_survey_piped: Bool,
+  public_table: Path,
+  private_folder: Path,
+  own_folder: io.Stat,
+}
 
 fn Places.decisions(self) -> Path { "{@private_folder}/decisions.json" }
 pub fn Places.record(self) -> Path { "{@private_folder}/record.txt" }
@@ -171,6 +178,18 @@ pub fn save_decisions(places: Places, current: Review) {
   io.save_private(places.decisions(), text)
 }
 
+// Whether the survey's file was read, and had this table in it.
+spec fn was_found_in(survey_file: Path, survey: Table) -> Bool {
+  any io.read_text(path, _) returned text {
+    path == survey_file
+      and if survey.has_districts() {
+        reading.parse_districts(text, true, default_threshold, true) returns held and held == survey
+      } else {
+        reading.parse(text, true, default_threshold, true) returns held and held == survey
+      }
+  }
+}
+
 // Returns how many shares it had to hide.
 pub fn export(places: Places, current: Review, now: Moment) -> ignorable Size {
   // What's saved is this review's draft with its shares, and it goes to the planner's file.
@@ -181,6 +200,15 @@ pub fn export(places: Places, current: Review, now: Moment) -> ignorable Size {
   }
 
   claim if succeeds { io.save returned _ }
+
+  // Nothing is saved unless the survey's file still holds the table under review.
+  claim before io.save(_, _) {
+    places.is_survey_piped or was_found_in(places.survey_file, current.source)
+  }
+
+  claim before io.save_private(_, _) {
+    places.is_survey_piped or was_found_in(places.survey_file, current.source)
+  }
 
   // It's saved only once this review's account of it is in the record.
   claim before io.save(_, bytes) {

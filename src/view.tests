@@ -28,6 +28,7 @@ fn test_places() -> Places {
   io.make_private_folders("private")
   Places {
     survey_file: "survey.csv",
+    is_survey_piped: true,  // These surveys are made in memory.
     public_table: "public.csv",
     private_folder: "private",
     own_folder: io.stat("private") else panic("it was just made"),
