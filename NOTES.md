@@ -17,6 +17,7 @@
 11. A percentage that's published is the true one for the survey's counts, correctly rounded, after any merges, undos and restarts.
 12. `--share` changes no answer for a run without it, and isn't saved with the review.
 13. No run writes over the decisions or the record of another review that has taken its folder's place.
+14. An export is of the table that the survey's file holds when it's confirmed, unless the survey came from a pipe.
 
 ## Other rules
 - A small total is sensitive too, and so is a district's. Totals are always published, so the only cure is a merge, and a table whose grand total is small can't be exported.
@@ -29,6 +30,7 @@
 - Every decision needs a reason that isn't blank. A decision that can't be saved isn't made, and one that's taken back leaves no trace, except in the record of an earlier export.
 - The record gives a count's range only as far as the threshold, as in "0 to 5 or more".
 - An export asks first, and warns if it would replace a file or the record has an earlier export. It's never refused for what an earlier one showed. If `--out` passes its checks and the table still can't be saved, the record has its entry.
+- The survey's file holds the same table if it has the same headings, names, districts and counts, in the same published order. Its separator, quotes and totals may differ, if the totals are right. Decisions and undos don't look at the file. Anything that isn't a plain file when the run starts is taken for a pipe.
 - An `--out` that ends in a slash and isn't there, or that has a file where its folder should be, is reported as being in a folder that doesn't exist. That folder isn't made even if `--private` is inside it.
 - A private folder holds the review of one table at one threshold, from its first decision or export, and for one run at a time. It's free again if every decision is taken back before any export. `--out` can't be inside it, even by way of a link.
 - While `--private` doesn't lead to the folder that a run opened, that run refuses each decision, undo and export as it's confirmed, and writes nothing. A copy of the folder is another folder. The run carries on once the folder is put back, or a link leads to it.

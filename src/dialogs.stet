@@ -245,6 +245,7 @@ fn export(edit state: App, places: Places) {
       io.Error(error) => "The table wasn't exported: {error}"
       store.Clash(clash) => "The table wasn't exported: {clash}"
       store.BadOut(why) => "The table wasn't exported: {why.message()}"
+      store.BadSurvey(why) => "The table wasn't exported: {why.message()}"
       sheet.Refusal(_) => panic("the queue has every count that's given away")
     }
 

@@ -178,6 +178,43 @@ pub fn save_decisions(places: Places, current: Review) {
   io.save_private(places.decisions(), text)
 }
 
+// Why the survey's file doesn't vouch for the table under review.
+pub type BadSurvey = changed | unreadable(io.Error)
+
+pub fn BadSurvey.message(self) -> Text {
+  match self {
+    :changed => "the survey has changed since this review began. Put its file back, or review it "
+      + "afresh with another --private"
+    :unreadable(error) => "the survey can't be read: {error}"
+  }
+}
+
+fn check_survey(survey_file: Path, survey: Table) {
+  claim if succeeds { was_found_in(survey_file, survey) }
+
+  text = {
+    // A pipe in the file's place could keep the read waiting forever.
+    if io.stat(survey_file) is some(found) and found.kind is not :file {
+      fail io.error(survey_file, :not_file)
+    }
+
+    io.read_text(survey_file)
+  } catch e {
+    fail BadSurvey.unreadable(e)
+  }
+
+  // The names passed their checks at the start, so it only matters whether they're the same.
+  held = (if survey.has_districts() {
+    reading.parse_districts(text, trusts_names: true, has_numbered_names: true)
+  } else {
+    reading.parse(text, trusts_names: true, has_numbered_names: true)
+  }) catch _ {
+    fail BadSurvey.changed
+  }
+
+  if held != survey { fail BadSurvey.changed }
+}
+
 // Whether the survey's file was read, and had this table in it.
 spec fn was_found_in(survey_file: Path, survey: Table) -> Bool {
   any io.read_text(path, _) returned text {
@@ -249,6 +286,9 @@ pub fn export(places: Places, current: Review, now: Moment) -> ignorable Size {
 
   claim before save_decisions(used, saved) { used == places and identical(saved, current) }
 
+  // The folder comes first, since putting the survey back would be no use without it.
+  places.check_folder()
+  if not places.is_survey_piped { check_survey(places.survey_file, current.source) }
   safe = sheet.publish(current.draft, current.split())
   (published, hidden_shares) = (safe.to_csv(), safe.hidden_shares())
   save_decisions(places, current)

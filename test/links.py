@@ -16,7 +16,7 @@ TOP = os.getcwd()
 
 
 @contextlib.contextmanager
-def review(links, out="public.csv", private="private"):
+def review(links, out="public.csv", private="private", survey="survey.csv"):
     """Starts a review in a new folder, after running the shell command `links` there. Yields a
     function that types keys and waits for some text. The survey must never change."""
     os.chdir(tempfile.mkdtemp(dir=TOP))
@@ -24,7 +24,7 @@ def review(links, out="public.csv", private="private"):
     subprocess.run(links, shell=True, check=True)
     terminal, child_side = pty.openpty()
     fcntl.ioctl(child_side, termios.TIOCSWINSZ, struct.pack("HHHH", 24, 80, 0, 0))
-    command = [os.environ["PROGRAM"], "survey.csv", "--out", out, "--private", private]
+    command = [os.environ["PROGRAM"], survey, "--out", out, "--private", private]
     program = subprocess.Popen(command, stdin=child_side, stdout=child_side, stderr=child_side)
 
     def press(keys, expected):
@@ -137,3 +137,24 @@ with review("") as press:
     subprocess.run("mv private old; ln -s old private", shell=True, check=True)
     press("ey", "Exported")
     assert os.path.exists("old/record.txt")
+
+# The survey is read again at each export, wherever its name leads by then.
+for links, change, why in [
+    ("cp survey.csv in.csv", "sed -i s/20/2/ in.csv", "survey has changed"),
+    ("ln -s survey.csv in.csv", "sed s/20/2/ in.csv > new; ln -sf new in.csv", "survey has changed"),
+    ("cp survey.csv in.csv", "rm in.csv; mkfifo in.csv", "survey can't be read"),
+]:
+    with review(links, survey="in.csv") as press:
+        press("", "Ready")
+        subprocess.run(change, shell=True, check=True)
+        press("ey", why)
+        assert not os.listdir("private") and not os.path.exists("public.csv"), change
+        subprocess.run("rm in.csv; cp survey.csv in.csv", shell=True, check=True)
+        press("y", "Exported")
+
+# A pipe isn't read again, whether or not it's still there.
+for afterward in ["true", "rm pipe"]:
+    with review("mkfifo pipe", survey="pipe") as press:
+        subprocess.run(f"cat survey.csv > pipe; {afterward}", shell=True, check=True, timeout=30)
+        press("", "Ready")
+        press("ey", "Exported")
