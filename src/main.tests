@@ -889,3 +889,36 @@ test "an export is refused while the survey's file holds another table, or is go
     expect_file(program, ["N,Car,Bus,Total", "Hill,10,20,30", "Port,30,45,75", "Total,40,65,105"])
   })
 }
+
+test "a table opens though its names hold another separator" with scenarios {
+  with_machine(() => {
+    (one, two) = ("Tract 1; Alameda; CA", "Tract 2; Alameda; CA")
+    quoted = start_on("From,\"{one}\",\"{two}\" / \"{one}\",10,20 / \"{two}\",30,45")
+    press(quoted, "ey", "Exported")
+    quit(quoted)
+    expected = published() else ""
+    expect expected.ends_with("\nTotal,40,65,105\n")
+
+    remove_file("public.csv")
+    press(start_on("From,{one},{two} / {one},10,20 / {two},30,45"), "ey", "Exported")
+    expect published() == expected
+  })
+}
+
+test "names may hold commas, whichever other separator the table has" with scenarios {
+  with_machine(() => {
+    survey = "Tract;Car, truck, or van;Bus, tram, or rail / Hill, North;10;20 / Port, South;30;45"
+    expect_file(start_on(survey.replace(";", each(";", "\t", "|"))), [
+      `Tract,"Car, truck, or van","Bus, tram, or rail",Total`,
+      `"Hill, North",10,20,30`,
+      `"Port, South",30,45,75`,
+      "Total,40,65,105",
+    ])
+  })
+}
+
+test "a short line is still named if no separator makes a table" with scenarios {
+  with_machine(() => {
+    expect refusal_of("N,Car,Bus / Hill,10,20 / Port,30").contains("line 3 doesn't have as many")
+  })
+}
