@@ -1,5 +1,5 @@
 import random
-import ./model { random_drafts }
+import ./model { random_districts, random_drafts }
 import ./survey { Districts }
 
 test "a table is read with its names trimmed, and blank rows skipped" {
@@ -122,6 +122,40 @@ test "any table is read back with each count under its own names" (seed: u64) {
     text = writer.take_text()
     expect parse(text, trusts_names: true) == expected
   }
+}
+
+test "a table is read whatever other separators are in all of its names" (seed: u64) {
+  var rng = random.new(seed)
+  for draft in random_drafts(seed, 5) + random_districts(seed, 5) {
+    var marks: List<Text> = [",", ";", "\t", "|"], expected = copy draft.survey
+    separator = marks.remove(rng.below(4))
+    (across, down) = (random_ending(edit rng, marks), random_ending(edit rng, marks))
+    expected.column_names = expected.column_names.map(name => name + across)
+    expected.row_names = expected.row_names.map(name => name + down)
+
+    corner: List<Text> = if expected.has_districts() { ["", ""] } else { [""] }
+    var lines: List<List<Text>> = [corner + expected.column_names]
+    for row, counts in expected.counts {
+      if expected.is_subtotal(row) { continue }
+      names = [expected.sum_row(row), row].filter_map(
+        at => expected.row_names.get(at).map(name => Text(name))
+      )
+      lines.push(names + counts.map(count => "{count}"))
+    }
+
+    text = lines.map(line => line.join(separator)).join("\n")
+    expect expected
+      == if expected.has_districts() {
+        parse_districts(text, trusts_names: true)
+      } else {
+        parse(text, trusts_names: true)
+      }
+  }
+}
+
+// Such as "; CA; CA".
+fn random_ending(edit rng: random.Rng, marks: [Text]) -> Text {
+  List.filled_by(rng.below(4), _ => "{marks[rng.below(marks.size)]} CA").join("")
 }
 
 // The text of a table whose rows, or else whose columns, are these lines.
