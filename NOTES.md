@@ -35,7 +35,7 @@
 - A private folder holds the review of one table at one threshold, from its first decision or export, and for one run at a time. It's free again if every decision is taken back before any export. `--out` can't be inside it, even by way of a link.
 - While `--private` doesn't lead to the folder that a run opened, that run refuses each decision, undo and export as it's confirmed, and writes nothing. A copy of the folder is another folder. The run carries on once the folder is put back, or a link leads to it.
 - A file that the review writes can't be a symbolic or hard link to the survey. That's checked at the start, and again before each save, which is refused if such a link has appeared. `--out` may be a link to anywhere else, if the folder that it leads to exists.
-- Commas, semicolons, tabs or bars may separate the input's cells. A blank count, a repeated name, a wrong total and counts that add up to more than 10^18 are refused.
+- A separator gives "counts" if every cell after the first row and the names is one, leaving out empty rows. The names are judged once it's chosen. A blank count, a repeated name, a wrong total and counts that add up to more than 10^18 are refused.
 - Unless `--not-totals` is given, a table is refused if one of its rows or columns is the sum of all the others, or of two or more that come just before or just after it, or has "total" inside its name. A long table of one or two columns can match by chance. The flag turns off all three checks.
 - A row or column of zeros counts among those two or more, with districts too, but is never itself taken for their sum. Only "total" inside its name gets it refused. Where the rest of a group is zeros, so that two are alike, the message names the later one.
 - Districts are told apart as other names are, so "north" is "North", and the first spelling is published. A district takes its place from its first row, even if that's its subtotal. It may have the name of a neighborhood.

@@ -85,6 +85,7 @@ Ford,70,6,15,9                   Ford,70,x,15,x,100,x
 
 ## Files
 - **The table** is a CSV file with names in its first row and first column, and whole numbers elsewhere. A row or a column called Total is checked and worked out afresh. Take out any subtotals first, since a reader could subtract from them, or use `--districts` if they're those of districts. The program refuses those that it can spot, and `--not-totals` tells it that they're real categories. It doesn't spot one that stands apart from its group and has no "total" in its name, and it won't ask you to confirm the categories. Counts of 1 to 4 are small, and `--threshold 10` makes that 1 to 9.
+- **Commas, semicolons, tabs or bars** may separate the cells, and names may hold the other three. The separator is guessed from the first 20 rows. If that guess doesn't give rows of equal length with counts in them, the first of comma, semicolon, tab and bar that does is taken. If none does, the message goes by the guess, so it may name the wrong line.
 - **A table with no heading row, or no column of names,** would have counts published as its names. So a table is refused if all of its column names, or all of its row names, are whole numbers in digits alone, and one of them is small. The corner cell is left out, and a Total counts as a name. With `--districts` the rule covers each column of names, and leaves out the rows of totals and subtotals. `--numbered-names` accepts them as names, and numbered zones need it on every run. The rule has a limit: if none of those counts is small, or there's a word among them, they're taken for names and published, and the review doesn't cover them.
 - **`--out`** gets the table to publish, with its totals, and an `x` in each hidden cell. It's refused if it's a folder, or is in a folder that doesn't exist, even by way of a link. That's checked at the start and again at each export, where you can put it right and try again. It may be a link. Nobody else should write to its folder during an export, since a link that's made just then could send the table over another file, even the survey.
 - **`--private`** is a folder whose files only you can read. Each export adds your reasons and the hidden counts to record.txt. Each decision is saved in decisions.json as you make it, so the same command carries on where you stopped.

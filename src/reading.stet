@@ -9,6 +9,7 @@ import ./survey { Axis, Count, Line, Table }
 // This leaves room in an Int for the sums that are worked out from a table.
 const max_grand_total = 1_000_000_000_000_000_000
 const total_names: [Str] = ["total", "totals", "grand total"]
+const separators: [csv.Separator] = [',', ';', '\t', '|']
 const subtotal_advice = "If it's a subtotal, take them all out, and if not, pass --not-totals"
 
 pub type Problem =
@@ -278,7 +279,7 @@ fn is_sum_of_others(survey: Table, line: Line) -> Bool {
 
 fn parse_cells(text: Str, has_districts: Bool) -> Listing {
   first_count = if has_districts { 2 } else { 1 }
-  var reader = csv.reader(text, csv.guess_separator(text))
+  var reader = csv.reader(text, find_separator(text, first_count))
   if not next_row(edit reader) or reader.row.size <= first_count { fail Problem.no_counts }
   district_heading: Text = if has_districts { unicode.trim(reader.row[0]) } else { "" }
   heading: Text = unicode.trim(reader.row[first_count - 1])
@@ -286,8 +287,7 @@ fn parse_cells(text: Str, has_districts: Bool) -> Listing {
 
   var districts = List<Text>(), row_names = List<Text>(), counts = List<List<Count>>()
   while next_row(edit reader) {
-    // Spreadsheets write an empty row as a line of commas.
-    if reader.row.all(cell => cell.is_blank()) { continue }
+    if is_empty_row(reader.row) { continue }
     if reader.row.size != first_count + column_names.size { fail Problem.wrong_width(reader.line) }
     if has_districts {
       district = unicode.trim(reader.row[0])
@@ -316,6 +316,36 @@ fn parse_cells(text: Str, has_districts: Bool) -> Listing {
     districts,
   }
 }
+
+// The guess goes by how many cells the first rows have, so a separator in the names can mislead it.
+// If none makes a table, the guess is likeliest to show what's wrong with the file.
+fn find_separator(text: Str, first_count: Size) -> csv.Separator {
+  guess = csv.guess_separator(text)
+  if makes_table(text, guess, first_count) { return guess }
+  separators.first_where(separator => makes_table(text, separator, first_count)) else guess
+}
+
+// Whether it gives rows of equal length, with counts in all but the first.
+fn makes_table(text: Str, separator: csv.Separator, first_count: Size) -> Bool {
+  var reader = csv.reader(text, separator), has_counts = false
+  {
+    if not reader.next() or reader.row.size <= first_count { return false }
+    width = reader.row.size
+    while reader.next() {
+      if is_empty_row(reader.row) { continue }
+      if reader.row.size != width { return false }
+      if reader.row[first_count..].any(cell => parse_count(cell) is none) { return false }
+      has_counts = true
+    }
+  } catch _ {
+    return false
+  }
+
+  has_counts
+}
+
+// Spreadsheets write an empty row as a line of commas.
+fn is_empty_row(cells: [Text]) -> Bool { cells.all(cell => cell.is_blank()) }
 
 fn next_row(edit reader: csv.Reader) -> Bool {
   reader.next() catch error { fail Problem.not_csv(error) }

@@ -16,6 +16,17 @@ test "semicolons and tabs separate cells too" {
   expect parse(",Car,Bus\nHill,7,0\n".replace(",", separator)).counts == [[7, 0]]
 }
 
+test "where the guess makes no table, the first separator that does is taken" {
+  // A tab before a count is trimmed, so commas and tabs both make a table of this.
+  expect parse("N;a;b;c,\tCar\nHill;a;b;c,\t7\n").row_names == ["Hill;a;b;c"]
+}
+
+test "a table's other faults are found with its own separator, if one gives it counts" {
+  heading = "N,Car; a; b,Bus; a; b\n"
+  expect parse("{heading}Hill; a; b,7,8\nPort; a; b,5,6\n,9,9\n") fails Problem.blank_name(4)
+  expect parse("{heading}Hill; a; b,7,8\nPort; a; b,5,x\n") fails Problem.wrong_width(2)
+}
+
 test "a cell that isn't a count is refused" {
   cell = each("", "-1", "+1", "1.5", "x", "<5", "\"1,200\"", "99999999999999999999")
   expect parse(",Car,Bus\nHill,7,0\nPort,1,{cell}\n") fails Problem.not_a_count(3, "Bus")
@@ -112,8 +123,8 @@ test "any table is read back with each count under its own names" (seed: u64) {
       rows.insert(at, List.filled_by(column_names.size, column => rows.sum(row => row[column])))
     }
 
-    separators: [csv.Separator] = [',', ';', '\t', '|']
-    var writer = csv.Writer.for_programs(separators[rng.below(4)])
+    marks: [csv.Separator] = [',', ';', '\t', '|']
+    var writer = csv.Writer.for_programs(marks[rng.below(4)])
     writer.write_row(["Area"] + column_names)
     for at, row in rows {
       writer.write_row([row_names[at]] + row.map(count => "{count}"))
