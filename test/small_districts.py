@@ -59,3 +59,12 @@ with Review(counts, 3) as review:
 
     # The reason dialog can't open until the list has moved.
     review.press("\x1b[B\r", "Merge the rows Z0 and Z2")
+
+# Every step that works the queue out again, whatever the size of a district.
+for rows_in_district in [1, 2, 5, 20, ZONES]:
+    with Review(counts, rows_in_district) as review:
+        review.press("", "given away")
+        review.press("m", r"\d+ now")
+        review.press("\x1b[B\rAlike\r", "Saved: Merge")
+        review.press("uy", "Taken back")
+        review.press("\x1b[D", "is protected")
