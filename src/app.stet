@@ -102,6 +102,7 @@ fn examine(draft: Draft, concern: Concern, exposed: Set<Cell>) -> Finding {
 
 fn weigh(draft: Draft, offer: Offer, cell: Cell, exposed: Set<Cell>) -> Choice {
   web = Web.of((copy draft).with_hidden(offer.cells))
-  protects = exposed.count(each => web.loop_through(each) is not none)
+  loopless = web.loopless_cells()
+  protects = exposed.count(each => not loopless.has(each))
   Choice { offer, protects, range: web.range(cell) }
 }

@@ -5,6 +5,8 @@
 // the same totals differ by such loops, so a hidden count can be worked out exactly when no loop
 // passes through it. A zero can't go down, which is why the search has a direction. A loop that
 // leaves a district does so by a hidden subtotal, which moves along with its neighborhood's cell.
+import graph { Graph }
+import ./bridges
 import ./draft { Draft }
 import ./survey { Cell, Count, Line, Table }
 
@@ -186,10 +188,30 @@ pub fn Web.loop_through(self, cell: Cell) -> Loop? {
   none
 }
 
+// The hidden cells, apart from zeros, that no loop passes through. They're found all at once, since
+// a search that finds no loop may visit the whole table before it gives up.
+//
+// A loop keeps to a part of the web in which steps lead from every node to every other. In such a
+// part, a cell that can go both up and down is on a loop unless taking it out would cut the part in
+// two (Boesch and Tindell, 1980).
+pub fn Web.loopless_cells(self) -> Set<Cell> {
+  steps = Graph.filled_by(@links.size, (edit edges, from) => {
+    for to in @links[from] {
+      if @can_step(from, to) { edges.add(to) }
+    }
+  })
+
+  parts = steps.strongly_connected_components().labels
+  within = List.filled_by(@links.size, from => @links[from].filter(to => parts[to] == parts[from]))
+  Set.of(bridges.find(within).map(((from, to)) => {
+    (@nodes.step(from, to) else panic("a cell joins two nodes that are linked")).cell
+  }))
+}
+
 // The small counts that can be worked out exactly, in reading order.
 pub fn exposed_cells(draft: Draft) -> List<Cell> {
-  web = Web.of(draft)
-  draft.sensitive_cells().filter(cell => web.loop_through(cell) is none)
+  loopless = Web.of(draft).loopless_cells()
+  draft.sensitive_cells().filter(cell => loopless.has(cell))
 }
 
 // The least and the most that a reader can believe a hidden count to be.

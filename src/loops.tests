@@ -39,6 +39,16 @@ test "the exposed counts are the ones that a reader who tries everything works o
   }
 }
 
+test "the cells that are found to have no loop are those for which a search finds none" (
+  seed: u64,
+) {
+  for draft in random_drafts(seed, 10, side: 9) + random_districts(seed, 10, height: 12, width: 6) {
+    web = Web.of(draft)
+    nonzero = draft.hidden_cells().filter(cell => draft.survey.count(cell) > 0)
+    expect web.loopless_cells() == Set.of(nonzero.filter(cell => web.loop_through(cell) is none))
+  }
+}
+
 test "a range ends where some other cell would go below zero" {
   draft = draft_of([[2, 10], [7, 1]], chosen: [(0, 1), (1, 0)])
   expect Web.of(draft).range(corner) == Range { low: 1, high: 9 }
