@@ -922,3 +922,28 @@ test "a short line is still named if no separator makes a table" with scenarios 
     expect refusal_of("N,Car,Bus / Hill,10,20 / Port,30").contains("line 3 doesn't have as many")
   })
 }
+
+const own_percentages = "N,Bus %,Bus / Hill,10,30 / Port,20,45"
+
+test "a category with the name of one that the export adds has to be renamed" with scenarios {
+  with_machine(() => {
+    (survey, options, named) = each(
+      ("N,Total / Hill,10 / Port,20", "", "the column Total"),
+      ("N,Car,Bus / Total,10,20", "", "the row Total"),
+      ("D,N,TOTAL / North,Hill,10 / North,Port,20", "--districts", "the column TOTAL"),
+      (own_percentages, "--share Bus", "the column Bus %"),
+    )
+    message = refusal_of(survey, "{options} {each("", "--not-totals")}".trim())
+    expect message.contains(named) and message.contains("rename")
+  })
+}
+
+test "a column that's named like a share only stops a run with --share, even of a saved review"
+    with scenarios {
+  with_machine(() => {
+    program = start_on(own_percentages)
+    expect_file(program, ["N,Bus %,Bus,Total", "Hill,10,30,40", "Port,20,45,65", "Total,30,75,105"])
+    quit(program)
+    expect refusal("{arguments} --share Bus").contains("the column Bus %")
+  })
+}
