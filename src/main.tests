@@ -1,4 +1,5 @@
 // These tests run the real main on a simulated machine.
+import csv
 import random
 import extra/tui
 import server/scenarios {
@@ -945,5 +946,69 @@ test "a column that's named like a share only stops a run with --share, even of 
     expect_file(program, ["N,Bus %,Bus,Total", "Hill,10,30,40", "Port,20,45,65", "Total,30,75,105"])
     quit(program)
     expect refusal("{arguments} --share Bus").contains("the column Bus %")
+  })
+}
+
+// Each of these is a table's rows or its columns. They're like the names that an export adds.
+const risky_names: List<List<Text>> = [
+  ["Total"],
+  ["TOTAL"],
+  ["Totals"],
+  ["Grand total"],
+  ["Bus %"],
+  ["Bus", "bus %"],
+  ["Bus", "Car", "Bus + Car %"],
+  ["Bus", "Car", "Car + Bus %"],
+]
+
+fn has_repeat(names: [Text]) -> Bool {
+  Set.of(names.map(name => name.lower_ascii())).size < names.size
+}
+
+test "a table is asked for a new name just when its export would repeat one" (
+  choices: (u8, u8),
+  is_shared: (Bool, Bool),
+) with scenarios {
+  with_machine(() => {
+    rows = risky_names[Int(choices.0) % risky_names.size]
+    columns = risky_names[Int(choices.1) % risky_names.size]
+    named = columns.filter(name => name == "Bus" and is_shared.0 or name == "Car" and is_shared.1)
+    options = "--not-totals" + named.map(name => " --share {name}").join("")
+    body = rows.map(name => name + ",10".repeat(columns.size))
+    survey = "N,{columns.join(",")} / {body.join(" / ")}"
+
+    share: List<Text> = if named.is_empty() { [] } else { ["{named.join(" + ")} %"] }
+    (down, across) = (rows + ["Total"], columns + ["Total"] + share)
+    if has_repeat(down) or has_repeat(across) {
+      expect refusal_of(survey, options).contains("rename")
+      return
+    }
+
+    press(start_on(survey, options), "ey", "Exported")
+    lines = csv.rows(published() else "", ',')
+    expect lines[0][1..] == across and lines[1..].map(line => line[0]) == down
+  })
+}
+
+test "no merge gives a column the share's heading, even one that was saved without --share"
+    with scenarios {
+  with_machine(() => {
+    // The first two columns would merge into the heading of the third's share.
+    write_file("trips.csv", "N,A,B %,A & B,C\nHill,2,1,30,50\nPort,7,9,45,70\n")
+    share = `--share "A & B"`
+    first = start(share)
+    press(first, "m{right}", "There's already a column called A & B %")
+    press(first, escape, "q quit")
+    quit(first)
+
+    // An undo would bring that column back, even once it has been merged again.
+    second = start()
+    press(second, "m{right}\rwhy\r", "Saved: Merge the columns A and B %.")
+    if each(true, false) {
+      press(second, "m{right}\rwhy\r", "Merge the columns A & B % and")
+    }
+
+    quit(second)
+    expect refusal("{arguments} {share}").contains("A & B %")
   })
 }
