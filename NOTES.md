@@ -18,6 +18,7 @@
 12. `--share` changes no answer for a run without it, and isn't saved with the review.
 13. No run writes over the decisions or the record of another review that has taken its folder's place.
 14. An export is of the table that the survey's file holds when it's confirmed, unless the survey came from a pipe.
+15. No row is published under the name of a row that the export adds, and no column under that of a column.
 
 ## Other rules
 - A small total is sensitive too, and so is a district's. Totals are always published, so the only cure is a merge, and a table whose grand total is small can't be exported.
@@ -44,12 +45,14 @@
 - Where a column's total is used with districts, the arithmetic names that column's visible subtotals. A district's subtotal row stands in for its neighborhoods' sums where it says the same.
 - With districts, the record's size of the table counts neighborhoods, and then says how many districts there are.
 - With `--districts`, a Total row doesn't stop numbered names from looking like counts.
-- Shares never change the queue or the offers, and never stop an export. They're hidden only to keep a small count in doubt, so a reader may use one to narrow a small count's range, or to work out a hidden count that isn't small and that no small one needs.
+- Shares never change the queue or the offers of cells, and never stop an export. One that would give a small count away is published as `x`. They're hidden only to keep a small count in doubt, so a reader may use one to narrow a small count's range, or to work out a hidden count that isn't small and that no small one needs.
 - Where a merged column has both columns that `--share` names and others, each of its two parts is protected as a count is, in every row, even if the part is several of the survey's columns.
 - Shares are hidden for one small count at a time, its own row's first, and the last row's only if nothing else was found to do. That needn't hide the fewest for the whole table. None is hidden if all are safe together, except now and then where the doubt rests on the rounding in rows of more than 1,000, in a table with districts or such a merged column.
 - While a count is given away anyhow, the reader's view hides no share for it.
 - The ranges on the screen and in the record leave the shares out, and say so.
-- `--share` ignores spaces around a name, and refuses Total even where that's the survey's only column. A name is refused before the private folder is made.
+- A lone row or column called Total, in any case, is refused, and so is a column with the share's heading, even if a saved review has merged it away. A lone Totals or Grand total is kept as a category. The corner cell may be Total, and a row may have the share's heading.
+- Two columns can't be merged if that would give them the share's heading. A saved review that has such a merge resumes only without that share.
+- `--share` ignores spaces around a name, and refuses Totals or Grand total even where that's the survey's only column. A name is refused before the private folder is made.
 - Spaces around a name and zeros before it don't stop it from looking like a count. If both the first row and the first column look like counts, the message names the row.
 - A name that doesn't fit is cut at its end if its start tells it apart. Otherwise it keeps the words where it parts from the names most like it, then any number that not all of them have, and then as much of its start as fits. A tab in a name is shown as a space.
 - A shortened district is told only from other districts, and a neighborhood from other neighborhoods. The " total" after a district's name is never cut.

@@ -13,7 +13,7 @@ import ./app { App }
 import ./draft { Threshold, default_threshold }
 import ./reading
 import ./review { Review }
-import ./share { Share }
+import ./share { Namesake, Share, UnknownColumn }
 import ./store { Places }
 import ./survey { Table }
 import ./view
@@ -102,8 +102,14 @@ fn read_survey(options: Options) -> Table {
 }
 
 fn find_share(survey: Table, names: [Text]) -> Share? {
-  Share.of(survey, names) catch unknown {
-    fail Failure { message: "--share {unknown.name}: the table has no such column of counts" }
+  Share.of(survey, names) catch e {
+    message = match e {
+      UnknownColumn(unknown) => "--share {unknown.name}: the table has no such column of counts"
+      Namesake(column) =>
+        "the column {column.name} has the name of the one that --share adds, so rename it"
+    }
+
+    fail Failure { message }
   }
 }
 

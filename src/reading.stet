@@ -24,6 +24,7 @@ pub type Problem =
   | not_a_count(line: Size, column: Text)
   | too_large
   | wrong_total(Axis)
+  | lone_total(Axis, name: Text)
   | wrong_subtotal(district: Text)
   | unnamed_total(Axis, name: Text)
   | named_subtotal(Axis, name: Text)
@@ -47,6 +48,8 @@ pub fn Problem.message(self) -> Text {
     :not_a_count(line, column) => "line {line} needs a count under {column}, in digits alone"
     :too_large => "the counts are too large to add up"
     :wrong_total(axis) => "the {axis.name} of totals isn't the sum of the other {axis.name}s"
+    :lone_total(axis, name) =>
+      "the {axis.name} {name} has the name of the totals that the export adds, so rename it"
     :wrong_subtotal(district) => "the subtotal of {district} isn't the sum of its neighborhoods"
     :unnamed_total(axis, name) => "the {axis.name} {name} is the sum of the others. "
       + "If it holds totals, call it Total, and if not, pass --not-totals"
@@ -202,8 +205,12 @@ fn look_like_counts(names: [Text], threshold: Threshold) -> Bool {
 
 fn drop_totals(edit survey: Table, axis: Axis) {
   while survey.names(axis).find_where(is_total) is some(index) {
-    // A lone "Total" is all the data that there is.
-    if survey.names(axis).size == 1 { return }
+    // A lone one is all the data that there is, so it's published beside the export's own Total.
+    if survey.names(axis) is [name] {
+      if name.lower_ascii() == "total" { fail Problem.lone_total(axis, name) }
+      return
+    }
+
     line = Line { axis, index }
     if not is_sum_of_others(survey, line) { fail Problem.wrong_total(axis) }
     survey = survey.without(line)

@@ -64,7 +64,8 @@ test "totals are checked and dropped, wherever they are" {
     ",TOTAL,Car,Bus\nTotals,23,19,4\nHill,8,7,1\nPort,15,12,3\n",
   )
   expect parse(text) == parse(",Car,Bus\nHill,7,1\nPort,12,3\n")
-  expect parse(",Total\nHill,7\nPort,12\n").counts == [[7], [12]]
+  expect parse(",Totals\nHill,7\nPort,12\n").counts == [[7], [12]]
+  expect parse(",Grand total,Total\nHill,7,7\n") fails Problem.lone_total(:column, "Total")
 }
 
 test "totals that don't add up are refused" {

@@ -9,6 +9,9 @@ pub data Share { heading: Text, columns: List<Int> }
 
 pub data UnknownColumn { name: Text }
 
+// A column that's called what the share would be.
+pub data Namesake { name: Text }
+
 // Returns none if there are no names.
 pub fn Share.of(source: Table, names: [Text]) -> Share? {
   known = source.column_names.map(name => unicode.name_key(name))
@@ -20,7 +23,15 @@ pub fn Share.of(source: Table, names: [Text]) -> Share? {
   if names.is_empty() { return none }
   wanted = names.map(name => unicode.name_key(name))
   columns = List<Int>.filled_by(known.size, at => at).filter(at => wanted.has(known[at]))
-  Share { heading: "{columns.map(at => source.column_names[at]).join(" + ")} %", columns }
+  found = Share { heading: "{columns.map(at => source.column_names[at]).join(" + ")} %", columns }
+  if found.namesake(source.column_names) is some(name) { fail Namesake { name } }
+  found
+}
+
+// Returns the name that would repeat this share's heading, by the rule that the survey is read by.
+pub fn Share.namesake(self, names: [Text]) -> read Text? {
+  key = unicode.name_key(@heading)
+  names.first_where(name => unicode.name_key(name) == key)
 }
 
 // A row whose total is 0 has an `empty` cell.

@@ -13,8 +13,9 @@ test "only a column of counts can be named" {
   expect Share.of(modes(), ["Car", name]) fails UnknownColumn { name }
 }
 
-test "Total is refused even where it's the only column" {
-  expect Share.of(reading.parse("N,Total\nHill,9"), ["total"]) fails UnknownColumn { name: "total" }
+test "Totals is refused even where it's the only column" {
+  survey = reading.parse("N,Totals\nHill,9")
+  expect Share.of(survey, ["totals"]) fails UnknownColumn { name: "totals" }
 }
 
 test "a percentage has one decimal place, and an exact half goes up" {
