@@ -1,7 +1,7 @@
 # Notes
 
 ## Open questions
-- Is an `x` right for a share that would give a small count away? The ticket asks for a share in every row, but 2.9% of 70 trips is 2, so rule 1 outranks it there. For now such a share is hidden, along with any that it could be subtracted from, and the export goes ahead. The other way is to refuse the export until more is hidden or merged, which would reopen a finished review whenever `--share` changed.
+None.
 
 ## Rules that must always hold
 1. No table is exported if a small count, a neighborhood's or a subtotal, can be worked out exactly from its visible cells, subtotals, totals and shares in any combination, given that counts can't be negative. Nor do the shares give away a small count or total that was merged into another column.
