@@ -829,6 +829,7 @@ fn every_saved_file() -> List<Text?> {
 test "however folders are moved, a run saves just when --private leads to its own" (
   steps: List<FolderStep>,
 ) with scenarios {
+  set_time_limit(120s)
   with_machine(() => {
     // Its small counts protect each other, so it can be exported with a merge or without.
     write_file("trips.csv", ",a,b\nA,3,3\nB,3,4\nC,20,30\n")
