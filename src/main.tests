@@ -1013,3 +1013,144 @@ test "no merge gives a column the share's heading, even one that was saved witho
     expect refusal("{arguments} {share}").contains("A & B %")
   })
 }
+
+test "a survey that's saved again with totals is the same table only if they're right"
+    with scenarios {
+  with_machine(() => {
+    program = start_on("N,Car,Bus / Hill,10,20 / Port,30,45")
+    write_file("trips.csv", "N,Car,Bus,Total\nHill,10,20,30\nPort,30,45,76\n")
+    press(program, "ey", "the survey has changed")
+    press(program, escape, "q quit")
+    write_file("trips.csv", "N,Total,Car,Bus\nTotal,105,40,65\nHill,30,10,20\nPort,75,30,45\n")
+    expect_file(program, ["N,Car,Bus,Total", "Hill,10,20,30", "Port,30,45,75", "Total,40,65,105"])
+  })
+}
+
+test "a survey's rows may be saved in another order only if they're published in the same one"
+    with scenarios {
+  with_machine(() => {
+    header = "D,N,Car,Bus,Bus total"
+    (eleven, twelve, other) = ("1,11,10,7,6", "1,12,20,30,5", "2,21,8,6,9")
+    program = start_on(
+      "{header} / {eleven} / {other} / {twelve}",
+      "--districts --numbered-names --not-totals",
+    )
+    write_file("trips.csv", "{header}\n{other}\n{eleven}\n{twelve}\n")
+    press(program, "ey", "the survey has changed")
+    press(program, escape, "q quit")
+    write_file("trips.csv", "{header}\n{eleven}\n{twelve}\n{other}\n")
+    expect_file(program, [
+      "D,N,Car,Bus,Bus total,Total",
+      "1,11,10,7,6,23",
+      "1,12,20,30,5,55",
+      "1,Total,30,37,11,78",
+      "2,21,8,6,9,23",
+      "2,Total,8,6,9,23",
+      "Total,Total,38,43,20,101",
+    ])
+  })
+}
+
+const one_to_protect = "N,Car,Bus / Hill,10,3 / Port,30,45"
+
+test "decisions and undos are saved while the survey's file is gone" with scenarios {
+  with_machine(() => {
+    program = start_on(one_to_protect)
+    remove_file("trips.csv")
+    press(program, "\rfirst\r", "Ready to export")
+    expect saved_reasons("private") == ["first"]
+    press(program, "uy", "Taken back")
+    expect saved_reasons("private").is_empty()
+    press(program, "\rsecond\r", "Ready to export")
+    expect saved_reasons("private") == ["second"]
+    press(program, "ey", "the survey can't be read")
+  })
+}
+
+test "a replaced folder is reported before a changed survey, and both can be put back"
+    with scenarios {
+  with_machine(() => {
+    program = start_on(one_to_protect)
+    press(program, "\rCheapest\r", "Ready to export")
+    rename("private", "old")
+    write_file("private/decisions.json", read_file("old/decisions.json") else panic("it was saved"))
+    write_file("trips.csv", one_to_protect.replace("45", "46").replace(" / ", "\n"))
+    press(program, "ey", moved)
+    expect read_file("private/record.txt") is none and read_file("old/record.txt") is none
+
+    main_host().run_function(() => io.remove_tree("private"))
+    rename("old", "private")
+    press(program, "y", "the survey has changed")
+    press(program, escape, "q quit")
+    write_file("trips.csv", one_to_protect.replace(" / ", "\n"))
+    expect_file(program, ["N,Car,Bus,Total", "Hill,x,x,13", "Port,x,x,75", "Total,40,48,88"])
+  })
+}
+
+test "a column with the share's heading is refused before any folder is made, and once merged away"
+    with scenarios {
+  with_machine(() => {
+    survey = "N,Bus %,Bus,Car / Hill,2,30,50 / Port,7,45,70"
+    expect refusal_of(survey, "--share Tram").contains("--share Tram:")
+    expect refusal_of(survey, "--share Bus").contains("the column Bus %")
+    expect not main_host().run_function(() => io.exists("private"))
+
+    program = start()
+    press(program, "m{right}\x1b[B\rwhy\r", "Saved: Merge the columns Bus % and Car.")
+    quit(program)
+    expect refusal("{arguments} --share Bus")
+      == "too-few: the column Bus % has the name of the one that --share adds, so rename it\n"
+    expect_file(start(), [
+      "N,Bus % & Car,Bus,Total",
+      "Hill,52,30,82",
+      "Port,77,45,122",
+      "Total,129,75,204",
+    ])
+  })
+}
+
+test "the corner may be Total, and a row may have the share's heading" with scenarios {
+  with_machine(() => {
+    expect_file(start_on("Total,Car,Bus / Bus %,10,20 / Port,30,45", "--share Bus"), [
+      "Total,Car,Bus,Total,Bus %",
+      "Bus %,10,20,30,66.7",
+      "Port,30,45,75,60.0",
+      "Total,40,65,105,61.9",
+    ])
+  })
+}
+
+test "the record names the hidden shares of a neighborhood, a district and the totals"
+    with scenarios {
+  with_machine(() => {
+    program =
+      start_on("D,N,Car,Bike / North,Hill,98,2 / North,Port,100,0", "--districts --share Bike")
+    press(program, "m\rwhy\r", "Saved: Merge the columns Car and Bike.")
+    expect_file(program, [
+      "D,N,Car & Bike,Total,Bike %",
+      "North,Hill,100,100,x",
+      "North,Port,100,100,0.0",
+      "North,Total,200,200,x",
+      "Total,Total,200,200,x",
+    ])
+    expect screen(program).contains("3 shares are hidden")
+    record = read_file("private/record.txt") else ""
+    expect record.contains("them\n  Hill (2.0%)\n  North total (1.0%)\n  Total (1.0%)\n\n")
+  })
+}
+
+test "the reader's view hides no share for a count that's given away anyhow" with scenarios {
+  with_machine(() => {
+    write_file("trips.csv", shares)
+    program = start(active)
+    press(program, "v", "What a reader would see")
+    expect screen(program).lines()[2..7].map(line => line.words().list().join(" ")) == [
+      "Hill 35 45 x 18 100 20.0",
+      "Port 20 40 8 12 80 25.0",
+      "Mill 61 x 30 16 110 41.8",
+      "Ford 70 6 15 9 100 24.0",
+      "Total 186 94 55 55 390 28.2",
+    ]
+    press(program, "ve", "Export refused: 2 small counts")
+  })
+}
