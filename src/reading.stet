@@ -4,63 +4,14 @@ import csv
 import unicode
 import ./draft { Threshold, default_threshold }
 import ./listing { District, Listing }
+import ./problem { Problem }
+import ./subtotals
 import ./survey { Axis, Count, Line, Table }
 
 // This leaves room in an Int for the sums that are worked out from a table.
 const max_grand_total = 1_000_000_000_000_000_000
 const total_names: [Str] = ["total", "totals", "grand total"]
 const separators: [csv.Separator] = [',', ';', '\t', '|']
-const subtotal_advice = "If it's a subtotal, take them all out, and if not, pass --not-totals"
-
-pub type Problem =
-  | not_csv(csv.ParseError)
-  | no_counts
-  | wrong_width(line: Size)
-  | blank_name(line: Size)
-  | blank_district(line: Size)
-  | counts_as_names(Axis)
-  | counts_as_neighborhoods
-  | repeated_name(Text)
-  | not_a_count(line: Size, column: Text)
-  | too_large
-  | wrong_total(Axis)
-  | lone_total(Axis, name: Text)
-  | wrong_subtotal(district: Text)
-  | unnamed_total(Axis, name: Text)
-  | named_subtotal(Axis, name: Text)
-  | district_named_as_subtotal(Text)
-  | unnamed_subtotal(Axis, name: Text)
-
-pub fn Problem.message(self) -> Text {
-  match self {
-    :not_csv(error) => "{error}"
-    :no_counts => "expected a row of column names, and then rows of a name and its counts"
-    :wrong_width(line) => "line {line} doesn't have as many cells as the first row"
-    :blank_name(line) => "line {line} has a category with no name"
-    :blank_district(line) => "line {line} has no district"
-    :counts_as_names(axis) => "the first {axis.other().name} looks like counts, and would be "
-      + "published as names. If the {axis.name}s have no names, add them, and if these are their "
-      + "names, pass --numbered-names"
-    :counts_as_neighborhoods => "the second column looks like counts, and would be published as "
-      + "names. If the table has no districts, leave out --districts, and if these are the "
-      + "neighborhoods' names, pass --numbered-names"
-    :repeated_name(name) => "two categories are called {name}"
-    :not_a_count(line, column) => "line {line} needs a count under {column}, in digits alone"
-    :too_large => "the counts are too large to add up"
-    :wrong_total(axis) => "the {axis.name} of totals isn't the sum of the other {axis.name}s"
-    :lone_total(axis, name) =>
-      "the {axis.name} {name} has the name of the totals that the export adds, so rename it"
-    :wrong_subtotal(district) => "the subtotal of {district} isn't the sum of its neighborhoods"
-    :unnamed_total(axis, name) => "the {axis.name} {name} is the sum of the others. "
-      + "If it holds totals, call it Total, and if not, pass --not-totals"
-    :named_subtotal(axis, name) =>
-      "the {axis.name} {name} is named like a subtotal. {subtotal_advice}"
-    :district_named_as_subtotal(name) =>
-      "the district {name} is named like a subtotal. {subtotal_advice}"
-    :unnamed_subtotal(axis, name) =>
-      "the {axis.name} {name} is the sum of the {axis.name}s beside it. {subtotal_advice}"
-  }
-}
 
 // Totals mustn't be taken for a category, because a reader would know a sum that the review
 // doesn't. So those that are named are checked and dropped, and a line that only looks like totals
@@ -90,7 +41,7 @@ pub fn parse(
 
   for axis in Axis.all { check_distinct(survey.names(axis)) }
   for axis in Axis.all { drop_totals(edit survey, axis) }
-  if not trusts_names { refuse_likely_totals(survey) }
+  if not trusts_names { subtotals.refuse_likely(Listing { survey }, []) }
   survey
 }
 
@@ -131,21 +82,11 @@ pub fn parse_districts(
   for axis in Axis.all { check_distinct(remaining.survey.names(axis)) }
   districts = checked_districts(written, rows)
   drop_totals(edit written.survey, :column)
-  if not trusts_names {
-    for district in districts {
-      if has_total_inside(district.name) { fail Problem.district_named_as_subtotal(district.name) }
-    }
-
-    // A subtotal may stand beside its group in the file, or only once its district is together.
-    refuse_likely_totals(written.only(rows).survey)
-    refuse_unnamed_subtotals(written.only(districts.flat_map(each => each.rows)).survey, :row)
-  }
-
+  if not trusts_names { subtotals.refuse_likely(written, districts) }
   written.with_subtotals(districts)
 }
 
 pub fn is_total(name: Str) -> Bool { total_names.has(name.lower_ascii()) }
-fn has_total_inside(name: Str) -> Bool { name.lower_ascii().contains("total") }
 
 fn is_neighborhood(written: Listing, row: Size) -> Bool {
   not is_total(written.districts[row]) and not is_total(written.survey.row_names[row])
@@ -180,13 +121,6 @@ fn checked_districts(written: Listing, neighborhoods: [Size]) -> List<District> 
   districts
 }
 
-// The surest signs come first, since a planner who is shown a coincidence turns them all off.
-fn refuse_likely_totals(survey: Table) {
-  for axis in Axis.all { refuse_unnamed_totals(survey, axis) }
-  for axis in Axis.all { refuse_named_subtotals(survey, axis) }
-  for axis in Axis.all { refuse_unnamed_subtotals(survey, axis) }
-}
-
 spec fn publishes_no_count(names: [Text], threshold: Int) -> Bool {
   if every name in names {
     every byte in name.bytes { '0' <= byte <= '9' }
@@ -212,76 +146,9 @@ fn drop_totals(edit survey: Table, axis: Axis) {
     }
 
     line = Line { axis, index }
-    if not is_sum_of_others(survey, line) { fail Problem.wrong_total(axis) }
+    if not survey.is_sum_of_others(line) { fail Problem.wrong_total(axis) }
     survey = survey.without(line)
   }
-}
-
-fn refuse_unnamed_totals(survey: Table, axis: Axis) {
-  if survey.names(axis).size < 2 or survey.grand_total() == 0 { return }
-
-  // Of two that are alike, the later one is likelier to be the totals.
-  for index, name in reverse survey.names(axis) {
-    if is_sum_of_others(survey, Line { axis, index }) { fail Problem.unnamed_total(axis, name) }
-  }
-}
-
-fn refuse_named_subtotals(survey: Table, axis: Axis) {
-  if survey.names(axis).size < 2 { return }
-  for name in survey.names(axis) {
-    if has_total_inside(name) { fail Problem.named_subtotal(axis, name) }
-  }
-}
-
-// A subtotal stands just before or just after its group. The largest is the one that's reported,
-// since it's the least likely to be a coincidence.
-fn refuse_unnamed_subtotals(survey: Table, axis: Axis) {
-  tallies = List.filled_by(survey.names(axis).size, index => Tally.of(survey, Line { axis, index }))
-  subtotals = subtotals_before_groups(tallies) + subtotals_before_groups(tallies.reversed())
-  if subtotals.max_by(tally => tally.total) is some(largest) {
-    fail Problem.unnamed_subtotal(axis, largest.name)
-  }
-}
-
-// One row or one column.
-type Tally { index: Size, name: Text, counts: List<Count>, total: Int }
-
-fn Tally.of(survey: Table, line: Line) -> Tally {
-  counts = survey.cells_in(line).map(cell => survey.count(cell))
-  Tally { index: line.index, name: survey.line_name(line), total: counts.sum(), counts }
-}
-
-// Those that are the sum of the next two or more, and aren't all zeros. Only the shortest run that
-// reaches the total needs trying, since a longer one that matches just has more zeros.
-fn subtotals_before_groups(tallies: [Tally]) -> List<Tally> {
-  var found = List<Tally>()
-  for at, head in tallies {
-    if head.total == 0 { continue }
-    var end = at + 1, left = head.total
-    while (left > 0 or end <= at + 2) and end < tallies.size {
-      left -= tallies[end].total
-      end += 1
-    }
-
-    group = tallies[at + 1..end]
-    if left != 0 or group.size < 2 or not head.is_sum_of(group) { continue }
-
-    // If the rest of the group is zeros, two are alike, and the later is likelier the subtotal.
-    later = group.first_where(member => member.total == head.total and member.index > head.index)
-    found.push(later else head)
-  }
-
-  found
-}
-
-fn Tally.is_sum_of(self, group: [Tally]) -> Bool {
-  @counts == List.filled_by(@counts.size, at => group.sum(member => member.counts[at]))
-}
-
-fn is_sum_of_others(survey: Table, line: Line) -> Bool {
-  survey.cells_in(line).all(cell => {
-    2 * survey.count(cell) == survey.total(cell.line(line.axis.other()))
-  })
 }
 
 fn parse_cells(text: Str, has_districts: Bool) -> Listing {

@@ -127,6 +127,11 @@ pub fn Table.cells_in(self, line: Line) -> List<Cell> {
   }
 }
 
+// Whether this line holds the totals of all the other rows, or of all the other columns.
+pub fn Table.is_sum_of_others(self, line: Line) -> Bool {
+  @cells_in(line).all(cell => 2 * @count(cell) == @total(cell.line(line.axis.other())))
+}
+
 pub fn Table.without(take self, line: Line) -> Table {
   require not @has_districts()
 
