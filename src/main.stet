@@ -79,23 +79,23 @@ fn read_survey(options: Options) -> Table {
   claim if succeeds {
     any io.read_text(path, _) returned text {
       path == options.survey.path()
-        and if options.districts {
-          reading.parse_districts(
-            text, options.not_totals, options.threshold, options.numbered_names,
-          ) returns survey and result == survey
-        } else {
-          reading.parse(
-            text, options.not_totals, options.threshold, options.numbered_names,
-          ) returns survey and result == survey
-        }
+        and reading.parse(text, reading.Options {
+          districts: options.districts,
+          not_totals: options.not_totals,
+          numbered_names: options.numbered_names,
+          threshold: options.threshold,
+        }) returns survey
+        and result == survey
     }
   }
 
   text = io.read_text(options.survey.path()) catch e { fail Failure { message: "{e}" } }
-  (if options.districts {
-    reading.parse_districts(text, options.not_totals, options.threshold, options.numbered_names)
-  } else {
-    reading.parse(text, options.not_totals, options.threshold, options.numbered_names)
+  Options { districts, not_totals, numbered_names, threshold, .. } = options
+  reading.parse(text, reading.Options {
+    districts,
+    not_totals,
+    numbered_names,
+    threshold,
   }) catch problem {
     fail Failure { message: "{options.survey.text()}: {problem.message()}" }
   }

@@ -13,99 +13,72 @@ const max_grand_total = 1_000_000_000_000_000_000
 const total_names: [Str] = ["total", "totals", "grand total"]
 const separators: [csv.Separator] = [',', ';', '\t', '|']
 
-// Totals mustn't be taken for a category, because a reader would know a sum that the review
-// doesn't. So those that are named are checked and dropped, and a line that only looks like totals
-// or subtotals is refused unless `trusts_names` is set.
-pub fn parse(
-  text: Str,
-  trusts_names: Bool = false,
+// These are the command line's options of the same names. `threshold` says which numbers would be
+// small counts if they were taken for names.
+pub data Options {
+  districts: Bool = false,
+  not_totals: Bool = false,
+  numbered_names: Bool = false,
   threshold: Threshold = default_threshold,
-  has_numbered_names: Bool = false,
-) -> Table {
-  // Where the file's names are all numbers, none of them is a small count.
-  claim if succeeds and not has_numbered_names {
-    any parse_cells(given, _) returned written {
-      given == text
-        and publishes_no_count(written.survey.row_names, threshold)
-        and publishes_no_count(written.survey.column_names, threshold)
-    }
-  }
-
-  var survey = parse_cells(text, has_districts: false).survey
-
-  // This comes first, since counts often repeat, and that isn't what the planner needs to hear.
-  if not has_numbered_names {
-    if look_like_counts(survey.column_names, threshold) { fail Problem.counts_as_names(:column) }
-    if look_like_counts(survey.row_names, threshold) { fail Problem.counts_as_names(:row) }
-  }
-
-  for axis in Axis.all { check_distinct(survey.names(axis)) }
-  for axis in Axis.all { drop_totals(edit survey, axis) }
-  if not trusts_names { subtotals.refuse_likely(Listing { survey }, []) }
-  survey
 }
 
-// As `parse`, of a table whose first column names each row's district.
-pub fn parse_districts(
-  text: Str,
-  trusts_names: Bool = false,
-  threshold: Threshold = default_threshold,
-  has_numbered_names: Bool = false,
-) -> Table {
-  // That goes for both columns of names, leaving out the rows of totals and subtotals.
-  claim if succeeds and not has_numbered_names {
-    any parse_cells(given, _) returned listed {
-      named = listed.only(neighborhood_rows(listed))
+// Totals mustn't be taken for a category, because a reader would know a sum that the review
+// doesn't. So those that are named are checked and dropped, and a line that only looks like totals
+// or subtotals is refused unless `not_totals` is set.
+pub fn parse(text: Str, options: Options) -> Table {
+  // Where the file's names are all numbers, none of them is a small count. With districts, that
+  // goes for both columns of names, leaving out the rows of totals and subtotals.
+  claim if succeeds and not options.numbered_names {
+    any parse_cells(given, has_districts) returned listed {
+      named = if options.districts { listed.only(neighborhood_rows(listed)) } else { listed }
       given == text
-        and publishes_no_count(named.districts, threshold)
-        and publishes_no_count(named.survey.row_names, threshold)
-        and publishes_no_count(named.survey.column_names, threshold)
+        and has_districts == options.districts
+        and publishes_no_count(named.districts, options.threshold)
+        and publishes_no_count(named.survey.row_names, options.threshold)
+        and publishes_no_count(named.survey.column_names, options.threshold)
     }
   }
 
-  var written = parse_cells(text, has_districts: true)
-  rows = neighborhood_rows(written)
-  if rows.is_empty() { fail Problem.no_counts }
+  var listed = parse_cells(text, options.districts)
+  named = if options.districts { listed.only(neighborhood_rows(listed)) } else { listed }
+  if named.survey.height() == 0 { fail Problem.no_counts }
 
-  remaining = written.only(rows)
-  if not has_numbered_names {
-    if look_like_counts(remaining.survey.column_names, threshold) {
-      fail Problem.counts_as_names(:column)
-    }
+  // This comes first, since counts often repeat, and that isn't what the planner needs to hear.
+  if not options.numbered_names { refuse_counts_as_names(named, options) }
+  for axis in Axis.all { check_distinct(named.survey.names(axis)) }
 
-    if look_like_counts(remaining.districts, threshold) { fail Problem.counts_as_names(:row) }
-    if look_like_counts(remaining.survey.row_names, threshold) {
-      fail Problem.counts_as_neighborhoods
-    }
+  var districts = List<District>()
+  if options.districts {
+    districts = checked_districts(listed)
+  } else {
+    drop_totals(edit listed.survey, :row)
   }
 
-  for axis in Axis.all { check_distinct(remaining.survey.names(axis)) }
-  districts = checked_districts(written, rows)
-  drop_totals(edit written.survey, :column)
-  if not trusts_names { subtotals.refuse_likely(written, districts) }
-  written.with_subtotals(districts)
+  drop_totals(edit listed.survey, :column)
+  if not options.not_totals { subtotals.refuse_likely(listed, districts) }
+  if options.districts { listed.with_subtotals(districts) } else { listed.survey }
 }
 
 pub fn is_total(name: Str) -> Bool { total_names.has(name.lower_ascii()) }
 
-fn is_neighborhood(written: Listing, row: Size) -> Bool {
-  not is_total(written.districts[row]) and not is_total(written.survey.row_names[row])
+fn is_neighborhood(listed: Listing, row: Size) -> Bool {
+  not is_total(listed.districts[row]) and not is_total(listed.survey.row_names[row])
 }
 
-fn neighborhood_rows(written: Listing) -> List<Size> {
-  written.rows().filter(row => is_neighborhood(written, row))
+fn neighborhood_rows(listed: Listing) -> List<Size> {
+  listed.rows().filter(row => is_neighborhood(listed, row))
 }
 
 // Checks each row of subtotals or totals, and returns the districts that have neighborhoods.
-fn checked_districts(written: Listing, neighborhoods: [Size]) -> List<District> {
+fn checked_districts(listed: Listing) -> List<District> {
   var districts = List<District>()
-  for rows in written.rows_by_district() {
-    name = written.districts[rows[0]]
+  for rows in listed.rows_by_district() {
+    name = listed.districts[rows[0]]
     if is_total(name) { continue }
-    members = rows.filter(row => is_neighborhood(written, row))
-    subtotals = written.sum_of(members)
+    members = rows.filter(row => is_neighborhood(listed, row))
+    subtotals = listed.sum_of(members)
     if rows.any(
-      row => not is_neighborhood(written, row) and written.survey.counts[row] != subtotals
+      row => not is_neighborhood(listed, row) and listed.survey.counts[row] != subtotals
     ) {
       fail Problem.wrong_subtotal(name)
     }
@@ -113,9 +86,9 @@ fn checked_districts(written: Listing, neighborhoods: [Size]) -> List<District> 
     if not members.is_empty() { districts.push(District { name, rows: members }) }
   }
 
-  totals = written.sum_of(neighborhoods)
-  for row, name in written.districts {
-    if is_total(name) and written.survey.counts[row] != totals { fail Problem.wrong_total(:row) }
+  totals = listed.sum_of(neighborhood_rows(listed))
+  for row, name in listed.districts {
+    if is_total(name) and listed.survey.counts[row] != totals { fail Problem.wrong_total(:row) }
   }
 
   districts
@@ -128,6 +101,16 @@ spec fn publishes_no_count(names: [Text], threshold: Int) -> Bool {
     every name in names {
       not (name.parse_digits(10) is some(count) and 1 <= count < threshold)
     }
+  }
+}
+
+fn refuse_counts_as_names(named: Listing, options: Options) {
+  (survey, threshold) = (named.survey, options.threshold)
+  if look_like_counts(survey.column_names, threshold) { fail Problem.counts_as_names(:column) }
+  if look_like_counts(named.districts, threshold) { fail Problem.counts_as_names(:row) }
+  if look_like_counts(survey.row_names, threshold) {
+    if options.districts { fail Problem.counts_as_neighborhoods }
+    fail Problem.counts_as_names(:row)
   }
 }
 

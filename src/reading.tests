@@ -2,6 +2,9 @@ import random
 import ./model { random_districts, random_drafts }
 import ./survey { Districts }
 
+pub const plain = Options {}
+pub const with_districts = Options { districts: true }
+
 // In `rows`, " / " separates the lines.
 pub fn by_district(rows: Str) -> Text { "District,Area,Car,Bus\n" + rows.replace(" / ", "\n") }
 
@@ -12,59 +15,63 @@ pub fn sum_of(lines: [List<Count>], width: Size) -> List<Count> {
 }
 
 test "a table is read with its names trimmed, and blank rows skipped" {
-  expect parse("\u{feff}Area, Car ,Bus\r\n\"Hill, East\", 7,0\r\n,,\r\nPort,12,3\r\n") == Table {
-    heading: "Area",
-    row_names: ["Hill, East", "Port"],
-    column_names: ["Car", "Bus"],
-    counts: [[7, 0], [12, 3]],
-  }
+  expect parse("\u{feff}Area, Car ,Bus\r\n\"Hill, East\", 7,0\r\n,,\r\nPort,12,3\r\n", plain)
+    == Table {
+      heading: "Area",
+      row_names: ["Hill, East", "Port"],
+      column_names: ["Car", "Bus"],
+      counts: [[7, 0], [12, 3]],
+    }
 }
 
 test "semicolons and tabs separate cells too" {
   separator = each(";", "\t")
-  expect parse(",Car,Bus\nHill,7,0\n".replace(",", separator)).counts == [[7, 0]]
+  expect parse(",Car,Bus\nHill,7,0\n".replace(",", separator), plain).counts == [[7, 0]]
 }
 
 test "where the guess makes no table, the first separator that does is taken" {
   // A tab before a count is trimmed, so commas and tabs both make a table of this.
-  expect parse("N;a;b;c,\tCar\nHill;a;b;c,\t7\n").row_names == ["Hill;a;b;c"]
+  expect parse("N;a;b;c,\tCar\nHill;a;b;c,\t7\n", plain).row_names == ["Hill;a;b;c"]
 }
 
 test "a table's other faults are found with its own separator, if one gives it counts" {
   heading = "N,Car; a; b,Bus; a; b\n"
-  expect parse("{heading}Hill; a; b,7,8\nPort; a; b,5,6\n,9,9\n") fails Problem.blank_name(4)
-  expect parse("{heading}Hill; a; b,7,8\nPort; a; b,5,x\n") fails Problem.wrong_width(2)
+  expect parse("{heading}Hill; a; b,7,8\nPort; a; b,5,6\n,9,9\n", plain) fails Problem.blank_name(4)
+  expect parse("{heading}Hill; a; b,7,8\nPort; a; b,5,x\n", plain) fails Problem.wrong_width(2)
 }
 
 test "a cell that isn't a count is refused" {
   cell = each("", "-1", "+1", "1.5", "x", "<5", "\"1,200\"", "99999999999999999999")
-  expect parse(",Car,Bus\nHill,7,0\nPort,1,{cell}\n") fails Problem.not_a_count(3, "Bus")
+  expect parse(",Car,Bus\nHill,7,0\nPort,1,{cell}\n", plain) fails Problem.not_a_count(3, "Bus")
 }
 
 test "a table of the wrong shape is refused" {
-  expect parse(each("", "Area\nHill\n", "Area,Car\n")) fails Problem.no_counts
-  expect parse(",Car,Bus\nHill,7\n") fails Problem.wrong_width(2)
-  expect parse(",Car,Bus\nHill,7,1\nPort,7,1,2\n") fails Problem.wrong_width(3)
-  expect parse(",Car\n\"Hill,7\n") fails Problem.not_csv(_)
+  expect parse(each("", "Area\nHill\n", "Area,Car\n"), plain) fails Problem.no_counts
+  expect parse(",Car,Bus\nHill,7\n", plain) fails Problem.wrong_width(2)
+  expect parse(",Car,Bus\nHill,7,1\nPort,7,1,2\n", plain) fails Problem.wrong_width(3)
+  expect parse(",Car\n\"Hill,7\n", plain) fails Problem.not_csv(_)
 }
 
 test "each category needs a name of its own" {
-  expect parse(",Car, \nHill,7,1\n") fails Problem.blank_name(1)
-  expect parse(",Car\n,7\n") fails Problem.blank_name(2)
-  expect parse(",Car,car\nHill,7,1\n") fails Problem.repeated_name("car")
-  expect parse(",Car\nHill,7\nHill,8\n") fails Problem.repeated_name("Hill")
+  expect parse(",Car, \nHill,7,1\n", plain) fails Problem.blank_name(1)
+  expect parse(",Car\n,7\n", plain) fails Problem.blank_name(2)
+  expect parse(",Car,car\nHill,7,1\n", plain) fails Problem.repeated_name("car")
+  expect parse(",Car\nHill,7\nHill,8\n", plain) fails Problem.repeated_name("Hill")
 }
 
 test "counts whose sum would overflow are refused" {
-  expect parse(",Car,Bus\nHill,{max_grand_total},0\n").grand_total() == max_grand_total
-  expect parse(",Car,Bus\nHill,{max_grand_total},1\n") fails Problem.too_large
-  expect parse(",Car,Bus\nHill,{Int.max_value()},{Int.max_value()}\n") fails Problem.too_large
+  expect parse(",Car,Bus\nHill,{max_grand_total},0\n", plain).grand_total() == max_grand_total
+  expect parse(",Car,Bus\nHill,{max_grand_total},1\n", plain) fails Problem.too_large
+  expect parse(
+    ",Car,Bus\nHill,{Int.max_value()},{Int.max_value()}\n",
+    plain,
+  ) fails Problem.too_large
 }
 
 test "damaged text is read or refused, without a panic" (position: u8, new_char: Char) {
   var text = "Area,Car,Bus\n\"Hill\",7,0\nPort,12,3\n"
   text.insert(Int(position) % text.size, "{new_char}")
-  _ = parse(text) catch _ { return }
+  _ = parse(text, plain) catch _ { return }
 }
 
 test "totals are checked and dropped, wherever they are" {
@@ -72,14 +79,16 @@ test "totals are checked and dropped, wherever they are" {
     ",Car,Bus,Total\nHill,7,1,8\nPort,12,3,15\nGrand total,19,4,23\n",
     ",TOTAL,Car,Bus\nTotals,23,19,4\nHill,8,7,1\nPort,15,12,3\n",
   )
-  expect parse(text) == parse(",Car,Bus\nHill,7,1\nPort,12,3\n")
-  expect parse(",Totals\nHill,7\nPort,12\n").counts == [[7], [12]]
-  expect parse(",Grand total,Total\nHill,7,7\n") fails Problem.lone_total(:column, "Total")
+  expect parse(text, plain) == parse(",Car,Bus\nHill,7,1\nPort,12,3\n", plain)
+  expect parse(",Totals\nHill,7\nPort,12\n", plain).counts == [[7], [12]]
+  expect parse(",Grand total,Total\nHill,7,7\n", plain) fails Problem.lone_total(:column, "Total")
 }
 
 test "totals that don't add up are refused" {
-  expect parse(",Car,Bus,Total\nHill,7,1,8\nPort,12,3,16\n") fails Problem.wrong_total(:column)
-  expect parse(",Car,Bus\nHill,7,1\nPort,12,3\nTotal,19,5\n") fails Problem.wrong_total(:row)
+  expect parse(",Car,Bus,Total\nHill,7,1,8\nPort,12,3,16\n", plain) fails Problem.wrong_total(
+    :column
+  )
+  expect parse(",Car,Bus\nHill,7,1\nPort,12,3\nTotal,19,5\n", plain) fails Problem.wrong_total(:row)
 }
 
 const awkward_names: List<Text> = [
@@ -131,7 +140,7 @@ test "any table is read back with each count under its own names" (seed: u64) {
     }
 
     text = writer.take_text()
-    expect parse(text, trusts_names: true) == expected
+    expect parse(text, Options { not_totals: true }) == expected
   }
 }
 
@@ -155,12 +164,8 @@ test "a table is read whatever other separators are in all of its names" (seed: 
     }
 
     text = lines.map(line => line.join(separator)).join("\n")
-    expect expected
-      == if expected.has_districts() {
-        parse_districts(text, trusts_names: true)
-      } else {
-        parse(text, trusts_names: true)
-      }
+    expect parse(text, Options { districts: expected.has_districts(), not_totals: true })
+      == expected
   }
 }
 
@@ -170,15 +175,16 @@ fn random_ending(edit rng: random.Rng, marks: [Text]) -> Text {
 }
 
 test "names are judged as the file has them, however long a number is" {
-  expect parse("Zone,1,2,Total\nHill,10,20,30\nPort,30,45,75\n").column_names == ["1", "2"]
-  expect parse("Hill,3,20\nPort,30,45\nTotal,33,65\n") fails Problem.counts_as_names(:column)
-  expect parse(",Car\n{"9".repeat(30)},7\n{"0".repeat(30)}3,9\n") fails Problem.counts_as_names(
-    :row
-  )
+  expect parse("Zone,1,2,Total\nHill,10,20,30\nPort,30,45,75\n", plain).column_names == ["1", "2"]
+  expect parse("Hill,3,20\nPort,30,45\nTotal,33,65\n", plain) fails Problem.counts_as_names(:column)
+  expect parse(
+    ",Car\n{"9".repeat(30)},7\n{"0".repeat(30)}3,9\n",
+    plain,
+  ) fails Problem.counts_as_names(:row)
 }
 
 test "each district's rows are gathered, and followed by its subtotals" {
-  survey = parse_districts(by_district(four_areas))
+  survey = parse(by_district(four_areas), with_districts)
   expect survey == Table {
     heading: "Area",
     row_names: ["Hill", "Port", "North", "Mill", "Ford", "South"],
@@ -193,13 +199,13 @@ test "each district's rows are gathered, and followed by its subtotals" {
 
 test "a district is known however it's spelled, and may share a neighborhood's name" {
   text = by_district("Bay,Total,9,6 / North,North,10,7 / BAY ,Isle,9,6 / north,Port,20,30")
-  expect parse_districts(text).row_names == ["Isle", "Bay", "North", "Port", "North"]
+  expect parse(text, with_districts).row_names == ["Isle", "Bay", "North", "Port", "North"]
 }
 
 test "subtotals and totals are optional, and checked" {
   right = each("North,Total,30,37", "Total,Total,47,62", "Grand total,,47,62", "East,TOTALS,0,0")
-  expect parse_districts(by_district("{four_areas} / {right}"))
-    == parse_districts(by_district(four_areas))
+  expect parse(by_district("{four_areas} / {right}"), with_districts)
+    == parse(by_district(four_areas), with_districts)
 
   for (wrong, problem) in [
     ("North,Total,30,36", Problem.wrong_subtotal("North")),
@@ -208,26 +214,29 @@ test "subtotals and totals are optional, and checked" {
     ("Total,Total,47,61", Problem.wrong_total(:row)),
     ("Total,Hill,10,7", Problem.wrong_total(:row)),
   ] {
-    expect parse_districts(by_district("{four_areas} / {right} / {wrong}")) fails found
+    expect parse(by_district("{four_areas} / {right} / {wrong}"), with_districts) fails found
       and found == problem
   }
 
-  expect parse_districts("D,A,Car,Bus,Total\nNorth,Hill,10,7,18\n") fails Problem.wrong_total(
+  expect parse("D,A,Car,Bus,Total\nNorth,Hill,10,7,18\n", with_districts) fails Problem.wrong_total(
     :column
   )
 }
 
 test "each row needs a district, and a name that no other has" {
-  expect parse_districts(by_district("North,Hill,10,7 / ,Port,20,30")) fails Problem.blank_district(
-    3
-  )
-  expect parse_districts(by_district("North,,10,7")) fails Problem.blank_name(2)
-  expect parse_districts(
-    by_district("North,Hill,10,7 / South,hill,8,6")
+  expect parse(
+    by_district("North,Hill,10,7 / ,Port,20,30"),
+    with_districts,
+  ) fails Problem.blank_district(3)
+  expect parse(by_district("North,,10,7"), with_districts) fails Problem.blank_name(2)
+  expect parse(
+    by_district("North,Hill,10,7 / South,hill,8,6"),
+    with_districts,
   ) fails Problem.repeated_name("hill")
-  expect parse_districts(by_district("North,Hill,10")) fails Problem.wrong_width(2)
-  expect parse_districts(
-    each("D,A\nNorth,Hill\n", by_district("Total,Total,0,0"))
+  expect parse(by_district("North,Hill,10"), with_districts) fails Problem.wrong_width(2)
+  expect parse(
+    each("D,A\nNorth,Hill\n", by_district("Total,Total,0,0")),
+    with_districts,
   ) fails Problem.no_counts
 }
 
@@ -237,9 +246,9 @@ test "names that look like counts are refused in either column, with or without 
     ("North,3,10,7 / South,40,8,6", Problem.counts_as_neighborhoods),
   )
   text = by_district(rows + each("", " / Total,Total,18,13"))
-  expect parse_districts(text) fails found and found == problem
-  expect parse_districts(text, has_numbered_names: true).height() == 4
-  expect parse_districts("North,Hill,3,20\nNorth,Port,30,45\n") fails Problem.counts_as_names(
+  expect parse(text, with_districts) fails found and found == problem
+  expect parse(text, Options { districts: true, numbered_names: true }).height() == 4
+  expect parse("North,Hill,3,20\nNorth,Port,30,45\n", with_districts) fails Problem.counts_as_names(
     :column
   )
 }
@@ -250,7 +259,7 @@ test "damaged text with districts is read or refused, without a panic" (
 ) {
   var text = by_district("North,Hill,10,7 / North,Total,10,7 / Bay,Isle,2,1 / Total,,12,8")
   text.insert(Int(position) % text.size, "{new_char}")
-  _ = parse_districts(text) catch _ { return }
+  _ = parse(text, with_districts) catch _ { return }
 }
 
 test "any table is read with each row under its own district, wherever the rows stand" (seed: u64) {
@@ -283,7 +292,7 @@ test "any table is read with each row under its own district, wherever the rows 
       expected.append(own + [("", district, sum_of(own.map(line => line.2), counts[0].size))])
     }
 
-    survey = parse_districts(writer.take_text(), trusts_names: true)
+    survey = parse(writer.take_text(), Options { districts: true, not_totals: true })
     expect expected == List.filled_by(survey.height(), row => {
       (
         Text(survey.row_names.get(survey.sum_row(row)) else ""),

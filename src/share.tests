@@ -1,5 +1,5 @@
 fn modes() -> Table {
-  reading.parse("N,Car,Vélo,Walk,Total\nHill,55,10,20,85\nPort,28,8,12,48")
+  reading.parse("N,Car,Vélo,Walk,Total\nHill,55,10,20,85\nPort,28,8,12,48", reading.Options {})
 }
 
 test "the heading has the survey's spelling and order, and each name once" {
@@ -14,7 +14,7 @@ test "only a column of counts can be named" {
 }
 
 test "Totals is refused even where it's the only column" {
-  survey = reading.parse("N,Totals\nHill,9")
+  survey = reading.parse("N,Totals\nHill,9", reading.Options {})
   expect Share.of(survey, ["totals"]) fails UnknownColumn { name: "totals" }
 }
 

@@ -5,7 +5,7 @@ import io
 import json { Json }
 import sha256
 import unix { FileInfo }
-import ./draft { Threshold, default_threshold }
+import ./draft { Threshold }
 import ./reading
 import ./record
 import ./review { Decision, Review }
@@ -212,26 +212,26 @@ fn check_survey(survey_file: Path, survey: Table) {
   }
 
   // The names passed their checks at the start, so it only matters whether they're the same.
-  held = (if survey.has_districts() {
-    reading.parse_districts(text, trusts_names: true, has_numbered_names: true)
-  } else {
-    reading.parse(text, trusts_names: true, has_numbered_names: true)
-  }) catch _ {
-    fail BadSurvey.changed
+  options = reading.Options {
+    districts: survey.has_districts(),
+    not_totals: true,
+    numbered_names: true,
   }
 
+  held = reading.parse(text, options) catch _ { fail BadSurvey.changed }
   if held != survey { fail BadSurvey.changed }
 }
 
 // Whether the survey's file was read, and had this table in it.
 spec fn was_found_in(survey_file: Path, survey: Table) -> Bool {
   any io.read_text(path, _) returned text {
-    path == survey_file
-      and if survey.has_districts() {
-        reading.parse_districts(text, true, default_threshold, true) returns held and held == survey
-      } else {
-        reading.parse(text, true, default_threshold, true) returns held and held == survey
-      }
+    options = reading.Options {
+      districts: survey.has_districts(),
+      not_totals: true,
+      numbered_names: true,
+    }
+
+    path == survey_file and reading.parse(text, options) returns held and held == survey
   }
 }
 

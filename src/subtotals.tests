@@ -1,12 +1,12 @@
 import random
 import ./model { random_drafts }
-import ./reading { by_district, four_areas, parse, parse_districts, sum_of }
+import ./reading { Options, by_district, four_areas, parse, plain, sum_of, with_districts }
 
 test "totals under another name aren't taken for a category, unless the planner says so" {
   text = ",Car,Bus,All modes\nHill,7,1,8\nPort,12,3,15\n"
-  expect parse(text) fails Problem.unnamed_total(:column, "All modes")
-  expect parse(text, trusts_names: true).width() == 3
-  expect parse(",Car,Bus\nCity,19,4\nHill,7,1\nPort,12,3\n") fails Problem.unnamed_total(
+  expect parse(text, plain) fails Problem.unnamed_total(:column, "All modes")
+  expect parse(text, Options { not_totals: true }).width() == 3
+  expect parse(",Car,Bus\nCity,19,4\nHill,7,1\nPort,12,3\n", plain) fails Problem.unnamed_total(
     :row,
     "City",
   )
@@ -15,11 +15,11 @@ test "totals under another name aren't taken for a category, unless the planner 
 test "the likeliest subtotal is the one that's named, and the planner can overrule it" {
   // By chance, C is the sum of A and B.
   text = ",Trips\nA,6\nB,7\nC,13\nD,20\nNorth,46\nE,9\n"
-  expect parse(text) fails Problem.unnamed_subtotal(:row, "North")
+  expect parse(text, plain) fails Problem.unnamed_subtotal(:row, "North")
   named = text + "Airport,3\nAirport subtotal,3\n"
-  expect parse(named) fails Problem.named_subtotal(:row, "Airport subtotal")
-  expect parse(named, trusts_names: true).height() == 8
-  expect parse(",Total trips\nHill,7\nPort,12\n").counts == [[7], [12]]
+  expect parse(named, plain) fails Problem.named_subtotal(:row, "Airport subtotal")
+  expect parse(named, Options { not_totals: true }).height() == 8
+  expect parse(",Total trips\nHill,7\nPort,12\n", plain).counts == [[7], [12]]
 }
 
 test "a subtotal under another name isn't taken for a neighborhood" {
@@ -30,8 +30,8 @@ test "a subtotal under another name isn't taken for a neighborhood" {
     ("{four_areas} / North,Subtotal,30,37", Problem.named_subtotal(:row, "Subtotal")),
     ("{four_areas} / North total,All,30,37", Problem.district_named_as_subtotal("North total")),
   )
-  expect parse_districts(by_district(rows)) fails found and found == problem
-  expect parse_districts(by_district(rows), trusts_names: true).row_names.size >= 7
+  expect parse(by_district(rows), with_districts) fails found and found == problem
+  expect parse(by_district(rows), Options { districts: true, not_totals: true }).row_names.size >= 7
 }
 
 // The text of a table whose rows, or else whose columns, are these lines.
@@ -59,14 +59,14 @@ test "a subtotal before or after its group is never taken for a category" (seed:
     at = if rng.below(2) == 0 { start } else { end }
     lines.insert(at, subtotal)
     names.insert(at, if is_plain { "North" } else { "North Total" })
-    expect parse(text_of(Axis.all[rng.below(2)], names, lines)) fails _
+    expect parse(text_of(Axis.all[rng.below(2)], names, lines), plain) fails _
   }
 }
 
 test "a category is only refused if some of the others do add up to it" (seed: u64) {
   for draft in random_drafts(seed, 10, side: 6) {
     (names, lines) = (draft.survey.row_names, draft.survey.counts)
-    read_in = parse(text_of(:row, names, lines)) catch _ {
+    read_in = parse(text_of(:row, names, lines), plain) catch _ {
       turned = List.filled_by(lines[0].size, at => lines.map(line => line[at]))
       expect has_sum_of_others(lines) or has_sum_of_others(turned)
       continue
@@ -122,10 +122,12 @@ test "a line is taken for a subtotal just when it's the sum of two or more besid
     names = List.filled_by(lines.size, at => "Line {at}")
     expected = subtotals_in(lines).map(at => names[at])
     _ = match Layout.all[rng.below(3)] {
-      :rows => parse(text_of(:row, names, lines))
-      :columns => parse(text_of(:column, names, lines))
-      :neighborhoods =>
-        parse_districts(text_of(:row, names, lines).lines().map(line => "North,{line}\n").join(""))
+      :rows => parse(text_of(:row, names, lines), plain)
+      :columns => parse(text_of(:column, names, lines), plain)
+      :neighborhoods => parse(
+        text_of(:row, names, lines).lines().map(line => "North,{line}\n").join(""),
+        with_districts,
+      )
     } catch problem {
       expect problem is :unnamed_subtotal(_, name) and expected.has(name)
       continue

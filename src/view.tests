@@ -661,7 +661,8 @@ test "a shows arithmetic that names too many subtotals for the panel" {
   // The first district's two small subtotals are given away by those of 99 others.
   var text = "District,Area,Car,Bus\nFirst,Hill,4,2\n"
   for at in 1..100 { text.add("District {at},Area {at},{50 + at},60\n") }
-  var rig = Rig.with_names(reading.parse_districts(text, trusts_names: true))
+  var rig =
+    Rig.with_names(reading.parse(text, reading.Options { districts: true, not_totals: true }))
   expect_all(unwrapped(rig.press(right + right)), [
     "First total / Car is 4",
     "(District 1 total / Car, District 2 total / Car and 97 more) = 4 hidden.",
