@@ -2,6 +2,10 @@
 import unicode
 import ./survey { Count, Districts, Table }
 
+const total_names: [Str] = ["total", "totals", "grand total"]
+
+pub fn is_total(name: Str) -> Bool { total_names.has(name.lower_ascii()) }
+
 // `districts` has the name of each row's district, and is empty if the file has none.
 pub data Listing { survey: Table, district_heading: Text = "", districts: List<Text> = [] }
 
@@ -20,6 +24,13 @@ pub fn Listing.only(self, rows: [Size]) -> Listing {
 }
 
 pub fn Listing.rows(self) -> List<Size> { List.filled_by(@survey.height(), row => row) }
+
+// With districts, the other rows hold subtotals or totals.
+pub fn Listing.is_neighborhood(self, row: Size) -> Bool {
+  not is_total(@districts[row]) and not is_total(@survey.row_names[row])
+}
+
+pub fn Listing.neighborhoods(self) -> List<Size> { @rows().filter(row => @is_neighborhood(row)) }
 
 // Each district's rows, in the order in which the districts first appear.
 pub fn Listing.rows_by_district(self) -> List<List<Size>> {

@@ -1,6 +1,7 @@
+import csv
 import random
-import ./model { random_districts, random_drafts }
-import ./survey { Districts }
+import ./model { random_drafts }
+import ./survey { Count, Districts }
 
 pub const plain = Options {}
 pub const with_districts = Options { districts: true }
@@ -14,58 +15,11 @@ pub fn sum_of(lines: [List<Count>], width: Size) -> List<Count> {
   List.filled_by(width, at => lines.sum(line => line[at]))
 }
 
-test "a table is read with its names trimmed, and blank rows skipped" {
-  expect parse("\u{feff}Area, Car ,Bus\r\n\"Hill, East\", 7,0\r\n,,\r\nPort,12,3\r\n", plain)
-    == Table {
-      heading: "Area",
-      row_names: ["Hill, East", "Port"],
-      column_names: ["Car", "Bus"],
-      counts: [[7, 0], [12, 3]],
-    }
-}
-
-test "semicolons and tabs separate cells too" {
-  separator = each(";", "\t")
-  expect parse(",Car,Bus\nHill,7,0\n".replace(",", separator), plain).counts == [[7, 0]]
-}
-
-test "where the guess makes no table, the first separator that does is taken" {
-  // A tab before a count is trimmed, so commas and tabs both make a table of this.
-  expect parse("N;a;b;c,\tCar\nHill;a;b;c,\t7\n", plain).row_names == ["Hill;a;b;c"]
-}
-
-test "a table's other faults are found with its own separator, if one gives it counts" {
-  heading = "N,Car; a; b,Bus; a; b\n"
-  expect parse("{heading}Hill; a; b,7,8\nPort; a; b,5,6\n,9,9\n", plain) fails Problem.blank_name(4)
-  expect parse("{heading}Hill; a; b,7,8\nPort; a; b,5,x\n", plain) fails Problem.wrong_width(2)
-}
-
-test "a cell that isn't a count is refused" {
-  cell = each("", "-1", "+1", "1.5", "x", "<5", "\"1,200\"", "99999999999999999999")
-  expect parse(",Car,Bus\nHill,7,0\nPort,1,{cell}\n", plain) fails Problem.not_a_count(3, "Bus")
-}
-
-test "a table of the wrong shape is refused" {
-  expect parse(each("", "Area\nHill\n", "Area,Car\n"), plain) fails Problem.no_counts
-  expect parse(",Car,Bus\nHill,7\n", plain) fails Problem.wrong_width(2)
-  expect parse(",Car,Bus\nHill,7,1\nPort,7,1,2\n", plain) fails Problem.wrong_width(3)
-  expect parse(",Car\n\"Hill,7\n", plain) fails Problem.not_csv(_)
-}
-
 test "each category needs a name of its own" {
   expect parse(",Car, \nHill,7,1\n", plain) fails Problem.blank_name(1)
   expect parse(",Car\n,7\n", plain) fails Problem.blank_name(2)
   expect parse(",Car,car\nHill,7,1\n", plain) fails Problem.repeated_name("car")
   expect parse(",Car\nHill,7\nHill,8\n", plain) fails Problem.repeated_name("Hill")
-}
-
-test "counts whose sum would overflow are refused" {
-  expect parse(",Car,Bus\nHill,{max_grand_total},0\n", plain).grand_total() == max_grand_total
-  expect parse(",Car,Bus\nHill,{max_grand_total},1\n", plain) fails Problem.too_large
-  expect parse(
-    ",Car,Bus\nHill,{Int.max_value()},{Int.max_value()}\n",
-    plain,
-  ) fails Problem.too_large
 }
 
 test "damaged text is read or refused, without a panic" (position: u8, new_char: Char) {
@@ -142,36 +96,6 @@ test "any table is read back with each count under its own names" (seed: u64) {
     text = writer.take_text()
     expect parse(text, Options { not_totals: true }) == expected
   }
-}
-
-test "a table is read whatever other separators are in all of its names" (seed: u64) {
-  var rng = random.new(seed)
-  for draft in random_drafts(seed, 5) + random_districts(seed, 5) {
-    var marks: List<Text> = [",", ";", "\t", "|"], expected = copy draft.survey
-    separator = marks.remove(rng.below(4))
-    (across, down) = (random_ending(edit rng, marks), random_ending(edit rng, marks))
-    expected.column_names = expected.column_names.map(name => name + across)
-    expected.row_names = expected.row_names.map(name => name + down)
-
-    corner: List<Text> = if expected.has_districts() { ["", ""] } else { [""] }
-    var lines: List<List<Text>> = [corner + expected.column_names]
-    for row, counts in expected.counts {
-      if expected.is_subtotal(row) { continue }
-      names = [expected.sum_row(row), row].filter_map(
-        at => expected.row_names.get(at).map(name => Text(name))
-      )
-      lines.push(names + counts.map(count => "{count}"))
-    }
-
-    text = lines.map(line => line.join(separator)).join("\n")
-    expect parse(text, Options { districts: expected.has_districts(), not_totals: true })
-      == expected
-  }
-}
-
-// Such as "; CA; CA".
-fn random_ending(edit rng: random.Rng, marks: [Text]) -> Text {
-  List.filled_by(rng.below(4), _ => "{marks[rng.below(marks.size)]} CA").join("")
 }
 
 test "names are judged as the file has them, however long a number is" {

@@ -1,6 +1,6 @@
 // The column that --share adds: which of the survey's columns it counts, and what its cells say.
 import unicode
-import ./reading
+import ./listing
 import ./sheet
 import ./survey { Table }
 
@@ -17,7 +17,7 @@ pub fn Share.of(source: Table, names: [Text]) -> Share? {
   known = source.column_names.map(name => unicode.name_key(name))
   for name in names {
     key = unicode.name_key(name)
-    if reading.is_total(key) or not known.has(key) { fail UnknownColumn { name } }
+    if listing.is_total(key) or not known.has(key) { fail UnknownColumn { name } }
   }
 
   if names.is_empty() { return none }

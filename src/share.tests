@@ -1,3 +1,5 @@
+import ./reading
+
 fn modes() -> Table {
   reading.parse("N,Car,Vélo,Walk,Total\nHill,55,10,20,85\nPort,28,8,12,48", reading.Options {})
 }
