@@ -86,13 +86,8 @@ fn draw_districts(edit frame: Frame, layout: Layout, survey: Table, heading: Str
   frame.put(1, 0, tui.truncate(heading, room), muted_style)
   frame.put(1, layout.total_row.start, tui.truncate("Total", room), Style { bold: true })
   for row in layout.rows {
-    is_subtotal = survey.is_subtotal(row.index)
-    line = Line {
-      axis: :row,
-      index: if is_subtotal { row.index } else { survey.sum_row(row.index) },
-    }
-
-    style = if is_subtotal { name_style(marks, line) } else { muted_style }
+    line = Line { axis: :row, index: survey.district_of(row.index) else row.index }
+    style = if survey.is_subtotal(row.index) { name_style(marks, line) } else { muted_style }
     frame.put(1, row.start, shorten(survey, line, room), style)
   }
 }
@@ -157,7 +152,7 @@ fn lay_out(survey: Table, marks: Marks, width: Size, height: Size) -> Layout {
   Layout {
     name_start,
     name_width,
-    total_row: slot_after(rows, survey.height(), 1),
+    total_row: slot_after(rows, survey.totals_row(), 1),
     total_column: slot_after(columns, survey.width(), total_width),
     rows,
     columns,

@@ -74,9 +74,9 @@ fn find_bound(draft: Draft, web: Web, cell: Cell, direction: Direction) -> Diffe
 // step. `left_over` has the hidden cells that don't cancel.
 fn by_district(draft: Draft, sums: [Sum], left_over: [Cell]) -> List<Sum> {
   (survey, used) = (draft.survey, Set.of(sums))
-  unsealed = Set.of(left_over.map(cell => survey.sum_row(cell.row)))
-  sealed = Set.of(survey.rows_in(survey.height()).filter(row => {
-    if not survey.is_subtotal(row) or unsealed.has(row) { return false }
+  unsealed = Set.of(left_over.filter_map(cell => survey.district_of(cell.row)))
+  sealed = Set.of(survey.subtotal_rows().filter(row => {
+    if unsealed.has(row) { return false }
     hidden = survey.cells_in(Line { axis: :row, index: row }).filter(cell => draft.is_hidden(cell))
     not hidden.is_empty() and hidden.all(cell => used.has(:subtotal(cell)))
   }))
@@ -121,6 +121,6 @@ pub fn visible_cells(draft: Draft, sums: [Sum]) -> List<Cell> {
 fn cells_in(survey: Table, sum: Sum) -> List<Cell> {
   match sum {
     :total(line) => survey.cells_in(line)
-    :subtotal(cell) => survey.rows_in(cell.row).map(row => Cell { ..cell, row })
+    :subtotal(cell) => survey.rows_added_into(cell.row).map(row => Cell { ..cell, row })
   }
 }

@@ -56,10 +56,10 @@ pub spec fn Groups.stay_in_districts(self, merged: Table, source: Table) -> Bool
   @members.size == merged.height() and every row, group in @members {
     every member in group {
       0 <= member < source.height()
-        and if source.sum_row(member) == source.height() {
-          merged.sum_row(row) == merged.height()
+        and if source.sum_row(member) == source.totals_row() {
+          merged.sum_row(row) == merged.totals_row()
         } else {
-          merged.sum_row(row) < merged.height()
+          merged.sum_row(row) < merged.totals_row()
             and @members[merged.sum_row(row)].has(source.sum_row(member))
         }
     }

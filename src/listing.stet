@@ -23,18 +23,18 @@ pub fn Listing.only(self, rows: [Size]) -> Listing {
   }
 }
 
-pub fn Listing.rows(self) -> List<Size> { List.filled_by(@survey.height(), row => row) }
-
 // With districts, the other rows hold subtotals or totals.
 pub fn Listing.is_neighborhood(self, row: Size) -> Bool {
   not is_total(@districts[row]) and not is_total(@survey.row_names[row])
 }
 
-pub fn Listing.neighborhoods(self) -> List<Size> { @rows().filter(row => @is_neighborhood(row)) }
+pub fn Listing.neighborhoods(self) -> List<Size> {
+  @survey.rows().filter(row => @is_neighborhood(row))
+}
 
 // Each district's rows, in the order in which the districts first appear.
 pub fn Listing.rows_by_district(self) -> List<List<Size>> {
-  @rows().group_by(row => unicode.name_key(@districts[row])).values()
+  @survey.rows().group_by(row => unicode.name_key(@districts[row])).values()
 }
 
 pub fn Listing.sum_of(self, rows: [Size]) -> List<Count> {
@@ -45,14 +45,14 @@ pub data District { name: Text, rows: List<Size> }
 
 // The table of these districts, with a row of subtotals after each.
 pub fn Listing.with_subtotals(self, districts: [District]) -> Table {
-  height = districts.sum(district => district.rows.size + 1)
+  totals_row = districts.sum(district => district.rows.size + 1)
   var row_names = List<Text>(), counts = List<List<Count>>(), sum_rows = List<Size>()
   for district in districts {
     members = @only(district.rows).survey
     row_names.append(members.row_names + [district.name])
     counts.append(members.counts + [@sum_of(district.rows)])
     sum_rows.grow_by(district.rows.size, counts.size - 1)
-    sum_rows.push(height)
+    sum_rows.push(totals_row)
   }
 
   Table {

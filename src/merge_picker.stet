@@ -24,8 +24,8 @@ pub fn Picker.new(draft: Draft, concern: Concern) -> Picker? {
   }
 
   // A subtotal's own row stands for its district already.
-  if lines[0].axis is :row and survey.sum_row(lines[0].index) < survey.height() {
-    lines.push(Line { axis: :row, index: survey.sum_row(lines[0].index) })
+  if lines[0].axis is :row and survey.district_of(lines[0].index) is some(district) {
+    lines.push(Line { axis: :row, index: district })
   }
 
   var picker = Picker { sides: lines.filter(line => not partners_of(survey, line).is_empty()) }

@@ -101,7 +101,7 @@ test "after any merges, districts are laid out as the ticket says, and keep thei
   for (one, other) in steps {
     survey = copy draft.survey
     own = Int(one) % survey.height()
-    partners = survey.rows_in(survey.sum_row(own)).filter(row => row != own)
+    partners = survey.rows_added_into(survey.sum_row(own)).filter(row => row != own)
     if partners.is_empty() { continue }
     merge = Merge.between(:row, own, partners[Int(other) % partners.size])
     (first, second) = (survey.row_names[merge.first], survey.row_names[merge.second])

@@ -49,9 +49,9 @@ pub fn describe_export(
 }
 
 fn size_of(source: Table) -> Text {
-  if not source.has_districts() { return "{source.height()} by {source.width()}" }
-  districts = source.rows_in(source.height()).size
-  "{source.height() - districts} by {source.width()} in {districts.with_noun("district", "districts")}"
+  size = "{source.neighborhoods().size} by {source.width()}"
+  if not source.has_districts() { return size }
+  "{size} in {source.subtotal_rows().size.with_noun("district", "districts")}"
 }
 
 fn section(title: Str, lines: [Text]) -> Text {
@@ -117,7 +117,7 @@ fn about_shares(current: Review, hidden: [Size]) -> Text {
   shares = current.split()?.percentages(survey) else return ""
   lines = hidden.map(row => {
     line = Line { axis: :row, index: row }
-    name: Text = if row == survey.height() {
+    name: Text = if row == survey.totals_row() {
       "Total"
     } else {
       survey.line_name(line) + survey.name_suffix(line)

@@ -67,7 +67,7 @@ fn can_publish(draft: Draft) -> Bool {
 // The first two rows that can be merged, or else the first two columns.
 fn some_merge(survey: Table) -> Merge {
   for row in 0..survey.height() {
-    if survey.rows_in(survey.sum_row(row)) is [first, second, ..] {
+    if survey.rows_added_into(survey.sum_row(row)) is [first, second, ..] {
       return Merge.between(:row, first, second)
     }
   }

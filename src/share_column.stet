@@ -14,15 +14,11 @@ pub spec fn ShareColumn.text_at(self, line: Int) -> Text {
   }
 }
 
-// What a row of the guess adds up to. The row after its last is that of the totals.
+// What a row of the guess adds up to, be it the row of totals or another.
 pub spec fn total_in(guess: Guess, sheet: Sheet, row: Int) -> Int {
-  if row < sheet.row_names.size { return guess.counts.get(row)?.sum() else 0 }
+  if row < sheet.totals_row() { return guess.counts.get(row)?.sum() else 0 }
   range_list(0, sheet.row_names.size).sum(each => {
-    if sheet.sum_row(each) == sheet.row_names.size {
-      guess.counts.get(each)?.sum() else 0
-    } else {
-      0
-    }
+    if sheet.sum_row(each) == sheet.totals_row() { guess.counts.get(each)?.sum() else 0 } else { 0 }
   })
 }
 
@@ -81,7 +77,7 @@ pub spec fn fits_with_shares(guess: Guess, named: Guess, sheet: Sheet, makeups: 
 }
 
 pub spec fn count_in(guess: Guess, sheet: Sheet, cell: Cell) -> Int {
-  if cell.row < sheet.row_names.size {
+  if cell.row < sheet.totals_row() {
     guess.at(cell.row, cell.column)
   } else {
     sum_into(guess, sheet, cell.row, cell.column)
@@ -145,11 +141,11 @@ fn publish_with_shares(draft: Draft, split: Split) -> Sheet {
   plan = withholding.plan(draft, split)
   sheet = publish_counts(draft, ShareColumn.of(draft.survey, split, plan))
   spec named = Guess { counts: split.named.counts }
-  prove every row in 0..=sheet.row_names.size {
+  prove every row in 0..=sheet.totals_row() {
     total_in(named, sheet, row) == split.named.total_at(row)
   }
 
-  prove every row in 0..=sheet.row_names.size {
+  prove every row in 0..=sheet.totals_row() {
     (sheet.row_totals.get(row) else sheet.grand_total) == draft.survey.total_at(row)
   }
 
@@ -212,7 +208,7 @@ fn covers(
   spec named = Guess { counts: split.named.counts }
   proved require fits_with_shares(truth, named, sheet, split.makeups)
   proved require every row, total in named_totals { total == total_in(named, sheet, row) }
-  require secret.cell.row <= survey.height(), secret.cell.column < survey.width()
+  require secret.cell.row <= survey.totals_row(), secret.cell.column < survey.width()
   claim if result { stays_in_doubt(secret, sheet, survey, split) }
 
   Shift { moves, named_moves } = shift
@@ -227,7 +223,7 @@ fn covers(
     if not keeps_share(move.cell.row, named_moves, named_totals, sheet) { return false }
   }
 
-  if not keeps_share(survey.height(), named_moves, named_totals, sheet) { return false }
+  if not keeps_share(survey.totals_row(), named_moves, named_totals, sheet) { return false }
 
   spec other = shifted(truth, moves)
   spec other_named = shifted(named, named_moves)
@@ -241,7 +237,7 @@ fn covers(
   change = change_in(secret, shift, sheet)
   prove amount_in(secret, other, other_named, sheet)
       == amount_in(secret, truth, named, sheet) + change by {
-    if secret.cell.row < survey.height() {
+    if secret.cell.row < survey.totals_row() {
       cell_shifts(truth, moves, secret.cell.row, secret.cell.column)
       cell_shifts(named, named_moves, secret.cell.row, secret.cell.column)
     } else {
@@ -271,7 +267,7 @@ fn keeps_subtotal(move: Move, moves: [Move], sheet: Sheet) -> Bool {
 // Whether the row's share is still right after these moves of the named parts.
 fn keeps_share(row: Size, moves: [Move], named_totals: [Int], sheet: Sheet) -> Bool {
   share = sheet.share_column?.shares.get(row) else return false
-  gained = if row < sheet.row_names.size {
+  gained = if row < sheet.totals_row() {
     moves.sum(move => change_in_row(move, row))
   } else {
     moves.sum(move => change_in_all(move, sheet))
@@ -281,7 +277,7 @@ fn keeps_share(row: Size, moves: [Move], named_totals: [Int], sheet: Sheet) -> B
 }
 
 fn change_in_all(move: Move, sheet: Sheet) -> Int {
-  if sheet.sum_row(move.cell.row) == sheet.row_names.size { move.direction.change } else { 0 }
+  if sheet.sum_row(move.cell.row) == sheet.totals_row() { move.direction.change } else { 0 }
 }
 
 fn change_in(amount: Amount, shift: Shift, sheet: Sheet) -> Int {
@@ -292,7 +288,7 @@ fn change_in(amount: Amount, shift: Shift, sheet: Sheet) -> Int {
 }
 
 fn change_in_cell(cell: Cell, moves: [Move], sheet: Sheet) -> Int {
-  if cell.row < sheet.row_names.size {
+  if cell.row < sheet.totals_row() {
     moves.sum(move => change_at(move, cell.row, cell.column))
   } else {
     moves.sum(move => change_into(move, sheet, cell.row, cell.column))

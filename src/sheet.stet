@@ -31,11 +31,14 @@ pub type Sheet {
   claim every row in @cells { row.size == @column_names.size }
   claim if @districts is some(districts) { districts.sum_rows.size == @row_names.size }
 
-// The row that a reader expects this one to be added into: its district's subtotals, or the last.
-fn Sheet.sum_row(self, row: Size) -> Size { @districts?.sum_rows.get(row) else @row_names.size }
+// As in a Table, the columns' totals come just after the rows that have cells.
+fn Sheet.totals_row(self) -> Size { @row_names.size }
+
+// The row that a reader expects this one to be added into: its district's subtotals, or the totals.
+fn Sheet.sum_row(self, row: Size) -> Size { @districts?.sum_rows.get(row) else @totals_row() }
 
 fn Sheet.is_subtotal(self, row: Size) -> Bool {
-  @districts is not none and @sum_row(row) == @row_names.size
+  @districts is not none and @sum_row(row) == @totals_row()
 }
 
 pub type Refusal = small_total(Line) | exposed(Cell)
@@ -69,10 +72,10 @@ pub spec fn fits(guess: Guess, sheet: Sheet) -> Bool {
       }
     }
     and every column, total in sheet.column_totals {
-      sum_into(guess, sheet, sheet.cells.size, column) == total
+      sum_into(guess, sheet, sheet.totals_row(), column) == total
     }
     and sheet.grand_total == range_list(0, sheet.row_totals.size).sum(row => {
-      if sheet.sum_row(row) == sheet.cells.size { sheet.row_totals[row] } else { 0 }
+      if sheet.sum_row(row) == sheet.totals_row() { sheet.row_totals[row] } else { 0 }
     })
 }
 
@@ -195,7 +198,7 @@ fn lay_out(draft: Draft, share_column: ShareColumn? = none) -> Sheet {
     share_column,
   }
 
-  prove every row in 0..=survey.height() {
+  prove every row in 0..=survey.totals_row() {
     every column in 0..survey.width() {
       sum_into(Guess { counts: survey.counts }, sheet, row, column)
         == survey.sum_of_first(survey.height(), row, column)
@@ -203,7 +206,7 @@ fn lay_out(draft: Draft, share_column: ShareColumn? = none) -> Sheet {
   }
 
   prove sheet.grand_total == range_list(0, sheet.row_totals.size).sum(row => {
-    if sheet.sum_row(row) == sheet.cells.size { sheet.row_totals[row] } else { 0 }
+    if sheet.sum_row(row) == sheet.totals_row() { sheet.row_totals[row] } else { 0 }
   })
 
   sheet
@@ -408,7 +411,7 @@ fn Sheet.text_rows(self) -> List<List<Text>> {
   footer = last_names
     + @column_totals.map(total => "{total}")
     + ["{@grand_total}"]
-    + @share_of(@cells.size)
+    + @share_of(@totals_row())
   [header] + body + [footer]
 }
 

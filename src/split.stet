@@ -104,7 +104,7 @@ pub fn Part.within(self, whole: Int, named: Int) -> Int {
   }
 }
 
-// A count, or one of its two parts. The row after the table's last has the columns' totals.
+// A count, or one of its two parts. Its cell may be in the row of totals.
 pub data Amount { cell: Cell, part: Part }
 
 pub fn Split.size_of(self, amount: Amount, merged: Table) -> Int {
@@ -114,17 +114,17 @@ pub fn Split.size_of(self, amount: Amount, merged: Table) -> Int {
 fn number_at(survey: Table, cell: Cell) -> Int {
   claim result == count_or_total(survey, cell)
 
-  if cell.row < survey.height() { survey.count(cell) } else { survey.column_total(cell.column) }
+  if cell.row < survey.totals_row() { survey.count(cell) } else { survey.column_total(cell.column) }
 }
 
 // What the shares mustn't give away: the small counts, and the small parts of mixed columns, since
 // a share can undo the merge that hid those.
 pub spec fn Split.is_secret(self, amount: Amount, draft: Draft) -> Bool {
   (cell, survey) = (amount.cell, draft.survey)
-  cell.row <= survey.height()
+  cell.row <= survey.totals_row()
     and cell.column < @makeups.size
     and (if amount.part is :whole {
-      cell.row < survey.height()
+      cell.row < survey.totals_row()
     } else {
       @makeups[cell.column] is :mixed
     })
@@ -134,8 +134,8 @@ pub spec fn Split.is_secret(self, amount: Amount, draft: Draft) -> Bool {
 }
 
 pub spec fn count_or_total(survey: Table, cell: Cell) -> Int {
-  if cell.row < survey.height() { return survey.counts[cell.row].get(cell.column) else 0 }
-  survey.sum_of_first(survey.height(), survey.height(), cell.column)
+  if cell.row < survey.totals_row() { return survey.counts[cell.row].get(cell.column) else 0 }
+  survey.sum_of_first(survey.height(), survey.totals_row(), cell.column)
 }
 
 pub fn Split.secrets(self, draft: Draft) -> List<Amount> {
@@ -144,7 +144,7 @@ pub fn Split.secrets(self, draft: Draft) -> List<Amount> {
   }
 
   var secrets = List<Amount>()
-  for row in 0..draft.survey.height() + 1 {
+  for row in 0..draft.survey.totals_row() + 1 {
     for column in 0..@makeups.size {
       invariant every amount: Amount {
         if @is_secret(amount, draft) and (amount.cell.row, amount.cell.column) < (row, column) {
@@ -165,7 +165,7 @@ fn Split.secrets_in(self, cell: Cell, draft: Draft) -> List<Amount> {
   }
 
   var amounts = List<Amount>()
-  if cell.row < draft.survey.height() { amounts.push(Amount { cell, part: :whole }) }
+  if cell.row < draft.survey.totals_row() { amounts.push(Amount { cell, part: :whole }) }
   if @makeups[cell.column] is :mixed {
     amounts.append([Amount { cell, part: :named }, Amount { cell, part: :other }])
   }

@@ -79,12 +79,13 @@ pub fn goes_into(amount: Amount, secret: Amount, survey: Table) -> Bool {
   if amount.cell.column != secret.cell.column { return false }
   row = amount.cell.row
   if secret.part is :whole { return row == secret.cell.row }
-  amount.part == secret.part and [row, survey.sum_row(row), survey.height()].has(secret.cell.row)
+  amount.part == secret.part
+    and [row, survey.sum_row(row), survey.totals_row()].has(secret.cell.row)
 }
 
 // The changes that could begin a loop through this secret.
 pub fn SplitWeb.openings(self, secret: Amount, survey: Table) -> List<Change> {
-  is_sum = secret.cell.row == survey.height() or survey.is_subtotal(secret.cell.row)
+  is_sum = secret.cell.row == survey.totals_row() or survey.is_subtotal(secret.cell.row)
   var changes = List<Change>()
   for row in (if is_sum { 0 } else { secret.cell.row })..=secret.cell.row {
     for part in Part.all {

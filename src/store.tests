@@ -224,7 +224,7 @@ fn take_step(edit current: Review, step: Step, places: Places) {
     :merge(axis, one, other) => {
       own = Int(one) % survey.names(axis).size
       alike = if axis is :row {
-        survey.rows_in(survey.sum_row(own))
+        survey.rows_added_into(survey.sum_row(own))
       } else {
         List<Size>.filled_by(survey.width(), column => column)
       }

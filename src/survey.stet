@@ -20,7 +20,7 @@ pub fn Cell.line(self, axis: Axis) -> Line {
 
 // In a table with districts, each district's neighborhoods are followed by a row of subtotals,
 // which has the district's name. `sum_rows` has the row that each row is added into: its subtotal
-// row, or for that one the row of totals, which comes just after the table's last.
+// row, or for that one the row of totals, whose position is `sum_rows.size`.
 pub data Districts { heading: Text, sum_rows: List<Size> }
   where every row in sum_rows {
     row == sum_rows.size or (row < sum_rows.size and sum_rows[row] == sum_rows.size)
@@ -46,12 +46,22 @@ pub fn Table.count(self, cell: Cell) -> Count { @counts[cell.row][cell.column] }
 
 pub fn Table.has_districts(self) -> Bool { @districts is not none }
 
+// The published table's last row, which has the columns' totals. It isn't stored, but it has a
+// position, just after the rows that are.
+pub fn Table.totals_row(self) -> Size { @height() }
+
+// The row that this one is added into: its district's subtotals, or else the totals.
 pub fn Table.sum_row(self, row: Size) -> Size {
-  if @districts is some(districts) { districts.sum_rows[row] } else { @height() }
+  if @districts is some(districts) { districts.sum_rows[row] } else { @totals_row() }
+}
+
+// The subtotal row of the district that this neighborhood is in. A subtotal row isn't in one.
+pub fn Table.district_of(self, row: Size) -> Size? {
+  if @sum_row(row) == @totals_row() { none } else { @sum_row(row) }
 }
 
 pub fn Table.is_subtotal(self, row: Size) -> Bool {
-  @has_districts() and @sum_row(row) == @height()
+  @has_districts() and @sum_row(row) == @totals_row()
 }
 
 pub fn Table.is_district(self, line: Line) -> Bool {
@@ -63,9 +73,14 @@ pub fn Table.is_like(self, line: Line, index: Size) -> Bool {
   @is_district(Line { ..line, index }) == @is_district(line)
 }
 
-// The rows that are added into this one.
-pub fn Table.rows_in(self, sum_row: Size) -> List<Size> {
-  List<Size>.filled_by(@height(), row => row).filter(row => @sum_row(row) == sum_row)
+pub fn Table.rows(self) -> List<Size> { List.filled_by(@height(), row => row) }
+pub fn Table.subtotal_rows(self) -> List<Size> { @rows().filter(row => @is_subtotal(row)) }
+pub fn Table.neighborhoods(self) -> List<Size> { @rows().filter(row => not @is_subtotal(row)) }
+
+// The rows that are added into this one. For the row of totals, that's the districts' subtotals if
+// there are any, and otherwise every row.
+pub fn Table.rows_added_into(self, sum_row: Size) -> List<Size> {
+  @rows().filter(row => @sum_row(row) == sum_row)
 }
 
 // What those rows add up to in this column.
@@ -87,14 +102,14 @@ pub spec fn Table.sum_of_first(self, rows: Int, sum_row: Int, column: Int) -> In
 }
 
 pub fn Table.row_total(self, row: Size) -> Int { @counts[row].sum() }
-pub fn Table.column_total(self, column: Size) -> Int { @sum_into(@height(), column) }
+pub fn Table.column_total(self, column: Size) -> Int { @sum_into(@totals_row(), column) }
 
 pub fn Table.grand_total(self) -> Int {
   claim result == range_list(0, @height()).sum(row => {
-    if @sum_row(row) == @height() { @row_total(row) } else { 0 }
+    if @sum_row(row) == @totals_row() { @row_total(row) } else { 0 }
   })
 
-  @rows_in(@height()).sum(row => @row_total(row))
+  @rows_added_into(@totals_row()).sum(row => @row_total(row))
 }
 
 // Each row's total, and then the grand total.
@@ -105,9 +120,9 @@ pub fn Table.total_column(self) -> List<Int> {
 }
 
 pub spec fn Table.total_at(self, row: Int) -> Int {
-  if row < @height() { return @counts.get(row)?.sum() else 0 }
+  if row < @totals_row() { return @counts.get(row)?.sum() else 0 }
   range_list(0, @height()).sum(each => {
-    if @sum_row(each) == @height() { @counts.get(each)?.sum() else 0 } else { 0 }
+    if @sum_row(each) == @totals_row() { @counts.get(each)?.sum() else 0 } else { 0 }
   })
 }
 
@@ -123,7 +138,7 @@ pub fn Table.total(self, line: Line) -> Int {
 pub fn Table.cells_in(self, line: Line) -> List<Cell> {
   match line.axis {
     :row => List.filled_by(@width(), column => Cell { row: line.index, column })
-    :column => @rows_in(@height()).map(row => Cell { row, column: line.index })
+    :column => @rows_added_into(@totals_row()).map(row => Cell { row, column: line.index })
   }
 }
 

@@ -114,17 +114,17 @@ fn Search.best_shift(self, secret: Amount, shares: [Percentage]) -> Shift? {
 // The last row's share is worth more than all of the others.
 fn Search.cost(self, shift: Shift, shares: [Percentage]) -> (Bool, Size) {
   seen = @rows_seen(shift, shares)
-  (seen.has(@draft.survey.height()), seen.size)
+  (seen.has(@draft.survey.totals_row()), seen.size)
 }
 
 // The rows whose published share the shift would change.
 fn Search.rows_seen(self, shift: Shift, shares: [Percentage]) -> List<Size> {
-  last = @draft.survey.height()
+  totals_row = @draft.survey.totals_row()
   var gains = Map<Size, Int>()
   for move in shift.named_moves {
     gains.get_or_insert(move.cell.row, 0) += move.direction.change
-    if @draft.survey.sum_row(move.cell.row) == last {
-      gains.get_or_insert(last, 0) += move.direction.change
+    if @draft.survey.sum_row(move.cell.row) == totals_row {
+      gains.get_or_insert(totals_row, 0) += move.direction.change
     }
   }
 
@@ -138,8 +138,11 @@ fn Search.rows_seen(self, shift: Shift, shares: [Percentage]) -> List<Size> {
 fn Search.rows_under(self, sum_rows: [Size]) -> List<Size> {
   survey = @draft.survey
   sum_rows.sorted().flat_map(sum_row => {
-    if sum_row < survey.height() { return survey.rows_in(sum_row) }
-    List<Size>.filled_by(survey.height(), row => row).filter(row => not survey.is_subtotal(row))
+    if sum_row == survey.totals_row() {
+      survey.neighborhoods()
+    } else {
+      survey.rows_added_into(sum_row)
+    }
   })
 }
 
@@ -181,7 +184,7 @@ fn Search.shift_of(self, changes: [Change]) -> Shift {
   for Change { amount, direction } in changes {
     if survey.is_subtotal(amount.cell.row) { continue }
     for row in [amount.cell.row, survey.sum_row(amount.cell.row)] {
-      if row == survey.height() { continue }
+      if row == survey.totals_row() { continue }
       move = Move { cell: Cell { ..amount.cell, row }, direction }
       if @draft.is_hidden(move.cell) { shift.moves.push(move) }
       if amount.part is :named { shift.named_moves.push(move) }

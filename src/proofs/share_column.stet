@@ -30,7 +30,7 @@ spec fn subtotal_is_kept(move: Move, moves: [Move], sheet: Sheet) -> Bool {
 }
 
 spec fn gain(moves: [Move], sheet: Sheet, row: Size) -> Int {
-  if row < sheet.row_names.size {
+  if row < sheet.totals_row() {
     moves.sum(move => change_in_row(move, row))
   } else {
     moves.sum(move => change_in_all(move, sheet))
@@ -48,8 +48,8 @@ spec fn share_is_kept(row: Size, moves: [Move], named: Guess, sheet: Sheet) -> B
 
 proof fn grand_total_shifts(truth: Guess, moves: [Move], sheet: Sheet) {
   require truth.counts.size == sheet.row_names.size, every move in moves { is_inside(move, truth) }
-  claim total_in(shifted(truth, moves), sheet, sheet.row_names.size)
-    == total_in(truth, sheet, sheet.row_names.size) + moves.sum(move => change_in_all(move, sheet))
+  claim total_in(shifted(truth, moves), sheet, sheet.totals_row())
+    == total_in(truth, sheet, sheet.totals_row()) + moves.sum(move => change_in_all(move, sheet))
 
   if moves.size > 0 {
     shape_is_kept(truth, moves[..moves.size - 1])
@@ -63,7 +63,7 @@ proof fn shifted_shares_fit(moves: [Move], named: Guess, sheet: Sheet) {
     is_inside(move, named) and share_is_kept(move.cell.row, moves, named, sheet)
   }
 
-  require share_is_kept(sheet.row_names.size, moves, named, sheet)
+  require share_is_kept(sheet.totals_row(), moves, named, sheet)
   claim shares_fit(shifted(named, moves), sheet)
 
   grand_total_shifts(named, moves, sheet)

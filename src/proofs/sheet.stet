@@ -114,9 +114,9 @@ proof fn shifted_table_fits(moves: [Move], truth: Guess, sheet: Sheet) {
   }
 
   prove every c, total in sheet.column_totals {
-    sum_into(other, sheet, sheet.cells.size, c) == total
+    sum_into(other, sheet, sheet.totals_row(), c) == total
   } by {
-    sum_shifts(truth, moves, sheet, sheet.cells.size, c)
-    prove net(moves, sheet.cells.size, c) == 0  // No move is in the row of totals.
+    sum_shifts(truth, moves, sheet, sheet.totals_row(), c)
+    prove net(moves, sheet.totals_row(), c) == 0  // No move is in the row of totals.
   }
 }
