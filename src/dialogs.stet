@@ -252,14 +252,8 @@ fn confirm_export(edit state: App, places: Places, earlier: Earlier) {
 
 fn export(edit state: App, places: Places) {
   hidden_shares = store.export(places, state.review, Clock.now()) catch e {
-    state.problem = match e {
-      io.Error(error) => "The table wasn't exported: {error}"
-      store.Clash(clash) => "The table wasn't exported: {clash}"
-      store.BadOut(why) => "The table wasn't exported: {why.message()}"
-      store.BadSurvey(why) => "The table wasn't exported: {why.message()}"
-      sheet.Refusal(_) => panic("the queue has every count that's given away")
-    }
-
+    if e is sheet.Refusal(_) { panic("the queue has every count that's given away") }
+    state.problem = "The table wasn't exported: {e}"
     return
   }
 

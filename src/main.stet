@@ -13,7 +13,7 @@ import ./app { App }
 import ./draft { Threshold, default_threshold }
 import ./reading
 import ./review { Review }
-import ./share { Namesake, Share, UnknownColumn }
+import ./share { Share }
 import ./store { Places }
 import ./survey { Table }
 import ./view
@@ -67,12 +67,16 @@ claim never uses files except [
   io.save,
 ]
 
+// A reason not to start that no other module gives.
 type Failure { message: Text }
+
+Failure is Shown {
+  fn text(self) -> Text { @message }
+}
 
 // Only a plain file can be read a second time.
 fn is_piped(survey_file: Path) -> Bool {
-  found = io.stat(survey_file) catch e { fail Failure { message: "{e}" } }
-  found is some(stat) and stat.kind is not :file
+  io.stat(survey_file) is some(stat) and stat.kind is not :file
 }
 
 fn read_survey(options: Options) -> Table {
@@ -89,7 +93,7 @@ fn read_survey(options: Options) -> Table {
     }
   }
 
-  text = io.read_text(options.survey.path()) catch e { fail Failure { message: "{e}" } }
+  text = io.read_text(options.survey.path())
   Options { districts, not_totals, numbered_names, threshold, .. } = options
   reading.parse(text, reading.Options {
     districts,
@@ -97,19 +101,7 @@ fn read_survey(options: Options) -> Table {
     numbered_names,
     threshold,
   }) catch problem {
-    fail Failure { message: "{options.survey.text()}: {problem.message()}" }
-  }
-}
-
-fn find_share(survey: Table, names: [Text]) -> Share? {
-  Share.of(survey, names) catch e {
-    message = match e {
-      UnknownColumn(unknown) => "--share {unknown.name}: the table has no such column of counts"
-      Namesake(column) =>
-        "the column {column.name} has the name of the one that --share adds, so rename it"
-    }
-
-    fail Failure { message }
+    fail Failure { message: "{options.survey.text()}: {problem}" }
   }
 }
 
@@ -118,12 +110,8 @@ fn find_share(survey: Table, names: [Text]) -> Share? {
 fn claim_folder(path: Path) -> (io.Lock, io.Stat) {
   io.make_private_folders(path)
   folder = io.Folder.open_to_edit(path)
-  lock = folder.lock(0s) catch e {
-    if e.reason is :busy {
-      fail Failure { message: "another review is using the private folder" }
-    }
-
-    fail Failure { message: "{e}" }
+  lock = folder.lock(0s) catch io.Error { reason: :busy, .. } {
+    fail Failure { message: "another review is using the private folder" }
   }
 
   (lock, folder.stat() else panic("an open folder is there"))
@@ -131,42 +119,21 @@ fn claim_folder(path: Path) -> (io.Lock, io.Stat) {
 
 fn claim_places(options: Options, is_survey_piped: Bool) -> (io.Lock, Places) {
   (public_table, private_folder) = (options.out.path(), options.private.path())
-  {
-    // The folders above the private one are made with it, and --out's mustn't be among them.
-    if store.lacks_parent(private_folder) { store.check_out(public_table) }
-    (lock, own_folder) = claim_folder(private_folder)
-    places = Places {
-      survey_file: options.survey.path(),
-      is_survey_piped,
-      public_table,
-      private_folder,
-      own_folder,
-    }
 
-    // This comes second, since a link may lead nowhere until the folder has been made.
-    store.check_places(places)
-    (lock, places)
-  } catch e {
-    message = match e {
-      Failure(failure) => failure.message
-      store.BadOut(why) => why.message()
-      store.Clash(clash) => "{clash}"
-      io.Error(error) => "{error}"
-    }
-
-    fail Failure { message }
+  // The folders above the private one are made with it, and --out's mustn't be among them.
+  if store.lacks_parent(private_folder) { store.check_out(public_table) }
+  (lock, own_folder) = claim_folder(private_folder)
+  places = Places {
+    survey_file: options.survey.path(),
+    is_survey_piped,
+    public_table,
+    private_folder,
+    own_folder,
   }
-}
 
-fn resume(places: Places, survey: Table, threshold: Threshold, share: Share?) -> Review {
-  store.resume(places, survey, threshold, share) catch e {
-    message = match e {
-      store.CantResume(why) => why.message()
-      io.Error(error) => "{error}"
-    }
-
-    fail Failure { message }
-  }
+  // This comes second, since a link may lead nowhere until the folder has been made.
+  store.check_places(places)
+  (lock, places)
 }
 
 // Takes over the terminal, runs the view until it ends, and then puts the terminal back.
@@ -206,16 +173,16 @@ fn run(options: Options) -> ui.Ending {
   // This comes first, since a named pipe may be removed as soon as it has been read.
   is_survey_piped = is_piped(options.survey.path())
   survey = read_survey(options)
-  share = find_share(survey, options.share)
+  share = Share.of(survey, options.share)
   (_lock, places) = claim_places(options, is_survey_piped)
-  var state = App.new(resume(places, survey, options.threshold, share))
+  var state = App.new(store.resume(places, survey, options.threshold, share))
   run_on_screen(edit state, places)
 }
 
 fn main() -> u8 {
   options = cli.read<Options>("too-few") catch e { return cli.report(e) }
   ending = run(options) catch failure {
-    return io.report(1, "too-few: {system.unquoted_line(failure.message)}")
+    return io.report(1, "too-few: {system.unquoted_line("{failure}")}")
   }
 
   match ending {

@@ -23,33 +23,35 @@ pub type Problem =
   | district_named_as_subtotal(Text)
   | unnamed_subtotal(Axis, name: Text)
 
-pub fn Problem.message(self) -> Text {
-  match self {
-    :not_csv(error) => "{error}"
-    :no_counts => "expected a row of column names, and then rows of a name and its counts"
-    :wrong_width(line) => "line {line} doesn't have as many cells as the first row"
-    :blank_name(line) => "line {line} has a category with no name"
-    :blank_district(line) => "line {line} has no district"
-    :counts_as_names(axis) => "the first {axis.other().name} looks like counts, and would be "
-      + "published as names. If the {axis.name}s have no names, add them, and if these are their "
-      + "names, pass --numbered-names"
-    :counts_as_neighborhoods => "the second column looks like counts, and would be published as "
-      + "names. If the table has no districts, leave out --districts, and if these are the "
-      + "neighborhoods' names, pass --numbered-names"
-    :repeated_name(name) => "two categories are called {name}"
-    :not_a_count(line, column) => "line {line} needs a count under {column}, in digits alone"
-    :too_large => "the counts are too large to add up"
-    :wrong_total(axis) => "the {axis.name} of totals isn't the sum of the other {axis.name}s"
-    :lone_total(axis, name) =>
-      "the {axis.name} {name} has the name of the totals that the export adds, so rename it"
-    :wrong_subtotal(district) => "the subtotal of {district} isn't the sum of its neighborhoods"
-    :unnamed_total(axis, name) => "the {axis.name} {name} is the sum of the others. "
-      + "If it holds totals, call it Total, and if not, pass --not-totals"
-    :named_subtotal(axis, name) =>
-      "the {axis.name} {name} is named like a subtotal. {subtotal_advice}"
-    :district_named_as_subtotal(name) =>
-      "the district {name} is named like a subtotal. {subtotal_advice}"
-    :unnamed_subtotal(axis, name) =>
-      "the {axis.name} {name} is the sum of the {axis.name}s beside it. {subtotal_advice}"
+pub Problem is Shown {
+  fn text(self) -> Text {
+    match self {
+      :not_csv(error) => "{error}"
+      :no_counts => "expected a row of column names, and then rows of a name and its counts"
+      :wrong_width(line) => "line {line} doesn't have as many cells as the first row"
+      :blank_name(line) => "line {line} has a category with no name"
+      :blank_district(line) => "line {line} has no district"
+      :counts_as_names(axis) => "the first {axis.other().name} looks like counts, and would be "
+        + "published as names. If the {axis.name}s have no names, add them, and if these are their "
+        + "names, pass --numbered-names"
+      :counts_as_neighborhoods => "the second column looks like counts, and would be published as "
+        + "names. If the table has no districts, leave out --districts, and if these are the "
+        + "neighborhoods' names, pass --numbered-names"
+      :repeated_name(name) => "two categories are called {name}"
+      :not_a_count(line, column) => "line {line} needs a count under {column}, in digits alone"
+      :too_large => "the counts are too large to add up"
+      :wrong_total(axis) => "the {axis.name} of totals isn't the sum of the other {axis.name}s"
+      :lone_total(axis, name) =>
+        "the {axis.name} {name} has the name of the totals that the export adds, so rename it"
+      :wrong_subtotal(district) => "the subtotal of {district} isn't the sum of its neighborhoods"
+      :unnamed_total(axis, name) => "the {axis.name} {name} is the sum of the others. "
+        + "If it holds totals, call it Total, and if not, pass --not-totals"
+      :named_subtotal(axis, name) =>
+        "the {axis.name} {name} is named like a subtotal. {subtotal_advice}"
+      :district_named_as_subtotal(name) =>
+        "the district {name} is named like a subtotal. {subtotal_advice}"
+      :unnamed_subtotal(axis, name) =>
+        "the {axis.name} {name} is the sum of the {axis.name}s beside it. {subtotal_advice}"
+    }
   }
 }

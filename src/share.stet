@@ -9,8 +9,18 @@ pub data Share { heading: Text, columns: List<Int> }
 
 pub data UnknownColumn { name: Text }
 
+pub UnknownColumn is Shown {
+  fn text(self) -> Text { "--share {@name}: the table has no such column of counts" }
+}
+
 // A column that's called what the share would be.
 pub data Namesake { name: Text }
+
+pub Namesake is Shown {
+  fn text(self) -> Text {
+    "the column {@name} has the name of the one that --share adds, so rename it"
+  }
+}
 
 // Returns none if there are no names.
 pub fn Share.of(source: Table, names: [Text]) -> Share? {

@@ -29,18 +29,29 @@ pub fn Places.record(self) -> Path { "{@private_folder}/record.txt" }
 // The table itself may have been moved since, or saved under another name.
 pub fn Places.has_export(self) -> Bool { io.exists(@record()) }
 
-pub table Clash     | message: LogLine {
-  overwrites_survey | "that would write over the survey's own file"
-  public_in_private | "--out can't be in the private folder, or the two could be published together"
-  folder_moved      | "the private folder was moved or replaced"
-}
+// Why a file can't be saved where the command line says.
+pub type BadPlace =
+  | overwrites_survey
+  | public_in_private
+  | out_is_folder(Path)
+  | out_has_no_folder(Path)
+  | folder_moved
 
-pub Clash is Shown {
-  fn text(self) -> LogLine { @message }
+pub BadPlace is Shown {
+  fn text(self) -> Text {
+    match self {
+      :overwrites_survey => "that would write over the survey's own file"
+      :public_in_private =>
+        "--out can't be in the private folder, or the two could be published together"
+      :out_is_folder(out) => "--out is a folder: {out.display()}"
+      :out_has_no_folder(out) => "--out is in a folder that doesn't exist: {out.display()}"
+      :folder_moved => "the private folder was moved or replaced"
+    }
+  }
 }
 
 fn Places.spare_survey(self, written: Path) {
-  if io.is_same_file(written, @survey_file) { fail Clash.overwrites_survey }
+  if io.is_same_file(written, @survey_file) { fail BadPlace.overwrites_survey }
 }
 
 spec fn was_told_apart(written: Path, survey_file: Path) -> Bool {
@@ -50,8 +61,8 @@ spec fn was_told_apart(written: Path, survey_file: Path) -> Bool {
 // The lock stays with the folder, but files are saved by name. Once that leads elsewhere, it may be
 // to another review.
 fn Places.check_folder(self) {
-  found = io.stat(@private_folder) else fail Clash.folder_moved
-  if not found.is_same_file(@own_folder) { fail Clash.folder_moved }
+  found = io.stat(@private_folder) else fail BadPlace.folder_moved
+  if not found.is_same_file(@own_folder) { fail BadPlace.folder_moved }
 }
 
 // Whether the latest look at --private found the folder that this run locked.
@@ -62,16 +73,6 @@ spec fn was_just_found(places: Places) -> Bool {
     and found.inode == places.own_folder.inode
 }
 
-// Why no table can be saved at --out.
-pub type BadOut = is_folder(Path) | no_folder(Path)
-
-pub fn BadOut.message(self) -> Text {
-  match self {
-    :is_folder(out) => "--out is a folder: {out.display()}"
-    :no_folder(out) => "--out is in a folder that doesn't exist: {out.display()}"
-  }
-}
-
 // The limits don't allow a `stat` of the folder that a listed file is in, but they do allow this.
 pub fn lacks_parent(path: Path) -> Bool {
   FileInfo.open_parent(path, :read) is :failed(:missing | :not_folder)
@@ -79,19 +80,19 @@ pub fn lacks_parent(path: Path) -> Bool {
 
 pub fn check_out(out: Path) {
   if io.stat(out) is some(found) {
-    if found.kind is :folder { fail BadOut.is_folder(out) }
+    if found.kind is :folder { fail BadPlace.out_is_folder(out) }
     return
   }
 
   // A link into a missing folder comes back as `denied`. The `stat` would have failed already if a
   // folder on the way were closed to us.
   target = file_details.resolve_link(out) catch e {
-    if e.reason is :denied | :missing | :not_folder { fail BadOut.no_folder(out) }
+    if e.reason is :denied | :missing | :not_folder { fail BadPlace.out_has_no_folder(out) }
     fail e
   }
 
   names_folder = target.name() is none or target.display().ends_with("/")
-  if names_folder or lacks_parent(target) { fail BadOut.no_folder(out) }
+  if names_folder or lacks_parent(target) { fail BadPlace.out_has_no_folder(out) }
 }
 
 // A review can stay open for hours, and links can be made meanwhile, so each export asks again.
@@ -103,7 +104,7 @@ pub fn check_places(places: Places) {
 
   // `is_within` doesn't follow a link to a file that isn't there yet, but a save does.
   for public in [places.public_table, file_details.resolve_link(places.public_table)] {
-    if io.is_within(public, places.private_folder) { fail Clash.public_in_private }
+    if io.is_within(public, places.private_folder) { fail BadPlace.public_in_private }
   }
 }
 
@@ -114,13 +115,16 @@ Saved is Json { is_saved = true }
 
 pub type CantResume = damaged | other_table | other_threshold(Threshold) | named_as_share(Text)
 
-pub fn CantResume.message(self) -> Text {
-  match self {
-    :damaged => "decisions.json in the private folder is damaged, or from a later version"
-    :other_table => "the private folder has the review of a different table, so choose another"
-    :other_threshold(saved) => "the review in the private folder needs --threshold {saved}"
-    :named_as_share(name) => "the merged column {name} has the name of the one that --share adds. "
-      + "To rename it, resume without --share and take that merge back"
+pub CantResume is Shown {
+  fn text(self) -> Text {
+    match self {
+      :damaged => "decisions.json in the private folder is damaged, or from a later version"
+      :other_table => "the private folder has the review of a different table, so choose another"
+      :other_threshold(saved) => "the review in the private folder needs --threshold {saved}"
+      :named_as_share(name) =>
+        "the merged column {name} has the name of the one that --share adds. "
+          + "To rename it, resume without --share and take that merge back"
+    }
   }
 }
 
@@ -189,11 +193,13 @@ pub fn save_decisions(places: Places, current: Review) {
 // Why the survey's file doesn't vouch for the table under review.
 pub type BadSurvey = changed | unreadable(io.Error)
 
-pub fn BadSurvey.message(self) -> Text {
-  match self {
-    :changed => "the survey has changed since this review began. Put its file back, or review it "
-      + "afresh with another --private"
-    :unreadable(error) => "the survey can't be read: {error}"
+pub BadSurvey is Shown {
+  fn text(self) -> Text {
+    match self {
+      :changed => "the survey has changed since this review began. Put its file back, or review it "
+        + "afresh with another --private"
+      :unreadable(error) => "the survey can't be read: {error}"
+    }
   }
 }
 

@@ -395,8 +395,8 @@ test "no file that a review writes may be a link to the survey, or the other way
 
   io.save(real, "the survey")
   link.make(other, real)
-  expect check_places(places) fails Clash.overwrites_survey
-  expect export(places, finished_review(), export_time) fails Clash.overwrites_survey
+  expect check_places(places) fails BadPlace.overwrites_survey
+  expect export(places, finished_review(), export_time) fails BadPlace.overwrites_survey
   expect io.read_text(real) == "the survey"
 }
 
@@ -407,9 +407,9 @@ test "links can't lead the table into the private folder, whether or not its fil
   Link.symbolic.make("two", "one")
   Link.symbolic.make("site", places.private_folder)
   public_table: Path = each("one", "two", "site/record.txt")
-  expect check_places(Places { ..places, public_table }) fails Clash.public_in_private
+  expect check_places(Places { ..places, public_table }) fails BadPlace.public_in_private
   linked_folder = Places { ..places, public_table: "private/table.csv", private_folder: "site" }
-  expect check_places(linked_folder) fails Clash.public_in_private
+  expect check_places(linked_folder) fails BadPlace.public_in_private
 }
 
 test "an export parts a hard link between the table and the record" {
@@ -425,7 +425,7 @@ test "a decision isn't saved over the survey" {
   places = prepared_places()
   io.save(places.survey_file, "the survey")
   each(Link.all).make(places.decisions(), places.survey_file)
-  expect save_decisions(places, finished_review()) fails Clash.overwrites_survey
+  expect save_decisions(places, finished_review()) fails BadPlace.overwrites_survey
   expect io.read_text(places.survey_file) == "the survey"
 }
 
