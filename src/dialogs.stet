@@ -4,13 +4,15 @@ import extra/term_ui as ui
 import extra/tui { Style }
 import ./app { App, Earlier }
 import ./draft { Draft }
+import ./exporting
 import ./merge_picker { Picker }
 import ./merging { Merge }
+import ./places { Places }
 import ./record
 import ./review { Action, Decision, Reason, Review }
 import ./sheet
 import ./shortening { shorten }
-import ./store { Places }
+import ./store
 import ./survey { Line, Table }
 
 const width = ui.Length.fixed(72)
@@ -251,7 +253,7 @@ fn confirm_export(edit state: App, places: Places, earlier: Earlier) {
 }
 
 fn export(edit state: App, places: Places) {
-  hidden_shares = store.export(places, state.review, Clock.now()) catch e {
+  hidden_shares = exporting.export(places, state.review, Clock.now()) catch e {
     if e is sheet.Refusal(_) { panic("the queue has every count that's given away") }
     state.problem = "The table wasn't exported: {e}"
     return

@@ -11,11 +11,14 @@ import unix { FileInfo }
 import extra/term_ui as ui
 import ./app { App }
 import ./draft { Threshold, default_threshold }
+import ./exporting
+import ./places { Places, check_out, check_places, lacks_parent }
 import ./reading
 import ./review { Review }
 import ./share { Share }
-import ./store { Places }
+import ./store
 import ./survey { Table }
+import ./survey_file
 import ./view
 
 // Hides the small counts in a survey table, and helps you to hide enough other cells that
@@ -39,15 +42,16 @@ Options is cli.Cli {
 // How long the program has to finish after a signal such as SIGTERM.
 const time_to_stop = 5s
 
-// Only `store.export` saves a file that isn't private, and its claims say what that file may hold.
-claim never uses io.save except [store.export]
-claim never uses io.save_private except [store.export, store.save_decisions]
+// Only `exporting.export` saves a file that isn't private, and its claims say what that file may
+// hold.
+claim never uses io.save except [exporting.export]
+claim never uses io.save_private except [exporting.export, store.save_decisions]
 
 // A proof can't follow the state through `ui.run`, so these say that there's no other review for it
 // to be mixed up with.
 claim never uses Review.new except [store.resume]
 claim never uses store.resume except [run]
-claim never uses store.export except [view.show]
+claim never uses exporting.export except [view.show]
 claim never uses store.save_decisions except [view.show]
 
 claim never uses files except [
@@ -72,11 +76,6 @@ type Failure { message: Text }
 
 Failure is Shown {
   fn text(self) -> Text { @message }
-}
-
-// Only a plain file can be read a second time.
-fn is_piped(survey_file: Path) -> Bool {
-  io.stat(survey_file) is some(stat) and stat.kind is not :file
 }
 
 fn read_survey(options: Options) -> Table {
@@ -121,7 +120,7 @@ fn claim_places(options: Options, is_survey_piped: Bool) -> (io.Lock, Places) {
   (public_table, private_folder) = (options.out.path(), options.private.path())
 
   // The folders above the private one are made with it, and --out's mustn't be among them.
-  if store.lacks_parent(private_folder) { store.check_out(public_table) }
+  if lacks_parent(private_folder) { check_out(public_table) }
   (lock, own_folder) = claim_folder(private_folder)
   places = Places {
     survey_file: options.survey.path(),
@@ -132,7 +131,7 @@ fn claim_places(options: Options, is_survey_piped: Bool) -> (io.Lock, Places) {
   }
 
   // This comes second, since a link may lead nowhere until the folder has been made.
-  store.check_places(places)
+  check_places(places)
   (lock, places)
 }
 
@@ -160,7 +159,7 @@ fn run(options: Options) -> ui.Ending {
     places.public_table == options.out.path()
       and places.private_folder == options.private.path()
       and places.survey_file == options.survey.path()
-      and any is_piped(path) returned answer {
+      and any survey_file.is_piped(path) returned answer {
         path == places.survey_file and answer == places.is_survey_piped
       }
       and any read_survey(given) returned survey {
@@ -171,7 +170,7 @@ fn run(options: Options) -> ui.Ending {
   }
 
   // This comes first, since a named pipe may be removed as soon as it has been read.
-  is_survey_piped = is_piped(options.survey.path())
+  is_survey_piped = survey_file.is_piped(options.survey.path())
   survey = read_survey(options)
   share = Share.of(survey, options.share)
   (_lock, places) = claim_places(options, is_survey_piped)

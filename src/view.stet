@@ -4,12 +4,14 @@ import extra/tui { Run, Style }
 import ./app { App, Choice }
 import ./dialogs
 import ./draft { Draft }
+import ./exporting
 import ./grid { Marks }
 import ./leaks { Leak }
 import ./merge_picker { Picker }
+import ./places { Places }
 import ./preview
 import ./review { Concern }
-import ./store { Places }
+import ./store
 import ./survey { Cell, Table }
 import ./wording
 
@@ -43,7 +45,7 @@ pub fn show(edit state: App, places: Places) {
   )
 
   // What's exported is the review that's on the screen.
-  claim before store.export(used, current, _) {
+  claim before exporting.export(used, current, _) {
     used == places and identical(current, old state.review)
   }
 

@@ -9,6 +9,7 @@ import ./model {
   districts_of, draft_of, puzzle_of, random_districts, random_drafts, random_names, read_back,
   readings, review_with_share, solved_cells,
 }
+import ./places { prepared_places }
 import ./reading
 import ./review { Review }
 import ./survey { Axis, Count, Line }
@@ -24,22 +25,11 @@ const one_exposed: List<List<Count>> = [[2, 50, 10], [20, 30, 40]]
 
 with Fs, Disk, FileInfo, FileControl = FakeDisk.new()
 
-fn test_places() -> Places {
-  io.make_private_folders("private")
-  Places {
-    survey_file: "survey.csv",
-    is_survey_piped: true,  // These surveys are made in memory.
-    public_table: "public.csv",
-    private_folder: "private",
-    own_folder: io.stat("private") else panic("it was just made"),
-  }
-}
-
 type Rig { state: App, session: ui.Session, places: Places }
 
 fn Rig.new(counts: List<List<Count>>, size: (Int, Int) = (80, 24)) -> Rig {
   state = App.new(Review.new(draft_of(counts).survey, 5))
-  Rig { state, session: ui.Session.new(size), places: test_places() }
+  Rig { state, session: ui.Session.new(size), places: prepared_places() }
 }
 
 // Types the keys, and returns the text on the screen.
@@ -52,7 +42,7 @@ fn Rig.press(edit self, keys: Str) -> ignorable Text {
 }
 
 fn Rig.is_saved(self) -> Bool {
-  store.resume(test_places(), @state.review.source, 5) == @state.review
+  store.resume(prepared_places(), @state.review.source, 5) == @state.review
 }
 
 fn expect_all(screen: Str, texts: [Str]) {
@@ -247,7 +237,7 @@ test "whatever happens between exports, each one after the first has the warning
       :remove_table => io.remove("public.csv")
       :undo => rig.press("uy")
       :merge => rig.press("m\rwhy\r")
-      :restart => rig.state = App.new(store.resume(test_places(), rig.state.review.source, 5))
+      :restart => rig.state = App.new(store.resume(prepared_places(), rig.state.review.source, 5))
     }
 
     expect rig.press("e").contains("compare the two")
@@ -315,7 +305,7 @@ fn Rig.at_exposed(draft: Draft, filler: Str) -> Rig {
   var rig = Rig {
     state: App.new(current),
     session: ui.Session.new((80, 24)),
-    places: test_places(),
+    places: prepared_places(),
   }
 
   rig.state.step(rig.state.queue.find(:exposed(protects)) else panic("it's in the queue"))
