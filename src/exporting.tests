@@ -56,7 +56,7 @@ test "a reason of several lines is in the record whole" {
     at: export_time,
   })
 
-  expect record.describe_export(explained, "", export_time)
+  expect record.describe_export(explained, "", export_time, [])
     .contains("\n     Reason: Both are rare.\n     See the minutes.\n")
 }
 
@@ -70,7 +70,7 @@ test "a second export keeps the record of the first" {
 
 test "a refused export writes nothing" {
   places = prepared_places()
-  expect export(places, Review.new(source(), 5), export_time) fails sheet.Refusal.exposed(_)
+  expect export(places, Review.new(source(), 5, none), export_time) fails sheet.Refusal.exposed(_)
   expect not io.exists(places.public_table) and not io.exists(places.record())
 }
 
@@ -107,7 +107,7 @@ test "whenever the power fails, what was saved earlier is still there" {
   } catch _ {}
 
   Disk.restart(each(0..6))
-  resumed = resume(places, source(), 5)
+  resumed = resume(places, source(), 5, none)
   expect resumed == later or (resumed == earlier and not is_accepted)
   expect io.read_text(places.record()).starts_with(first_entry)
   if io.read_text(places.public_table).contains("a & b") {
@@ -157,7 +157,7 @@ test "after any decisions, undos and restarts, the public file is true to the su
   places = prepared_places()
   survey = random_drafts(seed, 1, side: 3)[0].survey
   threshold = 2 + Int(seed % 3)
-  var current = resume(places, survey, threshold)
+  var current = resume(places, survey, threshold, none)
   for step in steps.first_items(12) {
     take_step(edit current, step, places)
     export(places, current, export_time) catch sheet.Refusal(_) { continue }
@@ -197,7 +197,7 @@ test "after any decisions, undos and restarts, each subtotal is true to the surv
   places = prepared_places()
   survey = random_districts(seed, 1, height: 4, width: 2)[0].survey
   threshold = 2 + Int(seed % 3)
-  var current = resume(places, survey, threshold)
+  var current = resume(places, survey, threshold, none)
   for step in steps.first_items(12) {
     take_step(edit current, step, places)
     export(places, current, export_time) catch sheet.Refusal(_) { continue }
@@ -210,7 +210,7 @@ fn expect_shares_true_and_safe(text: Str, current: Review) {
   (source, names) = (current.source, if current.source.has_districts() { 2 } else { 1 })
   lines = text.lines().map(line => line.split(',').map(cell => Text(cell)))
   counts = lines.map(line => "{line[..line.size - 1].join(",")}\r\n").join("")
-  expect counts == sheet.publish(current.draft).to_csv()
+  expect counts == sheet.publish(current.draft, none).to_csv()
 
   shares = lines.map(line => line[line.size - 1])
   reader = SharePuzzle {

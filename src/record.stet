@@ -22,7 +22,7 @@ pub fn describe_export(
   current: Review,
   published: Str,
   now: Moment,
-  hidden_shares: [Size] = [],
+  hidden_shares: [Size],
 ) -> Text {
   claim every entry in current.history { accounts_for(result, entry) }
 

@@ -53,7 +53,7 @@ pub spec fn follows_from(merged: Table, source: Table, history: [Entry]) -> Bool
   )
 }
 
-pub fn Review.new(source: Table, threshold: Threshold, share: Share? = none) -> Review {
+pub fn Review.new(source: Table, threshold: Threshold, share: Share?) -> Review {
   claim result.source == source
     and result.share == share
     and result.draft.threshold == threshold

@@ -33,7 +33,7 @@ test "small subtotals join the queue in the published table's order" {
 }
 
 test "decisions keep the names of their time, and undo takes them back one by one" {
-  start = Review.new(draft_of([[2, 10], [20, 30], [40, 50]]).survey, 5)
+  start = Review.new(draft_of([[2, 10], [20, 30], [40, 50]]).survey, 5, none)
   var review = copy start
   review.decide(because(:hide(Hiding { protects: cell(0, 0), cells: [cell(0, 1), cell(2, 0)] })))
   after_hiding = copy review
@@ -48,7 +48,7 @@ test "decisions keep the names of their time, and undo takes them back one by on
 }
 
 test "a decision about a category that isn't there changes nothing" {
-  start = Review.new(draft_of([[2, 10], [20, 30]]).survey, 5)
+  start = Review.new(draft_of([[2, 10], [20, 30]]).survey, 5, none)
   var review = copy start
   action = each(
     Action.merge(Merge.between(:column, 0, 2)),
@@ -60,7 +60,7 @@ test "a decision about a category that isn't there changes nothing" {
 }
 
 fn can_publish(draft: Draft) -> Bool {
-  _ = sheet.publish(draft) catch _ { return false }
+  _ = sheet.publish(draft, none) catch _ { return false }
   true
 }
 
@@ -78,7 +78,7 @@ fn some_merge(survey: Table) -> Merge {
 test "working through the queue ends in a table that can be published" (seed: u64) {
   for start in random_drafts(seed, 10, side: 6) + random_districts(seed, 10, height: 8, width: 4) {
     if start.survey.grand_total() is 1..=2 { continue }
-    var review = Review.new(start.survey, start.threshold)
+    var review = Review.new(start.survey, start.threshold, none)
     while queue_of(review.draft).first_where(each => each.blocks_export()) is some(concern) {
       expect not can_publish(review.draft)
       var action = Action.merge(some_merge(review.draft.survey))

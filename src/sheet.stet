@@ -125,7 +125,7 @@ pub spec fn is_publication_of(text: [u8], draft: Draft, split: Split?) -> Bool {
   }
 }
 
-pub fn publish(draft: Draft, wanted: Split? = none) -> Sheet {
+pub fn publish(draft: Draft, wanted: Split?) -> Sheet {
   claim if succeeds { is_true_to(result, draft) }
   claim if succeeds { gives_nothing_away(result, draft) }
   claim if succeeds { has_true_shares(result, wanted) }
@@ -177,7 +177,7 @@ fn publish_counts(draft: Draft, share_column: ShareColumn?) -> Sheet {
   sheet
 }
 
-fn lay_out(draft: Draft, share_column: ShareColumn? = none) -> Sheet {
+fn lay_out(draft: Draft, share_column: ShareColumn?) -> Sheet {
   claim is_true_to(result, draft)
   claim result.share_column == share_column
 

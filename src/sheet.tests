@@ -8,32 +8,31 @@ const corner = Cell { row: 0, column: 0 }
 const rest: [(Size, Size)] = [(0, 1), (1, 0), (1, 1)]
 
 test "every hidden cell has the same mark, and the totals include them" {
-  sheet = publish(draft_of([[2, 10, 7], [20, 30, 0]], chosen: rest))
+  sheet = publish(draft_of([[2, 10, 7], [20, 30, 0]], chosen: rest), none)
   expect sheet.to_csv() == ",a,b,c,Total\r\nA,x,x,7,19\r\nB,x,x,0,50\r\nTotal,22,40,7,69\r\n"
 }
 
 test "a table is refused for an exposed count, or for a small total" {
-  expect publish(draft_of([[2, 10], [20, 30]])) fails Refusal.exposed(corner)
-  expect publish(draft_of([[2, 2], [20, 30]], chosen: rest)) fails Refusal.small_total(Line {
+  expect publish(draft_of([[2, 10], [20, 30]]), none) fails Refusal.exposed(corner)
+  expect publish(draft_of([[2, 2], [20, 30]], chosen: rest), none) fails Refusal.small_total(Line {
     axis: :row,
     index: 0,
   })
 
-  expect publish(draft_of([[20, 1], [30, 0]], chosen: [
-    (0, 0),
-    (1, 0),
-    (1, 1),
-  ])) fails Refusal.small_total(Line { axis: :column, index: 1 })
+  expect publish(
+    draft_of([[20, 1], [30, 0]], chosen: [(0, 0), (1, 0), (1, 1)]),
+    none,
+  ) fails Refusal.small_total(Line { axis: :column, index: 1 })
 }
 
 test "zero and the threshold itself are published" {
-  expect publish(draft_of([[0, 5]])).cells == [[0, 5]]
+  expect publish(draft_of([[0, 5]]), none).cells == [[0, 5]]
 }
 
 test "a name can't run as a spreadsheet's formula" {
   var draft = draft_of([[9]])
   draft.survey.row_names[0] = "=1+1"
-  expect publish(draft).to_csv().lines()[1] == `"'=1+1","9","9"`
+  expect publish(draft, none).to_csv().lines()[1] == `"'=1+1","9","9"`
 }
 
 test "an awkward name stays in its own cell, and puts no mark on a number" {
@@ -41,7 +40,7 @@ test "an awkward name stays in its own cell, and puts no mark on a number" {
   var draft = draft_of([[9, 0]])
   (draft.survey.heading, draft.survey.row_names[0]) = (name, name)
   draft.survey.column_names[0] = name
-  rows = csv.rows(publish(draft).to_csv(), ',')
+  rows = csv.rows(publish(draft, none).to_csv(), ',')
   expect rows[0].map(cell => csv.unescape_formula(cell)) == [name, name, "b", "Total"]
   expect csv.unescape_formula(rows[1][0]) == name and rows[1][1..] == ["9", "0", "9"]
   expect rows[2..] == [["Total", "9", "0", "9"]]
@@ -62,7 +61,7 @@ test "the check rejects moves that aren't a loop of hidden cells" {
       Move { cell: Cell { row, column }, direction: if is_up { :up } else { :down } }
     })
 
-    casts_doubt(moves, corner, draft.survey.counts, lay_out(draft))
+    casts_doubt(moves, corner, draft.survey.counts, lay_out(draft, none))
   })
 
   expect passes == [true, false, false, false, false, false, false]
@@ -70,7 +69,7 @@ test "the check rejects moves that aren't a loop of hidden cells" {
 
 test "each district is published with its subtotals, even if it has one neighborhood" {
   draft = districts_of([[[10, 3], [20, 30]], [[8, 6]]], chosen: [(0, 0), (1, 0), (1, 1)])
-  expect publish(draft).to_csv().lines() == [
+  expect publish(draft, none).to_csv().lines() == [
     ",,a,b,Total",
     "North,A,x,x,13",
     "North,B,x,x,50",
@@ -100,7 +99,7 @@ test "the check rejects a loop that would change what a subtotal adds up" {
       Move { cell, direction: :up },
       Move { cell: Cell { ..cell, column: 1 - cell.column }, direction: :down },
     ])
-    casts_doubt(moves, corner, draft.survey.counts, lay_out(draft))
+    casts_doubt(moves, corner, draft.survey.counts, lay_out(draft, none))
   })
 
   expect passes == [true, true, false, false, false, false]
@@ -111,7 +110,7 @@ test "a table is refused just when a reader would learn a small count from the f
     expected = puzzle_of(draft)
     is_safe = solved_cells(draft).is_empty()
       and (expected.row_totals + expected.column_totals).all(total => total != 1 and total != 2)
-    sheet = publish(draft) catch _ {
+    sheet = publish(draft, none) catch _ {
       expect not is_safe
       continue
     }

@@ -33,7 +33,7 @@ pub CantResume is Shown {
 fn fingerprint(survey: Table) -> Text { codec.hex(sha256.sha256(json.encode(survey))) }
 
 // Carries on from the saved decisions, if there are any.
-pub fn resume(places: Places, survey: Table, threshold: Threshold, share: Share? = none) -> Review {
+pub fn resume(places: Places, survey: Table, threshold: Threshold, share: Share?) -> Review {
   claim if succeeds {
     result.source == survey and result.share == share and result.draft.threshold == threshold
   }

@@ -14,7 +14,7 @@ pub fn source() -> Table { draft_of([[1, 4, 10], [1, 6, 20], [30, 40, 50]]).surv
 
 // Merges A and B, and then protects the count that's still small.
 pub fn finished_review() -> Review {
-  var finished = Review.new(source(), 5)
+  var finished = Review.new(source(), 5, none)
   cells = [(0, 1), (1, 0), (1, 1)].map(((row, column)) => Cell { row, column })
   for (action, reason) in [
     (Action.merge(Merge.between(:row, 0, 1)), "They're neighbors"),
@@ -62,9 +62,9 @@ pub fn take_step(edit current: Review, step: Step, places: Places) {
 
 test "a review carries on where it stopped" {
   places = prepared_places()
-  expect resume(places, source(), 5) == Review.new(source(), 5)
+  expect resume(places, source(), 5, none) == Review.new(source(), 5, none)
   save_decisions(places, finished_review())
-  expect resume(places, source(), 5) == finished_review()
+  expect resume(places, source(), 5, none) == finished_review()
 }
 
 test "decisions aren't applied to another table, or under another threshold" {
@@ -78,14 +78,14 @@ test "decisions aren't applied to another table, or under another threshold" {
     else => corrected.column_names.swap(0, 2)
   }
 
-  expect resume(places, corrected, 5) fails CantResume.other_table
-  expect resume(places, source(), 10) fails CantResume.other_threshold(5)
+  expect resume(places, corrected, 5, none) fails CantResume.other_table
+  expect resume(places, source(), 10, none) fails CantResume.other_threshold(5)
 }
 
 test "decisions aren't applied once a neighborhood is in another district" {
   places = prepared_places()
   survey = districts_of([[[10, 3], [20, 30]], [[8, 6], [9, 19]]]).survey
-  var saved = Review.new(survey, 5)
+  var saved = Review.new(survey, 5, none)
   saved.decide(Decision {
     action: :merge(Merge.between(:row, 0, 1)),
     reason: "why",
@@ -94,12 +94,12 @@ test "decisions aren't applied once a neighborhood is in another district" {
 
   save_decisions(places, saved)
   moved = districts_of([[[10, 3]], [[20, 30], [8, 6], [9, 19]]]).survey
-  expect resume(places, moved, 5) fails CantResume.other_table
+  expect resume(places, moved, 5, none) fails CantResume.other_table
 
   // Nor can the file merge a neighborhood with its subtotals, or with one of another district.
   changed = io.read_text(places.decisions()).replace(`"second": 1`, "\"second\": {each(2, 3)}")
   io.save(places.decisions(), changed)
-  expect resume(places, survey, 5) fails CantResume.damaged
+  expect resume(places, survey, 5, none) fails CantResume.damaged
 }
 
 test "a damaged file isn't taken for an empty one" {
@@ -113,7 +113,7 @@ test "a damaged file isn't taken for an empty one" {
     ("They're neighbors", " "),
   )
   io.save(places.decisions(), io.read_text(places.decisions()).replace(before, after))
-  expect resume(places, source(), 5) fails CantResume.damaged
+  expect resume(places, source(), 5, none) fails CantResume.damaged
 }
 
 // One run of the program, on one of two surveys.
@@ -129,12 +129,12 @@ test "a folder is kept for one table and threshold just when it has a decision o
     survey = draft_of([[6, 7], [8, if visit.is_corrected { 9 } else { 6 }]]).survey
     threshold: Threshold = if visit.is_strict { 10 } else { 5 }
     if kept_for is some(kept) and kept != (survey, threshold) {
-      expect resume(places, survey, threshold) fails CantResume.other_table
+      expect resume(places, survey, threshold, none) fails CantResume.other_table
         | CantResume.other_threshold(_)
       continue
     }
 
-    var current = resume(places, survey, threshold)
+    var current = resume(places, survey, threshold, none)
     match visit.ending {
       :quit => {}
       :merge => if current.history.is_empty() {

@@ -34,7 +34,7 @@ test "whatever is saved in the survey's file, an export goes ahead just if it's 
 
   // It's the survey that's compared, and not the table that a merge has made of it.
   survey = reading.parse(text, reading.Options { districts: has_districts })
-  var current = Review.new(survey, 5)
+  var current = Review.new(survey, 5, none)
   take_step(edit current, :merge(:column, 0, 1), places)
   var exports = 0
   for change in changes.first_items(10) {

@@ -28,7 +28,7 @@ with Fs, Disk, FileInfo, FileControl = FakeDisk.new()
 type Rig { state: App, session: ui.Session, places: Places }
 
 fn Rig.new(counts: List<List<Count>>, size: (Int, Int) = (80, 24)) -> Rig {
-  state = App.new(Review.new(draft_of(counts).survey, 5))
+  state = App.new(Review.new(draft_of(counts).survey, 5, none))
   Rig { state, session: ui.Session.new(size), places: prepared_places() }
 }
 
@@ -42,7 +42,7 @@ fn Rig.press(edit self, keys: Str) -> ignorable Text {
 }
 
 fn Rig.is_saved(self) -> Bool {
-  store.resume(prepared_places(), @state.review.source, 5) == @state.review
+  store.resume(prepared_places(), @state.review.source, 5, none) == @state.review
 }
 
 fn expect_all(screen: Str, texts: [Str]) {
@@ -237,7 +237,8 @@ test "whatever happens between exports, each one after the first has the warning
       :remove_table => io.remove("public.csv")
       :undo => rig.press("uy")
       :merge => rig.press("m\rwhy\r")
-      :restart => rig.state = App.new(store.resume(prepared_places(), rig.state.review.source, 5))
+      :restart =>
+        rig.state = App.new(store.resume(prepared_places(), rig.state.review.source, 5, none))
     }
 
     expect rig.press("e").contains("compare the two")
@@ -246,7 +247,7 @@ test "whatever happens between exports, each one after the first has the warning
 
 fn Rig.with_names(take survey: Table) -> Rig {
   var rig = Rig.new(one_exposed)
-  rig.state = App.new(Review.new(survey, 5))
+  rig.state = App.new(Review.new(survey, 5, none))
   rig
 }
 
@@ -299,6 +300,7 @@ fn Rig.at_exposed(draft: Draft, filler: Str) -> Rig {
       column_names: draft.survey.column_names.map(name => name + filler),
     },
     draft.threshold,
+    none,
   )
   hiding = review.Hiding { protects, cells: draft.chosen.keys() }
   current.decide(review.Decision { action: :hide(hiding), reason: "why", at: Moment.epoch() })
