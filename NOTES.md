@@ -17,7 +17,7 @@
 14. No row is published under the name of another row, or a column under that of another column, counting those that the export adds. Names are compared in any case.
     - A neighborhood is compared with those of every district, and a district only with other districts. The corner cell may be Total, and a row may have the share's heading.
     - A survey is refused for a repeated name, for a lone row or column called Total, and for a column with the share's heading, even one that a saved review has merged away. A lone Totals or Grand total is kept as a category.
-    - A merge that would repeat a name isn't offered. A saved review in which a merge made the share's heading resumes only without that share.
+    - A merge that would repeat a name isn't offered. A saved review in which a merge made the share's heading resumes only without that share. A merge that an older version let repeat another name is still made when its review resumes.
 
 ## Other rules
 

@@ -45,7 +45,7 @@ test "the earliest fault is reported, be it a blank name or not" {
     (",Car\nHill,x\n,7\n", Problem.not_a_count(2, "Car")),
     (",Car\n,7,8\n", Problem.wrong_width(2)),
   )
-  expect reading.parse(text, plain) fails found and found == problem
+  expect reading.parse(text, plain) fails Problem(found) and found == problem
   expect reading.parse("D,N,Car\n,,x\n", with_districts) fails Problem.blank_district(2)
 }
 

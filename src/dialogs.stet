@@ -6,7 +6,7 @@ import ./app { App, Earlier }
 import ./draft { Draft }
 import ./exporting
 import ./merge_picker { Picker }
-import ./merging { Merge }
+import ./namesakes
 import ./places { Places }
 import ./record
 import ./review { Action, Decision, Reason, Review }
@@ -104,7 +104,7 @@ fn pick_merge(edit state: App, take picker: Picker) {
     follow_selection(edit picker, state.review.draft)
     state.open(:merge(picker))
     merge = picker.merge()
-    if namesake_of(merge, state.review) is some(name) {
+    if namesakes.of_merge(merge, state.review.draft.survey, state.review.share) is some(name) {
       kind = state.review.draft.survey.kind_name(merge.line())
       state.problem = "There's already a {kind} called {name}. Choose another."
     } else {
@@ -115,16 +115,6 @@ fn pick_merge(edit state: App, take picker: Picker) {
 
     footer(edit state)
   })
-}
-
-// The category, or the share, that already has the name that this merge would give.
-fn namesake_of(merge: Merge, current: Review) -> Text? {
-  survey = current.draft.survey
-  if merge.axis is :column and current.share?.namesake([merge.joined_name(survey)]) is some(name) {
-    return name
-  }
-
-  merge.namesake(survey)
 }
 
 // A merge is only tried out when the selection changes, since that's slow on a large table.

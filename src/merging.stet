@@ -1,5 +1,4 @@
 // Joins two categories into one. Two districts are joined by way of their subtotal rows.
-import unicode
 import ./draft { Draft }
 import ./survey { Axis, Cell, Districts, Line, Table }
 
@@ -22,16 +21,6 @@ pub fn Merge.suits(self, survey: Table) -> Bool {
 
 pub fn Merge.joined_name(self, survey: Table) -> Text {
   "{survey.names(@axis)[@first]} & {survey.names(@axis)[@second]}"
-}
-
-// Returns the category that already has the joined name, by the rule that the survey is read by.
-pub fn Merge.namesake(self, survey: Table) -> read Text? {
-  key = unicode.name_key(@joined_name(survey))
-  for index, name in survey.names(@axis) {
-    if survey.is_like(@line(), index) and unicode.name_key(name) == key { return name }
-  }
-
-  none
 }
 
 // How many neighborhoods move up along with `second`.

@@ -68,15 +68,6 @@ test "a row merges only within its district, and a district only with another" {
   expect Merge.between(:row, first, second).suits(survey) == [(0, 1), (2, 4)].has((first, second))
 }
 
-test "a merge can't take the name of a neighborhood in any district, or of a district if it's one" {
-  survey = districts_of([[[1], [2]], [[3]], [[4]]]).survey
-  (rows, districts) = (Merge.between(:row, 0, 1), Merge.between(:row, 2, 4))
-  alike = Table { ..survey, row_names: ["A", "B", "N", "a & b", "S", "D", "n & s"] }
-  expect rows.namesake(alike) == "a & b" and districts.namesake(alike) == "n & s"
-  unlike = Table { ..survey, row_names: ["A", "B", "N", "n & s", "S", "D", "a & b"] }
-  expect rows.namesake(unlike) is none and districts.namesake(unlike) is none
-}
-
 // A district's name, and those of its rows.
 data Outline { name: Text, rows: List<Text> }
 

@@ -12,11 +12,9 @@ pub type Problem =
   | blank_district(line: Size)
   | counts_as_names(Axis)
   | counts_as_neighborhoods
-  | repeated_name(Text)
   | not_a_count(line: Size, column: Text)
   | too_large
   | wrong_total(Axis)
-  | lone_total(Axis, name: Text)
   | wrong_subtotal(district: Text)
   | unnamed_total(Axis, name: Text)
   | named_subtotal(Axis, name: Text)
@@ -37,12 +35,9 @@ pub Problem is Shown {
       :counts_as_neighborhoods => "the second column looks like counts, and would be published as "
         + "names. If the table has no districts, leave out --districts, and if these are the "
         + "neighborhoods' names, pass --numbered-names"
-      :repeated_name(name) => "two categories are called {name}"
       :not_a_count(line, column) => "line {line} needs a count under {column}, in digits alone"
       :too_large => "the counts are too large to add up"
       :wrong_total(axis) => "the {axis.name} of totals isn't the sum of the other {axis.name}s"
-      :lone_total(axis, name) =>
-        "the {axis.name} {name} has the name of the totals that the export adds, so rename it"
       :wrong_subtotal(district) => "the subtotal of {district} isn't the sum of its neighborhoods"
       :unnamed_total(axis, name) => "the {axis.name} {name} is the sum of the others. "
         + "If it holds totals, call it Total, and if not, pass --not-totals"

@@ -1,8 +1,8 @@
 // Reads the survey's table: checks its names, drops its totals and gathers its districts.
-import unicode
 import ./cells
 import ./draft { Threshold, default_threshold }
 import ./listing { District, Listing, is_total }
+import ./namesakes
 import ./problem { Problem }
 import ./subtotals
 import ./survey { Axis, Line, Table }
@@ -39,7 +39,7 @@ pub fn parse(text: Str, options: Options) -> Table {
 
   // This comes first, since counts often repeat, and that isn't what the planner needs to hear.
   if not options.numbered_names { refuse_counts_as_names(named, options) }
-  for axis in Axis.all { check_distinct(named.survey.names(axis)) }
+  namesakes.check_survey(named.survey)
 
   var districts = List<District>()
   if options.districts {
@@ -102,23 +102,13 @@ fn look_like_counts(names: [Text], threshold: Threshold) -> Bool {
     and names.any(name => name.parse_digits(10) is some(count) and 0 < count < threshold)
 }
 
+// A lone one is all the data that there is, so it's kept as a category.
 fn drop_totals(edit survey: Table, axis: Axis) {
-  while survey.names(axis).find_where(is_total) is some(index) {
-    // A lone one is all the data that there is, so it's published beside the export's own Total.
-    if survey.names(axis) is [name] {
-      if name.lower_ascii() == "total" { fail Problem.lone_total(axis, name) }
-      return
-    }
-
+  while survey.names(axis).size > 1 and survey.names(axis).find_where(is_total) is some(index) {
     line = Line { axis, index }
     if not survey.is_sum_of_others(line) { fail Problem.wrong_total(axis) }
     survey = survey.without(line)
   }
-}
 
-fn check_distinct(names: [Text]) {
-  var seen = Set<Text>()
-  for name in names {
-    if not seen.add(unicode.name_key(name)) { fail Problem.repeated_name(name) }
-  }
+  namesakes.check_totals(survey, axis)
 }

@@ -1,6 +1,7 @@
 import csv
 import random
 import ./model { random_drafts }
+import ./namesakes { Repeat }
 import ./survey { Count, Districts }
 
 pub const plain = Options {}
@@ -18,8 +19,8 @@ pub fn sum_of(lines: [List<Count>], width: Size) -> List<Count> {
 test "each category needs a name of its own" {
   expect parse(",Car, \nHill,7,1\n", plain) fails Problem.blank_name(1)
   expect parse(",Car\n,7\n", plain) fails Problem.blank_name(2)
-  expect parse(",Car,car\nHill,7,1\n", plain) fails Problem.repeated_name("car")
-  expect parse(",Car\nHill,7\nHill,8\n", plain) fails Problem.repeated_name("Hill")
+  expect parse(",Car,car\nHill,7,1\n", plain) fails Repeat.in_survey("car")
+  expect parse(",Car\nHill,7\nHill,8\n", plain) fails Repeat.in_survey("Hill")
 }
 
 test "damaged text is read or refused, without a panic" (position: u8, new_char: Char) {
@@ -35,7 +36,7 @@ test "totals are checked and dropped, wherever they are" {
   )
   expect parse(text, plain) == parse(",Car,Bus\nHill,7,1\nPort,12,3\n", plain)
   expect parse(",Totals\nHill,7\nPort,12\n", plain).counts == [[7], [12]]
-  expect parse(",Grand total,Total\nHill,7,7\n", plain) fails Problem.lone_total(:column, "Total")
+  expect parse(",Grand total,Total\nHill,7,7\n", plain) fails Repeat.as_totals(:column, "Total")
 }
 
 test "totals that don't add up are refused" {
@@ -138,8 +139,9 @@ test "subtotals and totals are optional, and checked" {
     ("Total,Total,47,61", Problem.wrong_total(:row)),
     ("Total,Hill,10,7", Problem.wrong_total(:row)),
   ] {
-    expect parse(by_district("{four_areas} / {right} / {wrong}"), with_districts) fails found
-      and found == problem
+    expect parse(by_district("{four_areas} / {right} / {wrong}"), with_districts) fails Problem(
+      found
+    ) and found == problem
   }
 
   expect parse("D,A,Car,Bus,Total\nNorth,Hill,10,7,18\n", with_districts) fails Problem.wrong_total(
@@ -156,7 +158,7 @@ test "each row needs a district, and a name that no other has" {
   expect parse(
     by_district("North,Hill,10,7 / South,hill,8,6"),
     with_districts,
-  ) fails Problem.repeated_name("hill")
+  ) fails Repeat.in_survey("hill")
   expect parse(by_district("North,Hill,10"), with_districts) fails Problem.wrong_width(2)
   expect parse(
     each("D,A\nNorth,Hill\n", by_district("Total,Total,0,0")),
@@ -170,7 +172,7 @@ test "names that look like counts are refused in either column, with or without 
     ("North,3,10,7 / South,40,8,6", Problem.counts_as_neighborhoods),
   )
   text = by_district(rows + each("", " / Total,Total,18,13"))
-  expect parse(text, with_districts) fails found and found == problem
+  expect parse(text, with_districts) fails Problem(found) and found == problem
   expect parse(text, Options { districts: true, numbered_names: true }).height() == 4
   expect parse("North,Hill,3,20\nNorth,Port,30,45\n", with_districts) fails Problem.counts_as_names(
     :column

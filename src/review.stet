@@ -3,6 +3,7 @@ import ./draft { Draft, Threshold }
 import ./lineage { Groups }
 import ./loops
 import ./merging { Merge }
+import ./namesakes
 import ./share { Share }
 import ./split { Split }
 import ./survey { Axis, Cell, Line, Table }
@@ -20,7 +21,7 @@ pub data Entry { decision: Decision, summary: Text }
 // The decision names a category that the draft doesn't have, or two that can't be merged.
 pub data OutOfRange {}
 
-// `share` comes from the command line, and no decision depends on it.
+// `share` comes from the command line, and doesn't change what a decision does.
 pub type Review {
   pub readonly source: Table,
   pub readonly share: Share?,
@@ -116,6 +117,7 @@ pub fn Review.decide(edit self, take decision: Decision) {
   claim if fails { identical(self, old self) }
 
   if not decision.action.suits(@draft.survey) { fail OutOfRange {} }
+  if decision.action is :merge(merge) { namesakes.check_decided(merge, @draft.survey, @share) }
   summary = decision.action.summary(@draft.survey)
   spec before = @draft.survey
   @draft = decision.action.apply(@draft)

@@ -1,6 +1,7 @@
 // The column that --share adds: which of the survey's columns it counts, and what its cells say.
 import unicode
 import ./listing
+import ./namesakes
 import ./sheet
 import ./survey { Table }
 
@@ -11,15 +12,6 @@ pub data UnknownColumn { name: Text }
 
 pub UnknownColumn is Shown {
   fn text(self) -> Text { "--share {@name}: the table has no such column of counts" }
-}
-
-// A column that's called what the share would be.
-pub data Namesake { name: Text }
-
-pub Namesake is Shown {
-  fn text(self) -> Text {
-    "the column {@name} has the name of the one that --share adds, so rename it"
-  }
 }
 
 // Returns none if there are no names.
@@ -34,14 +26,8 @@ pub fn Share.of(source: Table, names: [Text]) -> Share? {
   wanted = names.map(name => unicode.name_key(name))
   columns = List<Int>.filled_by(known.size, at => at).filter(at => wanted.has(known[at]))
   found = Share { heading: "{columns.map(at => source.column_names[at]).join(" + ")} %", columns }
-  if found.namesake(source.column_names) is some(name) { fail Namesake { name } }
+  namesakes.check_share(found, source)
   found
-}
-
-// Returns the name that would repeat this share's heading, by the rule that the survey is read by.
-pub fn Share.namesake(self, names: [Text]) -> read Text? {
-  key = unicode.name_key(@heading)
-  names.first_where(name => unicode.name_key(name) == key)
 }
 
 // A row whose total is 0 has an `empty` cell.

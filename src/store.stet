@@ -5,7 +5,7 @@ import json { Json }
 import sha256
 import ./draft { Threshold }
 import ./places { Places, was_just_found, was_told_apart }
-import ./review { Decision, Review }
+import ./review { Decision, OutOfRange, Review }
 import ./share { Share }
 import ./survey { Table }
 
@@ -14,7 +14,7 @@ data Saved { table_sha256: Text, threshold: Threshold, decisions: List<Decision>
 
 Saved is Json { is_saved = true }
 
-pub type CantResume = damaged | other_table | other_threshold(Threshold) | named_as_share(Text)
+pub type CantResume = damaged | other_table | other_threshold(Threshold)
 
 pub CantResume is Shown {
   fn text(self) -> Text {
@@ -22,9 +22,6 @@ pub CantResume is Shown {
       :damaged => "decisions.json in the private folder is damaged, or from a later version"
       :other_table => "the private folder has the review of a different table, so choose another"
       :other_threshold(saved) => "the review in the private folder needs --threshold {saved}"
-      :named_as_share(name) =>
-        "the merged column {name} has the name of the one that --share adds. "
-          + "To rename it, resume without --share and take that merge back"
     }
   }
 }
@@ -55,13 +52,7 @@ pub fn resume(places: Places, survey: Table, threshold: Threshold, share: Share?
   for done, decision in saved.decisions {
     invariant resumed.decisions() == saved.decisions[..done]
 
-    resumed.decide(decision) catch _ { fail CantResume.damaged }
-
-    // Each merge is checked, since an undo can bring back a column that a later one has absorbed.
-    if decision.action is :merge(_)
-        and share?.namesake(resumed.draft.survey.column_names) is some(name) {
-      fail CantResume.named_as_share(name)
-    }
+    resumed.decide(decision) catch OutOfRange(_) { fail CantResume.damaged }
   }
 
   resumed

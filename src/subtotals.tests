@@ -30,7 +30,7 @@ test "a subtotal under another name isn't taken for a neighborhood" {
     ("{four_areas} / North,Subtotal,30,37", Problem.named_subtotal(:row, "Subtotal")),
     ("{four_areas} / North total,All,30,37", Problem.district_named_as_subtotal("North total")),
   )
-  expect parse(by_district(rows), with_districts) fails found and found == problem
+  expect parse(by_district(rows), with_districts) fails Problem(found) and found == problem
   expect parse(by_district(rows), Options { districts: true, not_totals: true }).row_names.size >= 7
 }
 
