@@ -12,13 +12,8 @@ import ./model {
 import ./places { prepared_places }
 import ./reading
 import ./review { Review }
+import ./screens { down, escape, left, offers_on, right, unwrapped, up }
 import ./survey { Axis, Count, Line }
-
-const up = "\x1b[A"
-const down = "\x1b[B"
-const right = "\x1b[C"
-const escape = "\x1b"
-const left = "\x1b[D"
 
 // A / a is exposed, and has two offers.
 const one_exposed: List<List<Count>> = [[2, 50, 10], [20, 30, 40]]
@@ -469,24 +464,14 @@ test "no tab, line break or wide letter in a name pushes the verdict off the hea
   expect headline_of(rig.press("")).ends_with("is 2, and the totals give it away")
 }
 
-// Each offer's cost, and the text under "Also hide".
-fn offers_on(screen: Str) -> List<(Text, Text)> {
-  lines = screen.lines()
-  header = lines.find_where(line => line.contains("Could be")) else return []
-  start = lines[header].find_bytes("Also hide") else return []
-  lines[header + 1..]
-    .filter(line => line.starts_with("│") and line.contains(" to "))
-    .map(line => (Text(line.words().list()[1]), Text(line[start..].trim_suffix("│").trim())))
-}
-
 test "the offers for a census table can be told apart, and only the screen has short names" {
   survey = census_table(each(tract_patterns))
   var rig = Rig.with_names(survey)
   offered = offers_on(rig.press(""))
-  expect offered[0].0 == "50" and offered[0].1.contains("4014.01")
-  expect offered[1].0 == "51" and offered[1].1.contains("4012.02")
-  expect Set.of(offered.map(offer => offer.1)).size == 5
-  expect offered.all(offer => offer.1.count(" / ") == 3)
+  expect offered[0].figures.starts_with("50 ") and offered[0].cells.contains("4014.01")
+  expect offered[1].figures.starts_with("51 ") and offered[1].cells.contains("4012.02")
+  expect Set.of(offered.map(offer => offer.cells)).size == 5
+  expect offered.all(offer => offer.cells.count(" / ") == 3)
 
   expect rig.press("\r").contains("Hide {survey.row_names[0]} / Worked from")
   expect rig.press("why\rey").contains("Exported")
@@ -518,7 +503,7 @@ test "whatever the names, an offer says which each of its cells is, or counts th
     :given_away(_, choices) = rig.state.finding else continue
     expect offered.size == choices.size
     for at, choice in choices {
-      (cells, text) = (choice.offer.cells, offered[at].1)
+      (cells, text) = (choice.offer.cells, offered[at].cells)
       shown = text.count(" / ")
       more = "{if shown == 0 { "" } else { " and " }}{cells.size - shown} more"
       expect text.ends_with(more) == (shown < cells.size)
@@ -556,7 +541,7 @@ fn merges_on(screen: Str) -> (Text, List<Text>) {
 
   header = lines.find_where(line => line.contains("Joined total")) else panic("there's no dialog")
   listed = lines[header + 1..].split_where(line => line.is_empty())[0]
-  (lines[header - 2].words().list().join(" "), listed.map(line => Text(line.cut_text("  ").0)))
+  (unwrapped(lines[header - 2]), listed.map(line => Text(line.cut_text("  ").0)))
 }
 
 test "a neighborhood is offered its own district's rows, and its district the others" {
@@ -605,9 +590,9 @@ test "the screen, the reader's view and the record show districts and their subt
   var rig = Rig.with_names(districts_of([[[10, 2], [20, 0]], [[8, 6], [9, 19]]]).survey)
   expect headline_of(rig.press(right))
     == "2 of 2: North total / b is 2, and the totals give it away"
-  expect offers_on(rig.press(""))[0].1 == "A / a, North total / a, C / a, C / b and 2 more"
+  expect offers_on(rig.press(""))[0].cells == "A / a, North total / a, C / a, C / b and 2 more"
   rig.press("\rwhy\r")
-  rows = rig.press("v").lines()[2..9].map(line => line.words().list().join(" "))
+  rows = rig.press("v").lines()[2..9].map(line => unwrapped(line))
   expect rows == [
     "North A x x 12",
     "North B 20 0 20",
@@ -646,8 +631,6 @@ test "with districts, 80 by 24 shows an offer, and the arithmetic is all there o
     }
   }
 }
-
-fn unwrapped(screen: Str) -> Text { screen.replace("│", " ").words().list().join(" ") }
 
 test "a shows arithmetic that names too many subtotals for the panel" {
   // The first district's two small subtotals are given away by those of 99 others.
