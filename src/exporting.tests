@@ -1,5 +1,6 @@
 import file_details
 import system { FakeDisk }
+import ./draft { Threshold }
 import ./merging { Merge }
 import ./model { random_districts, random_drafts, read_back }
 import ./places { prepared_places }
@@ -124,21 +125,27 @@ test "a record that can't be read isn't replaced" {
   expect io.read_text(places.record()) == "earlier" and not io.exists(places.public_table)
 }
 
-// Holds the public file against the survey as a reader would, by nothing but the names in it.
+// Holds the public file against the survey as a reader would, by nothing but the names in it. Each
+// of the survey's neighborhoods counts toward a line of the file if it is named there, along
+// with its district if it has one.
 fn expect_true_and_safe(text: Str, survey: Table, threshold: Int) {
   lines = text.lines().map(line => line.split(',').list())
   possible = read_back(text).possible_counts()
+  names = if survey.has_districts() { 2 } else { 1 }
+  neighborhoods = survey.cells().filter(cell => not survey.is_subtotal(cell.row))
   for row in 1..lines.size {
-    for column in 1..lines[0].size {
-      count = survey.cells().sum(cell => {
-        is_part = is_named(survey.row_names[cell.row], lines[row][0])
+    for column in names..lines[0].size {
+      count = neighborhoods.sum(cell => {
+        is_part = (names == 1
+            or is_named(survey.row_names[survey.sum_row(cell.row)], lines[row][0]))
+          and is_named(survey.row_names[cell.row], lines[row][names - 1])
           and is_named(survey.column_names[cell.column], lines[0][column])
         if is_part { survey.count(cell) } else { 0 }
       })
 
       if 1 <= count < threshold {
         expect lines[row][column] == "x"
-        expect possible[Cell { row: row - 1, column: column - 1 }].size > 1
+        expect possible[Cell { row: row - 1, column: column - names }].size > 1
       } else {
         expect lines[row][column] == "x" or lines[row][column] == "{count}"
       }
@@ -150,13 +157,8 @@ fn is_named(category: Str, heading: Str) -> Bool {
   heading == "Total" or heading.split_text(" & ").has(category)
 }
 
-test "after any decisions, undos and restarts, the public file is true to the survey" (
-  seed: u64,
-  steps: List<Step>,
-) {
+fn export_after_each_step(survey: Table, threshold: Threshold, steps: [Step]) {
   places = prepared_places()
-  survey = random_drafts(seed, 1, side: 3)[0].survey
-  threshold = 2 + Int(seed % 3)
   var current = resume(places, survey, threshold, none)
   for step in steps.first_items(12) {
     take_step(edit current, step, places)
@@ -165,44 +167,19 @@ test "after any decisions, undos and restarts, the public file is true to the su
   }
 }
 
-// As `expect_true_and_safe`. Each of the survey's neighborhoods counts toward a line of the file if
-// both it and its district are named there.
-fn expect_districts_true_and_safe(text: Str, survey: Table, threshold: Int) {
-  lines = text.lines().map(line => line.split(',').list())
-  possible = read_back(text).possible_counts()
-  neighborhoods = survey.cells().filter(cell => not survey.is_subtotal(cell.row))
-  for row in 1..lines.size {
-    for column in 2..lines[0].size {
-      count = neighborhoods.sum(cell => {
-        is_part = is_named(survey.row_names[survey.sum_row(cell.row)], lines[row][0])
-          and is_named(survey.row_names[cell.row], lines[row][1])
-          and is_named(survey.column_names[cell.column], lines[0][column])
-        if is_part { survey.count(cell) } else { 0 }
-      })
-
-      if 1 <= count < threshold {
-        expect lines[row][column] == "x"
-        expect possible[Cell { row: row - 1, column: column - 2 }].size > 1
-      } else {
-        expect lines[row][column] == "x" or lines[row][column] == "{count}"
-      }
-    }
-  }
+test "after any decisions, undos and restarts, the public file is true to the survey" (
+  seed: u64,
+  steps: List<Step>,
+) {
+  export_after_each_step(random_drafts(seed, 1, side: 3)[0].survey, 2 + Int(seed % 3), steps)
 }
 
 test "after any decisions, undos and restarts, each subtotal is true to the survey" (
   seed: u64,
   steps: List<Step>,
 ) {
-  places = prepared_places()
   survey = random_districts(seed, 1, height: 4, width: 2)[0].survey
-  threshold = 2 + Int(seed % 3)
-  var current = resume(places, survey, threshold, none)
-  for step in steps.first_items(12) {
-    take_step(edit current, step, places)
-    export(places, current, export_time) catch sheet.Refusal(_) { continue }
-    expect_districts_true_and_safe(io.read_text(places.public_table), survey, threshold)
-  }
+  export_after_each_step(survey, 2 + Int(seed % 3), steps)
 }
 
 // As `expect_true_and_safe`, for the last column. The rest has to be the file without shares.

@@ -95,12 +95,17 @@ pub fn random_districts(
   })
 }
 
-// A review that has hidden the draft's chosen cells, and then made these merges.
-pub fn review_with_share(draft: Draft, names: List<Text>, merges: [Merge] = []) -> Review {
+pub fn decision_to(action: Action) -> Decision {
+  Decision { action, reason: "why", at: Moment.epoch() }
+}
+
+// A review that has hidden the draft's chosen cells, and then made these merges. Its share is of
+// the columns with these `names`.
+pub fn review_of(draft: Draft, names: List<Text> = [], merges: [Merge] = []) -> Review {
   var current = Review.new(draft.survey, draft.threshold, Share.of(draft.survey, names))
   hiding = Hiding { protects: Cell { row: 0, column: 0 }, cells: draft.chosen.keys() }
   for action in [Action.hide(hiding)] + merges.map(merge => Action.merge(merge)) {
-    current.decide(Decision { action, reason: "why", at: Moment.epoch() })
+    current.decide(decision_to(action))
   }
 
   current
@@ -112,7 +117,7 @@ pub fn take_first_offers(edit current: Review) -> Bool {
     :exposed(protects) = concern else return false
     [offer] = offers.find_offers(current.draft, protects, 1) else return false
     action = Action.hide(Hiding { protects, cells: offer.cells })
-    current.decide(Decision { action, reason: "why", at: Moment.epoch() })
+    current.decide(decision_to(action))
   }
 
   true

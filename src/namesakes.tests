@@ -1,5 +1,5 @@
-import ./model { districts_of, draft_of }
-import ./review { Decision, Review }
+import ./model { decision_to, districts_of, draft_of }
+import ./review { Review }
 
 test "a merge can't take the name of a neighborhood in any district, or of a district if it's one" {
   survey = districts_of([[[1], [2]], [[3]], [[4]]]).survey
@@ -20,17 +20,15 @@ test "a decision can't give a column the share's heading, though a row may have 
 
   start = Review.new(survey, 5, Share.of(survey, ["a & b"]))
   var current = copy start
-  expect current.decide(first_two(:column)) fails Repeat.merged_as_share("A & B %")
+  expect current.decide(
+    decision_to(:merge(Merge.between(:column, 0, 1)))
+  ) fails Repeat.merged_as_share("A & B %")
   expect current == start
-  expect current.decide(first_two(:row)) succeeds
+  expect current.decide(decision_to(:merge(Merge.between(:row, 0, 1)))) succeeds
 }
 
 test "a merge that an older version let repeat a name can be made again, so its review resumes" {
   survey = Table { ..draft_of([[9, 9, 9]]).survey, column_names: ["Park", "Ride", "Park & Ride"] }
   var current = Review.new(survey, 5, Share.of(survey, ["Park"]))
-  expect current.decide(first_two(:column)) succeeds
-}
-
-fn first_two(axis: Axis) -> Decision {
-  Decision { action: :merge(Merge.between(axis, 0, 1)), reason: "why", at: Moment.epoch() }
+  expect current.decide(decision_to(:merge(Merge.between(:column, 0, 1)))) succeeds
 }

@@ -1,9 +1,8 @@
-import ./model { districts_of, draft_of, random_districts, random_drafts }
+import ./model { decision_to, districts_of, draft_of, random_districts, random_drafts }
 import ./offers
 import ./sheet
 
 fn cell(row: Size, column: Size) -> Cell { Cell { row, column } }
-fn because(action: Action) -> Decision { Decision { action, reason: "why", at: Moment.epoch() } }
 
 test "the queue has small totals, then exposed counts, then protected ones" {
   draft = draft_of([[3, 3, 9], [3, 3, 9], [0, 0, 4]])
@@ -35,9 +34,13 @@ test "small subtotals join the queue in the published table's order" {
 test "decisions keep the names of their time, and undo takes them back one by one" {
   start = Review.new(draft_of([[2, 10], [20, 30], [40, 50]]).survey, 5, none)
   var review = copy start
-  review.decide(because(:hide(Hiding { protects: cell(0, 0), cells: [cell(0, 1), cell(2, 0)] })))
+  review.decide(decision_to(:hide(Hiding {
+    protects: cell(0, 0),
+    cells: [cell(0, 1), cell(2, 0)],
+  })))
+
   after_hiding = copy review
-  review.decide(because(:merge(Merge.between(:row, 0, 1))))
+  review.decide(decision_to(:merge(Merge.between(:row, 0, 1))))
   expect review.history.map(entry => entry.summary)
     == ["Hide A / b (10), C / a (40) to protect A / a (2)", "Merge the rows A and B"]
 
@@ -55,7 +58,7 @@ test "a decision about a category that isn't there changes nothing" {
     Action.hide(Hiding { protects: cell(2, 0), cells: [] }),
     Action.hide(Hiding { protects: cell(0, 0), cells: [cell(0, 2)] }),
   )
-  expect review.decide(because(action)) fails OutOfRange {}
+  expect review.decide(decision_to(action)) fails OutOfRange {}
   expect review == start
 }
 
@@ -87,7 +90,7 @@ test "working through the queue ends in a table that can be published" (seed: u6
         action = :hide(Hiding { protects, cells: offer.cells })
       }
 
-      review.decide(because(action))
+      review.decide(decision_to(action))
     }
 
     expect can_publish(review.draft)
@@ -102,13 +105,13 @@ fn shares_of(current: Review) -> List<Text> {
 test "a share counts just its own columns, even once they're merged with others" {
   source = draft_of([[55, 15, 10, 20], [28, 12, 8, 12]]).survey
   var review = Review.new(source, 5, Share.of(source, ["c", "d"]))
-  review.decide(because(:merge(Merge.between(:column, 1, 3))))
+  review.decide(decision_to(:merge(Merge.between(:column, 1, 3))))
   expect review.split()?.makeups == [:none_named, :mixed, :all_named]
   expect review.split()?.named.counts == [[0, 20, 10], [0, 12, 8]]
   expect shares_of(review) == ["30.0", "33.3", "31.3"]
 
   review.undo()
-  review.decide(because(:merge(Merge.between(:column, 2, 3))))
+  review.decide(decision_to(:merge(Merge.between(:column, 2, 3))))
   expect review.split()?.makeups == [:none_named, :none_named, :all_named]
   expect shares_of(review) == ["30.0", "33.3", "31.3"]
 }
@@ -116,8 +119,8 @@ test "a share counts just its own columns, even once they're merged with others"
 test "shares follow their rows through a merge of districts" {
   source = districts_of([[[90, 10]], [[80, 20]], [[50, 50]]]).survey
   var review = Review.new(source, 5, Share.of(source, ["b"]))
-  review.decide(because(:merge(Merge.between(:row, 1, 5))))
+  review.decide(decision_to(:merge(Merge.between(:row, 1, 5))))
   expect shares_of(review) == ["10.0", "50.0", "30.0", "20.0", "20.0", "26.7"]
-  review.decide(because(:merge(Merge.between(:row, 0, 1))))
+  review.decide(decision_to(:merge(Merge.between(:row, 0, 1))))
   expect shares_of(review) == ["30.0", "30.0", "20.0", "20.0", "26.7"]
 }

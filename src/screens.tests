@@ -1,4 +1,5 @@
 // The keys that tests type, and ways to read the text of a screen.
+import unicode
 
 pub const up = "\x1b[A"
 pub const down = "\x1b[B"
@@ -19,4 +20,14 @@ pub fn offers_on(screen: Str) -> List<ShownOffer> {
   lines[header + 1..].filter(line => line.starts_with("│") and line.contains(" to ")).map(line => {
     ShownOffer { figures: unwrapped(line[..start]), cells: line[start..].trim_suffix("│").trim() }
   })
+}
+
+pub fn expect_all(screen: Str, texts: [Str]) {
+  for text in texts { expect screen.contains(text) }
+}
+
+// The title of the lower panel.
+pub fn headline_of(screen: Str) -> Text {
+  line = screen.lines().last_where(line => line.starts_with("╭")) else panic("there's no panel")
+  unicode.trim_where(line, char => char is '╭' | '─' | '╮' | ' ')
 }

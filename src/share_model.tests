@@ -3,7 +3,7 @@
 import random
 import ./draft { Draft }
 import ./merging { Merge }
-import ./model { Puzzle, random_districts, random_drafts, review_with_share }
+import ./model { Puzzle, random_districts, random_drafts, review_of }
 import ./review { Review }
 import ./survey { Cell, Table }
 
@@ -146,7 +146,7 @@ pub fn random_reviews(seed: u64, tries: Size) -> List<Review> {
     names = start.survey.column_names
     named = names.filter(_ => rng.below(3) == 0) + [names[rng.below(names.size)]]
     draft = if rng.below(3) == 0 { with_large_column(start, edit rng) } else { start }
-    var merges = List<Merge>(), current = review_with_share(draft, named)
+    var merges = List<Merge>(), current = review_of(draft, named)
     for _ in 0..rng.below(3) {
       (one, other) = (rng.below(4), rng.below(4))
       if one == other { continue }
@@ -154,7 +154,7 @@ pub fn random_reviews(seed: u64, tries: Size) -> List<Review> {
       survey = current.draft.survey
       if not merge.suits(survey) or survey.names(merge.axis)[merge.second] == "z" { continue }
       merges.push(merge)
-      current = review_with_share(draft, named, merges)
+      current = review_of(draft, named, merges)
     }
 
     if not model.take_first_offers(edit current) { continue }

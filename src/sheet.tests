@@ -1,6 +1,6 @@
 import ./merging { Merge }
 import ./model {
-  districts_of, draft_of, puzzle_of, random_districts, random_drafts, read_back, review_with_share,
+  districts_of, draft_of, puzzle_of, random_districts, random_drafts, read_back, review_of,
   solved_cells,
 }
 
@@ -120,7 +120,7 @@ test "a table is refused just when a reader would learn a small count from the f
 }
 
 test "the shares come last, and a hidden one has the mark of any other hidden cell" {
-  current = review_with_share(draft_of([[2, 18], [20, 30], [0, 0], [8, 22]], chosen: rest), ["a"])
+  current = review_of(draft_of([[2, 18], [20, 30], [0, 0], [8, 22]], chosen: rest), ["a"])
   expect publish(current.draft, current.split()).to_csv().lines() == [
     ",a,b,Total,a %",
     "A,x,x,20,x",
@@ -134,13 +134,13 @@ test "the shares come last, and a hidden one has the mark of any other hidden ce
 test "a share's heading can't run as a formula" {
   var draft = draft_of([[9]])
   draft.survey.column_names[0] = "=1"
-  current = review_with_share(draft, ["=1"])
+  current = review_of(draft, ["=1"])
   expect publish(current.draft, current.split()).to_csv().lines()[0].ends_with(`"'=1 %"`)
 }
 
 test "the check rejects a shift that a share or a zero rules out" {
   draft = draft_of([[2, 98], [20, 80], [8, 92], [0, 100]])
-  current = review_with_share(draft, ["a"], [Merge.between(:column, 0, 1)])
+  current = review_of(draft, ["a"], [Merge.between(:column, 0, 1)])
   found = current.split() else panic("it has a share")
   sheet = publish(current.draft, found)
   secret = Amount { cell: corner, part: :named }
@@ -170,12 +170,12 @@ test "the + in a share's heading needs no quotes, but an awkward name keeps its 
   )
   var draft = draft_of([[9, 7]])
   draft.survey.column_names[1] = name
-  current = review_with_share(draft, ["a", name])
+  current = review_of(draft, ["a", name])
   expect publish(current.draft, current.split()).to_csv().lines()[0] == header
 }
 
 test "a table is published even if a small total is left in doubt only by hiding every share" {
-  current = review_with_share(draft_of([[2, 98]]), ["a"], [Merge.between(:column, 0, 1)])
+  current = review_of(draft_of([[2, 98]]), ["a"], [Merge.between(:column, 0, 1)])
   expect publish(current.draft, current.split()).to_csv().lines()[1..]
     == ["A,100,100,x", "Total,100,100,x"]
 }

@@ -7,45 +7,17 @@ import ./draft { Draft }
 import ./loops
 import ./model {
   districts_of, draft_of, puzzle_of, random_districts, random_drafts, random_names, read_back,
-  readings, review_with_share, solved_cells,
+  readings, review_of, solved_cells,
 }
-import ./places { prepared_places }
 import ./reading
-import ./review { Review }
-import ./screens { down, escape, left, offers_on, right, unwrapped, up }
+import ./rig { Rig, one_exposed }
+import ./screens { down, escape, expect_all, headline_of, left, offers_on, right, unwrapped, up }
 import ./survey { Axis, Count, Line }
-
-// A / a is exposed, and has two offers.
-const one_exposed: List<List<Count>> = [[2, 50, 10], [20, 30, 40]]
 
 with Fs, Disk, FileInfo, FileControl = FakeDisk.new()
 
-type Rig { state: App, session: ui.Session, places: Places }
-
-fn Rig.new(counts: List<List<Count>>, size: (Int, Int) = (80, 24)) -> Rig {
-  state = App.new(Review.new(draft_of(counts).survey, 5, none))
-  Rig { state, session: ui.Session.new(size), places: prepared_places() }
-}
-
-// Types the keys, and returns the text on the screen.
-fn Rig.press(edit self, keys: Str) -> ignorable Text {
-  @session.send_keys(keys)
-  frame =
-    @session.render((edit provider) => with ui.View = edit provider { show(edit @state, @places) })
-
-  frame.text()
-}
-
-fn Rig.is_saved(self) -> Bool {
-  store.resume(prepared_places(), @state.review.source, 5, none) == @state.review
-}
-
-fn expect_all(screen: Str, texts: [Str]) {
-  for text in texts { expect screen.contains(text) }
-}
-
 test "an exposed count comes with its arithmetic and its offers" {
-  var rig = Rig.new(one_exposed)
+  var rig = Rig.on_counts(one_exposed)
   expect_all(rig.press(""), [
     "1 given away",
     "1 of 1: A / a is 2, and the totals give it away",
@@ -58,27 +30,27 @@ test "an exposed count comes with its arithmetic and its offers" {
 }
 
 test "the arrows go round the queue" {
-  var rig = Rig.new([[3, 3, 9], [3, 3, 9], [0, 0, 4]])
+  var rig = Rig.on_counts([[3, 3, 9], [3, 3, 9], [0, 0, 4]])
   expect_all(rig.press(""), ["1 of 6: C / Total is only 4", "Totals are always published"])
   expect rig.press(right).contains("2 of 6: C / c is 4")
   expect_all(rig.press(left + left), ["6 of 6: B / b is 3, and is protected", "is 0 to 6."])
 }
 
 test "a wide screen lists the queue" {
-  var rig = Rig.new([[3, 3, 9], [3, 3, 9], [0, 0, 4]], (120, 30))
+  var rig = Rig.on_counts([[3, 3, 9], [3, 3, 9], [0, 0, 4]], (120, 30))
   expect_all(rig.press(""), ["! C / Total", "! C / c", "✓ A / a"])
 }
 
 test "it says so when there's nothing to do, or nothing that can be done" {
-  var clean = Rig.new([[0, 9]]), tiny = Rig.new([[1, 2]])
+  var clean = Rig.on_counts([[0, 9]]), tiny = Rig.on_counts([[1, 2]])
   expect_all(clean.press(right), ["Ready to export", "no counts of 1 to 4"])
   expect tiny.press("").contains("no merge can make it safe")
-  var one_column = Rig.new([[2], [9]])
+  var one_column = Rig.on_counts([[2], [9]])
   expect one_column.press(right).contains("No loop can close")
 }
 
 test "the selected offer is hidden once there's a reason" {
-  var rig = Rig.new(one_exposed)
+  var rig = Rig.on_counts(one_exposed)
   expect rig.press("{down}\r").contains("Hide A / b (50), B / a (20), B / b (30) to protect")
   expect rig.press("  \r").contains("The record needs a reason.")
   expect_all(rig.press("quite unimportant\r"), ["Ready to export", "[50]", "[20]", "[30]"])
@@ -87,7 +59,7 @@ test "the selected offer is hidden once there's a reason" {
 }
 
 test "Escape leaves a decision unmade, and undo asks first" {
-  var rig = Rig.new(one_exposed)
+  var rig = Rig.on_counts(one_exposed)
   expect rig.press("\rhalf a reas{escape}").contains("1 given away")
   expect rig.press("\rwhy\ru").contains("Reason: why")
   expect rig.press(escape).contains("Ready to export")
@@ -96,7 +68,7 @@ test "Escape leaves a decision unmade, and undo asks first" {
 }
 
 test "a decision that can't be saved isn't made, and its reason is kept" {
-  var rig = Rig.new(one_exposed)
+  var rig = Rig.on_counts(one_exposed)
   Fs.free_bytes = 0
   expect_all(rig.press("\rmy reason\r"), ["couldn't be saved", "my reason", "1 given away"])
   Fs.free_bytes = 1 << 20
@@ -104,7 +76,7 @@ test "a decision that can't be saved isn't made, and its reason is kept" {
 }
 
 test "a merge is tried out, and then made with a reason" {
-  var rig = Rig.new([[20, 30], [2, 50], [1, 60]])
+  var rig = Rig.on_counts([[20, 30], [2, 50], [1, 60]])
   expect_all(rig.press("m"), ["The row B", "The column a", "2 now, and 1 after this merge"])
   expect rig.press("{down}\r").contains("Merge the rows B and C.")
   expect_all(rig.press("One district\r"), ["B & C / a is 3", "1 given away"])
@@ -115,12 +87,12 @@ test "a merge is tried out, and then made with a reason" {
 }
 
 test "a lone category can't be merged" {
-  var rig = Rig.new([[2]])
+  var rig = Rig.on_counts([[2]])
   expect rig.press("m").contains("no other category")
 }
 
 test "export is refused until every count is protected" {
-  var rig = Rig.new(one_exposed)
+  var rig = Rig.on_counts(one_exposed)
   expect rig.press("ey").contains("Export refused: 1 small count is given away")
   expect not io.exists("public.csv")
   expect not rig.press("\rwhy\re").contains("replaces a file") and not io.exists("public.csv")
@@ -130,7 +102,7 @@ test "export is refused until every count is protected" {
 }
 
 test "an export that fails says so, and can be tried again" {
-  var rig = Rig.new([[5, 9]])
+  var rig = Rig.on_counts([[5, 9]])
   Fs.free_bytes = 0
   expect rig.press("ey").contains("wasn't exported") and not io.exists("public.csv")
   Fs.free_bytes = 1 << 20
@@ -140,7 +112,7 @@ test "an export that fails says so, and can be tried again" {
 test "the reader's view has no hidden count, and reaches all of a large table" {
   var counts = List.filled(25, List<Count>.filled(20, 50))
   (counts[0][0], counts[24][19]) = (2, 777)
-  var rig = Rig.new(counts)
+  var rig = Rig.on_counts(counts)
   screen = rig.press("v")
   expect screen.lines()[2].words().list()[..3] == ["A", "x", "50"] and not screen.contains("777")
   expect_all(rig.press(down.repeat(30) + right.repeat(30)), ["777", "Y / t"])
@@ -148,7 +120,7 @@ test "the reader's view has no hidden count, and reaches all of a large table" {
 }
 
 test "the reasons and the help can be read" {
-  var rig = Rig.new(one_exposed)
+  var rig = Rig.on_counts(one_exposed)
   expect rig.press("r").contains("None yet.")
   rig.press(escape)
   expect rig.press("\rmy reason\rr").contains("Reason: my reason")
@@ -181,8 +153,7 @@ test "that holds with districts too" (seed: u64, steps: List<Step>, size: (u8, u
 }
 
 fn press_anything(survey: Table, steps: [Step], size: (u8, u8)) {
-  var rig = Rig.with_names(survey)
-  rig.session = ui.Session.new((Int(size.0) % 130, Int(size.1) % 40))
+  var rig = Rig.on_table(survey, (Int(size.0) % 130, Int(size.1) % 40))
   for step in steps.first_items(25) {
     rig.press(step.keys)
     expect rig.is_saved()
@@ -195,22 +166,17 @@ fn press_anything(survey: Table, steps: [Step], size: (u8, u8)) {
 }
 
 test "a short screen shows the cell and an offer" {
-  var rig = Rig.new(one_exposed, (60, 16))
+  var rig = Rig.on_counts(one_exposed, (60, 16))
   expect_all(rig.press(""), ["![2]", "A / c, B / a, B / c"])
 }
 
 test "a long argument leaves room for the offers" {
-  var rig = Rig.new([[2, 0, 9], [20, 0, 9]])
-  draft = draft_of([[2, 0, 9], [20, 0, 9]], chosen: [(0, 1), (1, 0), (1, 1)])
-  hiding = review.Hiding { protects: Cell { row: 0, column: 0 }, cells: draft.chosen.keys() }
-  var squeezed = copy rig.state.review
-  squeezed.decide(review.Decision { action: :hide(hiding), reason: "why", at: Moment.epoch() })
-  rig.state = App.new(squeezed)
+  var rig = Rig.new(review_of(draft_of([[2, 0, 9], [20, 0, 9]], chosen: [(0, 1), (1, 0), (1, 1)])))
   expect_all(rig.press(""), ["at least 2 − 0 = 2", "at most 22 − 20 = 2", "A / c, B / c"])
 }
 
 test "a second export warns of the first, even once that file has been taken away" {
-  var rig = Rig.new(one_exposed)
+  var rig = Rig.on_counts(one_exposed)
   rig.press("\rwhy\rey")
   io.rename("public.csv", "uploaded.csv")
 
@@ -223,7 +189,7 @@ type Between = nothing | remove_table | undo | merge | restart
 test "whatever happens between exports, each one after the first has the warning" (
   steps: List<Between>,
 ) {
-  var rig = Rig.new([[3, 3, 20], [3, 3, 30], [10, 15, 40]])
+  var rig = Rig.on_counts([[3, 3, 20], [3, 3, 30], [10, 15, 40]])
   expect not rig.press("e").contains("compare the two")
   for step in steps.first_items(8) {
     expect rig.press("y").contains("Exported")
@@ -232,23 +198,16 @@ test "whatever happens between exports, each one after the first has the warning
       :remove_table => io.remove("public.csv")
       :undo => rig.press("uy")
       :merge => rig.press("m\rwhy\r")
-      :restart =>
-        rig.state = App.new(store.resume(prepared_places(), rig.state.review.source, 5, none))
+      :restart => rig.state = App.new(store.resume(rig.places, rig.state.review.source, 5, none))
     }
 
     expect rig.press("e").contains("compare the two")
   }
 }
 
-fn Rig.with_names(take survey: Table) -> Rig {
-  var rig = Rig.new(one_exposed)
-  rig.state = App.new(Review.new(survey, 5, none))
-  rig
-}
-
 test "a merge can't take the name of another category" {
   survey = draft_of([[3, 20, 9], [14, 40, 8]]).survey
-  var rig = Rig.with_names(Table { ..survey, column_names: ["Park", "Ride", "Park & Ride"] })
+  var rig = Rig.on_table(Table { ..survey, column_names: ["Park", "Ride", "Park & Ride"] })
   expect rig.press("m{right}\r").contains("There's already a column called Park & Ride.")
   expect rig.press("{down}\rwhy\r").contains("Saved: Merge the columns Park and Park & Ride.")
 }
@@ -265,7 +224,7 @@ test "any two categories can be merged, unless that would leave two of one name"
     (Table { ..draft_of(counts).survey, column_names: names }, right.repeat(second) + "m{right}")
   }
 
-  var rig = Rig.with_names(survey)
+  var rig = Rig.on_table(survey)
   rig.press(to_picker + up.repeat(second - 1 - first) + "\rwhy\r")
   keys = Set.of(rig.state.review.draft.survey.names(axis).map(name => name.lower_ascii()))
   expect keys.size == rig.state.review.draft.survey.names(axis).size
@@ -281,31 +240,18 @@ test "the long names of merged rows don't push the offers off the screen" {
   counts[0][3] = 3
   tract = "Census Tract 101.01, King County, Washington"
   row_names = List.filled_by(6, at => "Block Group {at}, {tract} & Block Group {at + 6}, {tract}")
-  var rig = Rig.with_names(Table { ..draft_of(counts).survey, row_names })
+  var rig = Rig.on_table(Table { ..draft_of(counts).survey, row_names })
   expect_all(rig.press(""), ["so it's 12 − 9 = 3.", "10        1 0 to 6"])
 }
 
 // Opens the draft at its first exposed count, with `filler` after each name.
-fn Rig.at_exposed(draft: Draft, filler: Str) -> Rig {
-  protects = loops.exposed_cells(draft)[0]
-  var current = Review.new(
-    Table {
-      ..draft.survey,
-      row_names: draft.survey.row_names.map(name => name + filler),
-      column_names: draft.survey.column_names.map(name => name + filler),
-    },
-    draft.threshold,
-    none,
-  )
-  hiding = review.Hiding { protects, cells: draft.chosen.keys() }
-  current.decide(review.Decision { action: :hide(hiding), reason: "why", at: Moment.epoch() })
-  var rig = Rig {
-    state: App.new(current),
-    session: ui.Session.new((80, 24)),
-    places: prepared_places(),
-  }
-
-  rig.state.step(rig.state.queue.find(:exposed(protects)) else panic("it's in the queue"))
+fn open_at_exposed(draft: Draft, filler: Str) -> Rig {
+  var named = copy draft
+  named.survey.row_names = draft.survey.row_names.map(name => name + filler)
+  named.survey.column_names = draft.survey.column_names.map(name => name + filler)
+  var rig = Rig.new(review_of(named))
+  first = loops.exposed_cells(draft)[0]
+  rig.state.step(rig.state.queue.find(:exposed(first)) else panic("it's in the queue"))
   rig
 }
 
@@ -317,7 +263,7 @@ test "an argument from both sides, with names that make it wrap, leaves room for
     (1, 3),
     (2, 3),
   ])
-  var rig = Rig.at_exposed(draft, " Westminster")
+  var rig = open_at_exposed(draft, " Westminster")
   expect_all(rig.press(""), ["at most", " 0 to 2 "])
 }
 
@@ -329,7 +275,7 @@ test "whatever the names, 80 by 24 shows all of the arithmetic and an offer" (
   filler = (if has_line_breaks { "\nWest" } else { " Westminster" }).repeat(Int(size) % 20)
   for draft in random_drafts(seed, 10) {
     if loops.exposed_cells(draft).is_empty() { continue }
-    var rig = Rig.at_exposed(draft, filler)
+    var rig = open_at_exposed(draft, filler)
     screen = rig.press("")
     :given_away(leak, _) = rig.state.finding else panic("it's exposed")
     steps = wording.explain(rig.state.review.draft, leak)
@@ -341,7 +287,7 @@ test "whatever the names, 80 by 24 shows all of the arithmetic and an offer" (
 }
 
 test "an export to a folder that has gone adds nothing to the record, and can be tried again" {
-  var rig = Rig.new([[10, 20], [30, 45]])
+  var rig = Rig.on_counts([[10, 20], [30, 45]])
   rig.places.public_table = "site/public.csv"
   screen = rig.press("ey")
   expect not io.exists(rig.places.record()) and not io.exists("site")
@@ -381,22 +327,16 @@ fn census_table(pattern: Str) -> Table {
 }
 
 test "each row of a census table shows its tract" {
-  var rig = Rig.with_names(census_table(each(tract_patterns)))
+  var rig = Rig.on_table(census_table(each(tract_patterns)))
   lines = rig.press("").lines()
   for row, tract in tracts {
     expect lines[2 + row].contains(tract) and lines[2 + row].contains("…")
   }
 }
 
-// The title of the lower panel.
-fn headline_of(screen: Str) -> Text {
-  line = screen.lines().last_where(line => line.starts_with("╭")) else panic("there's no panel")
-  unicode.trim_where(line, char => char is '╭' | '─' | '╮' | ' ')
-}
-
 test "the headline and the queue of a census table have the tract, and the count isn't cut off" {
   survey = census_table(each(tract_patterns))
-  var rig = Rig.with_names(survey)
+  var rig = Rig.on_table(survey)
   headline = headline_of(rig.press(""))
   expect headline.contains("4012.01") and headline.ends_with("is 3, and the totals give it away")
 
@@ -428,8 +368,7 @@ test "whatever the names, the headline ends with its verdict, and it and the que
   size: u8,
 ) {
   (survey, columns) = (random_survey(seed), 20 + Int(size) % 120)
-  var rig = Rig.with_names(survey)
-  rig.session = ui.Session.new((columns, 40))
+  var rig = Rig.on_table(survey, (columns, 40))
   for position, concern in copy rig.state.queue {
     screen = rig.press(if position == 0 { "" } else { right })
     (lines, suffix, ending): (List<Line>, Text, Text) = match concern {
@@ -459,14 +398,14 @@ test "no tab, line break or wide letter in a name pushes the verdict off the hea
   size: u8,
 ) {
   plain = draft_of(one_exposed).survey
-  var rig = Rig.with_names(Table { ..plain, row_names: ["A\t{name}\tend", "B"] })
-  rig.session = ui.Session.new((40 + Int(size) % 60, 24))
+  var rig =
+    Rig.on_table(Table { ..plain, row_names: ["A\t{name}\tend", "B"] }, (40 + Int(size) % 60, 24))
   expect headline_of(rig.press("")).ends_with("is 2, and the totals give it away")
 }
 
 test "the offers for a census table can be told apart, and only the screen has short names" {
   survey = census_table(each(tract_patterns))
-  var rig = Rig.with_names(survey)
+  var rig = Rig.on_table(survey)
   offered = offers_on(rig.press(""))
   expect offered[0].figures.starts_with("50 ") and offered[0].cells.contains("4014.01")
   expect offered[1].figures.starts_with("51 ") and offered[1].cells.contains("4012.02")
@@ -496,8 +435,7 @@ test "whatever the names, an offer says which each of its cells is, or counts th
   }
 
   columns = 50 + Int(size) % 150
-  var rig = Rig.with_names(survey)
-  rig.session = ui.Session.new((columns, 40))
+  var rig = Rig.on_table(survey, (columns, 40))
   for position in 0..rig.state.queue.size {
     offered = offers_on(rig.press(if position == 0 { "" } else { right }))
     :given_away(_, choices) = rig.state.finding else continue
@@ -522,7 +460,7 @@ test "whatever the names, an offer says which each of its cells is, or counts th
 
 test "the arithmetic, the merge dialog and the reader's view have the tract too" {
   pattern = "Households in the regional travel survey, Block Group 1 of Census Tract #"
-  var rig = Rig.with_names(census_table(pattern))
+  var rig = Rig.on_table(census_table(pattern))
   expect rig.press("").lines().any(line => line.contains("│ Row ") and line.contains("4012.01"))
 
   dialog = rig.press("m").lines().map(line => Text(line.cut_text("│").1 else ""))
@@ -546,7 +484,7 @@ fn merges_on(screen: Str) -> (Text, List<Text>) {
 
 test "a neighborhood is offered its own district's rows, and its district the others" {
   survey = districts_of([[[8, 6]], [[10, 3], [20, 30]], [[9, 19], [7, 7]]]).survey
-  var rig = Rig.with_names(survey)
+  var rig = Rig.on_table(survey)
   expect merges_on(rig.press("m")) == ("The row B The column b The district South", ["C"])
   expect merges_on(rig.press(right + right)).1 == ["North", "East"]
   expect rig.press(down).contains("1 now, and 1 after this merge")
@@ -558,7 +496,7 @@ test "a neighborhood is offered its own district's rows, and its district the ot
 }
 
 test "a subtotal or a total in a district offers that district too" {
-  var rig = Rig.with_names(districts_of([[[10, 20]], [[2, 1], [0, 0]]]).survey)
+  var rig = Rig.on_table(districts_of([[[10, 20]], [[2, 1], [0, 0]]]).survey)
   (position, tabs) = each(
     (0, "The row B The district South"),
     (1, "The district South"),
@@ -569,7 +507,7 @@ test "a subtotal or a total in a district offers that district too" {
 
 test "a merge of districts can't take the name of another district" {
   survey = districts_of([[[10, 3]], [[8, 6]], [[9, 19]]]).survey
-  var rig = Rig.with_names(Table { ..survey, row_names: ["A", "N", "B", "S", "C", "N & S"] })
+  var rig = Rig.on_table(Table { ..survey, row_names: ["A", "N", "B", "S", "C", "N & S"] })
   expect rig.press("m{right}\r").contains("There's already a district called N & S.")
 }
 
@@ -581,13 +519,13 @@ test "long names leave room for all three tabs" {
     column_names: plain.column_names.map(name => "Public transportation of kind {name}"),
   }
 
-  var rig = Rig.with_names(survey)
+  var rig = Rig.on_table(survey)
   expect merges_on(rig.press("m")).0
     == "The row The str…A The column Public …b The district The…North"
 }
 
 test "the screen, the reader's view and the record show districts and their subtotals" {
-  var rig = Rig.with_names(districts_of([[[10, 2], [20, 0]], [[8, 6], [9, 19]]]).survey)
+  var rig = Rig.on_table(districts_of([[[10, 2], [20, 0]], [[8, 6], [9, 19]]]).survey)
   expect headline_of(rig.press(right))
     == "2 of 2: North total / b is 2, and the totals give it away"
   expect offers_on(rig.press(""))[0].cells == "A / a, North total / a, C / a, C / b and 2 more"
@@ -620,7 +558,7 @@ test "with districts, 80 by 24 shows an offer, and the arithmetic is all there o
 ) {
   for draft in random_districts(seed, 5, height: 8, width: 4) {
     if loops.exposed_cells(draft).is_empty() { continue }
-    var rig = Rig.at_exposed(draft, " Westminster".repeat(Int(size) % 8))
+    var rig = open_at_exposed(draft, " Westminster".repeat(Int(size) % 8))
     screen = rig.press("")
     :given_away(leak, _) = rig.state.finding else panic("it's exposed")
     steps = wording.explain(rig.state.review.draft, leak, names_all: true)
@@ -636,8 +574,7 @@ test "a shows arithmetic that names too many subtotals for the panel" {
   // The first district's two small subtotals are given away by those of 99 others.
   var text = "District,Area,Car,Bus\nFirst,Hill,4,2\n"
   for at in 1..100 { text.add("District {at},Area {at},{50 + at},60\n") }
-  var rig =
-    Rig.with_names(reading.parse(text, reading.Options { districts: true, not_totals: true }))
+  var rig = Rig.on_table(reading.parse(text, reading.Options { districts: true, not_totals: true }))
   expect_all(unwrapped(rig.press(right + right)), [
     "First total / Car is 4",
     "(District 1 total / Car, District 2 total / Car and 97 more) = 4 hidden.",
@@ -650,20 +587,14 @@ test "a shows arithmetic that names too many subtotals for the panel" {
 }
 
 test "where no loop can close, a merge of districts is suggested too" {
-  var rig = Rig.with_names(districts_of([[[2], [9]], [[8]]]).survey)
+  var rig = Rig.on_table(districts_of([[[2], [9]], [[8]]]).survey)
   expect unwrapped(rig.press(right)).contains("Press m to merge its row, column or district.")
-}
-
-fn Rig.with_share(draft: Draft, names: List<Text>, size: (Int, Int) = (80, 24)) -> Rig {
-  var rig = Rig.new(one_exposed, size)
-  rig.state = App.new(review_with_share(draft, names))
-  rig
 }
 
 const one_bare_row: List<List<Count>> = [[2, 18], [20, 30], [0, 0], [80, 220]]
 
 test "the reader's view has the shares, and hides those that the file does" {
-  var rig = Rig.with_share(draft_of(one_bare_row), ["a"])
+  var rig = Rig.new(review_of(draft_of(one_bare_row), ["a"]))
   expect not rig.press("").contains("a %")
   expect rig.press("\rwhy\rv{down}").lines()[1..7].map(line => line.trim_end()) == [
     "          a      b   Total     a %",
@@ -678,7 +609,8 @@ test "the reader's view has the shares, and hides those that the file does" {
 test "the shares stay in view beside a table that doesn't fit, on a screen of any size" {
   draft = draft_of(List.filled(25, List<Count>.filled(20, 50)))
   names = draft.survey.column_names[..10]
-  var rig = Rig.with_share(draft, names), tiny = Rig.with_share(draft, names, (each(1, 2, 9), 5))
+  var rig = Rig.new(review_of(draft, names))
+  var tiny = Rig.new(review_of(draft, names), (each(1, 2, 9), 5))
   lines = rig.press("v").lines().map(line => line.trim_end())
   expect lines[1].ends_with("Total   a + b + c + d + e + f + g … %")
   expect lines[2..22].all(line => line.ends_with(" 50.0"))
@@ -686,7 +618,7 @@ test "the shares stay in view beside a table that doesn't fit, on a screen of an
 }
 
 test "the planner is told which shares were hidden, and that ranges leave shares out" {
-  var rig = Rig.with_share(draft_of(one_bare_row), ["a"])
+  var rig = Rig.new(review_of(draft_of(one_bare_row), ["a"]))
   expect rig.press("").contains("Ranges leave out shares.")
   expect rig.press("\rwhy\r").contains("That leaves out the shares")
   expect rig.press("ey").contains("public.csv. 2 shares are hidden to protect small counts.")
@@ -701,7 +633,7 @@ test "long names don't push the shares off the screen" {
   var draft = districts_of([[[5000, 5000, 10_000]]])
   draft.survey.row_names = draft.survey.row_names.map(name => name.repeat(40))
   draft.survey.column_names = draft.survey.column_names.map(name => name.repeat(40))
-  var rig = Rig.with_share(draft, draft.survey.column_names[..1], (each(60, 80, 120), 24))
+  var rig = Rig.new(review_of(draft, draft.survey.column_names[..1]), (each(60, 80, 120), 24))
   lines = rig.press("v").lines().map(line => line.trim_end())
   expect lines[1].ends_with("a… %") and lines[2..5].all(line => line.ends_with(" 25.0"))
 }

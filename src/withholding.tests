@@ -1,5 +1,5 @@
 import ./merging { Merge }
-import ./model { districts_of, draft_of, puzzle_of, review_with_share }
+import ./model { districts_of, draft_of, puzzle_of, review_of }
 import ./review { Review }
 import ./share_model { SharePuzzle, members_of, random_reviews, true_rows }
 import ./sheet
@@ -13,7 +13,7 @@ fn planned(current: Review) -> List<Text> {
 }
 
 fn shares(draft: Draft, names: List<Text>, merges: [Merge] = []) -> Text {
-  planned(review_with_share(draft, names, merges)).join(" ")
+  planned(review_of(draft, names, merges)).join(" ")
 }
 
 test "the shares that would break a loop are hidden, and no others" {
