@@ -84,7 +84,7 @@ fn outline_of(survey: Table) -> List<Outline> {
   outlines
 }
 
-test "after any merges, districts are laid out as the ticket says, and keep their hidden cells" (
+test "a merge takes the earlier row's or district's place, and other cells stay hidden" (
   seed: u64,
   steps: List<(u8, u8)>,
 ) {

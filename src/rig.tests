@@ -11,6 +11,9 @@ import ./view
 // A / a is exposed, and has two offers.
 pub const one_exposed: List<List<Count>> = [[2, 50, 10], [20, 30, 40]]
 
+// A / a is exposed, and the share of column a would give it away. Row C has no trips.
+pub const one_bare_row: List<List<Count>> = [[2, 18], [20, 30], [0, 0], [80, 220]]
+
 pub data Rig { state: App, session: ui.Session, places: Places }
 
 // `size` is the screen's columns and rows.

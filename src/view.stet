@@ -16,7 +16,7 @@ import ./survey { Cell, Table }
 import ./wording
 
 // A narrower screen needs all of its room for the table, so it doesn't list the queue.
-const columns_for_queue = 110
+pub const columns_for_queue = 110
 
 // The columns that the lower panel's border and padding take.
 const panel_margins = 4

@@ -6,12 +6,12 @@ fn explained(draft: Draft, row: Size, column: Size) -> List<Text> {
   explain(draft, leak, names_all: draft.survey.has_districts())
 }
 
-test "one subtraction" {
+test "a count that's alone in its row is explained by one subtraction" {
   expect explained(draft_of([[2, 10], [20, 30]]), 0, 0)
     == ["Row A: total 12 − visible 10 = 2 hidden.", "It's the only hidden cell there, so it's 2."]
 }
 
-test "several totals" {
+test "a count that joins two loops is explained by several totals" {
   expect explained(draft_of([[1, 1, 3, 9], [1, 1, 9, 9], [9, 9, 1, 1], [9, 9, 1, 1]]), 0, 2) == [
     "Rows A, B: total 34 − visible 27 = 7 hidden.",
     "Columns a, b: total 40 − visible 36 = 4 hidden.",
@@ -19,7 +19,7 @@ test "several totals" {
   ]
 }
 
-test "a bound from each side" {
+test "a count that's squeezed by zeros is explained by a bound from each side" {
   expect explained(draft_of([[2, 0], [20, 0]], chosen: [(0, 1), (1, 0), (1, 1)]), 0, 0) == [
     "Row A: total 2 − visible 0 = 2 hidden.",
     "Column b: total 0 − visible 0 = 0 hidden.",
@@ -30,14 +30,14 @@ test "a bound from each side" {
   ]
 }
 
-test "a district's subtotal" {
+test "a count that's alone under its district's subtotal is explained by that" {
   expect explained(districts_of([[[2, 3], [20, 30]], [[4, 1], [9, 19]]]), 0, 0) == [
     "North total / a: subtotal 22 − visible 20 = 2 hidden.",
     "It's the only hidden cell there, so it's 2.",
   ]
 }
 
-test "a small subtotal, by its own row or by the other subtotals in its column" {
+test "a small subtotal is explained by its own row, or by the other subtotals in its column" {
   expect explained(districts_of([[[10, 2], [20, 0]], [[8, 1], [9, 0]]]), 2, 1) == [
     "Row North total: total 32 − visible 30 = 2 hidden.",
     "It's the only hidden cell there, so it's 2.",
@@ -48,7 +48,7 @@ test "a small subtotal, by its own row or by the other subtotals in its column" 
   ]
 }
 
-test "a hidden subtotal on the way to a neighborhood's count" {
+test "a neighborhood's count can be explained by way of a hidden subtotal" {
   draft = districts_of([[[2, 3], [20, 30]], [[8, 6], [9, 19]]], chosen: [(2, 0), (2, 1)])
   expect explained(draft, 0, 0) == [
     "Column a: total 39 − visible 17 (South total / a) = 22 hidden.",
