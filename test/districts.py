@@ -1,14 +1,9 @@
 #!/usr/bin/env python3
 """Reviews 3,000 neighborhoods in 100 districts in the built program, and checks what it saves."""
 import csv
-import fcntl
-import os
-import pty
 import random
-import select
-import struct
-import subprocess
-import termios
+
+from driver import review
 
 AREAS, DISTRICTS, MODES = 3000, 100, 8
 
@@ -24,32 +19,13 @@ with open("areas.csv", "w", newline="") as file:
     writer.writerow(["District", "Area"] + [f"Mode {mode}" for mode in range(MODES)])
     writer.writerows([f"D{area % DISTRICTS}", f"Area {area}"] + row for area, row in enumerate(counts))
 
-terminal, child_side = pty.openpty()
-fcntl.ioctl(child_side, termios.TIOCSWINSZ, struct.pack("HHHH", 24, 80, 0, 0))
 options = ["--districts", "--out", "by-district.csv", "--private", "district-review"]
-program = subprocess.Popen(
-    [os.environ["PROGRAM"], "areas.csv"] + options, stdin=child_side, stdout=child_side, stderr=child_side
-)
-
-
-def press(keys, expected):
-    """Ctrl-L follows the keys, so that the whole screen is drawn and not just what has changed."""
-    os.write(terminal, keys.encode() + (b"\x0c" if keys else b""))
-    output = b""
-    while expected.encode() not in output:
-        assert select.select([terminal], [], [], 30)[0], f"it didn't show {expected}: {output}"
-        output += os.read(terminal, 1 << 16)
-
-
-try:
+with review(["areas.csv"] + options) as press:
     press("", "given away")
     press("e", "refused")
     press("m\x1b[C\x1b[C\rOne board\r", "Saved")
     press("\rIt costs least\r", "Ready")
     press("ey", "Exported")
-finally:
-    program.kill()
-    program.wait()
 
 
 def with_total(row):

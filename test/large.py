@@ -1,14 +1,10 @@
 #!/usr/bin/env python3
 """Reviews a table of trips between 500 zones in the built program, and checks what it saves."""
 import csv
-import fcntl
 import os
-import pty
 import random
-import select
-import struct
-import subprocess
-import termios
+
+from driver import review
 
 ZONES = 500
 
@@ -25,30 +21,13 @@ with open("zones.csv", "w", newline="") as file:
     writer.writerow(["From"] + [f"Trips that end in zone {zone}" for zone in range(ZONES)])
     writer.writerows([f"Block Group 1 of Census Tract {zone}"] + row for zone, row in enumerate(counts))
 
-terminal, child_side = pty.openpty()
-fcntl.ioctl(child_side, termios.TIOCSWINSZ, struct.pack("HHHH", 24, 80, 0, 0))
-command = [os.environ["PROGRAM"], "zones.csv", "--out", "public.csv", "--private", "private"]
-program = subprocess.Popen(command, stdin=child_side, stdout=child_side, stderr=child_side)
-
-
-def press(keys, expected):
-    """Ctrl-L follows the keys, so that the whole screen is drawn and not just what has changed."""
-    os.write(terminal, keys.encode() + (b"\x0c" if keys else b""))
-    output = b""
-    while expected.encode() not in output:
-        assert select.select([terminal], [], [], 30)[0], f"it didn't show {expected}: {output}"
-        output += os.read(terminal, 1 << 16)
-
-
-try:
+arguments = ["zones.csv", "--out", "public.csv", "--private", "private"]
+with review(arguments) as press:
     press("", "given away")
     press("e", "refused")
     assert not os.path.exists("public.csv")
     press("\rIt costs least\r", "Ready")
     press("ey", "Exported")
-finally:
-    program.kill()
-    program.wait()
 
 with open("public.csv", newline="") as file:
     header, *lines = csv.reader(file)
@@ -68,17 +47,10 @@ for path in ["private", "private/decisions.json", "private/record.txt"]:
 
 # The same review again, with the share of one zone. The totals are near 2,000, where some shares
 # leave a count in doubt and some don't.
-terminal, child_side = pty.openpty()
-fcntl.ioctl(child_side, termios.TIOCSWINSZ, struct.pack("HHHH", 24, 80, 0, 0))
-command += ["--share", "Trips that end in zone 250"]
-program = subprocess.Popen(command, stdin=child_side, stdout=child_side, stderr=child_side)
-try:
+with review(arguments + ["--share", "Trips that end in zone 250"]) as press:
     press("", "Ready")
     press("v", "%")
     press("vey", "Exported")
-finally:
-    program.kill()
-    program.wait()
 
 
 def share(part, total):
