@@ -34,12 +34,22 @@ test "the example of districts is reviewed and exported" with scenarios {
   with_machine(() => {
     write_table(districts_example)
     program = start("--districts")
-    press(program, "{right}\rCheapest\r", "1 given away")
+
+    // README.md takes the first offers. Starting with North's subtotal saves a decision.
+    var port = "North,Port,x,x,31,51"
+    if each(true, false) {
+      press(program, "\rCheapest\r", "2 given away")
+    } else {
+      press(program, right, "North total / Bus is 2")
+      port = "North,Port,20,0,31,51"
+    }
+
+    press(program, "\rCheapest\r", "1 given away")
     press(program, "\rCheapest\r", "Ready to export")
     expect_export(program, [
       "District,Neighborhood,Car,Bus,Bike,Total",
       "North,Hill,x,x,14,26",
-      "North,Port,20,0,31,51",
+      port,
       "North,Total,x,x,45,77",
       "South,Mill,x,x,25,39",
       "South,Ford,9,19,12,40",
@@ -65,6 +75,23 @@ test "the example of shares is reviewed and exported" with scenarios {
       "Mill,61,x,30,x,110,x",
       "Ford,70,x,15,x,100,x",
       "Total,186,94,55,55,390,28.2",
+    ])
+  })
+}
+
+test "the example of shares that leak by where they're hidden is published as README.md says"
+    with scenarios {
+  with_machine(() => {
+    write_table("N,Car,Bus,Bike / Hill,35,15,1 / Mill,40,20,1 / Ford,50,12,1 / Port,44,6,9")
+    program = start("--share Bike")
+    press(program, "m{right}\rwhy\r", "Saved: Merge the columns Bus and Bike.")
+    expect_export(program, [
+      "N,Car,Bus & Bike,Total,Bike %",
+      "Hill,35,16,51,x",
+      "Mill,40,21,61,x",
+      "Ford,50,13,63,x",
+      "Port,44,15,59,15.3",
+      "Total,169,65,234,5.1",
     ])
   })
 }
